@@ -1,0 +1,3 @@
+// Edits a plan of rooms or zones through the walls that they share.
+
+pub module
