@@ -55,6 +55,12 @@ pub fn Junctions.next(self, side: Side) -> Side {
   @first_exit(side, [1, 0, 3], _ => true) else opposite(side)
 }
 
+// Returns the side that carries on around the same loop, among those that are accepted. Where a
+// room touches itself at a corner, turning right keeps the two loops there apart.
+pub fn Junctions.next_in_loop(self, side: Side, accepts: fn(Side) -> Bool) -> Side {
+  @first_exit(side, [3, 0, 1], accepts) else panic("a room's boundary has no loose end")
+}
+
 // Tries each number of left turns at the end of a side, and returns the first exit that's accepted.
 fn Junctions.first_exit(self, side: Side, turns: [Heading], accepts: fn(Side) -> Bool) -> Side? {
   step = @steps[side]

@@ -5,13 +5,14 @@
 import graph { UnionFind }
 import sorted { SortedMap }
 import ./geometry { Point, Segment }
-import ./junctions { Junctions, Side, high_side, low_side }
+import ./junctions { Junctions, high_side, low_side }
 
 // The corner is the region's cell with the lowest x, and then the lowest y.
 pub data Region { corner: Point, area: Int }
 
 pub type Survey {
   pub readonly walls: List<Segment>,
+  pub readonly junctions: Junctions,
   pub readonly regions: List<Region>,  // These are in order of their corners.
   pub readonly faced: List<Size?>,     // The region that each side faces, or none for the outside.
 }
@@ -35,7 +36,7 @@ pub fn Survey.new(take walls: List<Segment>) -> Survey {
   faced = spaces[..2 * walls.size].map(space => region_of[space])
   areas = measure(walls, faced, corners.size)
   regions = List.filled_by(corners.size, at => Region { corner: corners[at], area: areas[at] })
-  Survey { walls, regions, faced }
+  Survey { walls, junctions, regions, faced }
 }
 
 // Returns a number for each side, which is the same for sides that face the same space, and then
