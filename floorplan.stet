@@ -1,3 +1,105 @@
 // Edits a plan of rooms or zones through the walls that they share.
+//
+// Walls are horizontal or vertical, and have no thickness. Every space that they enclose is a room.
 
 pub module
+
+import ./src/geometry
+import ./src/identity { IdSource, Part }
+import ./src/junctions { high_side, low_side }
+import ./src/network
+import ./src/outlines { trace_shapes }
+import ./src/regions { Survey }
+
+pub const max_coordinate = geometry.max_coordinate
+
+pub type Coordinate = geometry.Coordinate
+pub type Point = geometry.Point
+pub type Axis = geometry.Axis
+pub type Segment = geometry.Segment
+pub type Slanted = geometry.Slanted
+pub type RoomId = identity.RoomId
+pub type Tag = identity.Tag
+pub type Change = identity.Change
+pub type Split = identity.Split
+pub type OutOfIds = identity.OutOfIds
+
+// Returns the segments that join each corner to the next.
+pub fn path(corners: [Point]) -> List<Segment> fails Slanted { geometry.path(corners) }
+
+// Returns the sides of the rectangle that has these opposite corners.
+pub fn rectangle(a: Point, b: Point) -> List<Segment> { geometry.rectangle(a, b) }
+
+// A wall runs from one junction or free end to the next. `low` is the room on the side with lower
+// coordinates, `high` is the room on the other, and none is the outside.
+pub data Wall { segment: Segment, low: RoomId?, high: RoomId? }
+
+// With y upward, the outline runs counterclockwise and the holes clockwise. Each lists its corners
+// once, from the one with the lowest x and then the lowest y. The area leaves out the holes.
+pub data Room { id: RoomId, name: Text?, area: Int, outline: List<Point>, holes: List<List<Point>> }
+
+pub data NoSuchRoom { id: RoomId }
+
+NoSuchRoom is Shown {
+  fn text(self) -> Text { "the plan has no room {@id}" }
+}
+
+// A plan is a plain value, so keep a copy to undo an edit.
+pub type Plan { survey: Survey, tags: List<Tag>, ids: IdSource }
+  where tags.size == survey.regions.size
+
+// Returns a plan with no walls.
+pub fn Plan.new() -> Plan { Plan { survey: Survey([]), tags: [], ids: IdSource {} } }
+
+// Returns the horizontal walls and then the vertical ones, each in order of position.
+pub fn Plan.walls(self) -> List<Wall> {
+  List.filled_by(@survey.walls.size, index => Wall {
+    segment: @survey.walls[index],
+    low: @id_of(@survey.faced[low_side(index)]),
+    high: @id_of(@survey.faced[high_side(index)]),
+  })
+}
+
+// Returns the rooms in order of their ids.
+pub fn Plan.rooms(self) -> List<Room> {
+  var rooms = List<Room>()
+  for index, shape in take trace_shapes(@survey) {
+    Tag { id, name } = @tags[index]
+    area = @survey.regions[index].area
+    rooms.push(Room { id, name, area, outline: shape.outline, holes: shape.holes })
+  }
+
+  rooms.sort_by(room => room.id)
+  rooms
+}
+
+// Returns the total area of the rooms.
+pub fn Plan.area(self) -> Int { @survey.regions.sum(region => region.area) }
+
+// Returns the room at a point. A point on a wall counts as being on the wall's high side.
+pub fn Plan.room_at(self, point: Point) -> RoomId? { @id_of(@survey.locate([point])[0]) }
+
+fn Plan.id_of(self, region: Size?) -> RoomId? { @tags[try region].id }
+
+// Names a room, or takes its name away. Two rooms may have the same name.
+pub fn Plan.rename(edit self, id: RoomId, take name: Text?) fails NoSuchRoom {
+  index = @tags.find_where(tag => tag.id == id) else fail NoSuchRoom { id }
+  @tags[index].name = name
+}
+
+// Adds walls, with a junction wherever they meet others. Drawing over a wall changes nothing.
+pub fn Plan.draw(edit self, segments: [Segment]) -> List<Change> fails OutOfIds {
+  survey = Survey(network.join(@survey.walls + segments))
+  parts = parts_within(survey, @survey)
+  var ids = @ids
+  tags = identity.divide(@tags, parts, edit ids)
+  changes = identity.division_record(@tags, parts, tags)
+  self = Plan { survey, tags, ids }
+  changes
+}
+
+// Says where each region of `fine` lies in `coarse`, whose walls have to be among those of `fine`.
+fn parts_within(fine: Survey, coarse: Survey) -> List<Part> {
+  wholes = coarse.locate(fine.regions.map(region => region.corner))
+  List.filled_by(wholes.size, at => Part { area: fine.regions[at].area, whole: wholes[at] })
+}

@@ -1,0 +1,24 @@
+// Short ways for tests to build and read plans.
+import ../floorplan { Coordinate, Plan, Point, RoomId, Segment }
+import ../src/samples { box, vertical }
+
+pub fn plan_of(segments: [Segment]) -> Plan {
+  var plan = Plan()
+  _ = plan.draw(segments)
+  plan
+}
+
+// The Kitchen (1) and the Hall (2) share a wall at x = 40, in a house of 100 by 60.
+pub fn two_rooms() -> Plan {
+  var plan = plan_of(box(0, 0, 100, 60) + [vertical(40, 0, 60)])
+  plan.rename(1, "Kitchen")
+  plan.rename(2, "Hall")
+  plan
+}
+
+// Lists each room's id, name and area, as in "1 Kitchen 2400, 3 - 50".
+pub fn summary(plan: Plan) -> Text {
+  plan.rooms().map(room => "{room.id} {room.name else "-"} {room.area}").join(", ")
+}
+
+pub fn segments_of(plan: Plan) -> List<Segment> { plan.walls().map(wall => wall.segment) }
