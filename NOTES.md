@@ -4,7 +4,7 @@
 - **May a wall be slanted?** Taken as no. Two slanted walls cross between integer points, and one that's pushed slides off them, so either the plan or its areas would stop being exact.
 - **Does a push move one wall, or the whole straight line that it's in?** Both are offered.
 - **Who keeps the name when the parts of a divided room are equal?** The part that reaches the lowest x, and then the lowest y there.
-- **Who keeps the name when rooms are joined?** The largest, or the one with the lowest id among equals. If it has no name, it takes the name of the largest that has one.
+- **Who keeps the name when rooms are joined?** The largest, and a tie is settled in the same way. If it has no name, it takes the name of the largest that has one.
 
 ## Rules that must always hold
 1. Walls meet only at junctions: none crosses or overlaps another, or ends against the middle of one.

@@ -22,6 +22,7 @@ pub type RoomId = identity.RoomId
 pub type Tag = identity.Tag
 pub type Change = identity.Change
 pub type Split = identity.Split
+pub type Merge = identity.Merge
 pub type OutOfIds = identity.OutOfIds
 
 // Returns the segments that join each corner to the next.
@@ -95,6 +96,16 @@ pub fn Plan.draw(edit self, segments: [Segment]) -> List<Change> fails OutOfIds 
   tags = identity.divide(@tags, parts, edit ids)
   changes = identity.division_record(@tags, parts, tags)
   self = Plan { survey, tags, ids }
+  changes
+}
+
+// Takes away whatever wall lies along the segments, whether that's part of one or several.
+pub fn Plan.erase(edit self, segments: [Segment]) -> List<Change> {
+  survey = Survey(network.join(network.without(@survey.walls, segments)))
+  parts = parts_within(@survey, survey)
+  tags = identity.unite(@tags, parts, survey.regions.size)
+  changes = identity.union_record(@tags, parts, tags)
+  self = Plan { survey, tags, ids: @ids }
   changes
 }
 

@@ -8,9 +8,14 @@ pub data Tag { id: RoomId, name: Text? = none }
 // The room `kept` was divided. Its largest part keeps the id, and the others are new rooms.
 pub data Split { kept: RoomId, added: List<RoomId> }
 
+// Rooms were joined into `kept`. The others are gone, and are listed with the names that they had.
+pub data Merge { kept: RoomId, absorbed: List<Tag> }
+
 pub type Change =
   | enclosed(RoomId)  // Space that was outside became this new room.
   | split(Split)
+  | merged(Merge)
+  | opened(Tag)  // This room became part of the outside, and is gone.
 
 // A region on one side of an edit, and the index of the region that holds it on the other side, or
 // none if that's the outside. Drawing makes parts of the old regions, and erasing makes the old
@@ -72,4 +77,35 @@ pub fn division_record(rooms: [Tag], parts: [Part], tags: [Tag]) -> List<Change>
   }
 
   splits.filter(split => not split.added.is_empty()).map(split => Change.split(split)) + enclosures
+}
+
+// Returns a tag for each region that the rooms were joined into. Each room is one of the parts.
+pub fn unite(rooms: [Tag], parts: [Part], region_count: Size) -> List<Tag> {
+  require rooms.size == parts.size
+
+  named_parts = List.filled_by(parts.size, at => Part {
+    area: parts[at].area,
+    whole: if rooms[at].name is none { none } else { parts[at].whole },
+  })
+
+  largest = largest_parts(parts, region_count)
+  largest_named = largest_parts(named_parts, region_count)
+  List.filled_by(region_count, region => {
+    heir = largest[region] else panic("erasing encloses nothing new")
+    Tag { id: rooms[heir].id, name: rooms[largest_named[region] else heir].name }
+  })
+}
+
+// Records what `unite` did.
+pub fn union_record(rooms: [Tag], parts: [Part], tags: [Tag]) -> List<Change> {
+  var merges = tags.map(tag => Merge { kept: tag.id, absorbed: [] }), openings = List<Change>()
+  for index, room in rooms {
+    match parts[index].whole {
+      some(region) => if room.id != tags[region].id { merges[region].absorbed.push(room) }
+      none => openings.push(:opened(room))
+    }
+  }
+
+  merges.filter(merge => not merge.absorbed.is_empty()).map(merge => Change.merged(merge))
+    + openings
 }
