@@ -1,0 +1,100 @@
+// A slow model of a plan on squared paper, where a wall is a set of unit edges and a room is a set
+// of cells that's found by flooding. It shares no logic with the package.
+import ../floorplan { Axis, RoomId, Segment }
+
+// Walls stay within this distance of the origin.
+pub const extent = 9
+
+pub data Cell { x: Int, y: Int }
+
+// The unit of wall from `along` to `along + 1`.
+pub data Edge { axis: Axis, at: Int, along: Int }
+
+pub fn edges_of(segment: Segment) -> List<Edge> {
+  Segment { axis, at, from, to } = segment
+  List.filled_by(to - from, step => Edge { axis, at, along: from + step })
+}
+
+pub fn Edge.low(self) -> Cell { Edge { ..self, at: @at - 1 }.high() }
+
+pub fn Edge.high(self) -> Cell {
+  if @axis == :vertical { Cell { x: @at, y: @along } } else { Cell { x: @along, y: @at } }
+}
+
+pub fn Cell.edges(self) -> List<Edge> {
+  [
+    Edge { axis: :vertical, at: @x, along: @y },
+    Edge { axis: :vertical, at: @x + 1, along: @y },
+    Edge { axis: :horizontal, at: @y, along: @x },
+    Edge { axis: :horizontal, at: @y + 1, along: @x },
+  ]
+}
+
+// Returns the cells in order of x and then y, with a margin that's always outside.
+pub fn all_cells() -> List<Cell> {
+  var cells = List<Cell>()
+  for x in -extent - 1..=extent {
+    for y in -extent - 1..=extent { cells.push(Cell { x, y }) }
+  }
+
+  cells
+}
+
+// Returns the cells of each enclosed space, in order of their first cells.
+pub fn enclosed_spaces(edges: Set<Edge>) -> List<List<Cell>> {
+  var unseen = Set.of(all_cells()), spaces = List<List<Cell>>()
+  for first in all_cells() {
+    if not unseen.has(first) { continue }
+    _ = unseen.swap_remove(first)
+    var space: List<Cell> = [first], done = 0
+    while done < space.size {
+      for edge in space[done].edges() {
+        for cell in [edge.low(), edge.high()] {
+          if unseen.has(cell) and not edges.has(edge) {
+            _ = unseen.swap_remove(cell)
+            space.push(cell)
+          }
+        }
+      }
+
+      done += 1
+    }
+
+    spaces.push(space)
+  }
+
+  copy spaces[1..]
+}
+
+pub data Space { id: RoomId, name: Text?, cells: List<Cell> }
+
+pub data Grid { edges: Set<Edge> = Set(), rooms: List<Space> = [], next_id: Int = 1 }
+
+pub fn Grid.draw(edit self, segments: [Segment]) {
+  @edges.extend(segments.flat_map(edges_of))
+  spaces = enclosed_spaces(@edges)
+  var rooms = List<Space>()
+  for cells in spaces {
+    if @rooms.first_where(room => room.cells.has(cells[0])) is some(room)
+        and spaces.filter(part => room.cells.has(part[0])).min_by(part => -part.size) == cells {
+      rooms.push(Space { id: room.id, name: room.name, cells })
+    } else {
+      rooms.push(Space { id: @next_id, name: none, cells })
+      @next_id += 1
+    }
+  }
+
+  @rooms = rooms
+}
+
+pub fn Grid.erase(edit self, segments: [Segment]) {
+  @edges = @edges.difference(Set.of(segments.flat_map(edges_of)))
+  @rooms = enclosed_spaces(@edges).map(cells => {
+    joined = @rooms.filter(room => cells.has(room.cells[0])).sorted_by(room => -room.cells.size)
+    Space { id: joined[0].id, name: joined.filter_map(room => room.name).first(), cells }
+  })
+}
+
+pub fn Grid.owners(self) -> Map<Cell, Int> {
+  Map.of_pairs(@rooms.flat_map(room => room.cells.map(cell => (cell, room.id))))
+}

@@ -1,0 +1,130 @@
+// Runs the same edits on a plan and on squared paper, and compares all that a caller can see.
+import random
+import ../floorplan { Axis, Change, Plan, Point, Room, Segment, path }
+import ../src/samples { box }
+import ./grid { Cell, Edge, Grid, all_cells, edges_of }
+import ./plans { segments_of }
+
+test "a plan agrees with squared paper" (seed: u32) {
+  var rng = random.new(seed), plan = Plan(), grid = Grid {}
+  for step in 0..30 {
+    before = grid
+    match rng.below(10) {
+      0..=4 => {
+        segments = random_shape(edit rng)
+        grid.draw(segments)
+        expect_record(plan.draw(segments), before, grid)
+      }
+      5..=7 => {
+        segments = random_erasure(plan, edit rng)
+        grid.erase(segments)
+        expect_record(plan.erase(segments), before, grid)
+      }
+      else => for edit room in grid.rooms {
+        if rng.below(2) == 0 { continue }
+        room.name = "room {room.id} at step {step}"
+        plan.rename(room.id, room.name)
+      }
+    }
+
+    expect_same(plan, grid)
+  }
+}
+
+fn random_place(edit rng: random.Rng) -> Int { rng.below(13) - 6 }
+
+fn random_shape(edit rng: random.Rng) -> List<Segment> {
+  [x0, y0, x1, y1] = List.filled_by(4, _ => random_place(edit rng)) else panic("four were made")
+  sides = box(x0, y0, x1, y1)
+  if rng.below(2) == 0 { sides } else { sides.filter(_ => rng.below(2) == 0) }
+}
+
+fn random_erasure(plan: Plan, edit rng: random.Rng) -> List<Segment> {
+  if rng.below(3) == 0 { return random_shape(edit rng) }
+  segments_of(plan).filter(_ => rng.below(12) == 0)
+}
+
+fn expect_same(plan: Plan, grid: Grid) {
+  owners = grid.owners()
+  for wall in plan.walls() {
+    for edge in edges_of(wall.segment) {
+      expect wall.low == owners.get(edge.low()) and wall.high == owners.get(edge.high())
+    }
+  }
+
+  edges = segments_of(plan).flat_map(edges_of)
+  expect Set.of(edges) == grid.edges and edges.size == grid.edges.size
+  expect_junctions(segments_of(plan), grid.edges)
+
+  expect plan.area() == owners.size
+  expect plan.rooms().map(room => (room.id, room.name, room.area))
+    == grid.rooms.sorted_by(room => room.id).map(room => (room.id, room.name, room.cells.size))
+
+  for room in plan.rooms() { expect_outline(room, owners) }
+  for cell in all_cells() {
+    if (cell.x + 3 * cell.y) % 11 == 0 {
+      expect plan.room_at(Point(cell.x, cell.y)) == owners.get(cell)
+    }
+  }
+}
+
+// A wall passes through just the points where one edge leads straight on to another.
+fn expect_junctions(walls: [Segment], edges: Set<Edge>) {
+  for wall in walls {
+    Segment { axis, at, from, to } = wall
+    across: Axis = if axis == :vertical { :horizontal } else { :vertical }
+    for along in from..=to {
+      is_straight =
+        edges.has(Edge { axis, at, along }) and edges.has(Edge { axis, at, along: along - 1 })
+      is_met = [at - 1, at].any(start => edges.has(Edge { axis: across, at: along, along: start }))
+      expect (from < along < to) == (is_straight and not is_met)
+    }
+  }
+}
+
+// The loops have each edge that parts the room from something else once, with the room on the left.
+fn expect_outline(room: Room, owners: Map<Cell, Int>) {
+  var boundary = Set<Edge>(), traced = List<Edge>()
+  for cell, id in owners {
+    if id != room.id { continue }
+    boundary.extend(cell.edges().filter(edge => owners.get(edge.low()) != owners.get(edge.high())))
+  }
+
+  for index, corners in [room.outline] + room.holes {
+    expect Set.of(corners).size == corners.size
+    expect corners.all(corner => (corners[0].x, corners[0].y) <= (corner.x, corner.y))
+    legs = path(corners + [corners[0]])
+    var signed_area = 0
+    for at, leg in legs {
+      expect leg.axis != legs[(at + 1) % legs.size].axis
+      (a, b) = (corners[at], corners[(at + 1) % corners.size])
+      signed_area += a.x * (b.y - a.y)
+      traced.extend(edges_of(leg))
+    }
+
+    expect (signed_area > 0) == (index == 0)
+  }
+
+  expect Set.of(traced) == boundary and traced.size == boundary.size
+}
+
+// The record has one entry for each way in which cells changed hands.
+fn expect_record(changes: [Change], before: Grid, after: Grid) {
+  (old_owners, new_owners) = (before.owners(), after.owners())
+  var moves = Set<(Int?, Int?)>(), recorded = List<(Int?, Int?)>()
+  for cell in all_cells() {
+    (was, now) = (old_owners.get(cell), new_owners.get(cell))
+    if was != now { moves.add((was, now)) }
+  }
+
+  for change in changes {
+    match change {
+      :enclosed(id) => recorded.push((none, id))
+      :split(split) => for id in split.added { recorded.push((split.kept, id)) }
+      :merged(merge) => for tag in merge.absorbed { recorded.push((tag.id, merge.kept)) }
+      :opened(tag) => recorded.push((tag.id, none))
+    }
+  }
+
+  expect Set.of(recorded) == moves and recorded.size == moves.size
+}
