@@ -1,0 +1,120 @@
+// Moves a stretch of wall sideways.
+//
+// The stretch sweeps a rectangle, which passes from the rooms ahead of it to the rooms behind. It
+// stops before it touches any wall that it isn't already joined to, so the rooms stay the same
+// ones.
+import ./geometry { Coordinate, Point, Segment, max_coordinate }
+import ./network
+
+// The least gap that a push leaves ahead of the wall.
+pub type Clearance = Int where it >= 1
+
+// The stretch that moves, and which way it goes.
+pub data Sweep { wall: Segment, is_rising: Bool }
+
+// How far ahead of the wall a parallel line is. A line behind it has a negative depth.
+fn Sweep.depth(self, at: Coordinate) -> Int {
+  if @is_rising { at - @wall.at } else { @wall.at - at }
+}
+
+fn Sweep.line_at(self, depth: Int) -> Coordinate {
+  if @is_rising { @wall.at + depth } else { @wall.at - depth }
+}
+
+// The depths of another wall's nearer and farther ends, which are the same if it's parallel.
+fn Sweep.depths(self, other: Segment) -> (Int, Int) {
+  if other.axis == @wall.axis { return (@depth(other.at), @depth(other.at)) }
+  (a, b) = (@depth(other.from), @depth(other.to))
+  (min(a, b), max(a, b))
+}
+
+// The lowest and highest places that another wall reaches, measured along the moving one.
+fn Sweep.extent(self, other: Segment) -> (Coordinate, Coordinate) {
+  if other.axis == @wall.axis { (other.from, other.to) } else { (other.at, other.at) }
+}
+
+// Returns how far the wall is free to go.
+pub fn Sweep.limit(self, walls: [Segment], clearance: Clearance) -> Int {
+  rails = (@rail_length(walls, @wall.from), @rail_length(walls, @wall.to))
+  var limit = @depth(if @is_rising { max_coordinate } else { -max_coordinate })
+  for other in walls {
+    if @obstacle_depth(other, rails) is some(depth) {
+      limit = min(limit, max(depth - clearance, 0))
+    }
+  }
+
+  limit
+}
+
+// A rail is an unbroken line of wall that leads ahead from one end of the moving wall. That end
+// slides along it, past any junctions with walls on its far side.
+fn Sweep.rail_length(self, walls: [Segment], end: Coordinate) -> Int {
+  in_line = walls.filter(other => other.axis != @wall.axis and other.at == end)
+  var length = 0
+  for (near, far) in in_line.map(other => @depths(other)).sorted() {
+    if near <= length { length = max(length, far) }
+  }
+
+  length
+}
+
+// Returns the depth that the moving wall mustn't reach on account of another, if there is one.
+fn Sweep.obstacle_depth(self, other: Segment, rails: (Int, Int)) -> Int? {
+  (near, far) = @depths(other)
+  (low, high) = @extent(other)
+  if far <= 0 or high < @wall.from or low > @wall.to { return none }
+
+  // A wall that only meets the edge of the sweep is no obstacle if a rail already joins it.
+  if high == @wall.from {
+    return if near > rails.0 { near } else { none }
+  }
+
+  if low == @wall.to {
+    return if near > rails.1 { near } else { none }
+  }
+
+  // A wall that leads ahead from the middle of the stretch gets shorter, but has to survive.
+  if near > 0 { near } else { far }
+}
+
+// Returns the wall as it stands after it has traveled so far.
+pub fn Sweep.moved(self, travel: Int) -> Segment { Segment { ..@wall, at: @line_at(travel) } }
+
+// Returns the segments that there are after a push. The travel has to be within the limit.
+pub fn Sweep.apply(self, walls: [Segment], travel: Int) -> List<Segment> {
+  var gone: List<Segment> = [@wall], added: List<Segment> = [@moved(travel)]
+  for other in walls {
+    (near, far) = @depths(other)
+    (low, high) = @extent(other)
+    if far < 0 or near >= travel or high < @wall.from or low > @wall.to { continue }
+
+    if other.axis == @wall.axis {
+      // A wall that's left behind at either end stays joined, by a step.
+      if low < @wall.from { added.push(@trail(@wall.from, near, travel)) }
+      if high > @wall.to { added.push(@trail(@wall.to, near, travel)) }
+    } else if near < 0 {
+      added.push(@trail(other.at, 0, travel))  // A wall that comes from behind is stretched.
+    } else {
+      gone.push(@trail(other.at, 0, travel))  // One that leads ahead is shortened.
+    }
+  }
+
+  network.without(walls, gone) + added
+}
+
+// The track that a place on the wall leaves between two depths.
+fn Sweep.trail(self, along: Coordinate, near: Int, far: Int) -> Segment {
+  (a, b) = (@line_at(near), @line_at(far))
+  Segment { axis: @wall.axis.other(), at: along, from: min(a, b), to: max(a, b) }
+}
+
+// Takes a cell of a room after the push, and returns a cell that the same room had before it.
+pub fn Sweep.source(self, cell: Point, travel: Int) -> Point {
+  Segment { axis, at, from, to } = @wall
+  (along, across) = (cell.along(axis), cell.across(axis))
+  end = @line_at(travel)
+  if not (from <= along < to and min(at, end) <= across < max(at, end)) { return cell }
+
+  behind = if @is_rising { at - 1 } else { at }
+  if axis == :horizontal { Point(along, behind) } else { Point(behind, along) }
+}
