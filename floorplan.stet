@@ -9,6 +9,7 @@ import ./src/identity { IdSource, Part }
 import ./src/junctions { high_side, low_side }
 import ./src/network
 import ./src/outlines { trace_shapes }
+import ./src/pushing { Sweep }
 import ./src/regions { Survey }
 
 pub const max_coordinate = geometry.max_coordinate
@@ -24,6 +25,7 @@ pub type Change = identity.Change
 pub type Split = identity.Split
 pub type Merge = identity.Merge
 pub type OutOfIds = identity.OutOfIds
+pub type Clearance = pushing.Clearance
 
 // Returns the segments that join each corner to the next.
 pub fn path(corners: [Point]) -> List<Segment> fails Slanted { geometry.path(corners) }
@@ -43,6 +45,26 @@ pub data NoSuchRoom { id: RoomId }
 
 NoSuchRoom is Shown {
   fn text(self) -> Text { "the plan has no room {@id}" }
+}
+
+// A segment that was to be pushed isn't wall all the way along.
+pub data NoSuchWall { segment: Segment }
+
+NoSuchWall is Shown {
+  fn text(self) -> Text {
+    (a, b) = (@segment.start(), @segment.end())
+    "the plan has no unbroken wall from ({a.x}, {a.y}) to ({b.x}, {b.y})"
+  }
+}
+
+pub data Resize { room: RoomId, old_area: Int, new_area: Int }
+
+// What a push did.
+pub data Push {
+  segment: Segment,       // Where the wall now is.
+  distance: Int,          // How far it went, with the sign that was asked for.
+  is_stopped: Bool,       // Whether that's less than was asked for.
+  resized: List<Resize>,  // The rooms whose area changed, in order of their ids.
 }
 
 // A plan is a plain value, so keep a copy to undo an edit.
@@ -113,4 +135,52 @@ pub fn Plan.erase(edit self, segments: [Segment]) -> List<Change> {
 fn parts_within(fine: Survey, coarse: Survey) -> List<Part> {
   wholes = coarse.locate(fine.regions.map(region => region.corner))
   List.filled_by(wholes.size, at => Part { area: fine.regions[at].area, whole: wholes[at] })
+}
+
+// Moves a stretch of wall sideways, toward higher coordinates if the distance is positive. The
+// stretch may be one wall, part of one, or several in line. Walls that join it are stretched or
+// shortened, and it stops `clearance` short of anything else in its way.
+pub fn Plan.push(edit self, segment: Segment, distance: Int, clearance: Clearance = 1) -> Push
+    fails NoSuchWall {
+  if not network.without([segment], @survey.walls).is_empty() { fail NoSuchWall { segment } }
+
+  sweep = Sweep { wall: segment, is_rising: distance > 0 }
+  limit = sweep.limit(@survey.walls, clearance)
+  allowed = distance.clamp(-limit, limit)
+  (after, resized) = @swept(sweep, allowed.abs())
+  if @is_inner(segment) and after.area() != @area() { panic("an inner push changed the area") }
+
+  self = after
+  Push {
+    segment: sweep.moved(allowed.abs()),
+    distance: allowed,
+    is_stopped: allowed != distance,
+    resized,
+  }
+}
+
+// Returns the plan after a push, and the rooms whose area that changes.
+fn Plan.swept(self, sweep: Sweep, travel: Int) -> (Plan, List<Resize>) {
+  survey = Survey(network.join(sweep.apply(@survey.walls, travel)))
+  cells = survey.regions.map(region => sweep.source(region.corner, travel))
+  sources = @survey.locate(cells).map(source => source else panic("a push enclosed a new room"))
+  if sources.sorted() != List.filled_by(@tags.size, at => at) { panic("a push changed the rooms") }
+
+  var resized = List<Resize>()
+  for index, source in sources {
+    (old_area, new_area) = (@survey.regions[source].area, survey.regions[index].area)
+    if old_area != new_area {
+      resized.push(Resize { room: @tags[source].id, old_area, new_area })
+    }
+  }
+
+  resized.sort_by(resize => resize.room)
+  (Plan { survey, tags: sources.map(source => @tags[source]), ids: @ids }, resized)
+}
+
+// Whether all the wall along a segment has a room on both sides.
+fn Plan.is_inner(self, segment: Segment) -> Bool {
+  @walls().all(wall => {
+    not wall.segment.overlaps(segment) or (wall.low is not none and wall.high is not none)
+  })
 }

@@ -82,6 +82,8 @@ pub fn Sweep.moved(self, travel: Int) -> Segment { Segment { ..@wall, at: @line_
 
 // Returns the segments that there are after a push. The travel has to be within the limit.
 pub fn Sweep.apply(self, walls: [Segment], travel: Int) -> List<Segment> {
+  if travel == 0 { return copy walls }
+
   var gone: List<Segment> = [@wall], added: List<Segment> = [@moved(travel)]
   for other in walls {
     (near, far) = @depths(other)

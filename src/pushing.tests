@@ -55,3 +55,9 @@ test "a step closes up, and opens again the other way" {
   expect pushed_among(step, 2) == [vertical(6, 0, 9)]
   expect pushed_among(step, 3) == [horizontal(6, 6, 7), vertical(6, 6, 9), vertical(7, 0, 6)]
 }
+
+test "a swept cell came from the room behind the wall" {
+  expect rising.source(Point(6, 5), 3) == Point(3, 5)
+  expect rising.source(Point(7, 5), 3) == Point(7, 5)
+  expect Sweep { wall: horizontal(4, 0, 6), is_rising: false }.source(Point(0, 1), 3) == Point(0, 4)
+}

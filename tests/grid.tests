@@ -98,3 +98,58 @@ pub fn Grid.erase(edit self, segments: [Segment]) {
 pub fn Grid.owners(self) -> Map<Cell, Int> {
   Map.of_pairs(@rooms.flat_map(room => room.cells.map(cell => (cell, room.id))))
 }
+
+// The edges that meet at a place on a wall's line: two in that line, and then two across it.
+fn edges_at(axis: Axis, at: Int, along: Int) -> List<Edge> {
+  across: Axis = if axis == :vertical { :horizontal } else { :vertical }
+  [
+    Edge { axis, at, along: along - 1 },
+    Edge { axis, at, along },
+    Edge { axis: across, at: along, along: at - 1 },
+    Edge { axis: across, at: along, along: at },
+  ]
+}
+
+// Moves a stretch of wall by one square, or returns false if it would make a new contact.
+pub fn Grid.nudge(edit self, wall: Segment, direction: Int) -> Bool {
+  Segment { axis, at, from, to } = wall
+  leaving = edges_of(wall)
+  arriving = leaving.map(edge => Edge { ..edge, at: at + direction })
+  if arriving.any(edge => @edges.has(edge)) { return false }
+
+  var edges = @edges.difference(Set.of(leaving)).union(Set.of(arriving))
+  for along in from..=to {
+    here = edges_at(axis, at, along)
+    there = edges_at(axis, at + direction, along)
+    ahead = if direction > 0 { 3 } else { 2 }
+    track = here[ahead]
+    if @edges.has(track) {
+      if from < along < to and not @edges.has(there[ahead]) { return false }
+    } else if there.any(edge => @edges.has(edge)) {
+      return false
+    }
+
+    is_held = here.any(edge => @edges.has(edge) and edge != track and not leaving.has(edge))
+    if is_held { edges.add(track) } else { _ = edges.swap_remove(track) }
+  }
+
+  owners = @owners()
+  for edge in leaving {
+    (behind, swept) = if direction > 0 {
+      (edge.low(), edge.high())
+    } else {
+      (edge.high(), edge.low())
+    }
+
+    for edit room in @rooms {
+      room.cells.retain(cell => cell != swept)
+      if owners.get(behind) == room.id { room.cells.push(swept) }
+    }
+  }
+
+  // The other edits rely on this order.
+  for edit room in @rooms { room.cells.sort_by(cell => (cell.x, cell.y)) }
+  @rooms.sort_by(room => (room.cells[0].x, room.cells[0].y))
+  @edges = edges
+  true
+}

@@ -1,15 +1,15 @@
 // Runs the same edits on a plan and on squared paper, and compares all that a caller can see.
 import random
-import ../floorplan { Axis, Change, Plan, Point, Room, Segment, path }
+import ../floorplan { Axis, Change, Plan, Point, Resize, Room, Segment, path }
 import ../src/samples { box }
-import ./grid { Cell, Edge, Grid, all_cells, edges_of }
+import ./grid { Cell, Edge, Grid, all_cells, edges_of, enclosed_spaces, extent }
 import ./plans { segments_of }
 
 test "a plan agrees with squared paper" (seed: u32) {
   var rng = random.new(seed), plan = Plan(), grid = Grid {}
-  for step in 0..30 {
+  for step in 0..60 {
     before = grid
-    match rng.below(10) {
+    match rng.below(20) {
       0..=4 => {
         segments = random_shape(edit rng)
         grid.draw(segments)
@@ -19,6 +19,9 @@ test "a plan agrees with squared paper" (seed: u32) {
         segments = random_erasure(plan, edit rng)
         grid.erase(segments)
         expect_record(plan.erase(segments), before, grid)
+      }
+      8..=17 => if random_stretch(plan, edit rng) is some(wall) {
+        push_both(edit plan, edit grid, wall, rng.below(2 * extent + 1) - extent - wall.at)
       }
       else => for edit room in grid.rooms {
         if rng.below(2) == 0 { continue }
@@ -42,6 +45,48 @@ fn random_shape(edit rng: random.Rng) -> List<Segment> {
 fn random_erasure(plan: Plan, edit rng: random.Rng) -> List<Segment> {
   if rng.below(3) == 0 { return random_shape(edit rng) }
   segments_of(plan).filter(_ => rng.below(12) == 0)
+}
+
+// Picks a wall, and sometimes lengthens or shortens the stretch along its line.
+fn random_stretch(plan: Plan, edit rng: random.Rng) -> Segment? {
+  walls = segments_of(plan)
+  var stretch = try rng.choice(walls)
+  for wall in walls {
+    if wall.is_in_line_with(stretch) and wall.from == stretch.to and rng.below(3) > 0 {
+      stretch = Segment { ..stretch, to: wall.to }
+    }
+  }
+
+  if rng.below(5) > 0 { return stretch }
+  from = stretch.from + rng.below(stretch.length())
+  Segment { ..stretch, from, to: from + 1 + rng.below(stretch.to - from) }
+}
+
+fn push_both(edit plan: Plan, edit grid: Grid, wall: Segment, distance: Int) {
+  before = grid
+  var moved = wall
+  while moved.at != wall.at + distance and grid.nudge(moved, distance.sign()) {
+    moved = Segment { ..moved, at: moved.at + distance.sign() }
+  }
+
+  push = plan.push(wall, distance)
+  expect push.segment == moved and push.distance == moved.at - wall.at
+  expect push.is_stopped == (push.distance != distance)
+
+  // These two are the harms, whatever the rules for a push may be.
+  expect enclosed_spaces(grid.edges).size == before.rooms.size
+  owners = before.owners()
+  if edges_of(wall).all(edge => owners.has(edge.low()) and owners.has(edge.high())) {
+    expect plan.area() == owners.size
+  }
+
+  var resized = List<Resize>()
+  for room in before.rooms.sorted_by(room => room.id) {
+    (old_area, new_area) = (room.cells.size, grid.owners().count((_, id) => id == room.id))
+    if old_area != new_area { resized.push(Resize { room: room.id, old_area, new_area }) }
+  }
+
+  expect push.resized == resized
 }
 
 fn expect_same(plan: Plan, grid: Grid) {
