@@ -5,6 +5,9 @@ pub const max_coordinate = 1_000_000_000
 
 pub type Coordinate = Int where -max_coordinate <= it <= max_coordinate
 
+// How far a pointer may be from what it's meant to touch.
+pub type Snap = Int where 0 <= it <= 2 * max_coordinate
+
 pub data Point { x: Coordinate, y: Coordinate }
 
 pub fn Point.new(x: Coordinate, y: Coordinate) -> Point { Point { x, y } }
@@ -26,6 +29,10 @@ pub fn Point.along(self, axis: Axis) -> Coordinate {
 // The coordinate that stays the same along a line on this axis.
 pub fn Point.across(self, axis: Axis) -> Coordinate { @along(axis.other()) }
 
+pub fn Point.on_line(axis: Axis, at: Coordinate, along: Coordinate) -> Point {
+  if axis == :horizontal { Point(along, at) } else { Point(at, along) }
+}
+
 // A horizontal segment lies on the line y = at, and runs from x = from to x = to. A vertical one
 // swaps x and y.
 pub data Segment { axis: Axis, at: Coordinate, from: Coordinate, to: Coordinate } where from < to
@@ -35,15 +42,11 @@ pub fn Segment.on_line(axis: Axis, at: Coordinate, a: Coordinate, b: Coordinate)
   if a == b { none } else { Segment { axis, at, from: min(a, b), to: max(a, b) } }
 }
 
-pub fn Segment.start(self) -> Point { @point_at(@from) }
+pub fn Segment.start(self) -> Point { Point.on_line(@axis, @at, @from) }
 
-pub fn Segment.end(self) -> Point { @point_at(@to) }
+pub fn Segment.end(self) -> Point { Point.on_line(@axis, @at, @to) }
 
 pub fn Segment.length(self) -> Int { @to - @from }
-
-fn Segment.point_at(self, along: Coordinate) -> Point {
-  if @axis == :horizontal { Point(along, @at) } else { Point(@at, along) }
-}
 
 pub fn Segment.is_in_line_with(self, other: Segment) -> Bool {
   @axis == other.axis and @at == other.at

@@ -117,6 +117,5 @@ pub fn Sweep.source(self, cell: Point, travel: Int) -> Point {
   end = @line_at(travel)
   if not (from <= along < to and min(at, end) <= across < max(at, end)) { return cell }
 
-  behind = if @is_rising { at - 1 } else { at }
-  if axis == :horizontal { Point(along, behind) } else { Point(behind, along) }
+  Point.on_line(axis, if @is_rising { at - 1 } else { at }, along)
 }
