@@ -1,0 +1,84 @@
+// Finds the walls that a pointer means.
+import ./geometry { Point, Segment, Snap }
+import ./straighten { nearest }
+
+// Returns the index of the wall that's closest to where a drag began, if one is near enough. At a
+// junction, it's the one that the drag would move farthest.
+pub fn grabbed(walls: [Segment], press: Point, release: Point, snap: Snap) -> Size? {
+  index = try walls.find_min_by(wall => (gap(wall, press), -drag(wall, press, release).abs()))
+  if gap(walls[index], press) <= snap { index } else { none }
+}
+
+fn gap(wall: Segment, point: Point) -> Int {
+  along = point.along(wall.axis)
+  (point.across(wall.axis) - wall.at).abs() + (along - along.clamp(wall.from, wall.to)).abs()
+}
+
+fn drag(wall: Segment, press: Point, release: Point) -> Int {
+  release.across(wall.axis) - press.across(wall.axis)
+}
+
+// Returns how far a drag asks a wall to go. It lines up with a nearby wall at either of its ends,
+// since a hand could hardly close a step exactly.
+pub fn push_distance(
+  wall: Segment,
+  walls: [Segment],
+  press: Point,
+  release: Point,
+  snap: Snap,
+) -> Int {
+  distance = drag(wall, press, release)
+  if distance == 0 { return 0 }
+
+  neighbors = walls.filter(other => {
+    other.axis == wall.axis and (other.to == wall.from or other.from == wall.to)
+  })
+
+  target = nearest(neighbors.map(other => other.at), wall.at + distance, snap) else return distance
+  target - wall.at
+}
+
+// Whether an eraser that follows the points comes within `snap` of the wall. The wall's ends don't
+// count, or rubbing out one wall would take all those that join it.
+pub fn is_rubbed(wall: Segment, points: [Point], snap: Snap) -> Bool {
+  margin = min(snap, wall.length() / 3)
+
+  // These are in half units, so that even with no margin the target stops short of the ends.
+  target = Target {
+    low: Spot { along: 2 * (wall.from + margin) + 1, across: 2 * (wall.at - snap) },
+    high: Spot { along: 2 * (wall.to - margin) - 1, across: 2 * (wall.at + snap) },
+  }
+
+  for index, point in points {
+    if target.is_hit(spot(points[max(index - 1, 0)], wall), spot(point, wall)) { return true }
+  }
+
+  false
+}
+
+data Spot { along: Int, across: Int }
+
+fn spot(point: Point, wall: Segment) -> Spot {
+  Spot { along: 2 * point.along(wall.axis), across: 2 * point.across(wall.axis) }
+}
+
+// A rectangle, by its lowest and highest corners.
+data Target { low: Spot, high: Spot }
+
+// Whether the straight move from a to b touches the rectangle.
+fn Target.is_hit(self, a: Spot, b: Spot) -> Bool {
+  if max(a.along, b.along) < @low.along or min(a.along, b.along) > @high.along { return false }
+  if max(a.across, b.across) < @low.across or min(a.across, b.across) > @high.across {
+    return false
+  }
+
+  corners = [@low, Spot { ..@low, along: @high.along }, @high, Spot { ..@high, along: @low.along }]
+  turns = corners.map(corner => turn(a, b, corner))
+  turns.any(amount => amount <= 0) and turns.any(amount => amount >= 0)
+}
+
+// The sign of this says which side of the line from a to b the third spot is on.
+fn turn(a: Spot, b: Spot, c: Spot) -> i128 {
+  i128(b.along - a.along) * i128(c.across - a.across)
+    - i128(b.across - a.across) * i128(c.along - a.along)
+}

@@ -1,0 +1,42 @@
+import ./geometry { max_coordinate }
+import ./samples { horizontal, points, vertical }
+
+const corner = [horizontal(0, 0, 60), vertical(0, 0, 60)]
+
+test "a drag grabs the closest wall, if it's near enough" {
+  expect grabbed(corner, Point(4, 3), Point(50, 3), 4) == 0
+  expect grabbed(corner, Point(-4, 30), Point(50, 30), 4) == 1
+  expect grabbed(corner, Point(-5, 30), Point(50, 30), 4) is none
+  expect grabbed([], Point(0, 0), Point(9, 0), 4) is none
+}
+
+test "at a junction, the direction of the drag decides" {
+  expect grabbed(corner, Point(0, 0), Point(2, 9), 4) == 0
+  expect grabbed(corner, Point(0, 0), Point(9, 2), 4) == 1
+}
+
+test "a dragged wall lines up with its neighbor, but a click doesn't move it" {
+  walls = [vertical(0, 0, 30), vertical(3, 30, 60), vertical(20, 40, 60)]
+  distances = [0, 1, 7, 8, 19].map(x => push_distance(walls[0], walls, Point(0, 9), Point(x, 9), 4))
+  expect distances == [0, 3, 3, 8, 19]
+}
+
+test "an eraser takes a wall that it taps or crosses between samples" {
+  wall = vertical(0, 0, 60)
+  expect is_rubbed(wall, points([(4, 30)]), 4) and not is_rubbed(wall, points([(5, 30)]), 4)
+  expect is_rubbed(wall, points([(-50, -20), (50, 80)]), 0)
+  expect not is_rubbed(wall, points([(-50, 30), (50, 130)]), 4)
+  expect not is_rubbed(wall, [], 4)
+}
+
+test "an eraser that passes the end of a wall leaves it" {
+  expect not is_rubbed(vertical(0, 0, 60), points([(-50, 4), (50, 4)]), 4)
+  expect not is_rubbed(vertical(0, 0, 1), points([(-50, 0), (50, 0)]), 0)
+  expect is_rubbed(vertical(0, 0, 1), points([(-1, 0), (1, 1)]), 0)
+}
+
+test "a swipe across the whole grid is exact" {
+  far = max_coordinate
+  swipe = points([(-far, -far), (far, far)])
+  expect is_rubbed(vertical(7, 6, 8), swipe, 0) and not is_rubbed(vertical(7, 7, 9), swipe, 0)
+}
