@@ -4,17 +4,22 @@
 
 pub module
 
+part strokes
+
 import ./src/geometry
 import ./src/identity { IdSource, Part }
 import ./src/junctions { high_side, low_side }
 import ./src/network
 import ./src/outlines { trace_shapes }
+import ./src/picking
 import ./src/pushing { Sweep }
 import ./src/regions { Survey }
+import ./src/straighten { straighten }
 
 pub const max_coordinate = geometry.max_coordinate
 
 pub type Coordinate = geometry.Coordinate
+pub type Snap = geometry.Snap
 pub type Point = geometry.Point
 pub type Axis = geometry.Axis
 pub type Segment = geometry.Segment
@@ -36,6 +41,9 @@ pub fn rectangle(a: Point, b: Point) -> List<Segment> { geometry.rectangle(a, b)
 // A wall runs from one junction or free end to the next. `low` is the room on the side with lower
 // coordinates, `high` is the room on the other, and none is the outside.
 pub data Wall { segment: Segment, low: RoomId?, high: RoomId? }
+
+// Whether the low side and the high side face the outside.
+fn Wall.exposure(self) -> (Bool, Bool) { (@low is none, @high is none) }
 
 // With y upward, the outline runs counterclockwise and the holes clockwise. Each lists its corners
 // once, from the one with the lowest x and then the lowest y. The area leaves out the holes.
@@ -143,7 +151,10 @@ fn parts_within(fine: Survey, coarse: Survey) -> List<Part> {
 pub fn Plan.push(edit self, segment: Segment, distance: Int, clearance: Clearance = 1) -> Push
     fails NoSuchWall {
   if not network.without([segment], @survey.walls).is_empty() { fail NoSuchWall { segment } }
+  @push_wall(segment, distance, clearance)
+}
 
+fn Plan.push_wall(edit self, segment: Segment, distance: Int, clearance: Clearance) -> Push {
   sweep = Sweep { wall: segment, is_rising: distance > 0 }
   limit = sweep.limit(@survey.walls, clearance)
   allowed = distance.clamp(-limit, limit)
@@ -180,7 +191,5 @@ fn Plan.swept(self, sweep: Sweep, travel: Int) -> (Plan, List<Resize>) {
 
 // Whether all the wall along a segment has a room on both sides.
 fn Plan.is_inner(self, segment: Segment) -> Bool {
-  @walls().all(wall => {
-    not wall.segment.overlaps(segment) or (wall.low is not none and wall.high is not none)
-  })
+  @walls().all(wall => not wall.segment.overlaps(segment) or wall.exposure() == (false, false))
 }

@@ -1,0 +1,57 @@
+// Edits a plan by pointer strokes, which are turned into the exact edits in floorplan.stet.
+part of floorplan
+
+pub type Tool =
+  | draw       // Draws walls along the stroke, straightened.
+  | push       // Drags the wall where the stroke begins, as far as the junctions on either side.
+  | push_line  // Drags that wall together with those that carry on its line.
+  | erase      // Erases each wall that the stroke touches, from junction to junction.
+
+// The places that a pointer passed, from press to release, in the plan's units.
+pub data Stroke { tool: Tool, points: List<Point> }
+
+pub data Options { snap: Snap = 0, clearance: Clearance = 1 }
+
+pub type Outcome =
+  | missed  // The stroke found no wall, or was too short to draw one.
+  | drew(List<Change>)
+  | pushed(Push)
+  | erased(List<Change>)
+
+// Applies a whole stroke. To preview one that's under way, apply it so far to a copy of the plan.
+pub fn Plan.apply(edit self, stroke: Stroke, options: Options = Options {}) -> Outcome
+    fails OutOfIds {
+  match stroke.tool {
+    :draw => {
+      segments = straighten(stroke.points, @survey.walls, options.snap)
+      if segments.is_empty() { :missed } else { :drew(@draw(segments)) }
+    }
+    :push | :push_line => @drag(stroke, options)
+    :erase => {
+      rubbed = @survey.walls.filter(wall => picking.is_rubbed(wall, stroke.points, options.snap))
+      if rubbed.is_empty() { :missed } else { :erased(@erase(rubbed)) }
+    }
+  }
+}
+
+fn Plan.drag(edit self, stroke: Stroke, options: Options) -> Outcome {
+  press = stroke.points.first() else return :missed
+  release = stroke.points[stroke.points.size - 1]
+  index = picking.grabbed(@survey.walls, press, release, options.snap) else return :missed
+  segment = if stroke.tool == :push_line { @line_through(index) } else { @survey.walls[index] }
+  distance = picking.push_distance(segment, @survey.walls, press, release, options.snap)
+  :pushed(@push_wall(segment, distance, options.clearance))
+}
+
+// Returns the unbroken line that a wall is part of. It ends where the outside begins or ends on
+// either side, so that dragging an inner wall never takes an outer one along.
+fn Plan.line_through(self, index: Size) -> Segment {
+  walls = @walls()
+  grabbed = walls[index]
+  alike = walls.filter(wall => {
+    wall.segment.is_in_line_with(grabbed.segment) and wall.exposure() == grabbed.exposure()
+  })
+
+  lines = network.join(alike.map(wall => wall.segment))
+  lines.first_where(line => line.overlaps(grabbed.segment)) else panic("a wall is in its own line")
+}
