@@ -4,8 +4,9 @@
 
 pub module
 
-part strokes
+part sketches, strokes
 
+import json { Json }
 import ./src/geometry
 import ./src/identity { IdSource, Part }
 import ./src/junctions { high_side, low_side }
@@ -78,6 +79,8 @@ pub data Push {
 // A plan is a plain value, so keep a copy to undo an edit.
 pub type Plan { survey: Survey, tags: List<Tag>, ids: IdSource }
   where tags.size == survey.regions.size
+
+pub Plan is Equal
 
 // Returns a plan with no walls.
 pub fn Plan.new() -> Plan { Plan { survey: Survey([]), tags: [], ids: IdSource {} } }

@@ -46,8 +46,12 @@ pub data IdSource { next: RoomId = 1 }
 
 pub fn IdSource.fresh(edit self) -> RoomId fails OutOfIds {
   id = @next
-  @next = id.checked_add(1) else fail OutOfIds {}
+  @skip_past(id)
   id
+}
+
+pub fn IdSource.skip_past(edit self, id: RoomId) fails OutOfIds {
+  @next = max(@next, id.checked_add(1) else fail OutOfIds {})
 }
 
 // Returns a tag for each part of the divided rooms.

@@ -23,6 +23,8 @@ type Exits = [Side?; 4]
 
 pub type Junctions { pub readonly steps: List<Step>, exits: Map<Point, Exits> }
 
+pub Junctions is Equal
+
 // The walls have to meet only at junctions.
 pub fn Junctions.new(walls: [Segment]) -> Junctions {
   steps = walls.flat_map(steps_along)

@@ -17,6 +17,8 @@ pub type Survey {
   pub readonly faced: List<Size?>,     // The region that each side faces, or none for the outside.
 }
 
+pub Survey is Equal
+
 // The walls have to be as `network.join` returns them.
 pub fn Survey.new(take walls: List<Segment>) -> Survey {
   junctions = Junctions(walls)

@@ -31,6 +31,7 @@ test "a plan agrees with squared paper" (seed: u32) {
     }
 
     expect_same(plan, grid)
+    expect Plan.load(plan.sketch()) == plan
   }
 }
 

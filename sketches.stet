@@ -1,0 +1,55 @@
+// Passes a whole plan in or out as plain data.
+part of floorplan
+
+// Gives a name or an id to the room at a point, as `Plan.room_at` finds it.
+pub data Label { at: Point, name: Text? = none, id: RoomId? = none }
+
+// The walls may cross and overlap, and a room needn't have a label. New rooms get ids from
+// `next_id` on, or from past the labels' highest if that's higher.
+pub data Sketch { walls: List<Segment>, labels: List<Label> = [], next_id: RoomId = 1 }
+
+pub Sketch is Json
+
+// Carrying on after any of these would lose a name, or give two rooms one id.
+pub type BadLabel = outside(Point) | second_in_room(Point) | repeated_id(RoomId)
+
+BadLabel is Shown {
+  fn text(self) -> Text {
+    match self {
+      :outside(at) => "the label at ({at.x}, {at.y}) isn't in a room"
+      :second_in_room(at) => "the label at ({at.x}, {at.y}) is in a room that already has one"
+      :repeated_id(id) => "two labels have the id {id}"
+    }
+  }
+}
+
+pub fn Plan.load(sketch: Sketch) -> Plan fails BadLabel | OutOfIds {
+  survey = Survey(network.join(sketch.walls))
+  var ids = IdSource { next: sketch.next_id }, used = Set<RoomId>()
+  var labels: List<Label?> = List.filled(survey.regions.size, none)
+  for index, found in survey.locate(sketch.labels.map(label => label.at)) {
+    label = sketch.labels[index]
+    region = found else fail BadLabel.outside(label.at)
+    if labels[region] is not none { fail BadLabel.second_in_room(label.at) }
+    labels[region] = label
+
+    id = label.id else continue
+    if used.has(id) { fail BadLabel.repeated_id(id) }
+    used.add(id)
+    ids.skip_past(id)
+  }
+
+  tags = labels.map(label => Tag { id: label?.id else ids.fresh(), name: label?.name })
+  Plan { survey, tags, ids }
+}
+
+// Returns a sketch that loads as this same plan.
+pub fn Plan.sketch(self) -> Sketch {
+  labels = List.filled_by(@tags.size, index => Label {
+    at: @survey.regions[index].corner,
+    name: @tags[index].name,
+    id: @tags[index].id,
+  })
+
+  Sketch { walls: @survey.walls, labels, next_id: @ids.next }
+}
