@@ -1,0 +1,75 @@
+// Edits plans that are far larger than any building's, checks the answers and prints the times.
+import floorplan { Options, Plan, Point, Segment, Sketch, Stroke, Tool, rectangle }
+
+const side = 100  // Each plan has this many rooms squared.
+const options = Options { snap: 2 }
+
+fn main() {
+  edit_grid()
+  load_islands()
+  load_rings()
+}
+
+fn edit_grid() {
+  size = 100 * side
+  var walls = List<Segment>()
+  for line in 0..=side {
+    walls.push(Segment { axis: :horizontal, at: 100 * line, from: 0, to: size })
+    walls.push(Segment { axis: :vertical, at: 100 * line, from: 0, to: size })
+  }
+
+  var plan = timed("load a grid", () => Plan.load(Sketch { walls }))
+  check(timed("list its rooms", () => plan.rooms()).size == side * side)
+
+  apply(edit plan, :push, [Point(100, 50), Point(size, 50)])
+  apply(edit plan, :push_line, [Point(300, 50), Point(340, 50)])
+  check(plan.area() == size * size and plan.rooms().size == side * side)
+
+  // These strokes have a sample at every unit.
+  along_row = List.filled_by(size + 1, x => Point(x, 250 + x % 2))
+  apply(edit plan, :draw, along_row)
+  check(plan.rooms().size == side * side + side)
+  apply(edit plan, :erase, along_row)
+  check(plan.area() == size * size and plan.rooms().size == side * side)
+}
+
+// No two of these rooms touch, and they all stand in one more.
+fn load_islands() {
+  var walls = rectangle(Point(-1, -1), Point(10 * side, 10 * side))
+  for index in 0..side * side {
+    (x, y) = (index % side * 10, index / side * 10)
+    walls.extend(rectangle(Point(x, y), Point(x + 5, y + 5)))
+  }
+
+  plan = timed("load islands", () => Plan.load(Sketch { walls }))
+  check(plan.rooms()[0].holes.size == side * side)
+}
+
+// Each of these rooms is inside the next. It's the slowest shape, since each wall spans the most
+// others.
+fn load_rings() {
+  count = side * side
+  var walls = List<Segment>()
+  for radius in 1..=count {
+    walls.extend(rectangle(Point(-radius, -radius), Point(radius, radius)))
+  }
+
+  plan = timed("load rings", () => Plan.load(Sketch { walls }))
+  check(plan.rooms().size == count and plan.area() == 4 * count * count)
+}
+
+fn apply(edit plan: Plan, tool: Tool, take points: List<Point>) {
+  stroke = Stroke { tool, points }
+  check(timed(tool.name, () => plan.apply(stroke, options)) != :missed)
+}
+
+fn timed<T, E>(title: Str, work: fn() -> T fails E) -> T fails E {
+  start = Clock.monotonic()
+  answer = work()
+  Console.print("{title}: {(Clock.monotonic() - start).ms()} ms")
+  answer
+}
+
+fn check(is_right: Bool) {
+  if not is_right { panic("a large plan came out wrong") }
+}
