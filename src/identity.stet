@@ -22,10 +22,46 @@ pub type Change =
 // regions parts of the new ones.
 pub data Part { area: Int, whole: Size? }
 
+// Whether part a is larger than part b, or is as large and no later.
+spec fn ranks_first(parts: [Part], a: Int, b: Int) -> Bool {
+  0 <= a < parts.size
+    and 0 <= b < parts.size
+    and (parts[a].area > parts[b].area or (parts[a].area == parts[b].area and a <= b))
+}
+
+// Whether a part ranks first among those of its whole.
+pub spec fn is_heir(parts: [Part], index: Int) -> Bool {
+  0 <= index < parts.size and parts[index].whole is not none and every other, part in parts {
+    if part.whole == parts[index].whole { ranks_first(parts, index, other) }
+  }
+}
+
 // Returns the index of each whole's largest part, or of the first among equals.
 fn largest_parts(parts: [Part], whole_count: Size) -> List<Size?> {
+  claim result.size == whole_count
+  claim every whole, best in result {
+    if best is some(index) { index < parts.size and parts[index].whole == whole }
+  }
+
+  claim every index, part in parts {
+    if part.whole is some(whole) {
+      whole < whole_count and result[whole] is some(best) and ranks_first(parts, best, index)
+    }
+  }
+
   var largest: List<Size?> = List.filled(whole_count, none)
   for index, part in parts {
+    invariant largest.size == whole_count
+    invariant every whole, best in largest {
+      if best is some(at) { at < index and parts[at].whole == whole }
+    }
+
+    invariant every at in 0..index {
+      if parts[at].whole is some(whole) {
+        whole < whole_count and largest[whole] is some(best) and ranks_first(parts, best, at)
+      }
+    }
+
     whole = part.whole else continue
     if largest[whole] is some(best) and parts[best].area >= part.area { continue }
     largest[whole] = index
@@ -54,11 +90,50 @@ pub fn IdSource.skip_past(edit self, id: RoomId) fails OutOfIds {
   @next = max(@next, id.checked_add(1) else fail OutOfIds {})
 }
 
+// Whether no two tags have the same id, and none has an id that's still to be handed out.
+pub spec fn are_distinct(tags: [Tag], next_id: Int) -> Bool {
+  every a, tag in tags {
+    tag.id < next_id and every b in 0..a { tags[b].id != tag.id }
+  }
+}
+
 // Returns a tag for each part of the divided rooms.
 pub fn divide(rooms: [Tag], parts: [Part], edit ids: IdSource) -> List<Tag> fails OutOfIds {
+  claim if (old ids).next + parts.size < Int.max_value() { succeeds }
+  claim ids.next >= (old ids).next
+  claim if succeeds { result.size == parts.size }
+
+  // The largest part of a room keeps its tag, and any other gets no name and an unused id.
+  claim if succeeds {
+    every index, part in parts {
+      if part.whole is some(room) and is_heir(parts, index) {
+        room < rooms.size and result[index] == rooms[room]
+      } else {
+        result[index].name is none and (old ids).next <= result[index].id < ids.next
+      }
+    }
+  }
+
+  claim if succeeds and are_distinct(rooms, (old ids).next) { are_distinct(result, ids.next) }
+
   largest = largest_parts(parts, rooms.size)
+  prove every index, part in parts {
+    is_heir(parts, index) == (part.whole is some(room) and largest[room] == index)
+  }
+
   var tags = List<Tag>()
   for index, part in parts {
+    invariant tags.size == index and (old ids).next <= ids.next <= (old ids).next + index
+    invariant every at in 0..index {
+      if parts[at].whole is some(room) and largest[room] == at {
+        tags[at] == rooms[room]
+      } else {
+        tags[at].name is none and (old ids).next <= tags[at].id < ids.next
+      }
+    }
+
+    invariant if are_distinct(rooms, (old ids).next) { are_distinct(tags, ids.next) }
+
     if part.whole is some(room) and largest[room] == index {
       tags.push(rooms[room])
     } else {
@@ -86,6 +161,23 @@ pub fn division_record(rooms: [Tag], parts: [Part], tags: [Tag]) -> List<Change>
 // Returns a tag for each region that the rooms were joined into. Each room is one of the parts.
 pub fn unite(rooms: [Tag], parts: [Part], region_count: Size) -> List<Tag> {
   require rooms.size == parts.size
+  claim result.size == region_count
+
+  // The largest of the joined rooms keeps its id, and its name if it has one.
+  claim every index, part in parts {
+    if part.whole is some(region) and is_heir(parts, index) {
+      region < region_count
+        and result[region].id == rooms[index].id
+        and (rooms[index].name is none or result[region].name == rooms[index].name)
+    }
+  }
+
+  // A named room is never joined into a nameless one.
+  claim every index, part in parts {
+    if part.whole is some(region) and rooms[index].name is not none {
+      result[region].name is not none
+    }
+  }
 
   named_parts = List.filled_by(parts.size, at => Part {
     area: parts[at].area,

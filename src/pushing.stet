@@ -35,6 +35,23 @@ fn Sweep.extent(self, other: Segment) -> (Coordinate, Coordinate) {
 
 // Returns how far the wall is free to go.
 pub fn Sweep.limit(self, walls: [Segment], clearance: Clearance) -> Int {
+  claim result >= 0 and -max_coordinate <= @position_after(result) <= max_coordinate
+
+  // It never comes within the clearance of a wall that it faces, or of a wall's end that's ahead.
+  claim every other in walls {
+    if @faces(other) { @keeps_clear(result, other.at, clearance) }
+  }
+
+  claim every other in walls {
+    if other.axis != @wall.axis and @wall.from < other.at < @wall.to {
+      @keeps_clear(result, other.from, clearance) and @keeps_clear(result, other.to, clearance)
+    }
+  }
+
+  // It's only stopped by the edge of the grid, or by a wall that's within the clearance.
+  claim @position_after(result).abs() == max_coordinate
+    or any other in walls { @obstructs(other, result + clearance) }
+
   rails = (@rail_length(walls, @wall.from), @rail_length(walls, @wall.to))
   var limit = @depth(if @is_rising { max_coordinate } else { -max_coordinate })
   for other in walls {
@@ -46,9 +63,45 @@ pub fn Sweep.limit(self, walls: [Segment], clearance: Clearance) -> Int {
   limit
 }
 
+spec fn Sweep.position_after(self, travel: Int) -> Int {
+  if @is_rising { @wall.at + travel } else { @wall.at - travel }
+}
+
+spec fn Sweep.faces(self, other: Segment) -> Bool {
+  other.axis == @wall.axis and other.from < @wall.to and @wall.from < other.to
+}
+
+// Whether the wall stays put, or the line wasn't ahead of it, or it's still well ahead.
+spec fn Sweep.keeps_clear(self, travel: Int, line: Int, clearance: Int) -> Bool {
+  end = @position_after(travel)
+  travel == 0
+    or if @is_rising {
+      line <= @wall.at or end + clearance <= line
+    } else {
+      line >= @wall.at or end - clearance >= line
+    }
+}
+
+// Whether a wall has an end or a face in the strip ahead, no farther off than the travel.
+spec fn Sweep.obstructs(self, other: Segment, travel: Int) -> Bool {
+  if other.axis == @wall.axis {
+    other.from <= @wall.to and @wall.from <= other.to and @reaches(other.at, travel)
+  } else {
+    @wall.from <= other.at <= @wall.to
+      and (@reaches(other.from, travel) or @reaches(other.to, travel))
+  }
+}
+
+spec fn Sweep.reaches(self, line: Int, travel: Int) -> Bool {
+  end = @position_after(travel)
+  if @is_rising { @wall.at < line <= end } else { end <= line < @wall.at }
+}
+
 // A rail is an unbroken line of wall that leads ahead from one end of the moving wall. That end
 // slides along it, past any junctions with walls on its far side.
 fn Sweep.rail_length(self, walls: [Segment], end: Coordinate) -> Int {
+  claim result >= 0
+
   in_line = walls.filter(other => other.axis != @wall.axis and other.at == end)
   var length = 0
   for (near, far) in in_line.map(other => @depths(other)).sorted() {
