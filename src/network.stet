@@ -4,9 +4,65 @@
 // So an edit can add and remove segments freely, and leave the tidying to this module.
 import ./geometry { Axis, Segment }
 
+// No two walls overlap, and where two touch at a right angle, both of them end.
+pub spec fn meet_only_at_junctions(walls: [Segment]) -> Bool {
+  are_apart(walls) and every a in walls {
+    every b in walls { a.axis == b.axis or not meets_middle(a, b) }
+  }
+}
+
+spec fn are_apart(walls: [Segment]) -> Bool {
+  every index, a in walls {
+    every b in walls[..index] {
+      a.axis != b.axis or a.at != b.at or a.to <= b.from or b.to <= a.from
+    }
+  }
+}
+
+// Whether a wall on the other axis touches this one anywhere but at its ends.
+spec fn meets_middle(wall: Segment, crosser: Segment) -> Bool {
+  crosser.from <= wall.at <= crosser.to and wall.from < crosser.at < wall.to
+}
+
+// One unit of a grid line, from `along` to `along + 1`.
+pub data Unit { axis: Axis, at: Int, along: Int }
+
+spec fn has_unit(segment: Segment, unit: Unit) -> Bool {
+  segment.axis == unit.axis and segment.at == unit.at and segment.from <= unit.along < segment.to
+}
+
+pub spec fn covers(segments: [Segment], unit: Unit) -> Bool {
+  any segment in segments { has_unit(segment, unit) }
+}
+
+spec fn is_within(part: Segment, whole: Segment) -> Bool {
+  part.axis == whole.axis
+    and part.at == whole.at
+    and whole.from <= part.from
+    and part.to <= whole.to
+}
+
+// Whether the runs are all on the axis, in order, with gaps between those on one line.
+spec fn are_runs(runs: [Segment], axis: Axis) -> Bool {
+  every index, run in runs {
+    run.axis == axis and every earlier in runs[..index] {
+      earlier.at < run.at or (earlier.at == run.at and earlier.to < run.from)
+    }
+  }
+}
+
+spec fn is_in_order(runs: [Segment]) -> Bool {
+  every index, run in runs {
+    every earlier in runs[..index] { earlier.at <= run.at }
+  }
+}
+
 // Returns the walls that cover the same ground as the segments. Each runs from one junction or free
 // end to the next. The horizontal ones come first, and each kind is in order of `at`, then `from`.
 pub fn join(segments: [Segment]) -> List<Segment> {
+  claim meet_only_at_junctions(result)
+  claim every unit: Unit { covers(result, unit) == covers(segments, unit) }
+
   rows = straight_runs(segments, :horizontal)
   columns = straight_runs(segments, :vertical)
   cut_runs(rows, columns) + cut_runs(columns, rows)
@@ -14,11 +70,25 @@ pub fn join(segments: [Segment]) -> List<Segment> {
 
 // Merges the segments on one axis wherever they overlap or touch end to end.
 fn straight_runs(segments: [Segment], axis: Axis) -> List<Segment> {
+  claim are_runs(result, axis)
+  claim every unit: Unit {
+    covers(result, unit) == (unit.axis == axis and covers(segments, unit))
+  }
+
   var sorted = segments.filter(segment => segment.axis == axis)
   sorted.sort_by(segment => (segment.at, segment.from))
 
   var runs = List<Segment>()
-  for segment in sorted {
+  for index, segment in sorted {
+    invariant are_runs(runs, axis)
+    invariant if runs.last() is some(last) {
+      every later in sorted[index..] {
+        last.at < later.at or (last.at == later.at and last.from <= later.from)
+      }
+    }
+
+    invariant every unit: Unit { covers(runs, unit) == covers(sorted[..index], unit) }
+
     if runs.last() is some(last) and last.at == segment.at and segment.from <= last.to {
       runs[runs.size - 1] = Segment { ..last, to: max(last.to, segment.to) }
     } else {
@@ -31,14 +101,60 @@ fn straight_runs(segments: [Segment], axis: Axis) -> List<Segment> {
 
 // Cuts each run wherever one of the crossers, which are in order of `at`, touches it.
 fn cut_runs(runs: [Segment], crossers: [Segment]) -> List<Segment> {
+  proved require are_apart(runs), is_in_order(crossers)
+  claim are_apart(result)
+  claim every wall in result {
+    any run in runs { is_within(wall, run) }
+  }
+
+  claim every wall in result {
+    every crosser in crossers { not meets_middle(wall, crosser) }
+  }
+
+  claim every unit: Unit { covers(result, unit) == covers(runs, unit) }
+
   var walls = List<Segment>()
-  for run in runs { walls.append(cut_run(run, crossers)) }
+  for index, run in runs {
+    invariant are_apart(walls)
+    invariant every wall in walls {
+      any done in runs[..index] { is_within(wall, done) }
+    }
+
+    invariant every wall in walls {
+      every crosser in crossers { not meets_middle(wall, crosser) }
+    }
+
+    invariant every unit: Unit { covers(walls, unit) == covers(runs[..index], unit) }
+
+    walls.append(cut_run(run, crossers))
+  }
+
   walls
 }
 
 fn cut_run(run: Segment, crossers: [Segment]) -> List<Segment> {
+  proved require is_in_order(crossers)
+  claim are_apart(result)
+  claim every wall in result { is_within(wall, run) }
+  claim every wall in result {
+    every crosser in crossers { not meets_middle(wall, crosser) }
+  }
+
+  claim every unit: Unit { covers(result, unit) == has_unit(run, unit) }
+
   var walls = List<Segment>(), rest = run
   for index in crossers.partition_point(crosser => crosser.at <= run.from)..crossers.size {
+    invariant is_within(rest, run) and rest.to == run.to and are_apart(walls)
+    invariant every wall in walls { is_within(wall, run) and wall.to <= rest.from }
+    invariant every wall in walls {
+      every other in crossers { not meets_middle(wall, other) }
+    }
+
+    invariant every other in crossers[..index] { not meets_middle(rest, other) }
+    invariant every unit: Unit {
+      covers(walls, unit) == (has_unit(run, unit) and unit.along < rest.from)
+    }
+
     crosser = crossers[index]
     if crosser.at >= run.to { break }
     if crosser.from <= run.at <= crosser.to and crosser.at > rest.from {
