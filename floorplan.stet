@@ -10,7 +10,7 @@ import json { Json }
 import ./src/geometry
 import ./src/identity { IdSource, Part }
 import ./src/junctions { high_side, low_side }
-import ./src/network
+import ./src/network { Unit, covers }
 import ./src/outlines { trace_shapes }
 import ./src/picking
 import ./src/pushing { Sweep }
@@ -79,6 +79,9 @@ pub data Push {
 // A plan is a plain value, so keep a copy to undo an edit.
 pub type Plan { survey: Survey, tags: List<Tag>, ids: IdSource }
   where tags.size == survey.regions.size
+  claim network.meet_only_at_junctions(@survey.walls)
+  claim identity.are_distinct(@tags, @ids.next)
+  claim every pub method { @ids.next >= old @ids.next }
 
 pub Plan is Equal
 
@@ -87,6 +90,8 @@ pub fn Plan.new() -> Plan { Plan { survey: Survey([]), tags: [], ids: IdSource {
 
 // Returns the horizontal walls and then the vertical ones, each in order of position.
 pub fn Plan.walls(self) -> List<Wall> {
+  claim result.map(wall => wall.segment) == @survey.walls
+
   List.filled_by(@survey.walls.size, index => Wall {
     segment: @survey.walls[index],
     low: @id_of(@survey.faced[low_side(index)]),
@@ -117,12 +122,21 @@ fn Plan.id_of(self, region: Size?) -> RoomId? { @tags[try region].id }
 
 // Names a room, or takes its name away. Two rooms may have the same name.
 pub fn Plan.rename(edit self, id: RoomId, take name: Text?) fails NoSuchRoom {
+  claim if fails { identical(self, old self) }
+
   index = @tags.find_where(tag => tag.id == id) else fail NoSuchRoom { id }
   @tags[index].name = name
 }
 
 // Adds walls, with a junction wherever they meet others. Drawing over a wall changes nothing.
 pub fn Plan.draw(edit self, segments: [Segment]) -> List<Change> fails OutOfIds {
+  claim if fails { identical(self, old self) }
+  claim if succeeds {
+    every unit: Unit {
+      covers(@survey.walls, unit) == (covers(old @survey.walls, unit) or covers(segments, unit))
+    }
+  }
+
   survey = Survey(network.join(@survey.walls + segments))
   parts = parts_within(survey, @survey)
   var ids = @ids
@@ -153,11 +167,25 @@ fn parts_within(fine: Survey, coarse: Survey) -> List<Part> {
 // shortened, and it stops `clearance` short of anything else in its way.
 pub fn Plan.push(edit self, segment: Segment, distance: Int, clearance: Clearance = 1) -> Push
     fails NoSuchWall {
+  claim if fails { identical(self, old self) }
+
   if not network.without([segment], @survey.walls).is_empty() { fail NoSuchWall { segment } }
   @push_wall(segment, distance, clearance)
 }
 
 fn Plan.push_wall(edit self, segment: Segment, distance: Int, clearance: Clearance) -> Push {
+  claim if (old self).is_inner(segment) { @area() == (old self).area() }
+  claim min(distance, 0) <= result.distance <= max(distance, 0)
+  claim result.segment.at == segment.at + result.distance
+
+  // The wall never reaches or passes one that it faces.
+  claim every other in old @survey.walls {
+    if other.axis == segment.axis and other.from < segment.to and segment.from < other.to {
+      (other.at - result.segment.at).sign() == (other.at - segment.at).sign()
+        or other.at == segment.at
+    }
+  }
+
   sweep = Sweep { wall: segment, is_rising: distance > 0 }
   limit = sweep.limit(@survey.walls, clearance)
   allowed = distance.clamp(-limit, limit)

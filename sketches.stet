@@ -28,6 +28,11 @@ pub fn Plan.load(sketch: Sketch) -> Plan fails BadLabel | OutOfIds {
   var ids = IdSource { next: sketch.next_id }, used = Set<RoomId>()
   var labels: List<Label?> = List.filled(survey.regions.size, none)
   for index, found in survey.locate(sketch.labels.map(label => label.at)) {
+    invariant labels.size == survey.regions.size and have_distinct_ids(labels, ids.next)
+    invariant every placed in labels {
+      if placed?.id is some(id) { used.has(id) }
+    }
+
     label = sketch.labels[index]
     region = found else fail BadLabel.outside(label.at)
     if labels[region] is not none { fail BadLabel.second_in_room(label.at) }
@@ -39,8 +44,35 @@ pub fn Plan.load(sketch: Sketch) -> Plan fails BadLabel | OutOfIds {
     ids.skip_past(id)
   }
 
-  tags = labels.map(label => Tag { id: label?.id else ids.fresh(), name: label?.name })
+  tags = tags_for(labels, edit ids)
   Plan { survey, tags, ids }
+}
+
+fn tags_for(labels: [Label?], edit ids: IdSource) -> List<Tag> fails OutOfIds {
+  proved require have_distinct_ids(labels, ids.next)
+  claim if succeeds {
+    result.size == labels.size and identity.are_distinct(result, ids.next)
+  }
+
+  var tags = List<Tag>()
+  for index, label in labels {
+    invariant tags.size == index
+      and ids.next >= (old ids).next
+      and identity.are_distinct(tags, ids.next)
+    invariant every at, tag in tags { labels[at]?.id == tag.id or tag.id >= (old ids).next }
+
+    tags.push(Tag { id: label?.id else ids.fresh(), name: label?.name })
+  }
+
+  tags
+}
+
+spec fn have_distinct_ids(labels: [Label?], next_id: Int) -> Bool {
+  every index, label in labels {
+    if label?.id is some(id) {
+      id < next_id and every earlier in labels[..index] { earlier?.id != id }
+    }
+  }
 }
 
 // Returns a sketch that loads as this same plan.

@@ -21,6 +21,8 @@ pub type Outcome =
 // Applies a whole stroke. To preview one that's under way, apply it so far to a copy of the plan.
 pub fn Plan.apply(edit self, stroke: Stroke, options: Options = Options {}) -> Outcome
     fails OutOfIds {
+  claim if fails { identical(self, old self) }
+
   match stroke.tool {
     :draw => {
       segments = straighten(stroke.points, @survey.walls, options.snap)

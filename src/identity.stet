@@ -162,6 +162,9 @@ pub fn division_record(rooms: [Tag], parts: [Part], tags: [Tag]) -> List<Change>
 pub fn unite(rooms: [Tag], parts: [Part], region_count: Size) -> List<Tag> {
   require rooms.size == parts.size
   claim result.size == region_count
+  claim every next_id: Int {
+    if are_distinct(rooms, next_id) { are_distinct(result, next_id) }
+  }
 
   // The largest of the joined rooms keeps its id, and its name if it has one.
   claim every index, part in parts {

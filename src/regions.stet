@@ -21,6 +21,8 @@ pub Survey is Equal
 
 // The walls have to be as `network.join` returns them.
 pub fn Survey.new(take walls: List<Segment>) -> Survey {
+  claim result.walls == old walls
+
   junctions = Junctions(walls)
   spaces = group_sides(walls, junctions)
   outside = spaces[2 * walls.size]
