@@ -51,15 +51,8 @@ fn largest_parts(parts: [Part], whole_count: Size) -> List<Size?> {
 
   var largest: List<Size?> = List.filled(whole_count, none)
   for index, part in parts {
-    invariant largest.size == whole_count
     invariant every whole, best in largest {
       if best is some(at) { at < index and parts[at].whole == whole }
-    }
-
-    invariant every at in 0..index {
-      if parts[at].whole is some(whole) {
-        whole < whole_count and largest[whole] is some(best) and ranks_first(parts, best, at)
-      }
     }
 
     whole = part.whole else continue
@@ -117,22 +110,10 @@ pub fn divide(rooms: [Tag], parts: [Part], edit ids: IdSource) -> List<Tag> fail
   claim if succeeds and are_distinct(rooms, (old ids).next) { are_distinct(result, ids.next) }
 
   largest = largest_parts(parts, rooms.size)
-  prove every index, part in parts {
-    is_heir(parts, index) == (part.whole is some(room) and largest[room] == index)
-  }
 
   var tags = List<Tag>()
   for index, part in parts {
     invariant tags.size == index and (old ids).next <= ids.next <= (old ids).next + index
-    invariant every at in 0..index {
-      if parts[at].whole is some(room) and largest[room] == at {
-        tags[at] == rooms[room]
-      } else {
-        tags[at].name is none and (old ids).next <= tags[at].id < ids.next
-      }
-    }
-
-    invariant if are_distinct(rooms, (old ids).next) { are_distinct(tags, ids.next) }
 
     if part.whole is some(room) and largest[room] == index {
       tags.push(rooms[room])

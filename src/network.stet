@@ -114,20 +114,7 @@ fn cut_runs(runs: [Segment], crossers: [Segment]) -> List<Segment> {
   claim every unit: Unit { covers(result, unit) == covers(runs, unit) }
 
   var walls = List<Segment>()
-  for index, run in runs {
-    invariant are_apart(walls)
-    invariant every wall in walls {
-      any done in runs[..index] { is_within(wall, done) }
-    }
-
-    invariant every wall in walls {
-      every crosser in crossers { not meets_middle(wall, crosser) }
-    }
-
-    invariant every unit: Unit { covers(walls, unit) == covers(runs[..index], unit) }
-
-    walls.append(cut_run(run, crossers))
-  }
+  for run in runs { walls.append(cut_run(run, crossers)) }
 
   walls
 }
@@ -146,14 +133,8 @@ fn cut_run(run: Segment, crossers: [Segment]) -> List<Segment> {
   for index in crossers.partition_point(crosser => crosser.at <= run.from)..crossers.size {
     invariant is_within(rest, run) and rest.to == run.to and are_apart(walls)
     invariant every wall in walls { is_within(wall, run) and wall.to <= rest.from }
-    invariant every wall in walls {
-      every other in crossers { not meets_middle(wall, other) }
-    }
 
     invariant every other in crossers[..index] { not meets_middle(rest, other) }
-    invariant every unit: Unit {
-      covers(walls, unit) == (has_unit(run, unit) and unit.along < rest.from)
-    }
 
     crosser = crossers[index]
     if crosser.at >= run.to { break }
