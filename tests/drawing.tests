@@ -1,4 +1,4 @@
-import ../floorplan { NoSuchRoom, Plan, Point, Room, Split, Wall }
+import ../floorplan { NoSuchRoom, Plan, Point, Room, Split, Wall, path, rectangle }
 import ../src/samples { box, horizontal, points, vertical }
 import ./plans { plan_of, summary, two_rooms }
 
@@ -53,4 +53,17 @@ test "only a room that exists can be named" {
   expect plan.rename(3, "Attic") fails NoSuchRoom { id: 3 }
   plan.rename(1, none)
   expect summary(plan) == "1 - 2400, 2 Hall 3600"
+}
+
+test "a refusal says what was wrong" {
+  var plan = Plan(), messages = List<Text>()
+  _ = plan.draw(rectangle(Point(0, 0), Point(4, 3)))
+  _ = path([Point(0, 0), Point(4, 3)]) catch e { messages.push("{e}") }
+  _ = plan.push(vertical(2, 0, 3), 1) catch e { messages.push("{e}") }
+  plan.rename(2, "Attic") catch e { messages.push("{e}") }
+  expect messages == [
+    "the line from (0, 0) to (4, 3) isn't horizontal or vertical",
+    "the plan has no unbroken wall from (2, 0) to (2, 3)",
+    "the plan has no room 2",
+  ]
 }
