@@ -14,3 +14,17 @@
 5. When a room is divided, the larger part keeps its id and name.
 6. No room appears or disappears without a record, and an id is never given to a second room.
 7. An edit that's refused changes nothing.
+
+## Other rules that a user would notice
+- A courtyard is a room, since it's enclosed. A gap in a wall, however narrow, joins the spaces on its sides.
+- Walls in line become one unless another wall meets them there.
+- A wall that stands inside a room isn't part of its outline. A hole may touch the outline, or another hole, at a corner.
+- A point on a wall belongs to the room on the side with higher coordinates.
+- A push also stops short of a loose wall, a corner that it would graze, and the far end of a wall that leads ahead from its middle. It stops at the edge of the grid.
+- Clearance is measured straight ahead, so a push can leave a narrower gap to one side. A gap that's already narrower can be widened but not narrowed.
+- A wall that leads ahead from the end of a pushed wall can shrink to nothing. That's how a step closes.
+- A pushed line ends where the outside begins or ends on either side, so an inner wall never takes an outer one along.
+- Only a drag's first and last points count. The wall lines up with a parallel one at either of its ends, if that's within `snap`.
+- A drawn stroke has to move more than twice `snap` to make a wall or turn a corner. Going back along a leg shortens it.
+- The eraser ignores `snap` at each end of a wall, or a third of the wall if that's less, so that rubbing out a wall spares those that join it.
+- A sketch is refused if a label is outside every room, a room has two labels, or two labels have one id.

@@ -1,3 +1,90 @@
 # floorplan
+A Stet package that edits a plan of rooms or zones through the walls that they share. You pass in an integer plan, and pointer strokes that draw, push or erase walls. It returns the walls, each room's outline and area, and a record of which rooms split or merged, while names stay attached.
 
-A Stet package that edits a plan of rooms or zones through the walls that they share.
+Walls are horizontal or vertical and have no thickness, and every space that they enclose is a room. Coordinates run from -1,000,000,000 to 1,000,000,000, in any unit.
+
+## Start here
+Add the package with `stet add DIR local/floorplan`, where DIR is this folder.
+
+```stet
+import local/floorplan { Options, Plan, Point, Stroke, rectangle }
+
+fn main() {
+  options = Options { snap: 15, clearance: 100 }
+
+  var plan = Plan()
+  _ = plan.draw(rectangle(Point(0, 0), Point(800, 500)))
+  if plan.room_at(Point(400, 250)) is some(id) { plan.rename(id, "Lounge") }
+
+  // A rough line divides the room, and the larger part is still the Lounge.
+  line = Stroke { tool: :draw, points: [Point(300, -8), Point(311, 494)] }
+  if plan.apply(line, options) is :drew([:split(split)]) { plan.rename(split.added[0], "Kitchen") }
+
+  // Dragging the shared wall too far stops 100 short of the far side.
+  drag = Stroke { tool: :push, points: [Point(304, 250), Point(2000, 250)] }
+  if plan.apply(drag, options) is :pushed(push) { Console.print("moved {push.distance}") }
+
+  for room in plan.rooms() { Console.print("{room.name else "unnamed"} {room.area}") }
+}
+```
+
+```text
+moved 400
+Lounge 50000
+Kitchen 350000
+```
+
+A plan is a plain value. Keep a copy to undo, and to preview a stroke that's under way, apply the points so far to a copy.
+
+demo/main.stet lays out a flat in eight strokes. Build it with `stet build demo/main.stet -o tmp/demo`. Then `tmp/demo` tells the story, and `tmp/demo svg > tmp/demo.svg` draws it.
+
+## Strokes
+`plan.apply(stroke, options)` returns `:drew(changes)`, `:pushed(push)`, `:erased(changes)` or `:missed`.
+
+| Tool | What it does |
+|-|-|
+| `:draw` | Straightens the stroke into walls, snaps them to those nearby, and makes junctions where they meet. |
+| `:push` | Drags the wall under the first point, from junction to junction. The walls that join it stretch or shorten, and one that's left behind is joined by a step. |
+| `:push_line` | Drags that wall together with those that carry on its line. |
+| `:erase` | Erases each wall that the stroke touches, from junction to junction. |
+
+`snap` is how far the pointer may miss by, so set it to a few pixels' worth. `clearance` is the least gap that a push leaves ahead of the wall. They default to 0 and 1.
+
+| Change | What happened |
+|-|-|
+| `:enclosed(id)` | Space that was outside became a new room. |
+| `:split(Split { kept, added })` | A room was divided. Its largest part kept the id and name. |
+| `:merged(Merge { kept, absorbed })` | Rooms were joined into the largest. `absorbed` has the others' ids and names. |
+| `:opened(Tag { id, name })` | A room became part of the outside. |
+
+A push makes none of those. Its `Push` has the wall's new `segment`, the `distance` that it went, whether it `is_stopped` short, and the rooms that were `resized`.
+
+## Other calls
+A `Segment { axis, at, from, to }` lies on the line y = `at` if it's `:horizontal`, or x = `at` if it's `:vertical`, and has `start()`, `end()` and `length()`. `path(corners)` and `rectangle(a, b)` make lists of them. Check a number from outside with `Coordinate.of(n)`.
+
+| Call | What it does |
+|-|-|
+| `plan.walls()` | Returns each wall's `segment`, and the rooms on its `low` and `high` sides. |
+| `plan.rooms()` | Returns each room's `id`, `name`, `area`, `outline` and `holes`. |
+| `plan.area()`, `plan.room_at(point)` | Return the total enclosed area, and the room at a point. |
+| `plan.rename(id, name)` | Names a room. |
+| `plan.draw(segments)`, `plan.erase(segments)` | Edit exactly, with no snapping. Erasing can take part of a wall. |
+| `plan.push(segment, distance, clearance)` | Pushes any unbroken stretch of wall. Part of a wall makes an alcove. |
+| `Plan.load(sketch)`, `plan.sketch()` | Pass a whole plan in or out as walls and labels. A `Sketch` reads and writes as JSON. |
+
+Each edit surveys the whole plan again. For a grid of 10,000 rooms that takes about 5 ms, and for 10,000 rooms nested one inside another about 0.2 s. An eraser also tries each of its points against each wall.
+
+## What's proved, and what's tested
+Proved, for calls that return:
+- In every plan, walls meet only at junctions. None overlaps or crosses another, or ends against the middle of one.
+- `plan.draw` adds just the wall that it's given, and loses none.
+- Of a divided room's parts, the largest keeps the id and name, and the others get new ids. Of joined rooms, the largest keeps its id, and its name if it has one. Finding and measuring those parts, and listing them by `plan.rooms()`, is only tested.
+- No two rooms in a plan have the same id, and the counter for new ids never goes back.
+- The distance that a push is allowed never takes the wall to one that it faces. Moving the walls by that distance is only tested.
+- An edit that fails changes nothing.
+
+Checked on every push, which would panic if they didn't hold:
+- Pushing an inner wall leaves the total enclosed area exactly the same.
+- Each room before the push is exactly one room after it.
+
+Only tested, by comparing random edits with a model that floods squared paper: that each enclosed space is one room and rooms never overlap, areas and outlines, erasing, how a push stretches its neighbors, the record of changes, and that a sketch loads as the same plan. Straightening, snapping and picking walls are tested by examples and generated strokes.
