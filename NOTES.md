@@ -1,10 +1,7 @@
 # Notes
 
 ## Open questions about the spec
-- **May a wall be slanted?** Taken as no. Two slanted walls cross between integer points, and one that's pushed slides off them, so either the plan or its areas would stop being exact.
-- **Does a push move one wall, or the whole straight line that it's in?** Both are offered.
-- **Who keeps the name when the parts of a divided room are equal?** The part that reaches the lowest x, and then the lowest y there.
-- **Who keeps the name when rooms are joined?** The largest, and a tie is settled in the same way. If it has no name, it takes the name of the largest that has one.
+None.
 
 ## Rules that must always hold
 1. Walls meet only at junctions: none crosses or overlaps another, or ends against the middle of one.
@@ -14,8 +11,12 @@
 5. When a room is divided, the larger part keeps its id and name.
 6. No room appears or disappears without a record, and an id is never given to a second room.
 7. An edit that's refused changes nothing.
+8. Walls are horizontal or vertical only. Slanted ones would cross between integer points, so either the plan or its areas would stop being exact.
 
 ## Other rules that a user would notice
+- A push can move one wall, or the whole straight line that it's in.
+- When the largest parts of a divided room are equal, the name stays with the one that reaches the lowest x, and then the lowest y there.
+- When rooms are joined, the largest keeps its id and name, and a tie is settled in the same way. If it has no name, it takes the name of the largest that has one.
 - A courtyard is a room, since it's enclosed. A gap in a wall, however narrow, joins the spaces on its sides.
 - Walls in line become one unless another wall meets them there.
 - A wall that stands inside a room isn't part of its outline. A hole may touch the outline, or another hole, at a corner.
