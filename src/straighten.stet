@@ -1,8 +1,6 @@
 // Turns the path of a pen into horizontal and vertical segments that meet the walls near them.
 import ./geometry { Axis, Coordinate, Point, Segment, Snap }
-
-// The points from `first` to `last` head mostly along one axis. The next leg takes the other.
-data Leg { axis: Axis, first: Size, last: Size }
+import ./legs { Leg, find_legs }
 
 // Returns a segment for each leg of the path, with each starting where the one before it ends.
 pub fn straighten(points: [Point], walls: [Segment], snap: Snap) -> List<Segment> {
@@ -11,11 +9,11 @@ pub fn straighten(points: [Point], walls: [Segment], snap: Snap) -> List<Segment
 
   // The stroke snaps to its own earlier legs too, so that a loop closes.
   var magnets = Magnets { walls: copy walls, snap }
-  var at = magnets.line_for(points, legs, 0)
+  var at = magnets.line_for(legs[0])
   var from = magnets.end_for(legs[0].axis, at, points[0])
   for index, leg in legs {
     to = if index + 1 < legs.size {
-      magnets.line_for(points, legs, index + 1)
+      magnets.line_for(legs[index + 1])
     } else {
       magnets.end_for(leg.axis, at, points[points.size - 1])
     }
@@ -28,42 +26,13 @@ pub fn straighten(points: [Point], walls: [Segment], snap: Snap) -> List<Segment
   magnets.walls.split_off(walls.size)
 }
 
-// A hand may stray by `snap` to either side, so only a longer move than twice that has a direction.
-fn find_legs(points: [Point], snap: Snap) -> List<Leg> {
-  var legs = List<Leg>(), anchor = 0
-  for index, point in points {
-    (width, height) = ((point.x - points[anchor].x).abs(), (point.y - points[anchor].y).abs())
-    if max(width, height) <= 2 * snap { continue }
-
-    axis: Axis = if width >= height { :horizontal } else { :vertical }
-    if legs.last()?.axis == axis {
-      legs[legs.size - 1].last = index
-    } else {
-      legs.push(Leg { axis, first: anchor, last: index })
-    }
-
-    anchor = index
-  }
-
-  legs
-}
-
 type Magnets { walls: List<Segment>, snap: Snap }
 
-// Returns the line that a leg is drawn on. People aim where they press and let go, so the first and
-// last legs go through those points. The others follow the middle of their samples.
-fn Magnets.line_for(self, points: [Point], legs: [Leg], index: Size) -> Coordinate {
-  Leg { axis, first, last } = legs[index]
-  (a, b) = (points[first].along(axis), points[last].along(axis))
-  if 0 < index < legs.size - 1 {
-    samples = points[first..last + 1].map(point => point.across(axis)).sorted()
-    median = samples[samples.size / 2]
-    return @nearest_line(axis, median, min(a, b), max(a, b)) else median
-  }
-
-  aim = points[if index == 0 { 0 } else { points.size - 1 }]
-  (at, along) = (aim.across(axis), aim.along(axis))
-  @nearest_line(axis, at, along, along) else @nearest_line(axis, at, min(a, b), max(a, b)) else at
+// Returns the line that a leg is drawn on. A wall where the pen was aimed comes before any other.
+fn Magnets.line_for(self, leg: Leg) -> Coordinate {
+  Leg { axis, at, .. } = leg
+  if leg.aim is some(aim) and @nearest_line(axis, at, aim, aim) is some(line) { return line }
+  @nearest_line(axis, at, leg.low(), leg.high()) else at
 }
 
 // Returns where a leg on this line ends, when the pen is at the point.
