@@ -12,6 +12,7 @@ None.
 6. No room appears or disappears without a record, and an id is never given to a second room.
 7. An edit that's refused changes nothing.
 8. Walls are horizontal or vertical only. Slanted ones would cross between integer points, so either the plan or its areas would stop being exact.
+9. A stroke of horizontal and vertical legs, each longer than twice `snap`, draws the same walls whether it has only its corners or also points between them.
 
 ## Other rules that a user would notice
 - A push can move one wall, or the whole straight line that it's in.
@@ -27,5 +28,6 @@ None.
 - A pushed line ends where the outside begins or ends on either side, so an inner wall never takes an outer one along.
 - Only a drag's first and last points count. The wall lines up with a parallel one at either of its ends, if that's within `snap`.
 - A drawn stroke has to move more than twice `snap` to make a wall or turn a corner. Going back along a leg shortens it.
+- A drawn leg snaps to a wall that's within `snap` of any part of it, from corner to corner.
 - The eraser ignores `snap` at each end of a wall, or a third of the wall if that's less, so that rubbing out a wall spares those that join it.
 - A sketch is refused if a label is outside every room, a room has two labels, or two labels have one id.
