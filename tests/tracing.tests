@@ -20,6 +20,25 @@ fn traced(walls: [Segment], corners: [(Coordinate, Coordinate)], step: Int) -> P
   drawn(walls, sampled(points(corners), step))
 }
 
+test "a loop that begins or ends just round a corner is the rectangle that was traced" {
+  corners: List<(Coordinate, Coordinate)> = each(
+    [(0, 0), (800, 0), (800, 500), (0, 500), (0, 0), (25, 0)],
+    [(0, 25), (0, 0), (800, 0), (800, 500), (0, 500), (0, 25)],
+    [(25, 0), (800, 0), (800, 500), (0, 500), (0, 0), (25, 0)],
+  )
+
+  plan = traced([], corners, each(steps))
+  expect summary(plan) == "1 - 400000"
+  expect segments_of(plan) == segments_of(plan_of(room))
+}
+
+test "a hook doesn't pull a dividing wall off its line" {
+  plan = traced(room, [(325, 0), (300, 0), (300, 500)], each(steps))
+  expect summary(plan) == "1 - 250000, 2 - 150000"
+  expect plan.walls().size == 7
+  expect segments_of(plan) == segments_of(plan_of(room + [vertical(300, 0, 500)]))
+}
+
 test "a traced wall snaps to the one that it carries on" {
   plan = traced(room, [(800, 0), (1100, 0), (1100, 497), (800, 497), (800, 0)], each(steps))
   expect summary(plan) == "1 - 400000, 2 - 150000"
