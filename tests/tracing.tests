@@ -1,6 +1,6 @@
 // Where the draw tool puts walls, for a pen that's sampled as a real pointer is.
 import random
-import ../floorplan { Coordinate, Options, Plan, Point, Segment, Stroke }
+import ../floorplan { Coordinate, Options, Plan, Point, Segment, Stroke, path }
 import ../src/samples { box, points, sampled, vertical }
 import ./plans { plan_of, segments_of, summary }
 
@@ -101,4 +101,113 @@ test "a leg that ends within the snap of a wall snaps to it, steady or shaky" (s
   far = plan.rooms()[1].outline[1].x
   expect (far - right).abs() <= shake
   expect segments_of(plan) == segments_of(plan_of(room + box(800, 0, far, 500)))
+}
+
+// Returns the corners of a trip round a rectangle, between two distances from its corner at (0, 0).
+fn trip(width: Int, height: Int, from: Int, to: Int) -> List<Point> {
+  var corners = List<Point>()
+  for distance in min(from, to)..=max(from, to) {
+    gone = distance.floor_mod(2 * (width + height))
+    x = gone.clamp(0, width) - (gone - width - height).clamp(0, width)
+    y = (gone - width).clamp(0, height) - (gone - 2 * width - height).clamp(0, height)
+    is_corner = (x == 0 or x == width) and (y == 0 or y == height)
+    if is_corner or distance == from or distance == to { corners.push(Point(x, y)) }
+  }
+
+  if from <= to { corners } else { corners.reversed() }
+}
+
+test "every exact trip round the smallest rectangles draws just that rectangle" {
+  (small_snap, width, height) = each((0, 1, 1), (1, 6, 6), (2, 12, 13))
+  way = each(1, -1)
+  lap = 2 * (width + height)
+  expected = plan_of(box(0, 0, width, height))
+  for start in 0..lap {
+    for overrun in 0..=lap {
+      var plan = Plan()
+      pen = trip(width, height, start, start + way * (lap + overrun))
+      _ = plan.apply(Stroke { tool: :draw, points: pen }, Options { snap: small_snap })
+      expect plan == expected
+    }
+  }
+}
+
+test "an exact trip round any rectangle draws just that rectangle" (seed: u32) {
+  var rng = random.new(seed)
+  (width, height) = (between(edit rng, 6 * snap, 600), between(edit rng, 6 * snap, 600))
+  lap = 2 * (width + height)
+  corner = [0, width, width + height, 2 * width + height][rng.below(4)]
+  start = each(corner + between(edit rng, -3 * snap, 3 * snap), rng.below(lap))
+  overrun = each(rng.below(4 * snap), rng.below(3 * lap))
+  corners = trip(width, height, start, start + each(1, -1) * (lap + overrun))
+  expect drawn([], sampled(corners, steps[rng.below(4)])) == plan_of(box(0, 0, width, height))
+}
+
+// Returns a place up to twice the snap to either side of `end`, for a leg that goes on to `next`.
+fn hook_tip(end: Point, next: Point, edit rng: random.Rng) -> Point {
+  aside = between(edit rng, -2 * snap, 2 * snap)
+  if end.x == next.x { Point(end.x + aside, end.y) } else { Point(end.x, end.y + aside) }
+}
+
+test "hooks at the ends of a stroke neither move a wall nor leave a stub" (seed: u32) {
+  var rng = random.new(seed)
+  corners = points(
+    each(
+      [(0, 0), (31, 0)],
+      [(0, 0), (0, 300), (200, 300)],
+      [(0, 0), (200, 0), (200, 100), (0, 100), (0, 0)],
+      [(90, 0), (200, 0), (200, 100), (0, 100), (0, 0), (90, 0)],
+      [(10, 0), (200, 0), (200, 100), (0, 100), (0, 0), (50, 0)],
+    )
+  )
+
+  first = hook_tip(corners[0], corners[1], edit rng)
+  last = hook_tip(corners[corners.size - 1], corners[corners.size - 2], edit rng)
+  pen = sampled([first] + corners + [last], steps[rng.below(4)])
+  expect drawn([], pen) == plan_of(path(corners))
+}
+
+test "a hook that closes a loop is drawn" {
+  hook = each(snap + 1, 2 * snap)
+  (walls, pairs): (List<Segment>, List<(Coordinate, Coordinate)>) = each(
+    (room, [(800, 0), (1100, 0), (1100, 500 + hook), (800, 500 + hook), (800, 500)]),
+    (room, [(100, 0), (100, -hook), (300, -hook), (300, 0)]),
+    ([], [(0, hook), (0, 0), (200, 0), (200, 2 * hook), (0, 2 * hook), (0, hook)]),
+    ([], [(hook, hook), (hook, 0), (200, 0), (200, 200), (0, 200), (0, hook), (hook, hook)]),
+  )
+
+  corners = each(points(pairs), points(pairs).reversed())
+  expect drawn(walls, sampled(corners, each(steps))) == plan_of(walls + path(corners))
+}
+
+test "walls go on the lines that the pen ran along, though it rounded the corners" {
+  pen = points([
+    (0, 12),
+    (3, 3),
+    (20, 0),
+    (780, 0),
+    (790, 3),
+    (797, 10),
+    (800, 20),
+    (800, 480),
+    (797, 490),
+    (790, 497),
+    (780, 500),
+    (20, 500),
+    (10, 497),
+    (3, 490),
+    (0, 480),
+    (0, 20),
+    (3, 10),
+    (10, 3),
+    (25, 0),
+  ])
+
+  expect drawn([], sampled(pen, each(steps))) == plan_of(room)
+}
+
+test "a slanted drag stays in line with where it began, however slight the slant" {
+  (length, drift) = (each(31, 62, 100, 500), each(-30, -2, -1, 1, 2, 3, 30))
+  plan = traced([], [(300, 0), (300 + drift, length)], each(steps))
+  expect segments_of(plan) == [vertical(300, 0, length)]
 }
