@@ -13,6 +13,7 @@ None.
 7. An edit that's refused changes nothing.
 8. Walls are horizontal or vertical only. Slanted ones would cross between integer points, so either the plan or its areas would stop being exact.
 9. A stroke of horizontal and vertical legs, each longer than twice `snap`, draws the same walls whether it has only its corners or also points between them.
+10. On an empty plan, tracing exactly round a rectangle whose sides are at least six times `snap` gives exactly that rectangle, from any start, in either direction, and however far the pen runs on past the start.
 
 ## Other rules that a user would notice
 - A push can move one wall, or the whole straight line that it's in.
@@ -26,8 +27,10 @@ None.
 - Clearance is measured straight ahead, so a push can leave a narrower gap to one side. A gap that's already narrower can be widened but not narrowed.
 - A wall that leads ahead from the end of a pushed wall can shrink to nothing. That's how a step closes.
 - A pushed line ends where the outside begins or ends on either side, so an inner wall never takes an outer one along.
-- Only a drag's first and last points count. The wall lines up with a parallel one at either of its ends, if that's within `snap`.
+- In a push, only the drag's first and last points count. The wall lines up with a parallel one at either of its ends, if that's within `snap`.
 - A drawn stroke has to move more than twice `snap` to make a wall or turn a corner. Going back along a leg shortens it.
+- Where the pen runs exactly along a line for more than two thirds of a leg, the wall goes on that line, unless it snaps to a wall nearby. Otherwise a first or last leg is in line with where the pen was pressed or let go, and any other follows the middle of its samples.
+- A hook of up to twice `snap` at either end of a stroke doesn't pull a wall off its line. It's drawn only as far as a wall that it reaches, give or take `snap`, so it closes a loop but never leaves a stub.
 - A drawn leg snaps to a wall that's within `snap` of any part of it, from corner to corner.
 - The eraser ignores `snap` at each end of a wall, or a third of the wall if that's less, so that rubbing out a wall spares those that join it.
 - A sketch is refused if a label is outside every room, a room has two labels, or two labels have one id.

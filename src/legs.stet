@@ -1,7 +1,7 @@
 // Reads the path of a pen as horizontal and vertical legs, without regard to any walls.
 //
 // A hand may stray by `snap` to either side, so only a longer move than twice that has a direction.
-import ./geometry { Axis, Coordinate, Point, Snap }
+import ./geometry { Axis, Coordinate, Point, Segment, Snap }
 
 // The pen went along the line `at`, from `from` to `to`. The next leg takes the other axis.
 pub data Leg {
@@ -10,11 +10,26 @@ pub data Leg {
   from: Coordinate,
   to: Coordinate,
   aim: Coordinate? = none,  // How far along it the pen was pressed or let go, if it was.
+  is_hook: Bool = false,    // Whether it only links an end of the stroke to the next leg's line.
 }
+
+pub fn Leg.segment(self) -> Segment? { Segment.on_line(@axis, @at, @from, @to) }
 
 pub fn Leg.low(self) -> Coordinate { min(@from, @to) }
 
 pub fn Leg.high(self) -> Coordinate { max(@from, @to) }
+
+pub fn Leg.heading(self) -> Int { (@to - @from).sign() }
+
+pub fn Leg.reversed(self) -> Leg { Leg { ..self, from: @to, to: @from } }
+
+// Whether the two are in line and touch, give or take `snap`.
+pub fn Leg.carries_on(self, other: Leg, snap: Snap) -> Bool {
+  @axis == other.axis
+    and (@at - other.at).abs() <= snap
+    and @low() <= other.high() + snap
+    and other.low() <= @high() + snap
+}
 
 // Lengthens the leg, if it has to, so that it reaches a line that crosses its own.
 fn Leg.reach(edit self, line: Coordinate) {
@@ -23,8 +38,7 @@ fn Leg.reach(edit self, line: Coordinate) {
   self = Leg { ..self, from, to }
 }
 
-// Returns the legs in the order that they were drawn. People aim where they press and let go, so
-// the first and last legs go through those points. The others follow the middle of their samples.
+// Returns the legs in the order that they were drawn, with a hook at either end if there is one.
 pub fn find_legs(points: [Point], snap: Snap) -> List<Leg> {
   kept = find_turns(points)
   turns = kept.map(index => points[index])
@@ -32,13 +46,21 @@ pub fn find_legs(points: [Point], snap: Snap) -> List<Leg> {
 
   var legs = List<Leg>()
   for index, Span { axis, first, last } in spans {
-    (from, to) = (turns[first].along(axis), turns[last].along(axis))
-    if 0 < index < spans.size - 1 {
-      legs.push(Leg { axis, at: median(points[kept[first]..kept[last] + 1], axis), from, to })
-    } else {
-      tip = points[if index == 0 { 0 } else { points.size - 1 }]
-      legs.push(Leg { axis, at: tip.across(axis), from, to, aim: tip.along(axis) })
-    }
+    (is_first, is_last) = (index == 0, index == spans.size - 1)
+    path = if is_last { turns[first..] } else { turns[first..last + 1] }
+    (start, end) = (path[0], path[path.size - 1])
+    opening: Coordinate? = if is_first { end_line(path, axis, snap) } else { none }
+    closing: Coordinate? = if is_last { end_line(path.reversed(), axis, snap) } else { none }
+    at = opening
+      else closing
+      else steady_line(path, axis, snap)
+      else median(points[kept[first]..kept[last] + 1], axis)
+
+    (from, to) = (start.along(axis), end.along(axis))
+    aim: Coordinate? = if is_first { from } else if is_last { to } else { none }
+    if is_first and opening != start.across(axis) { legs.push(hook(axis, at, start).reversed()) }
+    legs.push(Leg { axis, at, from, to, aim })
+    if is_last and closing != end.across(axis) { legs.push(hook(axis, at, end)) }
   }
 
   // A shaky span can stop short of its corner, and so miss a wall that's there.
@@ -48,6 +70,11 @@ pub fn find_legs(points: [Point], snap: Snap) -> List<Leg> {
   }
 
   legs
+}
+
+// Returns the leg that leads square off a line to an end of the stroke.
+fn hook(axis: Axis, line: Coordinate, tip: Point) -> Leg {
+  Leg { axis: axis.other(), at: tip.along(axis), from: line, to: tip.across(axis), is_hook: true }
 }
 
 // Returns the index of each point but those that a horizontal or vertical move only passes through,
@@ -93,6 +120,37 @@ fn find_spans(points: [Point], snap: Snap) -> List<Span> {
   spans
 }
 
+// Returns the line that the pen keeps to exactly, if one move along it is most of the path. Half
+// wouldn't do, because the grid can round a slight slant into a move that long.
+fn steady_line(path: [Point], axis: Axis, snap: Snap) -> Coordinate? {
+  least = max(2 * snap, 2 * spread(path, axis) / 3)
+  for index in 1..path.size {
+    (a, b) = (path[index - 1], path[index])
+    if a.across(axis) == b.across(axis) and distance(a, b, axis) > least { return a.across(axis) }
+  }
+
+  none
+}
+
+// Returns the line for a path that begins at an end of the stroke. People aim where they press and
+// let go, so it goes through that point, unless the pen keeps to another line.
+fn end_line(path: [Point], axis: Axis, snap: Snap) -> Coordinate {
+  steady_line(path, axis, snap) else path[0].across(axis)
+}
+
 fn median(samples: [Point], axis: Axis) -> Coordinate {
   samples.map(point => point.across(axis)).sorted()[samples.size / 2]
+}
+
+fn distance(a: Point, b: Point, axis: Axis) -> Int { (a.along(axis) - b.along(axis)).abs() }
+
+// Returns how far apart the outermost points are along the axis.
+fn spread(points: [Point], axis: Axis) -> Int {
+  var low = points[0].along(axis), high = low
+  for point in points {
+    low = min(low, point.along(axis))
+    high = max(high, point.along(axis))
+  }
+
+  high - low
 }

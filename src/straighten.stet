@@ -4,40 +4,87 @@ import ./legs { Leg, find_legs }
 
 // Returns a segment for each leg of the path, with each starting where the one before it ends.
 pub fn straighten(points: [Point], walls: [Segment], snap: Snap) -> List<Segment> {
-  legs = find_legs(points, snap)
+  var legs = find_legs(points, snap)
   if legs.is_empty() { return [] }
 
   // The stroke snaps to its own earlier legs too, so that a loop closes.
   var magnets = Magnets { walls: copy walls, snap }
-  var at = magnets.line_for(legs[0])
-  var from = magnets.end_for(legs[0].axis, at, points[0])
-  for index, leg in legs {
-    to = if index + 1 < legs.size {
-      magnets.line_for(legs[index + 1])
+  var at = magnets.line_for(legs[0], legs[1..])
+  var from = magnets.start_for(legs, at, points[0])
+  last = legs.size - 1
+  for index in 0..=last {
+    to = if index < last {
+      magnets.line_for(legs[index + 1], legs[index + 2..])
     } else {
-      magnets.end_for(leg.axis, at, points[points.size - 1])
+      magnets.end_for(legs[last], at, points[points.size - 1])
     }
 
-    if Segment.on_line(leg.axis, at, from, to) is some(segment) { magnets.walls.push(segment) }
+    legs[index] = Leg { ..legs[index], at, from, to }
+    if legs[index].segment() is some(segment) { magnets.walls.push(segment) }
     from = at
     at = to
   }
 
-  magnets.walls.split_off(walls.size)
+  if legs[last].is_hook { legs[last].to = hook_end(legs[last], legs, walls, snap) }
+  if legs[0].is_hook {
+    legs[0].from = hook_end(legs[0].reversed(), legs, walls, snap)
+  }
+
+  legs.filter_map(leg => leg.segment())
+}
+
+// A hook may be what closes a loop, but must never be left as a stub. So it ends on the wall that's
+// nearest to its tip, and if it gets to none, it ends where it begins.
+fn hook_end(hook: Leg, legs: [Leg], walls: [Segment], snap: Snap) -> Coordinate {
+  Leg { axis, at, from, to: tip, .. } = hook
+
+  // Two hooks that lay along each other would still be a stub.
+  drawn = legs.filter(leg => not leg.is_hook or leg.axis != axis).filter_map(leg => leg.segment())
+  var end = from
+  for wall in walls + drawn {
+    if not (wall.start().across(axis) <= at <= wall.end().across(axis)) { continue }
+    stop = tip.clamp(wall.start().along(axis), wall.end().along(axis))
+    is_reached = min(from, tip - snap) <= stop <= max(from, tip + snap)
+    if is_reached and (stop - tip).abs() < (end - tip).abs() { end = stop }
+  }
+
+  end
 }
 
 type Magnets { walls: List<Segment>, snap: Snap }
 
 // Returns the line that a leg is drawn on. A wall where the pen was aimed comes before any other.
-fn Magnets.line_for(self, leg: Leg) -> Coordinate {
+fn Magnets.line_for(self, leg: Leg, later: [Leg]) -> Coordinate {
   Leg { axis, at, .. } = leg
+
+  // A hook goes to a leg that comes back to it, since that leg would otherwise snap to the hook.
+  if leg.is_hook and later.first_where(other => other.carries_on(leg, @snap)) is some(sequel) {
+    return @line_for(sequel, [])
+  }
+
   if leg.aim is some(aim) and @nearest_line(axis, at, aim, aim) is some(line) { return line }
   @nearest_line(axis, at, leg.low(), leg.high()) else at
 }
 
-// Returns where a leg on this line ends, when the pen is at the point.
-fn Magnets.end_for(self, axis: Axis, at: Coordinate, pen: Point) -> Coordinate {
-  @nearest_line(axis.other(), pen.along(axis), at, at) else pen.along(axis)
+// Returns where the first leg begins, when it's on this line. If the pen comes back round a corner
+// just behind the press, it begins at that corner, and so can't pull the corner along to the press.
+fn Magnets.start_for(self, legs: [Leg], at: Coordinate, press: Point) -> Coordinate {
+  first = legs[0]
+  for index in 2..legs.size {
+    (before, leg) = (legs[index - 1], legs[index])
+    if leg.carries_on(first, @snap) and leg.heading() == first.heading() {
+      behind = (press.along(first.axis) - before.at) * first.heading()
+      if behind >= 0 and (behind <= @snap or leg.is_hook) { return @line_for(before, []) }
+    }
+  }
+
+  @end_for(first, at, press)
+}
+
+// Returns where a leg on this line ends, when the pen is at the point. A hook is settled later.
+fn Magnets.end_for(self, leg: Leg, at: Coordinate, pen: Point) -> Coordinate {
+  along = pen.along(leg.axis)
+  if leg.is_hook { along } else { @nearest_line(leg.axis.other(), along, at, at) else along }
 }
 
 // Looks beside a stretch of a line for a parallel wall to draw over, which avoids a sliver of a
