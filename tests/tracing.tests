@@ -1,7 +1,7 @@
 // Where the draw tool puts walls, for a pen that's sampled as a real pointer is.
 import random
 import ../floorplan { Coordinate, Options, Plan, Point, Segment, Stroke, path }
-import ../src/samples { box, points, sampled, vertical }
+import ../src/samples { box, horizontal, points, sampled, vertical }
 import ./plans { plan_of, segments_of, summary }
 
 const snap = 15
@@ -210,4 +210,41 @@ test "a slanted drag stays in line with where it began, however slight the slant
   (length, drift) = (each(31, 62, 100, 500), each(-30, -2, -1, 1, 2, 3, 30))
   plan = traced([], [(300, 0), (300 + drift, length)], each(steps))
   expect segments_of(plan) == [vertical(300, 0, length)]
+}
+
+test "a loop by a wavering pen that runs on round a corner has no stub" {
+  corners: List<(Coordinate, Coordinate)> = [
+    (0, 0),
+    (800, 0),
+    (800, 500),
+    (0, 500),
+    (1, 250),
+    (0, 0),
+    (25, 0),
+  ]
+  expect traced([], corners, 10_000) == plan_of(room)
+}
+
+test "a shaky trip round a rectangle draws four walls near its sides" (seed: u32) {
+  var rng = random.new(seed)
+  (width, height) = (between(edit rng, 10 * snap, 600), between(edit rng, 10 * snap, 600))
+  start = between(edit rng, -3 * snap, 3 * snap)
+  end = start + each(1, -1) * (2 * (width + height) + rng.below(5 * snap))
+  shake = each(1, 2)
+  pen = shaken(sampled(trip(width, height, start, end), between(edit rng, 1, 10)), shake, edit rng)
+
+  plan = drawn([], pen)
+  [low, _, high, _] = plan.rooms()[0].outline else panic("the room isn't a rectangle")
+  expect plan == plan_of(box(low.x, low.y, high.x, high.y))
+
+  // A hook that's only a few shakes long can't be told from a shake.
+  expect [low.x, low.y, high.x - width, high.y - height].all(miss => miss.abs() <= 5 * shake + 1)
+}
+
+test "a shaky slanted drag stays in line with where it began" (seed: u32) {
+  var rng = random.new(seed)
+  length = between(edit rng, 10 * snap, 600)
+  corners = points([(0, 0), (length, between(edit rng, -length / 2, length / 2))])
+  pen = shaken(sampled(corners, between(edit rng, 1, 10)), 2, edit rng)
+  expect segments_of(drawn([], pen)) == [horizontal(pen[0].y, pen[0].x, pen[pen.size - 1].x)]
 }
