@@ -133,9 +133,30 @@ fn steady_line(path: [Point], axis: Axis, snap: Snap) -> Coordinate? {
 }
 
 // Returns the line for a path that begins at an end of the stroke. People aim where they press and
-// let go, so it goes through that point, unless the pen keeps to another line.
+// let go, so it goes through that point, unless the pen keeps to another line or hooks onto one.
 fn end_line(path: [Point], axis: Axis, snap: Snap) -> Coordinate {
-  steady_line(path, axis, snap) else path[0].across(axis)
+  steady_line(path, axis, snap) else line_past_hook(path, axis, snap) else path[0].across(axis)
+}
+
+// Returns the line that the pen sets off along, if the path begins with a hook. That goes farther
+// aside than ahead, which a slant doesn't, and by more than the rest of the path shakes.
+fn line_past_hook(path: [Point], axis: Axis, snap: Snap) -> Coordinate? {
+  (tip, side) = (path[0], axis.other())
+  first = last_near_start(path, axis, snap)
+  last = path.size - 1 - last_near_start(path.reversed(), axis, snap)
+  rest = path[first..max(first, last) + 1]
+  shake = if spread(rest, axis) > 2 * snap { min(snap, spread(rest, side) + 1) } else { snap }
+
+  is_sharp = path[..first + 1].any(point => {
+    distance(tip, point, side) - distance(tip, point, axis) > shake
+  })
+
+  if is_sharp and distance(tip, rest[0], side) > shake { rest[0].across(axis) } else { none }
+}
+
+// Returns the index of the last point before the pen has set off along the axis.
+fn last_near_start(path: [Point], axis: Axis, snap: Snap) -> Size {
+  (path.find_where(point => distance(path[0], point, axis) > 2 * snap) else path.size) - 1
 }
 
 fn median(samples: [Point], axis: Axis) -> Coordinate {
