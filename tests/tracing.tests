@@ -248,3 +248,14 @@ test "a shaky slanted drag stays in line with where it began" (seed: u32) {
   pen = shaken(sampled(corners, between(edit rng, 1, 10)), 2, edit rng)
   expect segments_of(drawn([], pen)) == [horizontal(pen[0].y, pen[0].x, pen[pen.size - 1].x)]
 }
+
+test "a loop's last leg snaps to a wall, though the loop began on that leg's line" {
+  corners: List<(Coordinate, Coordinate)> = each(
+    [(1100, 497), (1100, 0), (800, 0), (800, 497), (1100, 497)],
+    [(950, 497), (1100, 497), (1100, 0), (800, 0), (800, 497), (950, 497)],
+  )
+
+  plan = traced(room, corners, each(steps))
+  expect summary(plan) == "1 - 400000, 2 - 150000"
+  expect plan.walls().size == 7
+}
