@@ -259,3 +259,15 @@ test "a loop's last leg snaps to a wall, though the loop began on that leg's lin
   expect summary(plan) == "1 - 400000, 2 - 150000"
   expect plan.walls().size == 7
 }
+
+test "a room traced beside another snaps to it, wherever the pen starts and stops" (seed: u32) {
+  var rng = random.new(seed)
+  (width, height) = (between(edit rng, 6 * snap, 400), 500 + between(edit rng, -snap, snap))
+  lap = 2 * (width + height)
+  corner = [0, width, width + height, 2 * width + height][rng.below(4)]
+  start = each(corner + between(edit rng, -3 * snap, 3 * snap), rng.below(lap))
+  overrun = each(0, rng.below(4 * snap), rng.below(2 * lap))
+  corners = trip(width, height, start, start + each(1, -1) * (lap + overrun))
+  pen = sampled(corners.map(point => Point(800 + point.x, point.y)), steps[rng.below(4)])
+  expect drawn(room, pen) == plan_of(room + box(800, 0, 800 + width, 500))
+}
