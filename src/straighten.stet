@@ -56,35 +56,52 @@ type Magnets { walls: List<Segment>, snap: Snap }
 // Returns the line that a leg is drawn on. A wall where the pen was aimed comes before any other.
 fn Magnets.line_for(self, leg: Leg, later: [Leg]) -> Coordinate {
   Leg { axis, at, .. } = leg
+  if leg.aim is none and not leg.is_hook { return @line_beside(leg) else at }
 
-  // A hook goes to a leg that comes back to it, since that leg would otherwise snap to the hook.
-  if leg.is_hook and later.first_where(other => other.carries_on(leg, @snap)) is some(sequel) {
-    return @line_for(sequel, [])
+  // A leg that closes a loop will snap to the stroke's start, so the start has to suit that leg. A
+  // hook becomes part of it, and anything else follows it to a wall.
+  closer = later.first_where(other => other.carries_on(leg, @snap))
+  if leg.is_hook and closer is some(other) {
+    (from, to) = (min(leg.low(), other.low()), max(leg.high(), other.high()))
+    return @line_for(Leg { ..other, from, to }, [])
   }
 
   if leg.aim is some(aim) and @nearest_line(axis, at, aim, aim) is some(line) { return line }
-  @nearest_line(axis, at, leg.low(), leg.high()) else at
+  if @line_beside(leg) is some(line) { return line }
+  if closer is some(other) and @line_beside(other) is some(line) and (line - at).abs() <= @snap {
+    return line
+  }
+
+  at
+}
+
+fn Magnets.line_beside(self, leg: Leg) -> Coordinate? {
+  @nearest_line(leg.axis, leg.at, leg.low(), leg.high())
 }
 
 // Returns where the first leg begins, when it's on this line. If the pen comes back round a corner
 // just behind the press, it begins at that corner, and so can't pull the corner along to the press.
 fn Magnets.start_for(self, legs: [Leg], at: Coordinate, press: Point) -> Coordinate {
   first = legs[0]
+  along = press.along(first.axis)
   for index in 2..legs.size {
     (before, leg) = (legs[index - 1], legs[index])
     if leg.carries_on(first, @snap) and leg.heading() == first.heading() {
-      behind = (press.along(first.axis) - before.at) * first.heading()
+      behind = (along - before.at) * first.heading()
       if behind >= 0 and (behind <= @snap or leg.is_hook) { return @line_for(before, []) }
     }
   }
 
-  @end_for(first, at, press)
+  if first.is_hook { return along }
+
+  // The press snaps as a leg of no length would, across the start of the first.
+  @line_for(Leg { axis: first.axis.other(), at: along, from: at, to: at, aim: at }, legs[1..])
 }
 
-// Returns where a leg on this line ends, when the pen is at the point. A hook is settled later.
-fn Magnets.end_for(self, leg: Leg, at: Coordinate, pen: Point) -> Coordinate {
-  along = pen.along(leg.axis)
-  if leg.is_hook { along } else { @nearest_line(leg.axis.other(), along, at, at) else along }
+// Returns where the last leg ends, when it's on this line.
+fn Magnets.end_for(self, last: Leg, at: Coordinate, release: Point) -> Coordinate {
+  along = release.along(last.axis)
+  if last.is_hook { along } else { @nearest_line(last.axis.other(), along, at, at) else along }
 }
 
 // Looks beside a stretch of a line for a parallel wall to draw over, which avoids a sliver of a

@@ -253,6 +253,7 @@ test "a loop's last leg snaps to a wall, though the loop began on that leg's lin
   corners: List<(Coordinate, Coordinate)> = each(
     [(1100, 497), (1100, 0), (800, 0), (800, 497), (1100, 497)],
     [(950, 497), (1100, 497), (1100, 0), (800, 0), (800, 497), (950, 497)],
+    [(824, 504), (800, 504), (800, 0), (1100, 0), (1100, 504), (824, 504)],
   )
 
   plan = traced(room, corners, each(steps))
