@@ -138,17 +138,19 @@ fn end_line(path: [Point], axis: Axis, snap: Snap) -> Coordinate {
   steady_line(path, axis, snap) else line_past_hook(path, axis, snap) else path[0].across(axis)
 }
 
-// Returns the line that the pen sets off along, if the path begins with a hook. That goes farther
-// aside than ahead, which a slant doesn't, and by more than the rest of the path shakes.
+// Returns the line that the pen sets off along, if the path begins with a hook. That goes aside by
+// more than the rest of the path shakes, and farther aside than ahead, which a slant doesn't.
 fn line_past_hook(path: [Point], axis: Axis, snap: Snap) -> Coordinate? {
   (tip, side) = (path[0], axis.other())
   first = last_near_start(path, axis, snap)
   last = path.size - 1 - last_near_start(path.reversed(), axis, snap)
   rest = path[first..max(first, last) + 1]
-  shake = if spread(rest, axis) > 2 * snap { min(snap, spread(rest, side) + 1) } else { snap }
 
+  // A rest that's short or wide may be a slant, and a shaky one can stray aside as a hook does.
+  is_level = spread(rest, axis) > 2 * snap and spread(rest, side) < snap
+  (shake, margin) = if is_level { (spread(rest, side) + 1, 0) } else { (snap, snap) }
   is_sharp = path[..first + 1].any(point => {
-    distance(tip, point, side) - distance(tip, point, axis) > shake
+    distance(tip, point, side) > max(shake, distance(tip, point, axis) + margin)
   })
 
   if is_sharp and distance(tip, rest[0], side) > shake { rest[0].across(axis) } else { none }

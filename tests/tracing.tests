@@ -225,6 +225,11 @@ test "a loop by a wavering pen that runs on round a corner has no stub" {
   expect traced([], corners, 10_000) == plan_of(room)
 }
 
+test "a small hook that leans ahead doesn't move a wall that wavers less" {
+  plan = traced([], [(-1, 6), (1, 1), (7, -1), (14, 0), (200, 1), (400, -1), (600, 0)], 10_000)
+  expect segments_of(plan) == [horizontal(0, -1, 600)]
+}
+
 test "a shaky trip round a rectangle draws four walls near its sides" (seed: u32) {
   var rng = random.new(seed)
   (width, height) = (between(edit rng, 10 * snap, 600), between(edit rng, 10 * snap, 600))
