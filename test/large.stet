@@ -1,5 +1,5 @@
 // Edits plans that are far larger than any building's, checks the answers and prints the times.
-import floorplan { Options, Plan, Point, Segment, Sketch, Stroke, Tool, rectangle }
+import floorplan { Options, Plan, Point, Segment, Sketch, Stroke, Tool, max_coordinate, rectangle }
 
 const side = 100  // Each plan has this many rooms squared.
 const options = Options { snap: 2 }
@@ -8,6 +8,7 @@ fn main() {
   edit_grid()
   load_islands()
   load_rings()
+  trace_largest_room()
 }
 
 fn edit_grid() {
@@ -56,6 +57,23 @@ fn load_rings() {
 
   plan = timed("load rings", () => Plan.load(Sketch { walls }))
   check(plan.rooms().size == count and plan.area() == 4 * count * count)
+}
+
+// This stroke of a million samples traces the largest room that there can be, and ends in a hook.
+fn trace_largest_room() {
+  (edge, count) = (max_coordinate, 250_000)
+  var points = List<Point>()
+  for (x, y, right, up) in [(-1, -1, 1, 0), (1, -1, 0, 1), (1, 1, -1, 0), (-1, 1, 0, -1)] {
+    for sample in 0..=count {
+      gone = 2 * edge * sample / count
+      points.push(Point(x * edge + right * gone, y * edge + up * gone))
+    }
+  }
+
+  points.push(Point(2 * options.snap - edge, -edge))
+  var plan = Plan()
+  apply(edit plan, :draw, points)
+  check(plan.walls().size == 4 and plan.area() == 4 * edge * edge)
 }
 
 fn apply(edit plan: Plan, tool: Tool, take points: List<Point>) {
