@@ -48,6 +48,8 @@ demo/main.stet lays out a flat in eight strokes. Build it with `stet build demo/
 | `:push_line` | Drags that wall together with those that carry on its line. |
 | `:erase` | Erases each wall that the stroke touches, from junction to junction. |
 
+A drawn wall goes on the line that the pen ran along, unless it snaps to a wall nearby, and a slanted drag makes one wall in line with where it began. A hook of up to twice `snap` at either end of the stroke doesn't move the wall, and is drawn only if it reaches another, so you can close a loop by running on round its first corner.
+
 `snap` is how far the pointer may miss by, so set it to a few pixels' worth. `clearance` is the least gap that a push leaves ahead of the wall. They default to 0 and 1.
 
 | Change | What happened |
@@ -87,4 +89,9 @@ Checked on every push, which would panic if they didn't hold:
 - Pushing an inner wall leaves the total enclosed area exactly the same.
 - Each room before the push is exactly one room after it.
 
-Only tested, by comparing random edits with a model that floods squared paper: that each enclosed space is one room and rooms never overlap, areas and outlines, erasing, how a push stretches its neighbors, the record of changes, and that a sketch loads as the same plan. Straightening, snapping and picking walls are tested by examples and generated strokes.
+Only tested, by comparing random edits with a model that floods squared paper: that each enclosed space is one room and rooms never overlap, areas and outlines, erasing, how a push stretches its neighbors, the record of changes, and that a sketch loads as the same plan.
+
+Straightening, snapping and picking walls are only tested, by examples and generated strokes. Those check that:
+- An exact trip round a rectangle whose sides are at least six times `snap` draws just that rectangle, from any start and with any overrun.
+- A stroke of horizontal and vertical legs, each longer than twice `snap`, draws the same walls with or without points between its corners.
+- A pen that shakes by 2, with a `snap` of 15, draws four walls round a rectangle whose sides are 150 or more. With more shake or shorter sides, a hook is now and then taken for shake, and moves its wall.
