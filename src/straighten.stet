@@ -53,30 +53,27 @@ fn hook_end(hook: Leg, legs: [Leg], walls: [Segment], snap: Snap) -> Coordinate 
 
 type Magnets { walls: List<Segment>, snap: Snap }
 
-// Returns the line that a leg is drawn on. A wall where the pen was aimed comes before any other.
+// Returns the line that a leg is drawn on. A later leg that closes a loop will snap to the stroke's
+// start, so the start has to suit it: a hook becomes part of it, and others follow it to a wall.
 fn Magnets.line_for(self, leg: Leg, later: [Leg]) -> Coordinate {
-  Leg { axis, at, .. } = leg
-  if leg.aim is none and not leg.is_hook { return @line_beside(leg) else at }
+  own = @line_near(leg)
+  if leg.aim is none and not leg.is_hook { return own else leg.at }
 
-  // A leg that closes a loop will snap to the stroke's start, so the start has to suit that leg. A
-  // hook becomes part of it, and anything else follows it to a wall.
-  closer = later.first_where(other => other.carries_on(leg, @snap))
-  if leg.is_hook and closer is some(other) {
-    (from, to) = (min(leg.low(), other.low()), max(leg.high(), other.high()))
-    return @line_for(Leg { ..other, from, to }, [])
+  closer = later.first_where(other => other.carries_on(leg, @snap)) else return own else leg.at
+  if leg.is_hook {
+    (from, to) = (min(leg.low(), closer.low()), max(leg.high(), closer.high()))
+    return @line_near(Leg { ..closer, from, to }) else closer.at
   }
 
-  if leg.aim is some(aim) and @nearest_line(axis, at, aim, aim) is some(line) { return line }
-  if @line_beside(leg) is some(line) { return line }
-  if closer is some(other) and @line_beside(other) is some(line) and (line - at).abs() <= @snap {
-    return line
-  }
-
-  at
+  line = own else @line_near(closer) else leg.at
+  if (line - leg.at).abs() <= @snap { line } else { leg.at }
 }
 
-fn Magnets.line_beside(self, leg: Leg) -> Coordinate? {
-  @nearest_line(leg.axis, leg.at, leg.low(), leg.high())
+// Looks for a wall for a leg to snap to, first where the pen was aimed and then all along it.
+fn Magnets.line_near(self, leg: Leg) -> Coordinate? {
+  Leg { axis, at, .. } = leg
+  if leg.aim is some(aim) and @nearest_line(axis, at, aim, aim) is some(line) { return line }
+  @nearest_line(axis, at, leg.low(), leg.high())
 }
 
 // Returns where the first leg begins, when it's on this line. If the pen comes back round a corner
