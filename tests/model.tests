@@ -1,6 +1,6 @@
 // Runs the same edits on a plan and on squared paper, and compares all that a caller can see.
 import random
-import ../floorplan { Axis, Change, Plan, Point, Resize, Room, Segment, path }
+import ../floorplan { Axis, Change, Plan, Point, Resize, Room, Segment, Tag, path }
 import ../src/samples { box }
 import ./grid { Cell, Edge, Grid, all_cells, edges_of, enclosed_spaces, extent }
 import ./plans { segments_of }
@@ -163,14 +163,30 @@ fn expect_record(changes: [Change], before: Grid, after: Grid) {
     if was != now { moves.add((was, now)) }
   }
 
+  var gone = List<Tag>()
   for change in changes {
     match change {
       :enclosed(id) => recorded.push((none, id))
-      :split(split) => for id in split.added { recorded.push((split.kept, id)) }
-      :merged(merge) => for tag in merge.absorbed { recorded.push((tag.id, merge.kept)) }
-      :opened(tag) => recorded.push((tag.id, none))
+      :split(split) => {
+        expect not split.added.is_empty()
+        for id in split.added { recorded.push((split.kept, id)) }
+      }
+      :merged(merge) => {
+        expect not merge.absorbed.is_empty()
+        for tag in merge.absorbed { recorded.push((tag.id, merge.kept)) }
+        gone.extend(merge.absorbed)
+      }
+      :opened(tag) => {
+        recorded.push((tag.id, none))
+        gone.push(tag)
+      }
     }
   }
 
   expect Set.of(recorded) == moves and recorded.size == moves.size
+
+  // Each room that's gone is listed with the name that it had, even if another room has taken it.
+  lost = before.rooms.filter(room => not after.rooms.any(other => other.id == room.id))
+  expect gone.sorted_by(tag => tag.id)
+    == lost.sorted_by(room => room.id).map(room => Tag { id: room.id, name: room.name })
 }
