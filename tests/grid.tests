@@ -110,8 +110,27 @@ fn edges_at(axis: Axis, at: Int, along: Int) -> List<Edge> {
   ]
 }
 
+// Moves a stretch of wall a square at a time, and returns it as it then stands. It only takes a
+// step if it could go on to within one square of the clearance.
+pub fn Grid.push(edit self, wall: Segment, distance: Int, clearance: Int) -> Segment {
+  direction = distance.sign()
+  var scout = copy self, free = 0
+  while free < distance.abs() + clearance - 1
+      and direction != 0
+      and scout.nudge(shifted(wall, free * direction), direction) {
+    free += 1
+  }
+
+  travel = max(free + 1 - clearance, 0)
+  for step in 0..travel { _ = @nudge(shifted(wall, step * direction), direction) }
+
+  shifted(wall, travel * direction)
+}
+
+fn shifted(wall: Segment, distance: Int) -> Segment { Segment { ..wall, at: wall.at + distance } }
+
 // Moves a stretch of wall by one square, or returns false if it would make a new contact.
-pub fn Grid.nudge(edit self, wall: Segment, direction: Int) -> Bool {
+fn Grid.nudge(edit self, wall: Segment, direction: Int) -> Bool {
   Segment { axis, at, from, to } = wall
   leaving = edges_of(wall)
   arriving = leaving.map(edge => Edge { ..edge, at: at + direction })

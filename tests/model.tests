@@ -1,11 +1,12 @@
 // Runs the same edits on a plan and on squared paper, and compares all that a caller can see.
 import random
-import ../floorplan { Axis, Change, Plan, Point, Resize, Room, Segment, Tag, path }
+import ../floorplan { Axis, Change, Plan, Point, Push, Resize, Room, Segment, Tag, path }
 import ../src/samples { box }
 import ./grid { Cell, Edge, Grid, all_cells, edges_of, enclosed_spaces, extent }
 import ./plans { segments_of }
 
 test "a plan agrees with squared paper" (seed: u32) {
+  widest_clearance = each(1, 5)
   var rng = random.new(seed), plan = Plan(), grid = Grid {}
   for step in 0..60 {
     before = grid
@@ -21,7 +22,10 @@ test "a plan agrees with squared paper" (seed: u32) {
         expect_record(plan.erase(segments), before, grid)
       }
       8..=17 => if random_stretch(plan, edit rng) is some(wall) {
-        push_both(edit plan, edit grid, wall, rng.below(2 * extent + 1) - extent - wall.at)
+        distance = rng.below(2 * extent + 1) - extent - wall.at
+        clearance = 1 + rng.below(widest_clearance)
+        push = plan.push(wall, distance, clearance)
+        expect_push(push, plan, edit grid, wall, distance, clearance)
       }
       else => for edit room in grid.rooms {
         if rng.below(2) == 0 { continue }
@@ -63,18 +67,26 @@ fn random_stretch(plan: Plan, edit rng: random.Rng) -> Segment? {
   Segment { ..stretch, from, to: from + 1 + rng.below(stretch.to - from) }
 }
 
-fn push_both(edit plan: Plan, edit grid: Grid, wall: Segment, distance: Int) {
+// Makes the push on squared paper that has been made on the plan.
+fn expect_push(
+  push: Push,
+  plan: Plan,
+  edit grid: Grid,
+  wall: Segment,
+  distance: Int,
+  clearance: Int,
+) {
   before = grid
-  var moved = wall
-  while moved.at != wall.at + distance and grid.nudge(moved, distance.sign()) {
-    moved = Segment { ..moved, at: moved.at + distance.sign() }
-  }
-
-  push = plan.push(wall, distance)
+  moved = grid.push(wall, distance, clearance)
   expect push.segment == moved and push.distance == moved.at - wall.at
   expect push.is_stopped == (push.distance != distance)
 
-  // These two are the harms, whatever the rules for a push may be.
+  // These three are the harms, whatever the rules for a push may be.
+  for gap in 1..clearance {
+    ahead = edges_of(Segment { ..moved, at: moved.at + gap * distance.sign() })
+    expect moved == wall or not ahead.any(edge => grid.edges.has(edge))
+  }
+
   expect enclosed_spaces(grid.edges).size == before.rooms.size
   owners = before.owners()
   if edges_of(wall).all(edge => owners.has(edge.low()) and owners.has(edge.high())) {
