@@ -100,7 +100,7 @@ pub fn Grid.owners(self) -> Map<Cell, Int> {
 }
 
 // The edges that meet at a place on a wall's line: two in that line, and then two across it.
-fn edges_at(axis: Axis, at: Int, along: Int) -> List<Edge> {
+pub fn edges_at(axis: Axis, at: Int, along: Int) -> List<Edge> {
   across: Axis = if axis == :vertical { :horizontal } else { :vertical }
   [
     Edge { axis, at, along: along - 1 },

@@ -1,9 +1,12 @@
 // Runs the same edits on a plan and on squared paper, and compares all that a caller can see.
 import random
-import ../floorplan { Axis, Change, Plan, Point, Push, Resize, Room, Segment, Tag, path }
+import ../floorplan {
+  Axis, Change, Options, Plan, Point, Push, Resize, Room, Segment, Stroke, Tag, Tool, path,
+}
 import ../src/samples { box }
 import ./grid { Cell, Edge, Grid, all_cells, edges_of, enclosed_spaces, extent }
 import ./plans { segments_of }
+import ./pointer
 
 test "a plan agrees with squared paper" (seed: u32) {
   widest_clearance = each(1, 5)
@@ -27,16 +30,97 @@ test "a plan agrees with squared paper" (seed: u32) {
         push = plan.push(wall, distance, clearance)
         expect_push(push, plan, edit grid, wall, distance, clearance)
       }
-      else => for edit room in grid.rooms {
-        if rng.below(2) == 0 { continue }
-        room.name = "room {room.id} at step {step}"
-        plan.rename(room.id, room.name)
-      }
+      else => rename_some(edit plan, edit grid, step, edit rng)
     }
 
     expect_same(plan, grid)
     expect Plan.load(plan.sketch()) == plan
   }
+}
+
+test "pointer strokes agree with squared paper" (seed: u32) {
+  var rng = random.new(seed), plan = Plan(), grid = Grid {}
+  for step in 0..60 {
+    options = Options { snap: rng.below(4), clearance: 1 + rng.below(3) }
+    match rng.below(20) {
+      0..=4 => draw_both(edit plan, edit grid, random_corners(edit rng))
+      5..=7 => rub_both(edit plan, edit grid, random_swipe(edit rng), options)
+      8..=17 => {
+        tool: Tool = if rng.below(2) == 0 { :push } else { :push_line }
+        points = List.filled_by(2 + rng.below(2), _ => random_point(edit rng))
+        drag_both(edit plan, edit grid, Stroke { tool, points }, options)
+      }
+      else => rename_some(edit plan, edit grid, step, edit rng)
+    }
+
+    expect_same(plan, grid)
+  }
+}
+
+fn rename_some(edit plan: Plan, edit grid: Grid, step: Int, edit rng: random.Rng) {
+  for edit room in grid.rooms {
+    if rng.below(2) == 0 { continue }
+    room.name = "room {room.id} at step {step}"
+    plan.rename(room.id, room.name)
+  }
+}
+
+// With no snapping, a pen that turns square corners draws just where it went.
+fn draw_both(edit plan: Plan, edit grid: Grid, corners: [Point]) {
+  before = grid
+  grid.draw(path(corners))
+  outcome = plan.apply(Stroke { tool: :draw, points: copy corners })
+  expect (outcome == :missed) == path(corners).is_empty()
+  if outcome != :missed {
+    :drew(changes) = outcome else panic("a pen can only draw")
+    expect_record(changes, before, grid)
+  }
+}
+
+fn rub_both(edit plan: Plan, edit grid: Grid, points: [Point], options: Options) {
+  before = grid
+  rubbed = pointer.rubbed_walls(grid, points, options.snap)
+  grid.erase(rubbed)
+  outcome = plan.apply(Stroke { tool: :erase, points: copy points }, options)
+  expect (outcome == :missed) == rubbed.is_empty()
+  if outcome != :missed {
+    :erased(changes) = outcome else panic("an eraser can only erase")
+    expect_record(changes, before, grid)
+  }
+}
+
+fn drag_both(edit plan: Plan, edit grid: Grid, stroke: Stroke, options: Options) {
+  (press, release) = (stroke.points[0], stroke.points[stroke.points.size - 1])
+  outcome = plan.apply(stroke, options)
+  grabbed = pointer.grabbed_wall(grid, press, release, options.snap) else {
+    expect outcome == :missed
+    return
+  }
+
+  wall = if stroke.tool == :push_line { pointer.line_through(grid, grabbed) } else { grabbed }
+  distance = pointer.asked_distance(grid, wall, press, release, options.snap)
+  :pushed(push) = outcome else panic("the drag missed a wall")
+  expect_push(push, plan, edit grid, wall, distance, options.clearance)
+}
+
+fn random_point(edit rng: random.Rng) -> Point {
+  Point(random_place(edit rng), random_place(edit rng))
+}
+
+// Returns some or all of a trip round a rectangle.
+fn random_corners(edit rng: random.Rng) -> List<Point> {
+  (a, b) = (random_point(edit rng), random_point(edit rng))
+  if a.x == b.x or a.y == b.y { return [a, b] }
+  trip: List<Point> = [a, Point(b.x, a.y), b, Point(a.x, b.y), a]
+  copy trip.first_items(2 + rng.below(6))
+}
+
+// Returns a tap, or a few short moves in any direction.
+fn random_swipe(edit rng: random.Rng) -> List<Point> {
+  center = random_point(edit rng)
+  List.filled_by(1 + rng.below(3), _ => {
+    Point(center.x + rng.below(7) - 3, center.y + rng.below(7) - 3)
+  })
 }
 
 fn random_place(edit rng: random.Rng) -> Int { rng.below(13) - 6 }

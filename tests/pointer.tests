@@ -1,0 +1,100 @@
+// A slow model of which walls a pointer means on squared paper. It shares no logic with the
+// package.
+import ../floorplan { Axis, Point, Segment }
+import ./grid { Cell, Edge, Grid, edges_at, edges_of }
+
+// Returns the walls from junction to junction, in the order that a plan lists them.
+pub fn walls_of(grid: Grid) -> List<Segment> {
+  var walls = List<Segment>()
+  for Edge { axis, at, along } in grid.edges {
+    if runs_through(grid, axis, at, along) { continue }
+    var to = along + 1
+    while runs_through(grid, axis, at, to) { to += 1 }
+    walls.push(Segment { axis, at, from: along, to })
+  }
+
+  walls.sorted_by(wall => (Int(wall.axis), wall.at, wall.from))
+}
+
+fn runs_through(grid: Grid, axis: Axis, at: Int, along: Int) -> Bool {
+  edges_at(axis, at, along).map(edge => grid.edges.has(edge)) == [true, true, false, false]
+}
+
+// Returns a point's place along a wall, and then across it.
+fn place(point: Point, wall: Segment) -> (Int, Int) {
+  if wall.axis == :vertical { (point.y, point.x) } else { (point.x, point.y) }
+}
+
+fn drag_across(wall: Segment, press: Point, release: Point) -> Int {
+  place(release, wall).1 - place(press, wall).1
+}
+
+// Looks farther and farther from the press, in steps along the grid, until it finds a wall.
+pub fn grabbed_wall(grid: Grid, press: Point, release: Point, snap: Int) -> Segment? {
+  for reach in 0..=snap {
+    found = walls_of(grid).filter(wall => {
+      (along, across) = place(press, wall)
+      any spot in wall.from..=wall.to { (spot - along).abs() + (wall.at - across).abs() == reach }
+    })
+
+    if found.is_empty() { continue }
+    return found.sorted_by(wall => -drag_across(wall, press, release).abs())[0]
+  }
+
+  none
+}
+
+// Grows a wall both ways, for as long as the same sides of it face the outside.
+pub fn line_through(grid: Grid, wall: Segment) -> Segment {
+  owners = grid.owners()
+  first = edges_of(wall)[0]
+  var from = wall.from, to = wall.to
+  while carries_on(grid, owners, first, from - 1) { from -= 1 }
+  while carries_on(grid, owners, first, to) { to += 1 }
+
+  Segment { ..wall, from, to }
+}
+
+fn carries_on(grid: Grid, owners: Map<Cell, Int>, first: Edge, along: Int) -> Bool {
+  edge = Edge { ..first, along }
+  grid.edges.has(edge)
+    and owners.has(edge.low()) == owners.has(first.low())
+    and owners.has(edge.high()) == owners.has(first.high())
+}
+
+// Looks farther and farther from where the wall was dropped, for a wall to line up with.
+pub fn asked_distance(grid: Grid, wall: Segment, press: Point, release: Point, snap: Int) -> Int {
+  dragged = drag_across(wall, press, release)
+  if dragged == 0 { return 0 }
+
+  for reach in 0..=snap {
+    for distance in [dragged - reach, dragged + reach] {
+      for (end, outer) in [(wall.from, 0), (wall.to, 1)] {
+        at = wall.at + distance
+        leads_away = grid.edges.has(edges_at(wall.axis, at, end)[outer])
+        if leads_away and not runs_through(grid, wall.axis, at, end) { return distance }
+      }
+    }
+  }
+
+  dragged
+}
+
+// Returns the walls that an eraser touches. It moves in steps so small that it stops on every line
+// of a half-unit grid that it crosses.
+pub fn rubbed_walls(grid: Grid, points: [Point], snap: Int) -> List<Segment> {
+  walls_of(grid).filter(wall => {
+    spared = min(snap, (wall.to - wall.from) / 3)
+    any index in 0..points.size {
+      (a, b) = (place(points[index], wall), place(points[min(index + 1, points.size - 1)], wall))
+      steps = 2 * max((b.0 - a.0).abs(), 1) * max((b.1 - a.1).abs(), 1)
+      any step in 0..=steps {
+        along = a.0 * (steps - step) + b.0 * step
+        across = a.1 * (steps - step) + b.1 * step
+        (across - wall.at * steps).abs() <= snap * steps
+          and (wall.from + spared) * steps + steps / 2 <= along
+          and along <= (wall.to - spared) * steps - steps / 2
+      }
+    }
+  })
+}
