@@ -31,19 +31,19 @@ pub fn Cell.edges(self) -> List<Edge> {
 }
 
 // Returns the cells in order of x and then y, with a margin that's always outside.
-pub fn all_cells() -> List<Cell> {
+pub fn all_cells(reach: Int = extent) -> List<Cell> {
   var cells = List<Cell>()
-  for x in -extent - 1..=extent {
-    for y in -extent - 1..=extent { cells.push(Cell { x, y }) }
+  for x in -reach - 1..=reach {
+    for y in -reach - 1..=reach { cells.push(Cell { x, y }) }
   }
 
   cells
 }
 
 // Returns the cells of each enclosed space, in order of their first cells.
-pub fn enclosed_spaces(edges: Set<Edge>) -> List<List<Cell>> {
-  var unseen = Set.of(all_cells()), spaces = List<List<Cell>>()
-  for first in all_cells() {
+pub fn enclosed_spaces(edges: Set<Edge>, reach: Int = extent) -> List<List<Cell>> {
+  var unseen = Set.of(all_cells(reach)), spaces = List<List<Cell>>()
+  for first in all_cells(reach) {
     if not unseen.has(first) { continue }
     _ = unseen.swap_remove(first)
     var space: List<Cell> = [first], done = 0
