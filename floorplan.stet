@@ -148,6 +148,10 @@ pub fn Plan.draw(edit self, segments: [Segment]) -> List<Change> fails OutOfIds 
 
 // Takes away whatever wall lies along the segments, whether that's part of one or several.
 pub fn Plan.erase(edit self, segments: [Segment]) -> List<Change> {
+  claim every unit: Unit {
+    covers(@survey.walls, unit) == (covers(old @survey.walls, unit) and not covers(segments, unit))
+  }
+
   survey = Survey(network.join(network.without(@survey.walls, segments)))
   parts = parts_within(@survey, survey)
   tags = identity.unite(@tags, parts, survey.regions.size)

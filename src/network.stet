@@ -25,9 +25,9 @@ spec fn meets_middle(wall: Segment, crosser: Segment) -> Bool {
 }
 
 // One unit of a grid line, from `along` to `along + 1`.
-pub data Unit { axis: Axis, at: Int, along: Int }
+pub spec data Unit { axis: Axis, at: Int, along: Int }
 
-spec fn has_unit(segment: Segment, unit: Unit) -> Bool {
+pub spec fn has_unit(segment: Segment, unit: Unit) -> Bool {
   segment.axis == unit.axis and segment.at == unit.at and segment.from <= unit.along < segment.to
 }
 
@@ -150,16 +150,36 @@ fn cut_run(run: Segment, crossers: [Segment]) -> List<Segment> {
 
 // Returns what's left of the walls without the parts that lie along the gaps.
 pub fn without(walls: [Segment], gaps: [Segment]) -> List<Segment> {
+  claim every unit: Unit {
+    covers(result, unit) == (covers(walls, unit) and not covers(gaps, unit))
+  }
+
   rows = straight_runs(gaps, :horizontal)
   columns = straight_runs(gaps, :vertical)
   walls.flat_map(wall => remainder(wall, if wall.axis == :horizontal { rows } else { columns }))
 }
 
-// The gaps are straight runs on the wall's axis.
 fn remainder(wall: Segment, gaps: [Segment]) -> List<Segment> {
+  proved require are_runs(gaps, wall.axis)
+  claim every unit: Unit {
+    covers(result, unit) == (has_unit(wall, unit) and not covers(gaps, unit))
+  }
+
   var pieces = List<Segment>(), from = wall.from
   first = gaps.partition_point(gap => (gap.at, gap.to) <= (wall.at, wall.from))
-  for gap in gaps[first..] {
+  for index in first..gaps.size {
+    invariant wall.from <= from
+    invariant every gap in gaps[..index] { (gap.at, gap.to) <= (wall.at, from) }
+    invariant every gap in gaps[index..] {
+      from == wall.from or (wall.at, from) < (gap.at, gap.from)
+    }
+
+    invariant every unit: Unit {
+      covers(pieces, unit)
+        == (has_unit(wall, unit) and unit.along < from and not covers(gaps, unit))
+    }
+
+    gap = gaps[index]
     if not gap.overlaps(wall) { break }
     if from < gap.from { pieces.push(Segment { ..wall, from, to: gap.from }) }
     from = gap.to
