@@ -171,9 +171,13 @@ fn parts_within(fine: Survey, coarse: Survey) -> List<Part> {
 // shortened, and it stops `clearance` short of anything else in its way.
 pub fn Plan.push(edit self, segment: Segment, distance: Int, clearance: Clearance = 1) -> Push
     fails NoSuchWall {
+  claim succeeds == network.is_all_wall(old @survey.walls, segment)
   claim if fails { identical(self, old self) }
+  claim if succeeds {
+    result.sweep().wall == segment and @is_after_push(old self, result)
+  }
 
-  if not network.without([segment], @survey.walls).is_empty() { fail NoSuchWall { segment } }
+  if not network.is_unbroken(@survey.walls, segment) { fail NoSuchWall { segment } }
   @push_wall(segment, distance, clearance)
 }
 
@@ -181,6 +185,7 @@ fn Plan.push_wall(edit self, segment: Segment, distance: Int, clearance: Clearan
   claim if (old self).is_inner(segment) { @area() == (old self).area() }
   claim min(distance, 0) <= result.distance <= max(distance, 0)
   claim result.segment.at == segment.at + result.distance
+  claim result.sweep().wall == segment and @is_after_push(old self, result)
 
   // The wall never reaches or passes one that it faces.
   claim every other in old @survey.walls {
@@ -205,8 +210,22 @@ fn Plan.push_wall(edit self, segment: Segment, distance: Int, clearance: Clearan
   }
 }
 
+// The stretch of wall as it stood before the push, and which way it went.
+spec fn Push.sweep(self) -> Sweep {
+  require (@segment.at - @distance).abs() <= max_coordinate
+
+  Sweep { wall: Segment { ..@segment, at: @segment.at - @distance }, is_rising: @distance > 0 }
+}
+
+spec fn Plan.is_after_push(self, before: Plan, push: Push) -> Bool {
+  (push.segment.at - push.distance).abs() <= max_coordinate and every unit: Unit {
+    covers(@survey.walls, unit)
+      == push.sweep().leaves(before.survey.walls, push.distance.abs(), unit)
+  }
+}
+
 // Returns the plan after a push, and the rooms whose area that changes.
-fn Plan.swept(self, sweep: Sweep, travel: Int) -> (Plan, List<Resize>) {
+fn Plan.swept(self, sweep: Sweep, travel: Size) -> (Plan, List<Resize>) {
   survey = Survey(network.join(sweep.apply(@survey.walls, travel)))
   cells = survey.regions.map(region => sweep.source(region.corner, travel))
   sources = @survey.locate(cells).map(source => source else panic("a push enclosed a new room"))

@@ -35,6 +35,13 @@ pub spec fn covers(segments: [Segment], unit: Unit) -> Bool {
   any segment in segments { has_unit(segment, unit) }
 }
 
+// Whether there's wall all the way along a stretch.
+pub spec fn is_all_wall(walls: [Segment], stretch: Segment) -> Bool {
+  every unit: Unit {
+    if has_unit(stretch, unit) { covers(walls, unit) }
+  }
+}
+
 spec fn is_within(part: Segment, whole: Segment) -> Bool {
   part.axis == whole.axis
     and part.at == whole.at
@@ -157,6 +164,17 @@ pub fn without(walls: [Segment], gaps: [Segment]) -> List<Segment> {
   rows = straight_runs(gaps, :horizontal)
   columns = straight_runs(gaps, :vertical)
   walls.flat_map(wall => remainder(wall, if wall.axis == :horizontal { rows } else { columns }))
+}
+
+pub fn is_unbroken(walls: [Segment], stretch: Segment) -> Bool {
+  claim result == is_all_wall(walls, stretch)
+
+  bare = without([stretch], walls)
+  prove if bare.first() is some(piece) {
+    covers(bare, Unit { axis: piece.axis, at: piece.at, along: piece.from })
+  }
+
+  bare.is_empty()
 }
 
 fn remainder(wall: Segment, gaps: [Segment]) -> List<Segment> {

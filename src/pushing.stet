@@ -4,7 +4,7 @@
 // stops before it touches any wall that it isn't already joined to, so the rooms stay the same
 // ones.
 import ./geometry { Coordinate, Point, Segment, max_coordinate }
-import ./network
+import ./network { Unit, covers, has_unit }
 
 // The least gap that a push leaves ahead of the wall.
 pub type Clearance = Int where it >= 1
@@ -133,12 +133,79 @@ fn Sweep.obstacle_depth(self, other: Segment, rails: (Int, Int)) -> Int? {
 // Returns the wall as it stands after it has traveled so far.
 pub fn Sweep.moved(self, travel: Int) -> Segment { Segment { ..@wall, at: @line_at(travel) } }
 
+// The unit that's parallel to the wall, so far ahead of it.
+spec fn Sweep.face(self, along: Int, depth: Int) -> Unit {
+  Unit { axis: @wall.axis, at: @position_after(depth), along }
+}
+
+// The unit that leads ahead from a place, between this depth and the next.
+spec fn Sweep.track(self, along: Int, depth: Int) -> Unit {
+  lower_end = if @is_rising { @wall.at + depth } else { @wall.at - depth - 1 }
+  Unit { axis: @wall.axis.other(), at: along, along: lower_end }
+}
+
+// The depth of the nearer side of the row of cells from `across` to `across + 1`.
+spec fn Sweep.row_depth(self, across: Int) -> Int {
+  if @is_rising { across - @wall.at } else { @wall.at - across - 1 }
+}
+
+// Whether a place on the wall is joined to something that stays behind, once it's past this depth.
+spec fn Sweep.is_held(self, walls: [Segment], along: Int, depth: Int) -> Bool {
+  covers(walls, @track(along, -1))
+    or (along == @wall.from and @has_face(walls, along - 1, depth))
+    or (along == @wall.to and @has_face(walls, along, depth))
+}
+
+spec fn Sweep.has_face(self, walls: [Segment], along: Int, deepest: Int) -> Bool {
+  any depth in 0..deepest + 1 { covers(walls, @face(along, depth)) }
+}
+
+// Whether a place on the wall slides along this unit.
+spec fn Sweep.sweeps(self, travel: Int, unit: Unit) -> Bool {
+  unit.axis != @wall.axis
+    and @wall.from <= unit.at <= @wall.to
+    and 0 <= @row_depth(unit.along) < travel
+}
+
+spec fn Sweep.is_trail(self, walls: [Segment], travel: Int, unit: Unit) -> Bool {
+  @sweeps(travel, unit) and @is_held(walls, unit.at, @row_depth(unit.along))
+}
+
+// Whether there's wall on a unit after a push. The stretch has moved, each place on it has left a
+// trail just where it was held, and all else is as it was.
+pub spec fn Sweep.leaves(self, walls: [Segment], travel: Int, unit: Unit) -> Bool {
+  if @sweeps(travel, unit) {
+    @is_trail(walls, travel, unit)
+  } else if travel > 0 and unit.axis == @wall.axis and @wall.from <= unit.along < @wall.to {
+    unit.at == @position_after(travel) or (unit.at != @wall.at and covers(walls, unit))
+  } else {
+    covers(walls, unit)
+  }
+}
+
 // Returns the segments that there are after a push. The travel has to be within the limit.
-pub fn Sweep.apply(self, walls: [Segment], travel: Int) -> List<Segment> {
+pub fn Sweep.apply(self, walls: [Segment], travel: Size) -> List<Segment> {
+  claim every unit: Unit { covers(result, unit) == @leaves(walls, travel, unit) }
+
   if travel == 0 { return copy walls }
 
   var gone: List<Segment> = [@wall], added: List<Segment> = [@moved(travel)]
-  for other in walls {
+  for index, other in walls {
+    invariant every unit: Unit {
+      covers(added, unit)
+        == (has_unit(@moved(travel), unit) or @is_drawn_out(walls[..index], travel, unit))
+    }
+
+    invariant every unit: Unit {
+      if covers(gone, unit) { has_unit(@wall, unit) or @sweeps(travel, unit) }
+    }
+
+    invariant every unit: Unit {
+      if has_unit(@wall, unit) or (@sweeps(travel, unit) and covers(walls[..index], unit)) {
+        covers(gone, unit) or covers(added, unit)
+      }
+    }
+
     (near, far) = @depths(other)
     (low, high) = @extent(other)
     if far < 0 or near >= travel or high < @wall.from or low > @wall.to { continue }
@@ -154,7 +221,43 @@ pub fn Sweep.apply(self, walls: [Segment], travel: Int) -> List<Segment> {
     }
   }
 
+  prove every unit: Unit {
+    @is_drawn_out(walls, travel, unit) == @is_trail(walls, travel, unit)
+  } by {
+    trails_are_drawn_out(self, walls, travel, unit)
+  }
+
   network.without(walls, gone) + added
+}
+
+// This is `is_trail` in terms of whole walls, as `apply` meets them.
+spec fn Sweep.is_drawn_out(self, walls: [Segment], travel: Int, unit: Unit) -> Bool {
+  @sweeps(travel, unit)
+    and any other in walls { @is_held_by(other, unit.at, @row_depth(unit.along)) }
+}
+
+spec fn Sweep.is_held_by(self, other: Segment, along: Int, depth: Int) -> Bool {
+  if other.axis != @wall.axis { return has_unit(other, @track(along, -1)) }
+
+  0 <= @depth(other.at) <= depth
+    and ((along == @wall.from and other.from < along <= other.to)
+      or (along == @wall.to and other.from <= along < other.to))
+}
+
+proof fn trails_are_drawn_out(sweep: Sweep, walls: [Segment], travel: Int, unit: Unit) {
+  claim sweep.is_drawn_out(walls, travel, unit) == sweep.is_trail(walls, travel, unit)
+
+  depth = sweep.row_depth(unit.along)
+  if walls.first_where(other => sweep.is_held_by(other, unit.at, depth)) is some(other) {
+    if other.axis == sweep.wall.axis {
+      prove covers(walls, sweep.face(unit.at - 1, sweep.depth(other.at)))
+        or covers(walls, sweep.face(unit.at, sweep.depth(other.at)))
+    }
+
+    prove sweep.is_held(walls, unit.at, depth)
+  } else {
+    prove not sweep.is_held(walls, unit.at, depth)
+  }
 }
 
 // The track that a place on the wall leaves between two depths.
