@@ -64,10 +64,20 @@ spec fn is_in_order(runs: [Segment]) -> Bool {
   }
 }
 
+// Whether the horizontal walls come first, and the vertical ones follow in order of `at`.
+pub spec fn is_listed_in_order(walls: [Segment]) -> Bool {
+  every index, wall in walls {
+    every earlier in walls[..index] {
+      earlier.axis == :horizontal or (wall.axis == :vertical and earlier.at <= wall.at)
+    }
+  }
+}
+
 // Returns the walls that cover the same ground as the segments. Each runs from one junction or free
 // end to the next. The horizontal ones come first, and each kind is in order of `at`, then `from`.
 pub fn join(segments: [Segment]) -> List<Segment> {
   claim meet_only_at_junctions(result)
+  claim is_listed_in_order(result)
   claim every unit: Unit { covers(result, unit) == covers(segments, unit) }
 
   rows = straight_runs(segments, :horizontal)
@@ -108,8 +118,8 @@ fn straight_runs(segments: [Segment], axis: Axis) -> List<Segment> {
 
 // Cuts each run wherever one of the crossers, which are in order of `at`, touches it.
 fn cut_runs(runs: [Segment], crossers: [Segment]) -> List<Segment> {
-  proved require are_apart(runs), is_in_order(crossers)
-  claim are_apart(result)
+  proved require are_apart(runs), is_in_order(runs), is_in_order(crossers)
+  claim are_apart(result), is_in_order(result)
   claim every wall in result {
     any run in runs { is_within(wall, run) }
   }

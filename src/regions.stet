@@ -3,9 +3,10 @@
 // A point stands for its cell here, which is the unit square that has the point as its lowest
 // corner. A cell is never on a wall, so it's in one region or else outside.
 import graph { UnionFind }
-import sorted { SortedMap }
 import ./geometry { Point, Segment }
 import ./junctions { Junctions, high_side, low_side }
+import ./network { is_listed_in_order }
+import ./sight { Lookout, walls_seen_from }
 
 // The corner is the region's cell with the lowest x, and then the lowest y.
 pub data Region { corner: Point, area: Int }
@@ -16,11 +17,13 @@ pub type Survey {
   pub readonly regions: List<Region>,  // These are in order of their corners.
   pub readonly faced: List<Size?>,     // The region that each side faces, or none for the outside.
 }
+  claim is_listed_in_order(@walls)
 
 pub Survey is Equal
 
 // The walls have to be as `network.join` returns them.
 pub fn Survey.new(take walls: List<Segment>) -> Survey {
+  proved require is_listed_in_order(walls)
   claim result.walls == old walls
 
   junctions = Junctions(walls)
@@ -46,6 +49,8 @@ pub fn Survey.new(take walls: List<Segment>) -> Survey {
 // Returns a number for each side, which is the same for sides that face the same space, and then
 // one more for the outside.
 fn group_sides(walls: [Segment], junctions: Junctions) -> List<Size> {
+  proved require is_listed_in_order(walls)
+
   outside = 2 * walls.size
   var spaces = UnionFind()
   for side in 0..outside { _ = spaces.union(side, junctions.next(side)) }
@@ -59,47 +64,12 @@ fn group_sides(walls: [Segment], junctions: Junctions) -> List<Size> {
   spaces.labels(outside + 1)
 }
 
-// A cell's position. It can be just past the range of a Coordinate.
-data Cell { x: Int, y: Int }
-
 // Returns a cell on the low side of a vertical wall, or on the high side of a horizontal one.
-fn cell_outside(wall: Segment) -> Cell {
+fn cell_outside(wall: Segment) -> Lookout {
   match wall.axis {
-    :vertical => Cell { x: wall.at - 1, y: wall.from }
-    :horizontal => Cell { x: wall.from, y: wall.at }
+    :vertical => Lookout { x: wall.at - 1, y: wall.from }
+    :horizontal => Lookout { x: wall.from, y: wall.at }
   }
-}
-
-// Returns the index of the first wall that each cell sees when it looks toward lower x.
-fn walls_seen_from(walls: [Segment], cells: [Cell]) -> List<Size?> {
-  var seen: List<Size?> = List.filled(cells.size, none)
-  var view = View {}, next = walls.partition_point(wall => wall.axis == :horizontal)
-  for index in List.filled_by(cells.size, at => at).sorted_by(at => cells[at].x) {
-    while next < walls.size and walls[next].at <= cells[index].x {
-      view.cover(walls[next], next)
-      next += 1
-    }
-
-    seen[index] = view.wall_at(cells[index].y)
-  }
-
-  seen
-}
-
-// The last wall that a sweep toward higher x has passed in each row. An entry holds from its y up
-// to the next entry's.
-type View { walls: SortedMap<Int, Size?> = SortedMap.new() }
-
-fn View.wall_at(self, y: Int) -> Size? {
-  var below = @walls.iter().at_most(y).descending()
-  (try below.next()).value
-}
-
-fn View.cover(edit self, wall: Segment, index: Size) {
-  beyond = @wall_at(wall.to)
-  @walls.remove_range(wall.from, wall.to)
-  _ = @walls.put(wall.from, index)
-  _ = @walls.put(wall.to, beyond)
 }
 
 // In each row, a region's width is the x of the walls that end it less the x of those that start
@@ -119,6 +89,6 @@ fn measure(walls: [Segment], faced: [Size?], region_count: Size) -> List<Int> {
 
 // Returns the region that each point's cell is in.
 pub fn Survey.locate(self, points: [Point]) -> List<Size?> {
-  cells = points.map(point => Cell { x: point.x, y: point.y })
+  cells = points.map(point => Lookout { x: point.x, y: point.y })
   walls_seen_from(@walls, cells).map(seen => @faced[high_side(try seen)])
 }

@@ -1,0 +1,54 @@
+// Lemmas about how a View changes.
+part of sight
+
+spec fn is_put(
+  before: [Entry<Int, Size?>],
+  after: [Entry<Int, Size?>],
+  key: Int,
+  value: Size?,
+) -> Bool {
+  (any entry in after { entry.key == key })
+    and (every entry in after {
+      if entry.key == key { entry.value == value } else { before.has(entry) }
+    })
+    and every entry in before { entry.key == key or after.has(entry) }
+}
+
+spec fn is_ascending(entries: [Entry<Int, Size?>]) -> Bool {
+  every j in 0..entries.size {
+    every i in 0..j { entries[i].key < entries[j].key }
+  }
+}
+
+proof fn keys_ascend(map: SortedMap<Int, Size?>) {
+  require map.is_valid()
+  claim is_ascending(map.entries())
+
+  map.is_ascending_when_valid()
+}
+
+proof fn covering_changes_one_range(
+  before: [Entry<Int, Size?>],
+  after: [Entry<Int, Size?>],
+  wall: Segment,
+  index: Size,
+  y: Int,
+) {
+  require is_ascending(before), is_ascending(after)
+  require any entry in after { entry.key == wall.from }
+  require any entry in after { entry.key == wall.to }
+  require every entry in before { after.has(entry) or wall.from <= entry.key <= wall.to }
+  require every entry in after {
+    if entry.key == wall.from {
+      entry.value == index
+    } else if entry.key == wall.to {
+      entry.value == value_at(before, wall.to)
+    } else {
+      before.has(entry) and not (wall.from < entry.key < wall.to)
+    }
+  }
+
+  claim value_at(after, y) == if wall.from <= y < wall.to { index } else { value_at(before, y) }
+
+  cases y < wall.from, y < wall.to
+}
