@@ -2,7 +2,11 @@
 //
 // Each wall has two sides, numbered from its index. A side is walked with the space that it faces
 // on the left, taking x to the right and y upward. So a walk goes counterclockwise around a room.
+part proofs/junctions
+
+import ./cells { Cell, cell_at }
 import ./geometry { Point, Segment }
+import ./network { Unit, covers, has_unit, meet_only_at_junctions }
 
 pub type Side = Size
 
@@ -11,7 +15,11 @@ pub fn low_side(wall: Size) -> Side { 2 * wall }
 
 pub fn high_side(wall: Size) -> Side { 2 * wall + 1 }
 
-pub fn opposite(side: Side) -> Side { side ^ 1 }
+pub fn opposite(side: Side) -> Side {
+  claim result == back_of(side)
+
+  side ^ 1
+}
 
 // Counts quarter turns counterclockwise from the direction of increasing x.
 type Heading = Int where 0 <= it < 4
@@ -22,14 +30,19 @@ pub data Step { from: Point, to: Point, heading: Heading }
 type Exits = [Side?; 4]
 
 pub type Junctions { pub readonly steps: List<Step>, exits: Map<Point, Exits> }
+  claim lists_exits(@exits, @steps)
 
 pub Junctions is Equal
 
 // The walls have to meet only at junctions.
 pub fn Junctions.new(walls: [Segment]) -> Junctions {
+  claim result.are_of(walls)
+
   steps = walls.flat_map(steps_along)
   var exits = Map<Point, Exits>()
   for side, step in steps {
+    invariant lists_exits(exits, steps[..side])
+
     exits.get_or_insert(step.from, [none; 4])[step.heading] = side
   }
 
@@ -54,6 +67,14 @@ fn steps_along(wall: Segment) -> List<Step> {
 // Returns the side that carries on around the same space: the one that's farthest to the left, or
 // at a free end the back of the same wall.
 pub fn Junctions.next(self, side: Side) -> Side {
+  claim side < @steps.size and result == next_among(@steps, side)
+
+  prove if @steps.get(side) is some(step) and @exits.get(step.to) is some(exits) {
+    every turns in 0..4 {
+      exits[(step.heading + turns) % 4] == exit_among(@steps, step.to, turned(step.heading, turns))
+    }
+  }
+
   @first_exit(side, [1, 0, 3], _ => true) else opposite(side)
 }
 
@@ -64,7 +85,7 @@ pub fn Junctions.next_in_loop(self, side: Side, accepts: fn(Side) -> Bool) -> Si
 }
 
 // Tries each number of left turns at the end of a side, and returns the first exit that's accepted.
-fn Junctions.first_exit(self, side: Side, turns: [Heading], accepts: fn(Side) -> Bool) -> Side? {
+fn Junctions.first_exit(self, side: Side, turns: [Heading; 3], accepts: fn(Side) -> Bool) -> Side? {
   step = @steps[side]
   exits = @exits.get(step.to) else panic("a wall's other side leaves from its end")
   for turn in turns {
