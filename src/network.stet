@@ -26,7 +26,7 @@ spec fn meets_middle(wall: Segment, crosser: Segment) -> Bool {
 
 // This is `meet_only_at_junctions` for any two of the walls, in a form that's quick to use.
 pub proof fn neither_meets_middle(walls: [Segment], i: Int, j: Int) {
-  require meet_only_at_junctions(walls), 0 <= i < walls.size, 0 <= j < walls.size
+  require is_network(walls), 0 <= i < walls.size, 0 <= j < walls.size
 
   spec (a, b) = (walls[i], walls[j])
   claim if a.axis == b.axis {
@@ -85,11 +85,17 @@ pub spec fn is_listed_in_order(walls: [Segment]) -> Bool {
   }
 }
 
+// Whether walls are as `join` returns them.
+pub spec fn is_network(walls: [Segment]) -> Bool {
+  opaque
+  meet_only_at_junctions(walls) and is_listed_in_order(walls)
+}
+
 // Returns the walls that cover the same ground as the segments. Each runs from one junction or free
 // end to the next. The horizontal ones come first, and each kind is in order of `at`, then `from`.
 pub fn join(segments: [Segment]) -> List<Segment> {
   claim meet_only_at_junctions(result)
-  claim is_listed_in_order(result)
+  claim is_network(result)
   claim every unit: Unit { covers(result, unit) == covers(segments, unit) }
 
   rows = straight_runs(segments, :horizontal)

@@ -2,11 +2,17 @@
 //
 // A point stands for its cell here, which is the unit square that has the point as its lowest
 // corner. A cell is never on a wall, so it's in one region or else outside.
+part proofs/spaces
+
 import graph { UnionFind }
-import ./geometry { Point, Segment }
-import ./junctions { Junctions, high_side, low_side }
-import ./network { is_listed_in_order }
-import ./sight { Lookout, walls_seen_from }
+import ./cells { Cell, are_connected, cell_at, cell_on_line, high_cell, low_cell, marks_agree }
+import ./geometry { Point, Segment, max_coordinate }
+import ./junctions {
+  Junctions, arm, back_of, high_side, low_side, next_side, one_wall_on, side_after, side_leaving,
+  step_of, turned, wall_on,
+}
+import ./network { Unit, covers, has_unit, is_listed_in_order, is_network, neither_meets_middle }
+import ./sight { Lookout, wall_seen, walls_seen_from }
 
 // The corner is the region's cell with the lowest x, and then the lowest y.
 pub data Region { corner: Point, area: Int }
@@ -17,13 +23,13 @@ pub type Survey {
   pub readonly regions: List<Region>,  // These are in order of their corners.
   pub readonly faced: List<Size?>,     // The region that each side faces, or none for the outside.
 }
-  claim is_listed_in_order(@walls)
+  claim is_network(@walls)
 
 pub Survey is Equal
 
 // The walls have to be as `network.join` returns them.
 pub fn Survey.new(take walls: List<Segment>) -> Survey {
-  proved require is_listed_in_order(walls)
+  proved require is_network(walls)
   claim result.walls == old walls
 
   junctions = Junctions(walls)
@@ -49,19 +55,56 @@ pub fn Survey.new(take walls: List<Segment>) -> Survey {
 // Returns a number for each side, which is the same for sides that face the same space, and then
 // one more for the outside.
 fn group_sides(walls: [Segment], junctions: Junctions) -> List<Size> {
-  proved require is_listed_in_order(walls)
+  proved require is_network(walls), junctions.are_of(walls)
+  claim result.size == 2 * walls.size + 1
+  claim every unit: Unit { fits(walls, result, unit) }
+  claim every a: Cell {
+    every b: Cell {
+      if are_connected(walls, a, b) { space_at(walls, result, a) == space_at(walls, result, b) }
+    }
+  }
 
   outside = 2 * walls.size
   var spaces = UnionFind()
-  for side in 0..outside { _ = spaces.union(side, junctions.next(side)) }
+  for side in 0..outside {
+    invariant every done in 0..side { are_joined(spaces, done, next_side(walls, done)) }
+
+    proof junctions.next_is_on_paper(walls, side)
+    _ = spaces.union(side, junctions.next(side))
+  }
 
   // Walking never leads from an island of walls to the room around it, but looking across does.
   for index, seen in walls_seen_from(walls, walls.map(cell_outside)) {
+    invariant every done in 0..outside { are_joined(spaces, done, next_side(walls, done)) }
+    invariant every done, wall in walls[..index] {
+      are_joined(spaces, looking_side(wall, done), side_seen(walls, looking_cell(wall)))
+    }
+
     side = if walls[index].axis == :vertical { low_side(index) } else { high_side(index) }
-    _ = spaces.union(side, seen.map(high_side) else outside)
+    other = seen.map(high_side) else outside
+    prove other == side_seen(walls, looking_cell(walls[index])) by {
+      unfold side_seen(walls, looking_cell(walls[index]))
+    }
+
+    _ = spaces.union(side, other)
   }
 
-  spaces.labels(outside + 1)
+  labels = spaces.labels(outside + 1)
+  prove are_grouped(walls, labels) by { unfold are_grouped(walls, labels) }
+  prove every unit: Unit { fits(walls, labels, unit) } by { every_unit_fits(walls, labels, unit) }
+  prove every a: Cell {
+    every b: Cell {
+      if are_connected(walls, a, b) { space_at(walls, labels, a) == space_at(walls, labels, b) }
+    }
+  } by {
+    connected_cells_share_a_space(walls, labels, a, b)
+  }
+
+  labels
+}
+
+spec fn are_joined(spaces: UnionFind, a: Int, b: Int) -> Bool {
+  spaces.smallest_in_set(a) == spaces.smallest_in_set(b)
 }
 
 // Returns a cell on the low side of a vertical wall, or on the high side of a horizontal one.

@@ -2,7 +2,7 @@
 part of junctions
 
 // A heading that may have gone past a whole turn.
-spec fn turned(heading: Int, turns: Int) -> Int {
+pub spec fn turned(heading: Int, turns: Int) -> Int {
   if heading + turns >= 4 { heading + turns - 4 } else { heading + turns }
 }
 
@@ -55,7 +55,10 @@ pub spec fn step_of(walls: [Segment], side: Int) -> Step {
 
 // What `Junctions.next` returns, going by the walls alone.
 pub spec fn next_side(walls: [Segment], side: Int) -> Int {
+  opaque
+
   require 0 <= side < 2 * walls.size
+  claim 0 <= result <= 2 * walls.size - 1
 
   step = step_of(walls, side)
   side_after(walls, side, cell_at(step.to), step.heading)
@@ -86,13 +89,15 @@ spec fn next_among(steps: [Step], side: Int) -> Int {
 }
 
 pub proof fn one_wall_on(walls: [Segment], index: Int, unit: Unit) {
-  require meet_only_at_junctions(walls), 0 <= index < walls.size, has_unit(walls[index], unit)
+  require is_network(walls), 0 <= index < walls.size, has_unit(walls[index], unit)
   claim wall_on(walls, unit) == index
+
+  if wall_on(walls, unit) is some(other) { network.neither_meets_middle(walls, index, other) }
 }
 
 // Where one wall ends, any other that's there ends too.
 proof fn exit_is_on_arm(junctions: Junctions, walls: [Segment], side: Int, heading: Int) {
-  require meet_only_at_junctions(walls), junctions.are_of(walls)
+  require is_network(walls), junctions.are_of(walls)
   require 0 <= side < 2 * walls.size, 0 <= heading < 4
 
   spec point = step_of(walls, side).to
@@ -108,7 +113,7 @@ proof fn exit_is_on_arm(junctions: Junctions, walls: [Segment], side: Int, headi
 }
 
 pub proof fn starts_at_junction(walls: [Segment], side: Int, heading: Int) {
-  require meet_only_at_junctions(walls), 0 <= side < 2 * walls.size, 0 <= heading < 4
+  require is_network(walls), 0 <= side < 2 * walls.size, 0 <= heading < 4
 
   spec point = step_of(walls, side).to
   claim if side_leaving(walls, cell_at(point), heading) is some(exit) {
@@ -123,13 +128,13 @@ pub proof fn starts_at_junction(walls: [Segment], side: Int, heading: Int) {
   }
 }
 
-pub proof fn next_is_on_paper(junctions: Junctions, walls: [Segment], side: Int) {
-  require meet_only_at_junctions(walls), junctions.are_of(walls), 0 <= side < 2 * walls.size
-  claim next_among(junctions.steps, side) == next_side(walls, side)
+pub proof fn Junctions.next_is_on_paper(self, walls: [Segment], side: Int) {
+  require is_network(walls), @are_of(walls), 0 <= side < 2 * walls.size
+  claim next_among(@steps, side) == next_side(walls, side)
 
   heading = step_of(walls, side).heading
-  prove junctions.steps[side] == step_of(walls, side)
-  exit_is_on_arm(junctions, walls, side, turned(heading, 1))
-  exit_is_on_arm(junctions, walls, side, heading)
-  exit_is_on_arm(junctions, walls, side, turned(heading, 3))
+  prove @steps[side] == step_of(walls, side)
+  exit_is_on_arm(self, walls, side, turned(heading, 1))
+  exit_is_on_arm(self, walls, side, heading)
+  exit_is_on_arm(self, walls, side, turned(heading, 3))
 }
