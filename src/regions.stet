@@ -2,14 +2,17 @@
 //
 // A point stands for its cell here, which is the unit square that has the point as its lowest
 // corner. A cell is never on a wall, so it's in one region or else outside.
-part proofs/spaces
+part proofs/spaces, proofs/walks
 
 import graph { UnionFind }
-import ./cells { Cell, are_connected, cell_at, cell_on_line, high_cell, low_cell, marks_agree }
+import ./cells {
+  are_reached_alike, crosses_gap, goes_straight, is_connected_to_itself, off_the_grid, Cell,
+  are_connected, cell_at, cell_on_line, high_cell, low_cell, marks_agree,
+}
 import ./geometry { Point, Segment, max_coordinate }
 import ./junctions {
-  Junctions, arm, back_of, high_side, low_side, next_side, one_wall_on, side_after, side_leaving,
-  step_of, turned, wall_on,
+  starts_at_junction, Junctions, arm, back_of, high_side, low_side, next_side, one_wall_on,
+  side_after, side_leaving, step_of, turned, wall_on,
 }
 import ./network { Unit, covers, has_unit, is_listed_in_order, is_network, neither_meets_middle }
 import ./sight { Lookout, wall_seen, walls_seen_from }
@@ -56,26 +59,24 @@ pub fn Survey.new(take walls: List<Segment>) -> Survey {
 // one more for the outside.
 fn group_sides(walls: [Segment], junctions: Junctions) -> List<Size> {
   proved require is_network(walls), junctions.are_of(walls)
-  claim result.size == 2 * walls.size + 1
-  claim every unit: Unit { fits(walls, result, unit) }
-  claim every a: Cell {
-    every b: Cell {
-      if are_connected(walls, a, b) { space_at(walls, result, a) == space_at(walls, result, b) }
-    }
-  }
+  claim result.size == 2 * walls.size + 1, every space in result { space < result.size }
+  claim are_spaces(walls, result)
 
   outside = 2 * walls.size
   var spaces = UnionFind()
   for side in 0..outside {
     invariant every done in 0..side { are_joined(spaces, done, next_side(walls, done)) }
+    invariant joins_only_neighbors(walls, spaces)
 
     proof junctions.next_is_on_paper(walls, side)
+    proof walks_to_next_side(walls, side)
     _ = spaces.union(side, junctions.next(side))
   }
 
   // Walking never leads from an island of walls to the room around it, but looking across does.
   for index, seen in walls_seen_from(walls, walls.map(cell_outside)) {
     invariant every done in 0..outside { are_joined(spaces, done, next_side(walls, done)) }
+    invariant joins_only_neighbors(walls, spaces)
     invariant every done, wall in walls[..index] {
       are_joined(spaces, looking_side(wall, done), side_seen(walls, looking_cell(wall)))
     }
@@ -86,20 +87,13 @@ fn group_sides(walls: [Segment], junctions: Junctions) -> List<Size> {
       unfold side_seen(walls, looking_cell(walls[index]))
     }
 
+    proof walks_across(walls, index)
     _ = spaces.union(side, other)
   }
 
   labels = spaces.labels(outside + 1)
   prove are_grouped(walls, labels) by { unfold are_grouped(walls, labels) }
-  prove every unit: Unit { fits(walls, labels, unit) } by { every_unit_fits(walls, labels, unit) }
-  prove every a: Cell {
-    every b: Cell {
-      if are_connected(walls, a, b) { space_at(walls, labels, a) == space_at(walls, labels, b) }
-    }
-  } by {
-    connected_cells_share_a_space(walls, labels, a, b)
-  }
-
+  proof grouping_finds_spaces(walls, labels)
   labels
 }
 
