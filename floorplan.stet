@@ -4,13 +4,14 @@
 
 pub module
 
-part sketches, strokes
+part guarantees, sketches, strokes
 
 import json { Json }
+import ./src/cells { Cell, are_connected, cell_at, high_cell, low_cell, off_the_grid }
 import ./src/geometry
 import ./src/identity { IdSource, Part }
 import ./src/junctions { high_side, low_side }
-import ./src/network { Unit, covers }
+import ./src/network { Unit, covers, has_unit }
 import ./src/outlines { trace_shapes }
 import ./src/picking
 import ./src/pushing { Sweep }
@@ -91,6 +92,13 @@ pub fn Plan.new() -> Plan { Plan { survey: Survey([]), tags: [], ids: IdSource {
 // Returns the horizontal walls and then the vertical ones, each in order of position.
 pub fn Plan.walls(self) -> List<Wall> {
   claim result.map(wall => wall.segment) == @survey.walls
+  claim every wall in result {
+    every unit: Unit {
+      if has_unit(wall.segment, unit) {
+        wall.low == @id_at(low_cell(unit)) and wall.high == @id_at(high_cell(unit))
+      }
+    }
+  }
 
   List.filled_by(@survey.walls.size, index => Wall {
     segment: @survey.walls[index],
@@ -116,7 +124,11 @@ pub fn Plan.rooms(self) -> List<Room> {
 pub fn Plan.area(self) -> Int { @survey.regions.sum(region => region.area) }
 
 // Returns the room at a point. A point on a wall counts as being on the wall's high side.
-pub fn Plan.room_at(self, point: Point) -> RoomId? { @id_of(@survey.locate([point])[0]) }
+pub fn Plan.room_at(self, point: Point) -> RoomId? {
+  claim result == @id_at(cell_at(point))
+
+  @id_of(@survey.locate([point])[0])
+}
 
 fn Plan.id_of(self, region: Size?) -> RoomId? { @tags[try region].id }
 
@@ -207,20 +219,6 @@ fn Plan.push_wall(edit self, segment: Segment, distance: Int, clearance: Clearan
     distance: allowed,
     is_stopped: allowed != distance,
     resized,
-  }
-}
-
-// The stretch of wall as it stood before the push, and which way it went.
-spec fn Push.sweep(self) -> Sweep {
-  require (@segment.at - @distance).abs() <= max_coordinate
-
-  Sweep { wall: Segment { ..@segment, at: @segment.at - @distance }, is_rising: @distance > 0 }
-}
-
-spec fn Plan.is_after_push(self, before: Plan, push: Push) -> Bool {
-  (push.segment.at - push.distance).abs() <= max_coordinate and every unit: Unit {
-    covers(@survey.walls, unit)
-      == push.sweep().leaves(before.survey.walls, push.distance.abs(), unit)
   }
 }
 

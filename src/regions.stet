@@ -2,7 +2,7 @@
 //
 // A point stands for its cell here, which is the unit square that has the point as its lowest
 // corner. A cell is never on a wall, so it's in one region or else outside.
-part proofs/spaces, proofs/walks
+part proofs/spaces, proofs/walks, proofs/numbering
 
 import graph { UnionFind }
 import ./cells {
@@ -27,8 +27,51 @@ pub type Survey {
   pub readonly faced: List<Size?>,     // The region that each side faces, or none for the outside.
 }
   claim is_network(@walls)
+  claim @faced.size == 2 * @walls.size
+  claim every faced in @faced {
+    if faced is some(region) { region < @regions.size }
+  }
+  claim are_enclosed_spaces(@walls, @faced)
+  claim sides_face_their_cells(@walls, @faced)
+  claim every index, region in @regions {
+    region_among(@walls, @faced, cell_at(region.corner)) == index
+  }
 
 pub Survey is Equal
+
+// The region that a cell is in, or none for the outside.
+pub spec fn Survey.region_at(self, cell: Cell) -> Int? { region_among(@walls, @faced, cell) }
+
+spec fn region_among(walls: [Segment], faced: [Size?], cell: Cell) -> Int? {
+  opaque
+
+  claim result is none or any region in faced { region == result }
+
+  try faced.get(side_seen(walls, cell))
+}
+
+// Whether two cells are in one region, or both outside, just when one can walk between them.
+spec fn are_enclosed_spaces(walls: [Segment], faced: [Size?]) -> Bool {
+  opaque
+  region_among(walls, faced, off_the_grid()) is none and every a: Cell {
+    every b: Cell {
+      are_connected(walls, a, b) == (region_among(walls, faced, a) == region_among(walls, faced, b))
+    }
+  }
+}
+
+// Whether each side of a wall faces the region of the cells that are beside it, all the way along.
+spec fn sides_face_their_cells(walls: [Segment], faced: [Size?]) -> Bool {
+  opaque
+  faced.size == 2 * walls.size and every index, wall in walls {
+    every unit: Unit {
+      if has_unit(wall, unit) {
+        faced[2 * index] == region_among(walls, faced, low_cell(unit))
+          and faced[2 * index + 1] == region_among(walls, faced, high_cell(unit))
+      }
+    }
+  }
+}
 
 // The walls have to be as `network.join` returns them.
 pub fn Survey.new(take walls: List<Segment>) -> Survey {
@@ -37,22 +80,71 @@ pub fn Survey.new(take walls: List<Segment>) -> Survey {
 
   junctions = Junctions(walls)
   spaces = group_sides(walls, junctions)
+  (corners, faced) = number_regions(walls, spaces)
+  proof numbering_keeps_spaces(walls, spaces, faced)
+  prove every index, corner in corners { region_among(walls, faced, cell_at(corner)) == index } by {
+    corner_is_in_region(walls, faced, corner, index)
+  }
+
+  areas = measure(walls, faced, corners.size)
+  regions = List.filled_by(corners.size, at => Region { corner: corners[at], area: areas[at] })
+  Survey { walls, junctions, regions, faced }
+}
+
+// Makes a region of each space but the outside. Returns their corners, and what each side faces.
+fn number_regions(walls: [Segment], spaces: [Size]) -> (List<Point>, List<Size?>) {
+  proved require spaces.size == 2 * walls.size + 1, every space in spaces { space < spaces.size }
+  claim is_numbering(walls, spaces, result.1)
+  claim every faced in result.1 {
+    if faced is some(region) { region < result.0.size }
+  }
+
+  claim every region, corner in result.0 { has_corner(walls, result.1, corner, region) }
+
   outside = spaces[2 * walls.size]
 
   // The first vertical wall that has a region on its high side starts at that region's corner.
   var corners = List<Point>(), region_of: List<Size?> = List.filled(spaces.size, none)
+  spec var firsts = List<Int>()
   for index, wall in walls {
+    invariant region_of.size == spaces.size
+      and region_of[outside] is none
+      and firsts.size == corners.size
+    invariant every space, found in region_of {
+      if found is some(region) {
+        region < corners.size
+          and 0 <= firsts[region] < index
+          and spaces[2 * firsts[region] + 1] == space
+      }
+    }
+
+    invariant every region, first in firsts {
+      0 <= first < index
+        and walls[first].axis == :vertical
+        and walls[first].start() == corners[region]
+        and region_of[spaces[2 * first + 1]] == region
+    }
+
+    invariant every done in 0..index {
+      walls[done].axis == :horizontal
+        or spaces[2 * done + 1] == outside
+        or region_of[spaces[2 * done + 1]] is not none
+    }
+
     space = spaces[high_side(index)]
     if wall.axis == :vertical and space != outside and region_of[space] is none {
       region_of[space] = corners.size
       corners.push(wall.start())
+      spec firsts = firsts + [index]
     }
   }
 
   faced = spaces[..2 * walls.size].map(space => region_of[space])
-  areas = measure(walls, faced, corners.size)
-  regions = List.filled_by(corners.size, at => Region { corner: corners[at], area: areas[at] })
-  Survey { walls, junctions, regions, faced }
+  prove every region, corner in corners { has_corner(walls, faced, corner, region) } by {
+    prove faced[2 * firsts[region] + 1] == region
+  }
+
+  (corners, faced)
 }
 
 // Returns a number for each side, which is the same for sides that face the same space, and then
@@ -126,6 +218,9 @@ fn measure(walls: [Segment], faced: [Size?], region_count: Size) -> List<Int> {
 
 // Returns the region that each point's cell is in.
 pub fn Survey.locate(self, points: [Point]) -> List<Size?> {
+  claim result.size == points.size
+  claim every index, point in points { result[index] == @region_at(cell_at(point)) }
+
   cells = points.map(point => Lookout { x: point.x, y: point.y })
   walls_seen_from(@walls, cells).map(seen => @faced[high_side(try seen)])
 }
