@@ -8,6 +8,7 @@ part guarantees, sketches, strokes
 
 import json { Json }
 import ./src/cells { Cell, are_connected, cell_at, high_cell, low_cell, off_the_grid }
+import ./src/counting { count_cells, counts_agree }
 import ./src/geometry
 import ./src/identity { IdSource, Part }
 import ./src/junctions { high_side, low_side }
@@ -109,8 +110,25 @@ pub fn Plan.walls(self) -> List<Wall> {
 
 // Returns the rooms in order of their ids.
 pub fn Plan.rooms(self) -> List<Room> {
+  claim every index in 1..result.size { result[index - 1].id < result[index].id }
+  claim every room in result { room.area == @area_of(room.id) and room.area > 0 }
+  claim result.sum(room => room.area) == @area()
+
+  // It lists each room that has a cell, under that room's name.
+  claim every cell: Cell {
+    if @tag_at(cell) is some(tag) {
+      any room in result { room.id == tag.id and room.name == tag.name }
+    }
+  }
+
   var rooms = List<Room>()
   for index, shape in take trace_shapes(@survey) {
+    invariant rooms.size == index
+    invariant every at, room in rooms { room.id == @tags[at].id and room.name == @tags[at].name }
+    invariant every room in rooms { room.area == @area_of(room.id) and room.area > 0 }
+    invariant rooms.sum(room => room.area) == @survey.regions[..index].sum(region => region.area)
+
+    proof @region_has_its_area(index)
     Tag { id, name } = @tags[index]
     area = @survey.regions[index].area
     rooms.push(Room { id, name, area, outline: shape.outline, holes: shape.holes })
@@ -121,7 +139,12 @@ pub fn Plan.rooms(self) -> List<Room> {
 }
 
 // Returns the total area of the rooms.
-pub fn Plan.area(self) -> Int { @survey.regions.sum(region => region.area) }
+pub fn Plan.area(self) -> Int {
+  claim result == count_cells(cell => @id_at(cell) is not none)
+
+  proof @areas_add_up()
+  @survey.regions.sum(region => region.area)
+}
 
 // Returns the room at a point. A point on a wall counts as being on the wall's high side.
 pub fn Plan.room_at(self, point: Point) -> RoomId? {

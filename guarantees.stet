@@ -6,6 +6,12 @@ spec fn Plan.tag_at(self, cell: Cell) -> Tag? { @tags.get(try @survey.region_at(
 
 spec fn Plan.id_at(self, cell: Cell) -> RoomId? { @tag_at(cell)?.id }
 
+// The number of cells in a room.
+spec fn Plan.area_of(self, id: Int) -> Int {
+  opaque
+  count_cells(cell => @id_at(cell) == id)
+}
+
 // Every enclosed space is exactly one room. Two points are in the same room, or both outside, just
 // when one can walk between them.
 pub proof fn Plan.rooms_are_enclosed_spaces(self, a: Point, b: Point) {
@@ -28,4 +34,21 @@ spec fn Plan.is_after_push(self, before: Plan, push: Push) -> Bool {
     covers(@survey.walls, unit)
       == push.sweep().leaves(before.survey.walls, push.distance.abs(), unit)
   }
+}
+
+proof fn Plan.region_has_its_area(self, index: Int) {
+  require 0 <= index < @tags.size
+  claim @survey.regions[index].area == @area_of(@tags[index].id), @area_of(@tags[index].id) > 0
+
+  id = @tags[index].id
+  @survey.area_counts_cells(index)
+  counts_agree(cell => @survey.region_at(cell) == index, cell => @id_at(cell) == id)
+  unfold @area_of(id)
+}
+
+proof fn Plan.areas_add_up(self) {
+  claim @survey.regions.sum(region => region.area) == count_cells(cell => @id_at(cell) is not none)
+
+  @survey.areas_add_up(@tags.size)
+  counts_agree(cell => @survey.is_in_first(@tags.size, cell), cell => @id_at(cell) is not none)
 }

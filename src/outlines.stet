@@ -8,6 +8,8 @@ pub data Shape { outline: List<Point> = [], holes: List<List<Point>> = [] }
 
 // Returns a shape for each of the survey's regions.
 pub fn trace_shapes(survey: Survey) -> List<Shape> {
+  claim result.size == survey.regions.size
+
   var shapes = List.filled(survey.regions.size, Shape {})
   var is_traced = List.filled(survey.faced.size, false)
   for side, faced in survey.faced {

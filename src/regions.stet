@@ -2,12 +2,16 @@
 //
 // A point stands for its cell here, which is the unit square that has the point as its lowest
 // corner. A cell is never on a wall, so it's in one region or else outside.
-part proofs/spaces, proofs/walks, proofs/numbering
+part proofs/spaces, proofs/walks, proofs/numbering, proofs/areas
 
 import graph { UnionFind }
 import ./cells {
   are_reached_alike, crosses_gap, goes_straight, is_connected_to_itself, off_the_grid, Cell,
   are_connected, cell_at, cell_on_line, high_cell, low_cell, marks_agree,
+}
+import ./counting {
+  Patch, count_cells, count_is_bounded, counts_add, counts_agree, grid_total, total_of_nothing,
+  total_of_patch, totals_add, totals_agree,
 }
 import ./geometry { Point, Segment, max_coordinate }
 import ./junctions {
@@ -36,6 +40,7 @@ pub type Survey {
   claim every index, region in @regions {
     region_among(@walls, @faced, cell_at(region.corner)) == index
   }
+  claim every index, region in @regions { region.area == area_among(@walls, @faced, index) }
 
 pub Survey is Equal
 
@@ -50,14 +55,22 @@ spec fn region_among(walls: [Segment], faced: [Size?], cell: Cell) -> Int? {
   try faced.get(side_seen(walls, cell))
 }
 
+spec fn area_among(walls: [Segment], faced: [Size?], region: Int) -> Int {
+  opaque
+  count_cells(cell => region_among(walls, faced, cell) == region)
+}
+
 // Whether two cells are in one region, or both outside, just when one can walk between them.
 spec fn are_enclosed_spaces(walls: [Segment], faced: [Size?]) -> Bool {
   opaque
-  region_among(walls, faced, off_the_grid()) is none and every a: Cell {
-    every b: Cell {
-      are_connected(walls, a, b) == (region_among(walls, faced, a) == region_among(walls, faced, b))
+  faced.size == 2 * walls.size
+    and region_among(walls, faced, off_the_grid()) is none
+    and every a: Cell {
+      every b: Cell {
+        are_connected(walls, a, b)
+          == (region_among(walls, faced, a) == region_among(walls, faced, b))
+      }
     }
-  }
 }
 
 // Whether each side of a wall faces the region of the cells that are beside it, all the way along.
@@ -204,13 +217,26 @@ fn cell_outside(wall: Segment) -> Lookout {
 // In each row, a region's width is the x of the walls that end it less the x of those that start
 // it.
 fn measure(walls: [Segment], faced: [Size?], region_count: Size) -> List<Int> {
+  proved require is_network(walls),
+    are_enclosed_spaces(walls, faced),
+    sides_face_their_cells(walls, faced)
+  claim result.size == region_count
+  claim every region, area in result { area == area_among(walls, faced, region) }
+
   // Every area fits in an Int, but the sums along the way may not.
   var areas = List.filled(region_count, i128(0))
   for index, wall in walls {
+    invariant areas.size == region_count
+    invariant every region, area in areas { area == measured(walls, faced, region, index) }
+
     if wall.axis == :horizontal { continue }
     strip = i128(wall.at * wall.length())
     if faced[low_side(index)] is some(region) { areas[region] += strip }
     if faced[high_side(index)] is some(region) { areas[region] -= strip }
+  }
+
+  prove every region, area in areas { area == area_among(walls, faced, region) } by {
+    measures_cells(walls, faced, region)
   }
 
   areas.map(area => Int(area))
