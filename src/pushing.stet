@@ -3,6 +3,8 @@
 // The stretch sweeps a rectangle, which passes from the rooms ahead of it to the rooms behind. It
 // stops before it touches any wall that it isn't already joined to, so the rooms stay the same
 // ones.
+part proofs/clearing
+
 import ./geometry { Coordinate, Point, Segment, max_coordinate }
 import ./network { Unit, covers, has_unit }
 
@@ -48,18 +50,23 @@ pub fn Sweep.limit(self, walls: [Segment], clearance: Clearance) -> Int {
     }
   }
 
+  claim @is_free(walls, result)
+
   // It's only stopped by the edge of the grid, or by a wall that's within the clearance.
   claim @position_after(result).abs() == max_coordinate
     or any other in walls { @obstructs(other, result + clearance) }
 
   rails = (@rail_length(walls, @wall.from), @rail_length(walls, @wall.to))
   var limit = @depth(if @is_rising { max_coordinate } else { -max_coordinate })
-  for other in walls {
+  for index, other in walls {
+    invariant every passed in walls[..index] { @stops_before(passed, rails, limit) }
+
     if @obstacle_depth(other, rails) is some(depth) {
       limit = min(limit, max(depth - clearance, 0))
     }
   }
 
+  proof stopping_in_time_is_free(self, walls, rails, limit)
   limit
 }
 
@@ -97,14 +104,35 @@ spec fn Sweep.reaches(self, line: Int, travel: Int) -> Bool {
   if @is_rising { @wall.at < line <= end } else { end <= line < @wall.at }
 }
 
+// Whether the wall meets nothing new on its way. Whatever it touches is joined to it already.
+pub spec fn Sweep.is_free(self, walls: [Segment], travel: Int) -> Bool {
+  opaque
+  every depth in 1..travel + 1 {
+    every along in @wall.from..@wall.to + 1 { @is_free_at(walls, along, depth) }
+  }
+}
+
+spec fn Sweep.is_free_at(self, walls: [Segment], along: Int, depth: Int) -> Bool {
+  is_touched = covers(walls, @track(along, depth))
+    or covers(walls, @face(along - 1, depth))
+    or covers(walls, @face(along, depth))
+  (along == @wall.to or not covers(walls, @face(along, depth)))
+    and (not is_touched or covers(walls, @track(along, depth - 1)))
+}
+
 // A rail is an unbroken line of wall that leads ahead from one end of the moving wall. That end
 // slides along it, past any junctions with walls on its far side.
 fn Sweep.rail_length(self, walls: [Segment], end: Coordinate) -> Int {
   claim result >= 0
+  claim @has_rail(walls, end, result)
 
   in_line = walls.filter(other => other.axis != @wall.axis and other.at == end)
   var length = 0
   for (near, far) in in_line.map(other => @depths(other)).sorted() {
+    invariant @has_rail(walls, end, length)
+
+    prove any other in in_line { @depths(other) == (near, far) }
+    prove every depth in near..far { covers(walls, @track(end, depth)) }
     if near <= length { length = max(length, far) }
   }
 
