@@ -217,6 +217,7 @@ pub fn Plan.push(edit self, segment: Segment, distance: Int, clearance: Clearanc
 }
 
 fn Plan.push_wall(edit self, segment: Segment, distance: Int, clearance: Clearance) -> Push {
+  proved require network.is_all_wall(@survey.walls, segment)
   claim if (old self).is_inner(segment) { @area() == (old self).area() }
   claim min(distance, 0) <= result.distance <= max(distance, 0)
   claim result.segment.at == segment.at + result.distance
@@ -233,6 +234,7 @@ fn Plan.push_wall(edit self, segment: Segment, distance: Int, clearance: Clearan
   sweep = Sweep { wall: segment, is_rising: distance > 0 }
   limit = sweep.limit(@survey.walls, clearance)
   allowed = distance.clamp(-limit, limit)
+  proof sweep.shorter_is_free(@survey.walls, allowed.abs(), limit)
   (after, resized) = @swept(sweep, allowed.abs())
   if @is_inner(segment) and after.area() != @area() { panic("an inner push changed the area") }
 
@@ -247,10 +249,14 @@ fn Plan.push_wall(edit self, segment: Segment, distance: Int, clearance: Clearan
 
 // Returns the plan after a push, and the rooms whose area that changes.
 fn Plan.swept(self, sweep: Sweep, travel: Size) -> (Plan, List<Resize>) {
+  proved require network.is_all_wall(@survey.walls, sweep.wall)
+  proved require sweep.is_free(@survey.walls, travel),
+    sweep.position_after(travel).abs() <= max_coordinate
+  claim result.0.is_swept_from(self, sweep, travel), result.0.ids == @ids
+
   survey = Survey(network.join(sweep.apply(@survey.walls, travel)))
-  cells = survey.regions.map(region => sweep.source(region.corner, travel))
-  sources = @survey.locate(cells).map(source => source else panic("a push enclosed a new room"))
-  if sources.sorted() != List.filled_by(@tags.size, at => at) { panic("a push changed the rooms") }
+  prove sweep.turns(@survey, survey, travel) by { unfold sweep.turns(@survey, survey, travel) }
+  sources = sweep.match_regions(@survey, survey, travel)
 
   var resized = List<Resize>()
   for index, source in sources {

@@ -30,10 +30,19 @@ spec fn Push.sweep(self) -> Sweep {
 }
 
 spec fn Plan.is_after_push(self, before: Plan, push: Push) -> Bool {
-  (push.segment.at - push.distance).abs() <= max_coordinate and every unit: Unit {
-    covers(@survey.walls, unit)
-      == push.sweep().leaves(before.survey.walls, push.distance.abs(), unit)
-  }
+  (push.segment.at - push.distance).abs() <= max_coordinate
+    and @is_swept_from(before, push.sweep(), push.distance.abs())
+}
+
+// Whether the walls are those that a push leaves, the rooms are the same ones with the same names,
+// and the only cells to have changed hands are those that the wall passed over.
+spec fn Plan.is_swept_from(self, before: Plan, sweep: Sweep, travel: Int) -> Bool {
+  (every unit: Unit {
+    covers(@survey.walls, unit) == sweep.leaves(before.survey.walls, travel, unit)
+  })
+    and (every tag in before.tags { @tags.has(tag) })
+    and (every tag in @tags { before.tags.has(tag) })
+    and every cell: Cell { @tag_at(cell) == before.tag_at(sweep.origin(cell, travel)) }
 }
 
 proof fn Plan.region_has_its_area(self, index: Int) {

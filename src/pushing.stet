@@ -3,10 +3,14 @@
 // The stretch sweeps a rectangle, which passes from the rooms ahead of it to the rooms behind. It
 // stops before it touches any wall that it isn't already joined to, so the rooms stay the same
 // ones.
-part proofs/clearing
+part proofs/clearing, proofs/sweeping
 
+import ./cells {
+  Cell, are_connected, cell_at, cell_on_line, high_cell, low_cell, marks_agree, off_the_grid,
+}
 import ./geometry { Coordinate, Point, Segment, max_coordinate }
-import ./network { Unit, covers, has_unit }
+import ./network { Unit, covers, has_unit, is_all_wall }
+import ./regions { Survey }
 
 // The least gap that a push leaves ahead of the wall.
 pub type Clearance = Int where it >= 1
@@ -70,7 +74,7 @@ pub fn Sweep.limit(self, walls: [Segment], clearance: Clearance) -> Int {
   limit
 }
 
-spec fn Sweep.position_after(self, travel: Int) -> Int {
+pub spec fn Sweep.position_after(self, travel: Int) -> Int {
   if @is_rising { @wall.at + travel } else { @wall.at - travel }
 }
 
@@ -294,8 +298,59 @@ fn Sweep.trail(self, along: Coordinate, near: Int, far: Int) -> Segment {
   Segment { axis: @wall.axis.other(), at: along, from: min(a, b), to: max(a, b) }
 }
 
+// Whether one survey is what a push makes of another.
+pub spec fn Sweep.turns(self, before: Survey, after: Survey, travel: Int) -> Bool {
+  opaque
+  travel >= 0
+    and @position_after(travel).abs() <= max_coordinate
+    and is_all_wall(before.walls, @wall)
+    and @is_free(before.walls, travel)
+    and every unit: Unit {
+      covers(after.walls, unit) == @leaves(before.walls, travel, unit)
+    }
+}
+
+// The cell that's so far ahead of the wall. The one at depth 0 touches it.
+pub spec fn Sweep.cell(self, along: Int, depth: Int) -> Cell {
+  cell_on_line(@wall.axis, if @is_rising { @wall.at + depth } else { @wall.at - depth - 1 }, along)
+}
+
+// Moves a cell to this depth if the wall passes over it, and otherwise leaves it where it is.
+spec fn Sweep.displaced(self, cell: Cell, travel: Int, depth: Int) -> Cell {
+  (along, across) = if @wall.axis == :horizontal { (cell.x, cell.y) } else { (cell.y, cell.x) }
+  is_swept = @wall.from <= along < @wall.to and 0 <= @row_depth(across) < travel
+  if is_swept { @cell(along, depth) } else { cell }
+}
+
+// The cell whose room this one is in after a push: the one behind the wall, if the wall passed it.
+pub spec fn Sweep.origin(self, cell: Cell, travel: Int) -> Cell { @displaced(cell, travel, -1) }
+
+// Returns the region that each region after a push was before it.
+pub fn Sweep.match_regions(self, before: Survey, after: Survey, travel: Size) -> List<Size> {
+  proved require @turns(before, after, travel)
+  claim result.size == after.regions.size
+
+  // The regions are the same ones, each just once, and only the swept cells have changed hands.
+  claim every index, source in result {
+    source < before.regions.size and every earlier in result[..index] { earlier != source }
+  }
+
+  claim every source in 0..before.regions.size { result.has(source) }
+  claim every cell: Cell {
+    before.region_at(@origin(cell, travel))
+      == if after.region_at(cell) is some(region) { result.get(region) } else { none }
+  }
+
+  cells = after.regions.map(region => @source(region.corner, travel))
+  found = before.locate(cells)
+  proof sources_pair_regions(self, before, after, travel, found)
+  found.map(source => source else panic("a push encloses no new room"))
+}
+
 // Takes a cell of a room after the push, and returns a cell that the same room had before it.
-pub fn Sweep.source(self, cell: Point, travel: Int) -> Point {
+fn Sweep.source(self, cell: Point, travel: Size) -> Point {
+  claim cell_at(result) == @origin(cell_at(cell), travel)
+
   Segment { axis, at, from, to } = @wall
   (along, across) = (cell.along(axis), cell.across(axis))
   end = @line_at(travel)
