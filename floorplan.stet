@@ -112,7 +112,7 @@ pub fn Plan.walls(self) -> List<Wall> {
 pub fn Plan.rooms(self) -> List<Room> {
   claim every index in 1..result.size { result[index - 1].id < result[index].id }
   claim every room in result { room.area == @area_of(room.id) and room.area > 0 }
-  claim result.sum(room => room.area) == @area()
+  claim result.sum(room => room.area) == @enclosed_area()
 
   // It lists each room that has a cell, under that room's name.
   claim every cell: Cell {
@@ -134,13 +134,14 @@ pub fn Plan.rooms(self) -> List<Room> {
     rooms.push(Room { id, name, area, outline: shape.outline, holes: shape.holes })
   }
 
+  proof @areas_add_up()
   rooms.sort_by(room => room.id)
   rooms
 }
 
 // Returns the total area of the rooms.
 pub fn Plan.area(self) -> Int {
-  claim result == count_cells(cell => @id_at(cell) is not none)
+  claim result == @enclosed_area()
 
   proof @areas_add_up()
   @survey.regions.sum(region => region.area)
@@ -212,13 +213,15 @@ pub fn Plan.push(edit self, segment: Segment, distance: Int, clearance: Clearanc
     result.sweep().wall == segment and @is_after_push(old self, result)
   }
 
+  claim if (old self).is_inner(segment) { @enclosed_area() == (old self).enclosed_area() }
+
   if not network.is_unbroken(@survey.walls, segment) { fail NoSuchWall { segment } }
   @push_wall(segment, distance, clearance)
 }
 
 fn Plan.push_wall(edit self, segment: Segment, distance: Int, clearance: Clearance) -> Push {
   proved require network.is_all_wall(@survey.walls, segment)
-  claim if (old self).is_inner(segment) { @area() == (old self).area() }
+  claim if (old self).is_inner(segment) { @enclosed_area() == (old self).enclosed_area() }
   claim min(distance, 0) <= result.distance <= max(distance, 0)
   claim result.segment.at == segment.at + result.distance
   claim result.sweep().wall == segment and @is_after_push(old self, result)
@@ -236,7 +239,7 @@ fn Plan.push_wall(edit self, segment: Segment, distance: Int, clearance: Clearan
   allowed = distance.clamp(-limit, limit)
   proof sweep.shorter_is_free(@survey.walls, allowed.abs(), limit)
   (after, resized) = @swept(sweep, allowed.abs())
-  if @is_inner(segment) and after.area() != @area() { panic("an inner push changed the area") }
+  proof if @is_inner(segment) { after.keeps_area(self, sweep, allowed.abs()) }
 
   self = after
   Push {
@@ -268,9 +271,4 @@ fn Plan.swept(self, sweep: Sweep, travel: Size) -> (Plan, List<Resize>) {
 
   resized.sort_by(resize => resize.room)
   (Plan { survey, tags: sources.map(source => @tags[source]), ids: @ids }, resized)
-}
-
-// Whether all the wall along a segment has a room on both sides.
-fn Plan.is_inner(self, segment: Segment) -> Bool {
-  @walls().all(wall => not wall.segment.overlaps(segment) or wall.exposure() == (false, false))
 }

@@ -12,6 +12,21 @@ spec fn Plan.area_of(self, id: Int) -> Int {
   count_cells(cell => @id_at(cell) == id)
 }
 
+// The number of cells that are in any room.
+spec fn Plan.enclosed_area(self) -> Int {
+  opaque
+  count_cells(cell => @id_at(cell) is not none)
+}
+
+// Whether there's a room on both sides of a segment, all the way along.
+spec fn Plan.is_inner(self, segment: Segment) -> Bool {
+  every unit: Unit {
+    if has_unit(segment, unit) {
+      @id_at(low_cell(unit)) is not none and @id_at(high_cell(unit)) is not none
+    }
+  }
+}
+
 // Every enclosed space is exactly one room. Two points are in the same room, or both outside, just
 // when one can walk between them.
 pub proof fn Plan.rooms_are_enclosed_spaces(self, a: Point, b: Point) {
@@ -56,8 +71,25 @@ proof fn Plan.region_has_its_area(self, index: Int) {
 }
 
 proof fn Plan.areas_add_up(self) {
-  claim @survey.regions.sum(region => region.area) == count_cells(cell => @id_at(cell) is not none)
+  claim @survey.regions.sum(region => region.area) == @enclosed_area()
 
   @survey.areas_add_up(@tags.size)
   counts_agree(cell => @survey.is_in_first(@tags.size, cell), cell => @id_at(cell) is not none)
+  unfold @enclosed_area()
+}
+
+// Each cell that an inner wall passes over leaves the room ahead for the room behind.
+proof fn Plan.keeps_area(self, before: Plan, sweep: Sweep, travel: Int) {
+  require @is_swept_from(before, sweep, travel), before.is_inner(sweep.wall)
+  require sweep.is_free(before.survey.walls, travel)
+  claim @enclosed_area() == before.enclosed_area()
+
+  prove every cell: Cell { (@id_at(cell) is none) == (before.id_at(cell) is none) } by {
+    sweep.swept_cell_is_ahead_of_wall(before.survey, travel, cell)
+    prove @tag_at(cell) == before.tag_at(sweep.origin(cell, travel))
+  }
+
+  counts_agree(cell => @id_at(cell) is not none, cell => before.id_at(cell) is not none)
+  unfold @enclosed_area()
+  unfold before.enclosed_area()
 }

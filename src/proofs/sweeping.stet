@@ -361,3 +361,28 @@ proof fn sources_pair_regions(
     source_holds_for_region(sweep, before, after, travel, found, cell)
   }
 }
+
+// A swept cell and its origin were in the regions on the two sides of one unit of the wall.
+pub proof fn Sweep.swept_cell_is_ahead_of_wall(self, before: Survey, travel: Int, cell: Cell) {
+  require @is_free(before.walls, travel)
+
+  spec along = if @wall.axis == :horizontal { cell.x } else { cell.y }
+  spec unit = Unit { axis: @wall.axis, at: @wall.at, along }
+  spec behind = if @is_rising { low_cell(unit) } else { high_cell(unit) }
+  spec ahead = if @is_rising { high_cell(unit) } else { low_cell(unit) }
+  claim @origin(cell, travel) == cell
+    or (has_unit(@wall, unit)
+      and @origin(cell, travel) == behind
+      and before.region_at(cell) == before.region_at(ahead))
+
+  depth = @row_depth(if @wall.axis == :horizontal { cell.y } else { cell.x })
+  if @wall.from <= along < @wall.to and 0 <= depth < travel {
+    prove every step in 1..depth + 1 { not covers(before.walls, @face(along, step)) } by {
+      unfold @is_free(before.walls, travel)
+      prove @is_free_at(before.walls, along, step)
+    }
+
+    steps_ahead(self, before, along, 0, depth)
+    prove cell == @cell(along, depth), ahead == @cell(along, 0)
+  }
+}
