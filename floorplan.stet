@@ -4,7 +4,7 @@
 
 pub module
 
-part guarantees, sketches, strokes
+part guarantees, sketches, strokes, proofs/plans
 
 import json { Json }
 import ./src/cells { Cell, are_connected, cell_at, high_cell, low_cell, off_the_grid }
@@ -173,12 +173,16 @@ pub fn Plan.draw(edit self, segments: [Segment]) -> List<Change> fails OutOfIds 
     }
   }
 
+  claim if succeeds { @is_divided_from(old self) }
+
   survey = Survey(network.join(@survey.walls + segments))
   parts = parts_within(survey, @survey)
   var ids = @ids
   tags = identity.divide(@tags, parts, edit ids)
   changes = identity.division_record(@tags, parts, tags)
-  self = Plan { survey, tags, ids }
+  after = Plan { survey, tags, ids }
+  proof after.follows_division(self, parts)
+  self = after
   changes
 }
 
@@ -188,16 +192,24 @@ pub fn Plan.erase(edit self, segments: [Segment]) -> List<Change> {
     covers(@survey.walls, unit) == (covers(old @survey.walls, unit) and not covers(segments, unit))
   }
 
+  claim @is_joined_from(old self)
+
   survey = Survey(network.join(network.without(@survey.walls, segments)))
   parts = parts_within(@survey, survey)
   tags = identity.unite(@tags, parts, survey.regions.size)
   changes = identity.union_record(@tags, parts, tags)
-  self = Plan { survey, tags, ids: @ids }
+  after = Plan { survey, tags, ids: @ids }
+  proof after.follows_union(self, parts)
+  self = after
   changes
 }
 
 // Says where each region of `fine` lies in `coarse`, whose walls have to be among those of `fine`.
 fn parts_within(fine: Survey, coarse: Survey) -> List<Part> {
+  proved require every unit: Unit { covers(fine.walls, unit) or not covers(coarse.walls, unit) }
+  claim are_parts(result, fine, coarse)
+
+  proof corners_stand_for_regions(fine, coarse)
   wholes = coarse.locate(fine.regions.map(region => region.corner))
   List.filled_by(wholes.size, at => Part { area: fine.regions[at].area, whole: wholes[at] })
 }

@@ -37,6 +37,40 @@ pub proof fn Plan.rooms_are_enclosed_spaces(self, a: Point, b: Point) {
   @survey.compare(cell_at(a), off_the_grid())
 }
 
+// Whether each room has passed its id and name to its largest part, and all other rooms are new.
+spec fn Plan.is_divided_from(self, before: Plan) -> Bool {
+  opaque
+  (every tag in before.tags { @tags.has(tag) }) and every cell: Cell { @divides(before, cell) }
+}
+
+spec fn Plan.divides(self, before: Plan, cell: Cell) -> Bool {
+  was = before.tag_at(cell)
+  now = @tag_at(cell) else return was is none
+  is_new = now.name is none and now.id >= before.ids.next
+  whole = was else return is_new
+  (now == whole or is_new) and @area_of(now.id) <= @area_of(whole.id)
+}
+
+// Whether each room has the id of the largest that was joined into it, and its name if it had one.
+spec fn Plan.is_joined_from(self, before: Plan) -> Bool {
+  opaque
+  (every tag in @tags { before.has_room(tag.id) }) and every cell: Cell { @joins(before, cell) }
+}
+
+spec fn Plan.joins(self, before: Plan, cell: Cell) -> Bool {
+  was = before.tag_at(cell) else return @tag_at(cell) is none
+  now = @tag_at(cell) else return not @has_room(was.id)
+  if @has_room(was.id) {
+    return now.id == was.id and (was.name is none or now.name == was.name)
+  }
+
+  before.area_of(was.id) <= before.area_of(now.id) and (was.name is none or now.name is not none)
+}
+
+spec fn Plan.has_room(self, id: Int) -> Bool {
+  any tag in @tags { tag.id == id }
+}
+
 // The stretch of wall as it stood before the push, and which way it went.
 spec fn Push.sweep(self) -> Sweep {
   require (@segment.at - @distance).abs() <= max_coordinate
@@ -58,38 +92,4 @@ spec fn Plan.is_swept_from(self, before: Plan, sweep: Sweep, travel: Int) -> Boo
     and (every tag in before.tags { @tags.has(tag) })
     and (every tag in @tags { before.tags.has(tag) })
     and every cell: Cell { @tag_at(cell) == before.tag_at(sweep.origin(cell, travel)) }
-}
-
-proof fn Plan.region_has_its_area(self, index: Int) {
-  require 0 <= index < @tags.size
-  claim @survey.regions[index].area == @area_of(@tags[index].id), @area_of(@tags[index].id) > 0
-
-  id = @tags[index].id
-  @survey.area_counts_cells(index)
-  counts_agree(cell => @survey.region_at(cell) == index, cell => @id_at(cell) == id)
-  unfold @area_of(id)
-}
-
-proof fn Plan.areas_add_up(self) {
-  claim @survey.regions.sum(region => region.area) == @enclosed_area()
-
-  @survey.areas_add_up(@tags.size)
-  counts_agree(cell => @survey.is_in_first(@tags.size, cell), cell => @id_at(cell) is not none)
-  unfold @enclosed_area()
-}
-
-// Each cell that an inner wall passes over leaves the room ahead for the room behind.
-proof fn Plan.keeps_area(self, before: Plan, sweep: Sweep, travel: Int) {
-  require @is_swept_from(before, sweep, travel), before.is_inner(sweep.wall)
-  require sweep.is_free(before.survey.walls, travel)
-  claim @enclosed_area() == before.enclosed_area()
-
-  prove every cell: Cell { (@id_at(cell) is none) == (before.id_at(cell) is none) } by {
-    sweep.swept_cell_is_ahead_of_wall(before.survey, travel, cell)
-    prove @tag_at(cell) == before.tag_at(sweep.origin(cell, travel))
-  }
-
-  counts_agree(cell => @id_at(cell) is not none, cell => before.id_at(cell) is not none)
-  unfold @enclosed_area()
-  unfold before.enclosed_area()
 }

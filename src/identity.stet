@@ -90,6 +90,21 @@ pub spec fn are_distinct(tags: [Tag], next_id: Int) -> Bool {
   }
 }
 
+// Whether each part has its room's tag or a new one, and no part is larger than the one that has
+// it.
+pub spec fn is_division(rooms: [Tag], parts: [Part], tags: [Tag], next_id: Int) -> Bool {
+  tags.size == parts.size and every index, part in parts {
+    is_new = tags[index].name is none and tags[index].id >= next_id
+    if part.whole is some(room) {
+      room < rooms.size
+        and (is_new or tags[index] == rooms[room])
+        and any heir, tag in tags { tag == rooms[room] and parts[heir].area >= part.area }
+    } else {
+      is_new
+    }
+  }
+}
+
 // Returns a tag for each part of the divided rooms.
 pub fn divide(rooms: [Tag], parts: [Part], edit ids: IdSource) -> List<Tag> fails OutOfIds {
   claim if (old ids).next + parts.size < Int.max_value() { succeeds }
@@ -107,6 +122,7 @@ pub fn divide(rooms: [Tag], parts: [Part], edit ids: IdSource) -> List<Tag> fail
     }
   }
 
+  claim if succeeds { is_division(rooms, parts, result, (old ids).next) }
   claim if succeeds and are_distinct(rooms, (old ids).next) { are_distinct(result, ids.next) }
 
   largest = largest_parts(parts, rooms.size)
@@ -139,10 +155,26 @@ pub fn division_record(rooms: [Tag], parts: [Part], tags: [Tag]) -> List<Change>
   splits.filter(split => not split.added.is_empty()).map(split => Change.split(split)) + enclosures
 }
 
+// Whether each region has the id of its largest room, and that room's name or else another's.
+pub spec fn is_union(rooms: [Tag], parts: [Part], tags: [Tag]) -> Bool {
+  rooms.size == parts.size and every region, tag in tags {
+    (any heir, room in rooms {
+      parts[heir].whole == region
+        and is_heir(parts, heir)
+        and room.id == tag.id
+        and (room.name is none or room.name == tag.name)
+    })
+      and every index, room in rooms {
+        parts[index].whole != region or room.name is none or tag.name is not none
+      }
+  }
+}
+
 // Returns a tag for each region that the rooms were joined into. Each room is one of the parts.
 pub fn unite(rooms: [Tag], parts: [Part], region_count: Size) -> List<Tag> {
   require rooms.size == parts.size
   claim result.size == region_count
+  claim is_union(rooms, parts, result)
   claim every next_id: Int {
     if are_distinct(rooms, next_id) { are_distinct(result, next_id) }
   }

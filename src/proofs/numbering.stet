@@ -132,3 +132,18 @@ pub proof fn Survey.look_beside(self, index: Int, unit: Unit) {
 
   unfold sides_face_their_cells(@walls, @faced)
 }
+
+// More walls never join two regions.
+pub proof fn Survey.refines(self, coarse: Survey, a: Cell, b: Cell) {
+  require every unit: Unit { covers(@walls, unit) or not covers(coarse.walls, unit) }
+  claim if @region_at(a) == @region_at(b) { coarse.region_at(a) == coarse.region_at(b) }
+
+  prove every unit: Unit {
+    covers(@walls, unit) or coarse.region_at(low_cell(unit)) == coarse.region_at(high_cell(unit))
+  } by {
+    coarse.look_across(unit)
+  }
+
+  @compare(a, b)
+  marks_agree(@walls, cell => coarse.region_at(cell), a, b)
+}

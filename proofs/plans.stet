@@ -1,0 +1,122 @@
+// Carries what's proved of surveys and tags over to a Plan.
+part of floorplan
+
+proof fn Plan.region_has_its_area(self, index: Int) {
+  require 0 <= index < @tags.size
+  claim @survey.regions[index].area == @area_of(@tags[index].id), @area_of(@tags[index].id) > 0
+
+  id = @tags[index].id
+  @survey.area_counts_cells(index)
+  counts_agree(cell => @survey.region_at(cell) == index, cell => @id_at(cell) == id)
+  unfold @area_of(id)
+}
+
+proof fn Plan.areas_add_up(self) {
+  claim @survey.regions.sum(region => region.area) == @enclosed_area()
+
+  @survey.areas_add_up(@tags.size)
+  counts_agree(cell => @survey.is_in_first(@tags.size, cell), cell => @id_at(cell) is not none)
+  unfold @enclosed_area()
+}
+
+// Each cell that an inner wall passes over leaves the room ahead for the room behind.
+proof fn Plan.keeps_area(self, before: Plan, sweep: Sweep, travel: Int) {
+  require @is_swept_from(before, sweep, travel), before.is_inner(sweep.wall)
+  require sweep.is_free(before.survey.walls, travel)
+  claim @enclosed_area() == before.enclosed_area()
+
+  prove every cell: Cell { (@id_at(cell) is none) == (before.id_at(cell) is none) } by {
+    sweep.swept_cell_is_ahead_of_wall(before.survey, travel, cell)
+    prove @tag_at(cell) == before.tag_at(sweep.origin(cell, travel))
+  }
+
+  counts_agree(cell => @id_at(cell) is not none, cell => before.id_at(cell) is not none)
+  unfold @enclosed_area()
+  unfold before.enclosed_area()
+}
+
+// Whether each part has the area of a region of `fine`, and the region of `coarse` that holds it.
+spec fn are_parts(parts: [Part], fine: Survey, coarse: Survey) -> Bool {
+  parts.size == fine.regions.size
+    and (every index, part in parts {
+      part.area == fine.regions[index].area
+        and part.whole == coarse.region_at(cell_at(fine.regions[index].corner))
+    })
+    and corners_tell_wholes(fine, coarse)
+}
+
+spec fn corners_tell_wholes(fine: Survey, coarse: Survey) -> Bool {
+  opaque
+  every cell: Cell { corner_tells_whole(fine, coarse, cell) }
+}
+
+spec fn corner_tells_whole(fine: Survey, coarse: Survey, cell: Cell) -> Bool {
+  region = fine.region_at(cell) else return coarse.region_at(cell) is none
+  coarse.region_at(cell) == coarse.region_at(cell_at(fine.regions[region].corner))
+}
+
+proof fn corners_stand_for_regions(fine: Survey, coarse: Survey) {
+  require every unit: Unit { covers(fine.walls, unit) or not covers(coarse.walls, unit) }
+  claim corners_tell_wholes(fine, coarse)
+
+  prove every cell: Cell { corner_tells_whole(fine, coarse, cell) } by {
+    if fine.region_at(cell) is some(region) {
+      fine.refines(coarse, cell, cell_at(fine.regions[region].corner))
+    } else {
+      fine.compare(cell, cell)
+      coarse.compare(cell, cell)
+      fine.refines(coarse, cell, off_the_grid())
+    }
+  }
+
+  unfold corners_tell_wholes(fine, coarse)
+}
+
+proof fn part_holds_cell(parts: [Part], fine: Survey, coarse: Survey, cell: Cell) {
+  require are_parts(parts, fine, coarse)
+  claim coarse.region_at(cell)
+    == if fine.region_at(cell) is some(region) { parts[region].whole } else { none }
+
+  prove corner_tells_whole(fine, coarse, cell) by { unfold corners_tell_wholes(fine, coarse) }
+}
+
+proof fn Plan.follows_division(self, before: Plan, parts: [Part]) {
+  require are_parts(parts, @survey, before.survey)
+  require identity.is_division(before.tags, parts, @tags, before.ids.next)
+  claim @is_divided_from(before)
+
+  prove every index, tag in before.tags { @tags.has(tag) } by {
+    part_holds_cell(parts, @survey, before.survey, cell_at(before.survey.regions[index].corner))
+  }
+
+  prove every cell: Cell { @divides(before, cell) } by {
+    part_holds_cell(parts, @survey, before.survey, cell)
+    if @survey.region_at(cell) is some(part) {
+      @region_has_its_area(part)
+      if before.tag_at(cell) is some(whole)
+          and @tags.find_where(tag => tag == whole) is some(heir) {
+        @region_has_its_area(heir)
+      }
+    }
+  }
+
+  unfold @is_divided_from(before)
+}
+
+proof fn Plan.follows_union(self, before: Plan, parts: [Part]) {
+  require are_parts(parts, before.survey, @survey)
+  require identity.is_union(before.tags, parts, @tags)
+  claim @is_joined_from(before)
+
+  prove every cell: Cell { @joins(before, cell) } by {
+    part_holds_cell(parts, before.survey, @survey, cell)
+    if before.survey.region_at(cell) is some(part) {
+      before.region_has_its_area(part)
+      if @id_at(cell) is some(id) and before.tags.find_where(tag => tag.id == id) is some(heir) {
+        before.region_has_its_area(heir)
+      }
+    }
+  }
+
+  unfold @is_joined_from(before)
+}
