@@ -173,7 +173,9 @@ pub fn Plan.draw(edit self, segments: [Segment]) -> List<Change> fails OutOfIds 
     }
   }
 
-  claim if succeeds { @is_divided_from(old self) }
+  claim if succeeds {
+    @is_divided_from(old self) and @is_recorded(old self, result)
+  }
 
   survey = Survey(network.join(@survey.walls + segments))
   parts = parts_within(survey, @survey)
@@ -182,6 +184,7 @@ pub fn Plan.draw(edit self, segments: [Segment]) -> List<Change> fails OutOfIds 
   changes = identity.division_record(@tags, parts, tags)
   after = Plan { survey, tags, ids }
   proof after.follows_division(self, parts)
+  proof after.records_division(self, parts, changes)
   self = after
   changes
 }
@@ -192,7 +195,7 @@ pub fn Plan.erase(edit self, segments: [Segment]) -> List<Change> {
     covers(@survey.walls, unit) == (covers(old @survey.walls, unit) and not covers(segments, unit))
   }
 
-  claim @is_joined_from(old self)
+  claim @is_joined_from(old self) and @is_recorded(old self, result)
 
   survey = Survey(network.join(network.without(@survey.walls, segments)))
   parts = parts_within(@survey, survey)
@@ -200,6 +203,7 @@ pub fn Plan.erase(edit self, segments: [Segment]) -> List<Change> {
   changes = identity.union_record(@tags, parts, tags)
   after = Plan { survey, tags, ids: @ids }
   proof after.follows_union(self, parts)
+  proof after.records_union(self, parts, changes)
   self = after
   changes
 }

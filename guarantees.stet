@@ -71,6 +71,25 @@ spec fn Plan.has_room(self, id: Int) -> Bool {
   any tag in @tags { tag.id == id }
 }
 
+// Whether the record has each new room with where it came from, and each that's gone with its name
+// and where it went.
+spec fn Plan.is_recorded(self, before: Plan, changes: [Change]) -> Bool {
+  opaque
+  every cell: Cell {
+    @records_new(before, changes, cell) and @records_gone(before, changes, cell)
+  }
+}
+
+spec fn Plan.records_new(self, before: Plan, changes: [Change], cell: Cell) -> Bool {
+  id = @id_at(cell) else return true
+  before.has_room(id) or identity.records_arrival(changes, id, before.id_at(cell))
+}
+
+spec fn Plan.records_gone(self, before: Plan, changes: [Change], cell: Cell) -> Bool {
+  tag = before.tag_at(cell) else return true
+  @has_room(tag.id) or identity.records_loss(changes, tag, @id_at(cell))
+}
+
 // The stretch of wall as it stood before the push, and which way it went.
 spec fn Push.sweep(self) -> Sweep {
   require (@segment.at - @distance).abs() <= max_coordinate

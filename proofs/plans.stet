@@ -120,3 +120,41 @@ proof fn Plan.follows_union(self, before: Plan, parts: [Part]) {
 
   unfold @is_joined_from(before)
 }
+
+proof fn Plan.records_division(self, before: Plan, parts: [Part], changes: [Change]) {
+  require are_parts(parts, @survey, before.survey), @is_divided_from(before)
+  require every index, part in parts {
+    @tags[index].id == part.whole_id(before.tags)
+      or identity.records_arrival(changes, @tags[index].id, part.whole_id(before.tags))
+  }
+
+  claim @is_recorded(before, changes)
+
+  prove every tag in before.tags { @tags.has(tag) } by { unfold @is_divided_from(before) }
+  prove every cell: Cell {
+    @records_new(before, changes, cell) and @records_gone(before, changes, cell)
+  } by {
+    part_holds_cell(parts, @survey, before.survey, cell)
+  }
+
+  unfold @is_recorded(before, changes)
+}
+
+proof fn Plan.records_union(self, before: Plan, parts: [Part], changes: [Change]) {
+  require are_parts(parts, before.survey, @survey), @is_joined_from(before)
+  require every index, part in parts {
+    before.tags[index].id == part.whole_id(@tags)
+      or identity.records_loss(changes, before.tags[index], part.whole_id(@tags))
+  }
+
+  claim @is_recorded(before, changes)
+
+  prove every tag in @tags { before.has_room(tag.id) } by { unfold @is_joined_from(before) }
+  prove every cell: Cell {
+    @records_new(before, changes, cell) and @records_gone(before, changes, cell)
+  } by {
+    part_holds_cell(parts, before.survey, @survey, cell)
+  }
+
+  unfold @is_recorded(before, changes)
+}

@@ -17,6 +17,28 @@ pub type Change =
   | merged(Merge)
   | opened(Tag)  // This room became part of the outside, and is gone.
 
+// Whether a record says that a new room was made out of another, or for none, out of the outside.
+pub spec fn records_arrival(changes: [Change], id: RoomId, source: RoomId?) -> Bool {
+  any change in changes {
+    match change {
+      :enclosed(added) => added == id and source is none
+      :split(split) => split.added.has(id) and source == split.kept
+      :merged(_) | :opened(_) => false
+    }
+  }
+}
+
+// Whether a record says that a room was joined into another, or for none, into the outside.
+pub spec fn records_loss(changes: [Change], tag: Tag, heir: RoomId?) -> Bool {
+  any change in changes {
+    match change {
+      :opened(lost) => lost == tag and heir is none
+      :merged(merge) => merge.absorbed.has(tag) and heir == merge.kept
+      :enclosed(_) | :split(_) => false
+    }
+  }
+}
+
 // A region on one side of an edit, and the index of the region that holds it on the other side, or
 // none if that's the outside. Drawing makes parts of the old regions, and erasing makes the old
 // regions parts of the new ones.
@@ -141,10 +163,29 @@ pub fn divide(rooms: [Tag], parts: [Part], edit ids: IdSource) -> List<Tag> fail
   tags
 }
 
+// The id of the whole that a part is in, or none for the outside.
+pub spec fn Part.whole_id(self, wholes: [Tag]) -> RoomId? { wholes.get(try @whole)?.id }
+
 // Records what `divide` did.
 pub fn division_record(rooms: [Tag], parts: [Part], tags: [Tag]) -> List<Change> {
+  proved require tags.size == parts.size
+  claim every index, part in parts {
+    tags[index].id == part.whole_id(rooms)
+      or records_arrival(result, tags[index].id, part.whole_id(rooms))
+  }
+
   var splits = rooms.map(room => Split { kept: room.id, added: [] }), enclosures = List<Change>()
   for index, part in parts {
+    invariant splits.size == rooms.size
+      and every room, split in splits { split.kept == rooms[room].id }
+    invariant every done in 0..index {
+      match parts[done].whole {
+        some(room) => room < rooms.size
+          and (tags[done].id == rooms[room].id or splits[room].added.has(tags[done].id))
+        none => enclosures.has(:enclosed(tags[done].id))
+      }
+    }
+
     id = tags[index].id
     match part.whole {
       some(room) => if id != rooms[room].id { splits[room].added.push(id) }
@@ -210,8 +251,24 @@ pub fn unite(rooms: [Tag], parts: [Part], region_count: Size) -> List<Tag> {
 
 // Records what `unite` did.
 pub fn union_record(rooms: [Tag], parts: [Part], tags: [Tag]) -> List<Change> {
+  proved require rooms.size == parts.size
+  claim every index, part in parts {
+    rooms[index].id == part.whole_id(tags)
+      or records_loss(result, rooms[index], part.whole_id(tags))
+  }
+
   var merges = tags.map(tag => Merge { kept: tag.id, absorbed: [] }), openings = List<Change>()
   for index, room in rooms {
+    invariant merges.size == tags.size
+      and every region, merge in merges { merge.kept == tags[region].id }
+    invariant every done in 0..index {
+      match parts[done].whole {
+        some(region) => region < tags.size
+          and (rooms[done].id == tags[region].id or merges[region].absorbed.has(rooms[done]))
+        none => openings.has(:opened(rooms[done]))
+      }
+    }
+
     match parts[index].whole {
       some(region) => if room.id != tags[region].id { merges[region].absorbed.push(room) }
       none => openings.push(:opened(room))
