@@ -226,7 +226,8 @@ pub fn Plan.push(edit self, segment: Segment, distance: Int, clearance: Clearanc
   claim succeeds == network.is_all_wall(old @survey.walls, segment)
   claim if fails { identical(self, old self) }
   claim if succeeds {
-    result.sweep().wall == segment and @is_after_push(old self, result)
+    result.answers(old self, segment, distance, clearance)
+      and @is_after_push(old self, result, clearance)
   }
 
   claim if (old self).is_inner(segment) { @enclosed_area() == (old self).enclosed_area() }
@@ -237,10 +238,8 @@ pub fn Plan.push(edit self, segment: Segment, distance: Int, clearance: Clearanc
 
 fn Plan.push_wall(edit self, segment: Segment, distance: Int, clearance: Clearance) -> Push {
   proved require network.is_all_wall(@survey.walls, segment)
-  claim if (old self).is_inner(segment) { @enclosed_area() == (old self).enclosed_area() }
-  claim min(distance, 0) <= result.distance <= max(distance, 0)
-  claim result.segment.at == segment.at + result.distance
-  claim result.sweep().wall == segment and @is_after_push(old self, result)
+  claim result.answers(old self, segment, distance, clearance)
+  claim @is_after_push(old self, result, clearance)
 
   // The wall never reaches or passes one that it faces.
   claim every other in old @survey.walls {

@@ -97,9 +97,26 @@ spec fn Push.sweep(self) -> Sweep {
   Sweep { wall: Segment { ..@segment, at: @segment.at - @distance }, is_rising: @distance > 0 }
 }
 
-spec fn Plan.is_after_push(self, before: Plan, push: Push) -> Bool {
-  (push.segment.at - push.distance).abs() <= max_coordinate
-    and @is_swept_from(before, push.sweep(), push.distance.abs())
+// Whether this is what a push makes of a plan. It keeps the clearance, and if its wall was an inner
+// one, the total area.
+spec fn Plan.is_after_push(self, before: Plan, push: Push, clearance: Int) -> Bool {
+  if (push.segment.at - push.distance).abs() > max_coordinate { return false }
+
+  (sweep, travel) = (push.sweep(), push.distance.abs())
+  network.is_all_wall(before.survey.walls, sweep.wall)
+    and @is_swept_from(before, sweep, travel)
+    and sweep.keeps_clearance(before.survey.walls, travel, clearance)
+    and (not before.is_inner(sweep.wall) or @enclosed_area() == before.enclosed_area())
+}
+
+// Whether a push went as far as was asked, or else went part of the way and was blocked.
+spec fn Push.answers(self, plan: Plan, segment: Segment, distance: Int, clearance: Int) -> Bool {
+  sweep = Sweep { wall: segment, is_rising: distance > 0 }
+  @segment.at == segment.at + @distance
+    and @sweep().wall == segment
+    and min(distance, 0) <= @distance <= max(distance, 0)
+    and @is_stopped == (@distance != distance)
+    and (not @is_stopped or sweep.is_blocked(plan.survey.walls, @distance.abs(), clearance))
 }
 
 // Whether the walls are those that a push leaves, the rooms are the same ones with the same names,
@@ -111,4 +128,14 @@ spec fn Plan.is_swept_from(self, before: Plan, sweep: Sweep, travel: Int) -> Boo
     and (every tag in before.tags { @tags.has(tag) })
     and (every tag in @tags { before.tags.has(tag) })
     and every cell: Cell { @tag_at(cell) == before.tag_at(sweep.origin(cell, travel)) }
+}
+
+// Whether a stroke has kept the same rules as the exact edit that it says it made.
+spec fn Plan.has_outcome(self, before: Plan, outcome: Outcome, clearance: Int) -> Bool {
+  match outcome {
+    :missed => identical(self, before)
+    :drew(changes) => @is_divided_from(before) and @is_recorded(before, changes)
+    :pushed(push) => @is_after_push(before, push, clearance)
+    :erased(changes) => @is_joined_from(before) and @is_recorded(before, changes)
+  }
 }

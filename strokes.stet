@@ -22,6 +22,7 @@ pub type Outcome =
 pub fn Plan.apply(edit self, stroke: Stroke, options: Options = Options {}) -> Outcome
     fails OutOfIds {
   claim if fails { identical(self, old self) }
+  claim if succeeds { @has_outcome(old self, result, options.clearance) }
 
   match stroke.tool {
     :draw => {
@@ -37,6 +38,8 @@ pub fn Plan.apply(edit self, stroke: Stroke, options: Options = Options {}) -> O
 }
 
 fn Plan.drag(edit self, stroke: Stroke, options: Options) -> Outcome {
+  claim @has_outcome(old self, result, options.clearance)
+
   press = stroke.points.first() else return :missed
   release = stroke.points[stroke.points.size - 1]
   index = picking.grabbed(@survey.walls, press, release, options.snap) else return :missed
@@ -48,6 +51,8 @@ fn Plan.drag(edit self, stroke: Stroke, options: Options) -> Outcome {
 // Returns the unbroken line that a wall is part of. It ends where the outside begins or ends on
 // either side, so that dragging an inner wall never takes an outer one along.
 fn Plan.line_through(self, index: Size) -> Segment {
+  claim network.is_all_wall(@survey.walls, result)
+
   walls = @walls()
   grabbed = walls[index]
   alike = walls.filter(wall => {

@@ -43,22 +43,9 @@ fn Sweep.extent(self, other: Segment) -> (Coordinate, Coordinate) {
 pub fn Sweep.limit(self, walls: [Segment], clearance: Clearance) -> Int {
   claim result >= 0 and -max_coordinate <= @position_after(result) <= max_coordinate
 
-  // It never comes within the clearance of a wall that it faces, or of a wall's end that's ahead.
-  claim every other in walls {
-    if @faces(other) { @keeps_clear(result, other.at, clearance) }
-  }
-
-  claim every other in walls {
-    if other.axis != @wall.axis and @wall.from < other.at < @wall.to {
-      @keeps_clear(result, other.from, clearance) and @keeps_clear(result, other.to, clearance)
-    }
-  }
-
+  claim @keeps_clearance(walls, result, clearance)
+  claim @is_blocked(walls, result, clearance)
   claim @is_free(walls, result)
-
-  // It's only stopped by the edge of the grid, or by a wall that's within the clearance.
-  claim @position_after(result).abs() == max_coordinate
-    or any other in walls { @obstructs(other, result + clearance) }
 
   rails = (@rail_length(walls, @wall.from), @rail_length(walls, @wall.to))
   var limit = @depth(if @is_rising { max_coordinate } else { -max_coordinate })
@@ -72,6 +59,26 @@ pub fn Sweep.limit(self, walls: [Segment], clearance: Clearance) -> Int {
 
   proof stopping_in_time_is_free(self, walls, rails, limit)
   limit
+}
+
+// Whether the wall never comes within the clearance of one that it faces, or of an end that's
+// ahead.
+pub spec fn Sweep.keeps_clearance(self, walls: [Segment], travel: Int, clearance: Int) -> Bool {
+  every other in walls {
+    if @faces(other) {
+      @keeps_clear(travel, other.at, clearance)
+    } else if other.axis != @wall.axis and @wall.from < other.at < @wall.to {
+      @keeps_clear(travel, other.from, clearance) and @keeps_clear(travel, other.to, clearance)
+    } else {
+      true
+    }
+  }
+}
+
+// Whether the wall has come to the edge of the grid, or has another within the clearance.
+pub spec fn Sweep.is_blocked(self, walls: [Segment], travel: Int, clearance: Int) -> Bool {
+  @position_after(travel).abs() == max_coordinate
+    or any other in walls { @obstructs(other, travel + clearance) }
 }
 
 pub spec fn Sweep.position_after(self, travel: Int) -> Int {
