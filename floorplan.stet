@@ -16,7 +16,7 @@ import ./src/network { Unit, covers, has_unit }
 import ./src/outlines { trace_shapes }
 import ./src/picking
 import ./src/pushing { Sweep }
-import ./src/regions { Survey }
+import ./src/regions { Survey, too_many_walls }
 import ./src/straighten { straighten }
 
 pub const max_coordinate = geometry.max_coordinate
@@ -223,6 +223,8 @@ fn parts_within(fine: Survey, coarse: Survey) -> List<Part> {
 // shortened, and it stops `clearance` short of anything else in its way.
 pub fn Plan.push(edit self, segment: Segment, distance: Int, clearance: Clearance = 1) -> Push
     fails NoSuchWall {
+  claim never panics except [too_many_walls]
+  claim terminates
   claim succeeds == network.is_all_wall(old @survey.walls, segment)
   claim if fails { identical(self, old self) }
   claim if succeeds {
@@ -238,6 +240,7 @@ pub fn Plan.push(edit self, segment: Segment, distance: Int, clearance: Clearanc
 
 fn Plan.push_wall(edit self, segment: Segment, distance: Int, clearance: Clearance) -> Push {
   proved require network.is_all_wall(@survey.walls, segment)
+  claim never panics except [too_many_walls]
   claim result.answers(old self, segment, distance, clearance)
   claim @is_after_push(old self, result, clearance)
 
@@ -270,14 +273,16 @@ fn Plan.swept(self, sweep: Sweep, travel: Size) -> (Plan, List<Resize>) {
   proved require network.is_all_wall(@survey.walls, sweep.wall)
   proved require sweep.is_free(@survey.walls, travel),
     sweep.position_after(travel).abs() <= max_coordinate
+  claim never panics except [too_many_walls]
   claim result.0.is_swept_from(self, sweep, travel), result.0.ids == @ids
 
   survey = Survey(network.join(sweep.apply(@survey.walls, travel)))
   prove sweep.turns(@survey, survey, travel) by { unfold sweep.turns(@survey, survey, travel) }
   sources = sweep.match_regions(@survey, survey, travel)
 
-  var resized = List<Resize>()
+  var tags = List<Tag>(), resized = List<Resize>()
   for index, source in sources {
+    tags.push(@tags[source])
     (old_area, new_area) = (@survey.regions[source].area, survey.regions[index].area)
     if old_area != new_area {
       resized.push(Resize { room: @tags[source].id, old_area, new_area })
@@ -285,5 +290,5 @@ fn Plan.swept(self, sweep: Sweep, travel: Size) -> (Plan, List<Resize>) {
   }
 
   resized.sort_by(resize => resize.room)
-  (Plan { survey, tags: sources.map(source => @tags[source]), ids: @ids }, resized)
+  (Plan { survey, tags, ids: @ids }, resized)
 }

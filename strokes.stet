@@ -38,6 +38,8 @@ pub fn Plan.apply(edit self, stroke: Stroke, options: Options = Options {}) -> O
 }
 
 fn Plan.drag(edit self, stroke: Stroke, options: Options) -> Outcome {
+  claim never panics except [too_many_walls]
+  claim terminates
   claim @has_outcome(old self, result, options.clearance)
 
   press = stroke.points.first() else return :missed
@@ -51,6 +53,8 @@ fn Plan.drag(edit self, stroke: Stroke, options: Options) -> Outcome {
 // Returns the unbroken line that a wall is part of. It ends where the outside begins or ends on
 // either side, so that dragging an inner wall never takes an outer one along.
 fn Plan.line_through(self, index: Size) -> Segment {
+  proved require index < @survey.walls.size
+  claim never panics
   claim network.is_all_wall(@survey.walls, result)
 
   walls = @walls()
@@ -60,5 +64,11 @@ fn Plan.line_through(self, index: Size) -> Segment {
   })
 
   lines = network.join(alike.map(wall => wall.segment))
+  prove covers(lines, Unit {
+    axis: grabbed.segment.axis,
+    at: grabbed.segment.at,
+    along: grabbed.segment.from,
+  })
+
   lines.first_where(line => line.overlaps(grabbed.segment)) else panic("a wall is in its own line")
 }

@@ -7,6 +7,10 @@ pub spec data Cell { x: Int, y: Int }
 
 pub spec fn cell_at(point: Point) -> Cell { Cell { x: point.x, y: point.y } }
 
+pub spec fn is_on_grid(cell: Cell) -> Bool {
+  -max_coordinate <= cell.x < max_coordinate and -max_coordinate <= cell.y < max_coordinate
+}
+
 // No wall can enclose this cell.
 pub spec fn off_the_grid() -> Cell { Cell { x: -max_coordinate - 1, y: 0 } }
 

@@ -67,7 +67,10 @@ fn steps_along(wall: Segment) -> List<Step> {
 // Returns the side that carries on around the same space: the one that's farthest to the left, or
 // at a free end the back of the same wall.
 pub fn Junctions.next(self, side: Side) -> Side {
-  claim side < @steps.size and result == next_among(@steps, side)
+  proved require side < @steps.size and @steps.size <= 1 << 32,
+    any back in @steps { back.from == @steps[side].to }
+  claim never panics
+  claim result == next_among(@steps, side)
 
   prove if @steps.get(side) is some(step) and @exits.get(step.to) is some(exits) {
     every turns in 0..4 {

@@ -6,7 +6,8 @@
 part proofs/clearing, proofs/sweeping
 
 import ./cells {
-  Cell, are_connected, cell_at, cell_on_line, high_cell, low_cell, marks_agree, off_the_grid,
+  Cell, are_connected, cell_at, cell_on_line, high_cell, is_on_grid, low_cell, marks_agree,
+  off_the_grid,
 }
 import ./geometry { Coordinate, Point, Segment, max_coordinate }
 import ./network { Unit, covers, has_unit, is_all_wall }
@@ -224,6 +225,8 @@ pub spec fn Sweep.leaves(self, walls: [Segment], travel: Int, unit: Unit) -> Boo
 
 // Returns the segments that there are after a push. The travel has to be within the limit.
 pub fn Sweep.apply(self, walls: [Segment], travel: Size) -> List<Segment> {
+  proved require @position_after(travel).abs() <= max_coordinate
+  claim never panics
   claim every unit: Unit { covers(result, unit) == @leaves(walls, travel, unit) }
 
   if travel == 0 { return copy walls }
@@ -335,6 +338,7 @@ pub spec fn Sweep.origin(self, cell: Cell, travel: Int) -> Cell { @displaced(cel
 // Returns the region that each region after a push was before it.
 pub fn Sweep.match_regions(self, before: Survey, after: Survey, travel: Size) -> List<Size> {
   proved require @turns(before, after, travel)
+  claim never panics
   claim result.size == after.regions.size
 
   // The regions are the same ones, each just once, and only the swept cells have changed hands.
@@ -348,14 +352,29 @@ pub fn Sweep.match_regions(self, before: Survey, after: Survey, travel: Size) ->
       == if after.region_at(cell) is some(region) { result.get(region) } else { none }
   }
 
+  prove @position_after(travel).abs() <= max_coordinate by { unfold @turns(before, after, travel) }
+  prove every region in after.regions { is_on_grid(@origin(cell_at(region.corner), travel)) } by {
+    outside_stays_outside(self, before, after, travel, cell_at(region.corner))
+    unfold @old_region(before, travel, cell_at(region.corner))
+    before.keeps_to_the_grid(@origin(cell_at(region.corner), travel))
+  }
+
   cells = after.regions.map(region => @source(region.corner, travel))
   found = before.locate(cells)
   proof sources_pair_regions(self, before, after, travel, found)
-  found.map(source => source else panic("a push encloses no new room"))
+  var sources = List<Size>()
+  for source in found {
+    sources.push(source else panic("a push encloses no new room"))
+  }
+
+  sources
 }
 
 // Takes a cell of a room after the push, and returns a cell that the same room had before it.
 fn Sweep.source(self, cell: Point, travel: Size) -> Point {
+  proved require @position_after(travel).abs() <= max_coordinate
+  proved require is_on_grid(@origin(cell_at(cell), travel))
+  claim never panics
   claim cell_at(result) == @origin(cell_at(cell), travel)
 
   Segment { axis, at, from, to } = @wall

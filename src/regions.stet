@@ -7,7 +7,7 @@ part proofs/spaces, proofs/walks, proofs/numbering, proofs/areas
 import graph { UnionFind }
 import ./cells {
   are_reached_alike, crosses_gap, goes_straight, is_connected_to_itself, off_the_grid, Cell,
-  are_connected, cell_at, cell_on_line, high_cell, low_cell, marks_agree,
+  are_connected, cell_at, cell_on_line, high_cell, is_on_grid, low_cell, marks_agree,
 }
 import ./counting {
   Patch, count_cells, count_is_bounded, counts_add, counts_agree, grid_total, total_of_nothing,
@@ -20,6 +20,11 @@ import ./junctions {
 }
 import ./network { Unit, covers, has_unit, is_listed_in_order, is_network, neither_meets_middle }
 import ./sight { Lookout, wall_seen, walls_seen_from }
+
+// A UnionFind holds 2^32 numbers, and it needs one for each side and one for the outside.
+const max_walls = (1 << 31) - 1
+
+pub fn too_many_walls() -> never { panic("a plan can't have more than {max_walls} walls") }
 
 // The corner is the region's cell with the lowest x, and then the lowest y.
 pub data Region { corner: Point, area: Int }
@@ -90,7 +95,9 @@ spec fn sides_face_their_cells(walls: [Segment], faced: [Size?]) -> Bool {
 pub fn Survey.new(take walls: List<Segment>) -> Survey {
   proved require is_network(walls)
   claim result.walls == old walls
+  claim never panics except [too_many_walls]
 
+  if walls.size > max_walls { too_many_walls() }
   junctions = Junctions(walls)
   spaces = group_sides(walls, junctions)
   (corners, faced) = number_regions(walls, spaces)
@@ -100,7 +107,9 @@ pub fn Survey.new(take walls: List<Segment>) -> Survey {
   }
 
   areas = measure(walls, faced, corners.size)
-  regions = List.filled_by(corners.size, at => Region { corner: corners[at], area: areas[at] })
+  var regions = List<Region>()
+  for index, corner in corners { regions.push(Region { corner, area: areas[index] }) }
+
   Survey { walls, junctions, regions, faced }
 }
 
@@ -163,7 +172,8 @@ fn number_regions(walls: [Segment], spaces: [Size]) -> (List<Point>, List<Size?>
 // Returns a number for each side, which is the same for sides that face the same space, and then
 // one more for the outside.
 fn group_sides(walls: [Segment], junctions: Junctions) -> List<Size> {
-  proved require is_network(walls), junctions.are_of(walls)
+  proved require is_network(walls), junctions.are_of(walls), walls.size <= max_walls
+  claim never panics
   claim result.size == 2 * walls.size + 1, every space in result { space < result.size }
   claim are_spaces(walls, result)
 
@@ -220,6 +230,12 @@ fn measure(walls: [Segment], faced: [Size?], region_count: Size) -> List<Int> {
   proved require is_network(walls),
     are_enclosed_spaces(walls, faced),
     sides_face_their_cells(walls, faced)
+  proved require every side in faced {
+    if side is some(region) { region < region_count }
+  }
+
+  proved require faced.size == 2 * walls.size
+  claim never panics
   claim result.size == region_count
   claim every region, area in result { area == area_among(walls, faced, region) }
 
@@ -227,6 +243,7 @@ fn measure(walls: [Segment], faced: [Size?], region_count: Size) -> List<Int> {
   var areas = List.filled(region_count, i128(0))
   for index, wall in walls {
     invariant areas.size == region_count
+    invariant every area in areas { area.abs() <= index * 4 * max_coordinate * max_coordinate }
     invariant every region, area in areas { area == measured(walls, faced, region, index) }
 
     if wall.axis == :horizontal { continue }
@@ -235,7 +252,9 @@ fn measure(walls: [Segment], faced: [Size?], region_count: Size) -> List<Int> {
     if faced[high_side(index)] is some(region) { areas[region] -= strip }
   }
 
-  prove every region, area in areas { area == area_among(walls, faced, region) } by {
+  prove every region, area in areas {
+    area == area_among(walls, faced, region) and 0 <= area <= 4 * max_coordinate * max_coordinate
+  } by {
     measures_cells(walls, faced, region)
   }
 
@@ -244,9 +263,15 @@ fn measure(walls: [Segment], faced: [Size?], region_count: Size) -> List<Int> {
 
 // Returns the region that each point's cell is in.
 pub fn Survey.locate(self, points: [Point]) -> List<Size?> {
+  claim never panics
   claim result.size == points.size
   claim every index, point in points { result[index] == @region_at(cell_at(point)) }
 
   cells = points.map(point => Lookout { x: point.x, y: point.y })
-  walls_seen_from(@walls, cells).map(seen => @faced[high_side(try seen)])
+  var found = List<Size?>()
+  for seen in walls_seen_from(@walls, cells) {
+    found.push(if seen is some(wall) { @faced[high_side(wall)] } else { none })
+  }
+
+  found
 }

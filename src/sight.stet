@@ -2,7 +2,7 @@
 part proofs/sight
 
 import sorted { Entry, SortedMap }
-import ./geometry { Segment }
+import ./geometry { Segment, max_coordinate }
 import ./network { is_listed_in_order }
 
 // The position of a cell to look from. It can be just past the range of a Coordinate.
@@ -20,6 +20,7 @@ pub spec fn wall_seen(walls: [Segment], x: Int, y: Int) -> Int? {
 // Returns the index of the first wall that each cell sees when it looks toward lower x.
 pub fn walls_seen_from(walls: [Segment], cells: [Lookout]) -> List<Size?> {
   proved require is_listed_in_order(walls)
+  claim never panics
   claim result.size == cells.size
   claim every index, cell in cells { result[index] == wall_seen(walls, cell.x, cell.y) }
 
@@ -79,6 +80,7 @@ spec fn last_in_row(walls: [Segment], count: Int, y: Int) -> Int? {
 // to the next entry's.
 type View { walls: SortedMap<Int, Size?> = SortedMap.new() }
   claim @walls.is_valid()
+  claim are_on_grid(@walls.entries())
 
 spec fn View.shown(self, y: Int) -> Size? { value_at(@walls.entries(), y) }
 
@@ -95,6 +97,7 @@ fn View.wall_at(self, y: Int) -> Size? {
 }
 
 fn View.cover(edit self, wall: Segment, index: Size) {
+  claim never panics
   claim every y: Int {
     @shown(y) == if wall.from <= y < wall.to { index } else { (old self).shown(y) }
   }
@@ -106,11 +109,10 @@ fn View.cover(edit self, wall: Segment, index: Size) {
   spec cleared = @walls.entries()
   prove every entry in cleared { before.has(entry) and not (wall.from <= entry.key < wall.to) }
   prove every entry in before { cleared.has(entry) or wall.from <= entry.key < wall.to }
-  _ = @walls.put(wall.from, index)
-  spec begun = @walls.entries()
-  prove is_put(cleared, begun, wall.from, index)
-  _ = @walls.put(wall.to, beyond)
-  prove is_put(begun, @walls.entries(), wall.to, beyond)
+  proof has_room(@walls)
+  mark(edit @walls, wall.from, index)
+  proof has_room(@walls)
+  mark(edit @walls, wall.to, beyond)
   spec after = @walls.entries()
   proof keys_ascend(@walls)
   prove any entry in after { entry.key == wall.from }
@@ -129,4 +131,13 @@ fn View.cover(edit self, wall: Segment, index: Size) {
   } by {
     covering_changes_one_range(before, after, wall, index, y)
   }
+}
+
+fn mark(edit walls: SortedMap<Int, Size?>, y: Int, wall: Size?) {
+  require walls.size <= 2 * max_coordinate + 1
+  proved require walls.is_valid()
+  claim never panics
+  claim walls.is_valid() and is_put((old walls).entries(), walls.entries(), y, wall)
+
+  _ = walls.put(y, wall)
 }

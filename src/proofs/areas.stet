@@ -58,10 +58,6 @@ proof fn no_endings_past_the_grid(
   claim endings_past(walls, faced, region, count, cell) == 0
 }
 
-spec fn is_on_grid(cell: Cell) -> Bool {
-  -max_coordinate <= cell.x < max_coordinate and -max_coordinate <= cell.y < max_coordinate
-}
-
 proof fn regions_are_on_the_grid(walls: [Segment], faced: [Size?], cell: Cell) {
   require are_enclosed_spaces(walls, faced)
   claim is_on_grid(cell) or region_among(walls, faced, cell) is none
@@ -145,6 +141,7 @@ proof fn measures_strips(walls: [Segment], faced: [Size?], region: Int, count: I
 proof fn measures_cells(walls: [Segment], faced: [Size?], region: Int) {
   require is_network(walls), are_enclosed_spaces(walls, faced), sides_face_their_cells(walls, faced)
   claim measured(walls, faced, region, walls.size) == area_among(walls, faced, region)
+  claim 0 <= area_among(walls, faced, region) <= 4 * max_coordinate * max_coordinate
 
   prove every cell: Cell {
     strips_at(walls, faced, region, walls.size, cell)
@@ -156,6 +153,7 @@ proof fn measures_cells(walls: [Segment], faced: [Size?], region: Int) {
     regions_are_on_the_grid(walls, faced, margin)
   }
 
+  count_is_bounded(cell => region_among(walls, faced, cell) == region, off_the_grid())
   measures_strips(walls, faced, region, walls.size)
   totals_agree(
     cell => strips_at(walls, faced, region, walls.size, cell),
@@ -201,4 +199,10 @@ pub proof fn Survey.areas_add_up(self, count: Int) {
 
 pub spec fn Survey.is_in_first(self, count: Int, cell: Cell) -> Bool {
   @region_at(cell) is some(region) and region < count
+}
+
+pub proof fn Survey.keeps_to_the_grid(self, cell: Cell) {
+  claim is_on_grid(cell) or @region_at(cell) is none
+
+  regions_are_on_the_grid(@walls, @faced, cell)
 }

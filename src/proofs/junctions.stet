@@ -131,6 +131,7 @@ pub proof fn starts_at_junction(walls: [Segment], side: Int, heading: Int) {
 pub proof fn Junctions.next_is_on_paper(self, walls: [Segment], side: Int) {
   require is_network(walls), @are_of(walls), 0 <= side < 2 * walls.size
   claim next_among(@steps, side) == next_side(walls, side)
+  claim @steps[back_of(side)].from == @steps[side].to
 
   heading = step_of(walls, side).heading
   prove @steps[side] == step_of(walls, side)

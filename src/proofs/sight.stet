@@ -52,3 +52,17 @@ proof fn covering_changes_one_range(
 
   cases y < wall.from, y < wall.to
 }
+
+spec fn are_on_grid(entries: [Entry<Int, Size?>]) -> Bool {
+  every entry in entries { -max_coordinate <= entry.key <= max_coordinate }
+}
+
+// There's at most one entry for each line of the grid, so the map can't fill up.
+proof fn has_room(map: SortedMap<Int, Size?>) {
+  require map.is_valid(), are_on_grid(map.entries())
+  claim map.size <= 2 * max_coordinate + 1
+
+  keys_ascend(map)
+  map.size_counts_entries()
+  pigeonhole_in_range(map.entries(), entry => entry.key, -max_coordinate, max_coordinate + 1)
+}
