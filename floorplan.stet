@@ -92,6 +92,7 @@ pub fn Plan.new() -> Plan { Plan { survey: Survey([]), tags: [], ids: IdSource {
 
 // Returns the horizontal walls and then the vertical ones, each in order of position.
 pub fn Plan.walls(self) -> List<Wall> {
+  claim never panics
   claim result.map(wall => wall.segment) == @survey.walls
   claim every wall in result {
     every unit: Unit {
@@ -149,6 +150,8 @@ pub fn Plan.area(self) -> Int {
 
 // Returns the room at a point. A point on a wall counts as being on the wall's high side.
 pub fn Plan.room_at(self, point: Point) -> RoomId? {
+  claim never panics
+  claim terminates
   claim result == @id_at(cell_at(point))
 
   @id_of(@survey.locate([point])[0])
@@ -166,6 +169,8 @@ pub fn Plan.rename(edit self, id: RoomId, take name: Text?) fails NoSuchRoom {
 
 // Adds walls, with a junction wherever they meet others. Drawing over a wall changes nothing.
 pub fn Plan.draw(edit self, segments: [Segment]) -> List<Change> fails OutOfIds {
+  claim never panics except [too_many_walls]
+  claim terminates
   claim if fails { identical(self, old self) }
   claim if succeeds {
     every unit: Unit {
@@ -191,6 +196,8 @@ pub fn Plan.draw(edit self, segments: [Segment]) -> List<Change> fails OutOfIds 
 
 // Takes away whatever wall lies along the segments, whether that's part of one or several.
 pub fn Plan.erase(edit self, segments: [Segment]) -> List<Change> {
+  claim never panics except [too_many_walls]
+  claim terminates
   claim every unit: Unit {
     covers(@survey.walls, unit) == (covers(old @survey.walls, unit) and not covers(segments, unit))
   }
@@ -199,6 +206,7 @@ pub fn Plan.erase(edit self, segments: [Segment]) -> List<Change> {
 
   survey = Survey(network.join(network.without(@survey.walls, segments)))
   parts = parts_within(@survey, survey)
+  proof no_region_is_new(parts, @survey, survey)
   tags = identity.unite(@tags, parts, survey.regions.size)
   changes = identity.union_record(@tags, parts, tags)
   after = Plan { survey, tags, ids: @ids }
@@ -211,6 +219,7 @@ pub fn Plan.erase(edit self, segments: [Segment]) -> List<Change> {
 // Says where each region of `fine` lies in `coarse`, whose walls have to be among those of `fine`.
 fn parts_within(fine: Survey, coarse: Survey) -> List<Part> {
   proved require every unit: Unit { covers(fine.walls, unit) or not covers(coarse.walls, unit) }
+  claim never panics
   claim are_parts(result, fine, coarse)
 
   proof corners_stand_for_regions(fine, coarse)

@@ -158,3 +158,13 @@ proof fn Plan.records_union(self, before: Plan, parts: [Part], changes: [Change]
 
   unfold @is_recorded(before, changes)
 }
+
+// Erasing encloses nothing that was outside.
+proof fn no_region_is_new(parts: [Part], fine: Survey, coarse: Survey) {
+  require are_parts(parts, fine, coarse)
+  claim every region in 0..coarse.regions.size {
+    any part in parts { part.whole == region }
+  } by {
+    part_holds_cell(parts, fine, coarse, cell_at(coarse.regions[region].corner))
+  }
+}

@@ -44,6 +44,13 @@ pub spec fn records_loss(changes: [Change], tag: Tag, heir: RoomId?) -> Bool {
 // regions parts of the new ones.
 pub data Part { area: Int, whole: Size? }
 
+// Whether each part is in one of so many wholes, or outside.
+pub spec fn are_within(parts: [Part], whole_count: Int) -> Bool {
+  every part in parts {
+    if part.whole is some(whole) { whole < whole_count }
+  }
+}
+
 // Whether part a is larger than part b, or is as large and no later.
 spec fn ranks_first(parts: [Part], a: Int, b: Int) -> Bool {
   0 <= a < parts.size
@@ -60,6 +67,8 @@ pub spec fn is_heir(parts: [Part], index: Int) -> Bool {
 
 // Returns the index of each whole's largest part, or of the first among equals.
 fn largest_parts(parts: [Part], whole_count: Size) -> List<Size?> {
+  proved require are_within(parts, whole_count)
+  claim never panics
   claim result.size == whole_count
   claim every whole, best in result {
     if best is some(index) { index < parts.size and parts[index].whole == whole }
@@ -129,6 +138,8 @@ pub spec fn is_division(rooms: [Tag], parts: [Part], tags: [Tag], next_id: Int) 
 
 // Returns a tag for each part of the divided rooms.
 pub fn divide(rooms: [Tag], parts: [Part], edit ids: IdSource) -> List<Tag> fails OutOfIds {
+  proved require are_within(parts, rooms.size)
+  claim never panics
   claim if (old ids).next + parts.size < Int.max_value() { succeeds }
   claim ids.next >= (old ids).next
   claim if succeeds { result.size == parts.size }
@@ -168,7 +179,8 @@ pub spec fn Part.whole_id(self, wholes: [Tag]) -> RoomId? { wholes.get(try @whol
 
 // Records what `divide` did.
 pub fn division_record(rooms: [Tag], parts: [Part], tags: [Tag]) -> List<Change> {
-  proved require tags.size == parts.size
+  proved require tags.size == parts.size, are_within(parts, rooms.size)
+  claim never panics
   claim every index, part in parts {
     tags[index].id == part.whole_id(rooms)
       or records_arrival(result, tags[index].id, part.whole_id(rooms))
@@ -214,6 +226,12 @@ pub spec fn is_union(rooms: [Tag], parts: [Part], tags: [Tag]) -> Bool {
 // Returns a tag for each region that the rooms were joined into. Each room is one of the parts.
 pub fn unite(rooms: [Tag], parts: [Part], region_count: Size) -> List<Tag> {
   require rooms.size == parts.size
+  proved require are_within(parts, region_count)
+  proved require every region in 0..region_count {
+    any part in parts { part.whole == region }
+  }
+
+  claim never panics
   claim result.size == region_count
   claim is_union(rooms, parts, result)
   claim every next_id: Int {
@@ -251,7 +269,8 @@ pub fn unite(rooms: [Tag], parts: [Part], region_count: Size) -> List<Tag> {
 
 // Records what `unite` did.
 pub fn union_record(rooms: [Tag], parts: [Part], tags: [Tag]) -> List<Change> {
-  proved require rooms.size == parts.size
+  proved require rooms.size == parts.size, are_within(parts, tags.size)
+  claim never panics
   claim every index, part in parts {
     rooms[index].id == part.whole_id(tags)
       or records_loss(result, rooms[index], part.whole_id(tags))
