@@ -161,7 +161,13 @@ fn Plan.id_of(self, region: Size?) -> RoomId? { @tags[try region].id }
 
 // Names a room, or takes its name away. Two rooms may have the same name.
 pub fn Plan.rename(edit self, id: RoomId, take name: Text?) fails NoSuchRoom {
+  claim succeeds == (old self).has_room(id)
   claim if fails { identical(self, old self) }
+  claim identical(@survey, old @survey) and @ids == old @ids
+  claim every cell: Cell {
+    was = (old self).tag_at(cell)
+    @tag_at(cell) == if was?.id == id { Tag { id, name } } else { was }
+  }
 
   index = @tags.find_where(tag => tag.id == id) else fail NoSuchRoom { id }
   @tags[index].name = name

@@ -24,6 +24,18 @@ BadLabel is Shown {
 }
 
 pub fn Plan.load(sketch: Sketch) -> Plan fails BadLabel | OutOfIds {
+  claim if succeeds {
+    every unit: Unit {
+      covers(result.survey.walls, unit) == covers(sketch.walls, unit)
+    }
+  }
+
+  claim if succeeds {
+    result.ids.next >= sketch.next_id and every label in sketch.labels {
+      result.tag_at(cell_at(label.at)) is some(tag) and label.fits(tag)
+    }
+  }
+
   survey = Survey(network.join(sketch.walls))
   var ids = IdSource { next: sketch.next_id }, used = Set<RoomId>()
   var labels: List<Label?> = List.filled(survey.regions.size, none)
@@ -31,6 +43,11 @@ pub fn Plan.load(sketch: Sketch) -> Plan fails BadLabel | OutOfIds {
     invariant labels.size == survey.regions.size and have_distinct_ids(labels, ids.next)
     invariant every placed in labels {
       if placed?.id is some(id) { used.has(id) }
+    }
+
+    invariant ids.next >= sketch.next_id
+    invariant every done in sketch.labels[..index] {
+      survey.region_at(cell_at(done.at)) is some(region) and labels[region] == done
     }
 
     label = sketch.labels[index]
@@ -54,6 +71,13 @@ fn tags_for(labels: [Label?], edit ids: IdSource) -> List<Tag> fails OutOfIds {
     result.size == labels.size and identity.are_distinct(result, ids.next)
   }
 
+  claim ids.next >= (old ids).next
+  claim if succeeds {
+    every index, placed in labels {
+      if placed is some(label) { label.fits(result[index]) }
+    }
+  }
+
   var tags = List<Tag>()
   for index, label in labels {
     invariant tags.size == index
@@ -66,6 +90,8 @@ fn tags_for(labels: [Label?], edit ids: IdSource) -> List<Tag> fails OutOfIds {
 
   tags
 }
+
+spec fn Label.fits(self, tag: Tag) -> Bool { tag.name == @name and (@id is none or tag.id == @id) }
 
 spec fn have_distinct_ids(labels: [Label?], next_id: Int) -> Bool {
   every index, label in labels {

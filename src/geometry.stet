@@ -15,6 +15,8 @@ pub fn Point.new(x: Coordinate, y: Coordinate) -> Point { Point { x, y } }
 pub type Axis = horizontal | vertical
 
 pub fn Axis.other(self) -> Axis {
+  claim result != self
+
   match self {
     :horizontal => :vertical
     :vertical => :horizontal
