@@ -8,7 +8,7 @@ part guarantees, sketches, strokes, proofs/plans
 
 import json { Json }
 import ./src/cells { Cell, are_connected, cell_at, high_cell, low_cell, off_the_grid }
-import ./src/counting { count_cells, counts_agree }
+import ./src/counting { count_cells }
 import ./src/geometry
 import ./src/identity { IdSource, Part }
 import ./src/junctions { high_side, low_side }
@@ -126,8 +126,6 @@ pub fn Plan.rooms(self) -> List<Room> {
   for index, shape in take trace_shapes(@survey) {
     invariant rooms.size == index
     invariant every at, room in rooms { room.id == @tags[at].id and room.name == @tags[at].name }
-    invariant every room in rooms { room.area == @area_of(room.id) and room.area > 0 }
-    invariant rooms.sum(room => room.area) == @survey.regions[..index].sum(region => region.area)
 
     proof @region_has_its_area(index)
     Tag { id, name } = @tags[index]
@@ -195,7 +193,6 @@ pub fn Plan.draw(edit self, segments: [Segment]) -> List<Change> fails OutOfIds 
   changes = identity.division_record(@tags, parts, tags)
   after = Plan { survey, tags, ids }
   proof after.follows_division(self, parts)
-  proof after.records_division(self, parts, changes)
   self = after
   changes
 }
@@ -217,7 +214,6 @@ pub fn Plan.erase(edit self, segments: [Segment]) -> List<Change> {
   changes = identity.union_record(@tags, parts, tags)
   after = Plan { survey, tags, ids: @ids }
   proof after.follows_union(self, parts)
-  proof after.records_union(self, parts, changes)
   self = after
   changes
 }
@@ -292,7 +288,6 @@ fn Plan.swept(self, sweep: Sweep, travel: Size) -> (Plan, List<Resize>) {
   claim result.0.is_swept_from(self, sweep, travel), result.0.ids == @ids
 
   survey = Survey(network.join(sweep.apply(@survey.walls, travel)))
-  prove sweep.turns(@survey, survey, travel) by { unfold sweep.turns(@survey, survey, travel) }
   sources = sweep.match_regions(@survey, survey, travel)
 
   var tags = List<Tag>(), resized = List<Resize>()

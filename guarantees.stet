@@ -32,9 +32,6 @@ spec fn Plan.is_inner(self, segment: Segment) -> Bool {
 pub proof fn Plan.rooms_are_enclosed_spaces(self, a: Point, b: Point) {
   claim (@room_at(a) == @room_at(b)) == are_connected(@survey.walls, cell_at(a), cell_at(b))
   claim (@room_at(a) is none) == are_connected(@survey.walls, cell_at(a), off_the_grid())
-
-  @survey.compare(cell_at(a), cell_at(b))
-  @survey.compare(cell_at(a), off_the_grid())
 }
 
 // Whether each room has passed its id and name to its largest part, and all other rooms are new.

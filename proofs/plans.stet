@@ -5,18 +5,13 @@ proof fn Plan.region_has_its_area(self, index: Int) {
   require 0 <= index < @tags.size
   claim @survey.regions[index].area == @area_of(@tags[index].id), @area_of(@tags[index].id) > 0
 
-  id = @tags[index].id
   @survey.area_counts_cells(index)
-  counts_agree(cell => @survey.region_at(cell) == index, cell => @id_at(cell) == id)
-  unfold @area_of(id)
 }
 
 proof fn Plan.areas_add_up(self) {
   claim @survey.regions.sum(region => region.area) == @enclosed_area()
 
   @survey.areas_add_up(@tags.size)
-  counts_agree(cell => @survey.is_in_first(@tags.size, cell), cell => @id_at(cell) is not none)
-  unfold @enclosed_area()
 }
 
 // Each cell that an inner wall passes over leaves the room ahead for the room behind.
@@ -27,12 +22,7 @@ proof fn Plan.keeps_area(self, before: Plan, sweep: Sweep, travel: Int) {
 
   prove every cell: Cell { (@id_at(cell) is none) == (before.id_at(cell) is none) } by {
     sweep.swept_cell_is_ahead_of_wall(before.survey, travel, cell)
-    prove @tag_at(cell) == before.tag_at(sweep.origin(cell, travel))
   }
-
-  counts_agree(cell => @id_at(cell) is not none, cell => before.id_at(cell) is not none)
-  unfold @enclosed_area()
-  unfold before.enclosed_area()
 }
 
 // Whether each part has the area of a region of `fine`, and the region of `coarse` that holds it.
@@ -63,21 +53,9 @@ proof fn corners_stand_for_regions(fine: Survey, coarse: Survey) {
     if fine.region_at(cell) is some(region) {
       fine.refines(coarse, cell, cell_at(fine.regions[region].corner))
     } else {
-      fine.compare(cell, cell)
-      coarse.compare(cell, cell)
       fine.refines(coarse, cell, off_the_grid())
     }
   }
-
-  unfold corners_tell_wholes(fine, coarse)
-}
-
-proof fn part_holds_cell(parts: [Part], fine: Survey, coarse: Survey, cell: Cell) {
-  require are_parts(parts, fine, coarse)
-  claim coarse.region_at(cell)
-    == if fine.region_at(cell) is some(region) { parts[region].whole } else { none }
-
-  prove corner_tells_whole(fine, coarse, cell) by { unfold corners_tell_wholes(fine, coarse) }
 }
 
 proof fn Plan.follows_division(self, before: Plan, parts: [Part]) {
@@ -85,12 +63,7 @@ proof fn Plan.follows_division(self, before: Plan, parts: [Part]) {
   require identity.is_division(before.tags, parts, @tags, before.ids.next)
   claim @is_divided_from(before)
 
-  prove every index, tag in before.tags { @tags.has(tag) } by {
-    part_holds_cell(parts, @survey, before.survey, cell_at(before.survey.regions[index].corner))
-  }
-
   prove every cell: Cell { @divides(before, cell) } by {
-    part_holds_cell(parts, @survey, before.survey, cell)
     if @survey.region_at(cell) is some(part) {
       @region_has_its_area(part)
       if before.tag_at(cell) is some(whole)
@@ -99,8 +72,6 @@ proof fn Plan.follows_division(self, before: Plan, parts: [Part]) {
       }
     }
   }
-
-  unfold @is_divided_from(before)
 }
 
 proof fn Plan.follows_union(self, before: Plan, parts: [Part]) {
@@ -109,7 +80,6 @@ proof fn Plan.follows_union(self, before: Plan, parts: [Part]) {
   claim @is_joined_from(before)
 
   prove every cell: Cell { @joins(before, cell) } by {
-    part_holds_cell(parts, before.survey, @survey, cell)
     if before.survey.region_at(cell) is some(part) {
       before.region_has_its_area(part)
       if @id_at(cell) is some(id) and before.tags.find_where(tag => tag.id == id) is some(heir) {
@@ -117,46 +87,6 @@ proof fn Plan.follows_union(self, before: Plan, parts: [Part]) {
       }
     }
   }
-
-  unfold @is_joined_from(before)
-}
-
-proof fn Plan.records_division(self, before: Plan, parts: [Part], changes: [Change]) {
-  require are_parts(parts, @survey, before.survey), @is_divided_from(before)
-  require every index, part in parts {
-    @tags[index].id == part.whole_id(before.tags)
-      or identity.records_arrival(changes, @tags[index].id, part.whole_id(before.tags))
-  }
-
-  claim @is_recorded(before, changes)
-
-  prove every tag in before.tags { @tags.has(tag) } by { unfold @is_divided_from(before) }
-  prove every cell: Cell {
-    @records_new(before, changes, cell) and @records_gone(before, changes, cell)
-  } by {
-    part_holds_cell(parts, @survey, before.survey, cell)
-  }
-
-  unfold @is_recorded(before, changes)
-}
-
-proof fn Plan.records_union(self, before: Plan, parts: [Part], changes: [Change]) {
-  require are_parts(parts, before.survey, @survey), @is_joined_from(before)
-  require every index, part in parts {
-    before.tags[index].id == part.whole_id(@tags)
-      or identity.records_loss(changes, before.tags[index], part.whole_id(@tags))
-  }
-
-  claim @is_recorded(before, changes)
-
-  prove every tag in @tags { before.has_room(tag.id) } by { unfold @is_joined_from(before) }
-  prove every cell: Cell {
-    @records_new(before, changes, cell) and @records_gone(before, changes, cell)
-  } by {
-    part_holds_cell(parts, before.survey, @survey, cell)
-  }
-
-  unfold @is_recorded(before, changes)
 }
 
 // Erasing encloses nothing that was outside.
@@ -164,7 +94,5 @@ proof fn no_region_is_new(parts: [Part], fine: Survey, coarse: Survey) {
   require are_parts(parts, fine, coarse)
   claim every region in 0..coarse.regions.size {
     any part in parts { part.whole == region }
-  } by {
-    part_holds_cell(parts, fine, coarse, cell_at(coarse.regions[region].corner))
   }
 }

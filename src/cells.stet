@@ -58,7 +58,6 @@ pub spec fn are_reached_alike(walls: [Segment], start: Cell, a: Cell, b: Cell) -
 pub proof fn is_connected_to_itself(walls: [Segment], cell: Cell) {
   claim are_connected(walls, cell, cell)
 
-  unfold are_connected(walls, cell, cell)
   prove Route { cells: [cell] }.leads(walls, cell, cell)
 }
 
@@ -66,18 +65,17 @@ proof fn one_more_step(walls: [Segment], start: Cell, a: Cell, b: Cell) {
   require is_open_step(walls, a, b)
   claim if are_connected(walls, start, a) { are_connected(walls, start, b) }
 
-  unfold are_connected(walls, start, a)
   prove every route: Route {
     if route.leads(walls, start, a) { are_connected(walls, start, b) }
   } by {
     prove Route { cells: route.cells + [b] }.leads(walls, start, b)
-    unfold are_connected(walls, start, b)
   }
 }
 
 pub proof fn crosses_gap(walls: [Segment], start: Cell, unit: Unit) {
   claim covers(walls, unit) or are_reached_alike(walls, start, low_cell(unit), high_cell(unit))
 
+  // A gap can be crossed either way.
   if not covers(walls, unit) {
     one_more_step(walls, start, low_cell(unit), high_cell(unit))
     one_more_step(walls, start, high_cell(unit), low_cell(unit))
@@ -108,7 +106,6 @@ pub proof fn marks_agree(walls: [Segment], mark: fn(Cell) -> Int?, a: Cell, b: C
 
   claim if are_connected(walls, a, b) { mark(a) == mark(b) }
 
-  unfold are_connected(walls, a, b)
   prove every route: Route {
     if route.leads(walls, a, b) { mark(a) == mark(b) }
   } by {
@@ -136,6 +133,5 @@ proof fn marks_agree_along(
     marks_agree_along(walls, mark, route, a, b, index - 1)
     unit = unit_between(route.cells[index - 1], route.cells[index])
     prove not covers(walls, unit)
-    prove mark(low_cell(unit)) == mark(high_cell(unit))
   }
 }

@@ -82,9 +82,6 @@ proof fn rows_of_patch(value: fn(Cell) -> Int, patch: Patch, y: Int) {
     rows_of_patch(value, patch, y - 1)
     cells_of_patch(value, patch, edge, y - 1)
   }
-
-  unfold total_below(value, y)
-  cases y <= patch.low.y, y <= patch.high.y
 }
 
 proof fn cells_of_patch(value: fn(Cell) -> Int, patch: Patch, x: Int, y: Int) {
@@ -98,8 +95,6 @@ proof fn cells_of_patch(value: fn(Cell) -> Int, patch: Patch, x: Int, y: Int) {
     }
 
   if x > -edge { cells_of_patch(value, patch, x - 1, y) }
-  unfold total_before(value, x, y)
-  cases x <= patch.low.x, x <= patch.high.x
 }
 
 pub proof fn total_of_nothing(value: fn(Cell) -> Int) {
@@ -107,21 +102,6 @@ pub proof fn total_of_nothing(value: fn(Cell) -> Int) {
   claim grid_total(value) == 0
 
   total_of_patch(value, Patch { low: Cell { x: 0, y: 0 }, high: Cell { x: 0, y: 0 }, weight: 0 })
-}
-
-pub proof fn totals_agree(a: fn(Cell) -> Int, b: fn(Cell) -> Int) {
-  require every cell: Cell { a(cell) == b(cell) }
-  claim grid_total(a) == grid_total(b)
-
-  total_of_nothing(_ => 0)
-  totals_add(a, _ => 0, b)
-}
-
-pub proof fn counts_agree(a: fn(Cell) -> Bool, b: fn(Cell) -> Bool) {
-  require every cell: Cell { a(cell) == b(cell) }
-  claim count_cells(a) == count_cells(b)
-
-  totals_agree(cell => if a(cell) { 1 } else { 0 }, cell => if b(cell) { 1 } else { 0 })
 }
 
 pub proof fn counts_add(a: fn(Cell) -> Bool, b: fn(Cell) -> Bool, either: fn(Cell) -> Bool) {

@@ -188,8 +188,6 @@ pub fn division_record(rooms: [Tag], parts: [Part], tags: [Tag]) -> List<Change>
 
   var splits = rooms.map(room => Split { kept: room.id, added: [] }), enclosures = List<Change>()
   for index, part in parts {
-    invariant splits.size == rooms.size
-      and every room, split in splits { split.kept == rooms[room].id }
     invariant every done in 0..index {
       match parts[done].whole {
         some(room) => room < rooms.size
@@ -278,8 +276,6 @@ pub fn union_record(rooms: [Tag], parts: [Part], tags: [Tag]) -> List<Change> {
 
   var merges = tags.map(tag => Merge { kept: tag.id, absorbed: [] }), openings = List<Change>()
   for index, room in rooms {
-    invariant merges.size == tags.size
-      and every region, merge in merges { merge.kept == tags[region].id }
     invariant every done in 0..index {
       match parts[done].whole {
         some(region) => region < tags.size

@@ -72,12 +72,6 @@ pub fn Junctions.next(self, side: Side) -> Side {
   claim never panics
   claim result == next_among(@steps, side)
 
-  prove if @steps.get(side) is some(step) and @exits.get(step.to) is some(exits) {
-    every turns in 0..4 {
-      exits[(step.heading + turns) % 4] == exit_among(@steps, step.to, turned(step.heading, turns))
-    }
-  }
-
   @first_exit(side, [1, 0, 3], _ => true) else opposite(side)
 }
 

@@ -24,18 +24,6 @@ spec fn meets_middle(wall: Segment, crosser: Segment) -> Bool {
   crosser.from <= wall.at <= crosser.to and wall.from < crosser.at < wall.to
 }
 
-// This is `meet_only_at_junctions` for any two of the walls, in a form that's quick to use.
-pub proof fn neither_meets_middle(walls: [Segment], i: Int, j: Int) {
-  require is_network(walls), 0 <= i < walls.size, 0 <= j < walls.size
-
-  spec (a, b) = (walls[i], walls[j])
-  claim if a.axis == b.axis {
-    i == j or a.at != b.at or a.to <= b.from or b.to <= a.from
-  } else {
-    not meets_middle(a, b) and not meets_middle(b, a)
-  }
-}
-
 // One unit of a grid line, from `along` to `along + 1`.
 pub spec data Unit { axis: Axis, at: Int, along: Int }
 

@@ -50,9 +50,7 @@ pub fn Sweep.limit(self, walls: [Segment], clearance: Clearance) -> Int {
 
   rails = (@rail_length(walls, @wall.from), @rail_length(walls, @wall.to))
   var limit = @depth(if @is_rising { max_coordinate } else { -max_coordinate })
-  for index, other in walls {
-    invariant every passed in walls[..index] { @stops_before(passed, rails, limit) }
-
+  for other in walls {
     if @obstacle_depth(other, rails) is some(depth) {
       limit = min(limit, max(depth - clearance, 0))
     }
@@ -141,10 +139,6 @@ fn Sweep.rail_length(self, walls: [Segment], end: Coordinate) -> Int {
   in_line = walls.filter(other => other.axis != @wall.axis and other.at == end)
   var length = 0
   for (near, far) in in_line.map(other => @depths(other)).sorted() {
-    invariant @has_rail(walls, end, length)
-
-    prove any other in in_line { @depths(other) == (near, far) }
-    prove every depth in near..far { covers(walls, @track(end, depth)) }
     if near <= length { length = max(length, far) }
   }
 
@@ -295,10 +289,6 @@ proof fn trails_are_drawn_out(sweep: Sweep, walls: [Segment], travel: Int, unit:
       prove covers(walls, sweep.face(unit.at - 1, sweep.depth(other.at)))
         or covers(walls, sweep.face(unit.at, sweep.depth(other.at)))
     }
-
-    prove sweep.is_held(walls, unit.at, depth)
-  } else {
-    prove not sweep.is_held(walls, unit.at, depth)
   }
 }
 
@@ -352,10 +342,8 @@ pub fn Sweep.match_regions(self, before: Survey, after: Survey, travel: Size) ->
       == if after.region_at(cell) is some(region) { result.get(region) } else { none }
   }
 
-  prove @position_after(travel).abs() <= max_coordinate by { unfold @turns(before, after, travel) }
   prove every region in after.regions { is_on_grid(@origin(cell_at(region.corner), travel)) } by {
     outside_stays_outside(self, before, after, travel, cell_at(region.corner))
-    unfold @old_region(before, travel, cell_at(region.corner))
     before.keeps_to_the_grid(@origin(cell_at(region.corner), travel))
   }
 

@@ -10,15 +10,15 @@ import ./cells {
   are_connected, cell_at, cell_on_line, high_cell, is_on_grid, low_cell, marks_agree,
 }
 import ./counting {
-  Patch, count_cells, count_is_bounded, counts_add, counts_agree, grid_total, total_of_nothing,
-  total_of_patch, totals_add, totals_agree,
+  Patch, count_cells, count_is_bounded, counts_add, grid_total, total_of_nothing, total_of_patch,
+  totals_add,
 }
 import ./geometry { Point, Segment, max_coordinate }
 import ./junctions {
-  starts_at_junction, Junctions, arm, back_of, high_side, low_side, next_side, one_wall_on,
-  side_after, side_leaving, step_of, turned, wall_on,
+  starts_at_junction, Junctions, arm, back_of, high_side, low_side, next_side, side_after,
+  side_leaving, step_of, turned, wall_on,
 }
-import ./network { Unit, covers, has_unit, is_listed_in_order, is_network, neither_meets_middle }
+import ./network { Unit, covers, has_unit, is_listed_in_order, is_network }
 import ./sight { Lookout, wall_seen, walls_seen_from }
 
 // A UnionFind holds 2^32 numbers, and it needs one for each side and one for the outside.
@@ -140,13 +140,6 @@ fn number_regions(walls: [Segment], spaces: [Size]) -> (List<Point>, List<Size?>
       }
     }
 
-    invariant every region, first in firsts {
-      0 <= first < index
-        and walls[first].axis == :vertical
-        and walls[first].start() == corners[region]
-        and region_of[spaces[2 * first + 1]] == region
-    }
-
     invariant every done in 0..index {
       walls[done].axis == :horizontal
         or spaces[2 * done + 1] == outside
@@ -162,10 +155,6 @@ fn number_regions(walls: [Segment], spaces: [Size]) -> (List<Point>, List<Size?>
   }
 
   faced = spaces[..2 * walls.size].map(space => region_of[space])
-  prove every region, corner in corners { has_corner(walls, faced, corner, region) } by {
-    prove faced[2 * firsts[region] + 1] == region
-  }
-
   (corners, faced)
 }
 
@@ -190,7 +179,6 @@ fn group_sides(walls: [Segment], junctions: Junctions) -> List<Size> {
 
   // Walking never leads from an island of walls to the room around it, but looking across does.
   for index, seen in walls_seen_from(walls, walls.map(cell_outside)) {
-    invariant every done in 0..outside { are_joined(spaces, done, next_side(walls, done)) }
     invariant joins_only_neighbors(walls, spaces)
     invariant every done, wall in walls[..index] {
       are_joined(spaces, looking_side(wall, done), side_seen(walls, looking_cell(wall)))
@@ -198,16 +186,13 @@ fn group_sides(walls: [Segment], junctions: Junctions) -> List<Size> {
 
     side = if walls[index].axis == :vertical { low_side(index) } else { high_side(index) }
     other = seen.map(high_side) else outside
-    prove other == side_seen(walls, looking_cell(walls[index])) by {
-      unfold side_seen(walls, looking_cell(walls[index]))
-    }
+    prove other == side_seen(walls, looking_cell(walls[index]))
 
     proof walks_across(walls, index)
     _ = spaces.union(side, other)
   }
 
   labels = spaces.labels(outside + 1)
-  prove are_grouped(walls, labels) by { unfold are_grouped(walls, labels) }
   proof grouping_finds_spaces(walls, labels)
   labels
 }

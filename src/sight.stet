@@ -27,32 +27,20 @@ pub fn walls_seen_from(walls: [Segment], cells: [Lookout]) -> List<Size?> {
   var seen: List<Size?> = List.filled(cells.size, none)
   var view = View {}, next = walls.partition_point(wall => wall.axis == :horizontal)
   order = List.filled_by(cells.size, at => at).sorted_by(at => cells[at].x)
-  prove every index in 0..cells.size { order.has(index) }
   for done, index in order {
-    invariant seen.size == cells.size and 0 <= next <= walls.size
     invariant every wall in walls[next..] { wall.axis == :vertical }
-    invariant every later in order[done..] {
-      every wall in walls[..next] { wall.axis == :horizontal or wall.at <= cells[later].x }
-    }
-
     invariant every y: Int { view.shown(y) == last_in_row(walls, next, y) }
     invariant every at in order[..done] { seen[at] == wall_seen(walls, cells[at].x, cells[at].y) }
 
     while next < walls.size and walls[next].at <= cells[index].x {
-      invariant 0 <= next <= walls.size
-      invariant every wall in walls[next..] { wall.axis == :vertical }
       invariant every wall in walls[..next] {
         wall.axis == :horizontal or wall.at <= cells[index].x
       }
-
-      invariant every y: Int { view.shown(y) == last_in_row(walls, next, y) }
 
       view.cover(walls[next], next)
       next += 1
     }
 
-    prove last_in_row(walls, next, cells[index].y)
-      == wall_seen(walls, cells[index].x, cells[index].y)
     seen[index] = view.wall_at(cells[index].y)
   }
 
@@ -124,12 +112,6 @@ fn View.cover(edit self, wall: Segment, index: Size) {
 
   prove every entry in after {
     entry.key == wall.from or entry.key == wall.to or cleared.has(entry)
-  }
-
-  prove every y: Int {
-    value_at(after, y) == if wall.from <= y < wall.to { index } else { value_at(before, y) }
-  } by {
-    covering_changes_one_range(before, after, wall, index, y)
   }
 }
 

@@ -41,21 +41,7 @@ proof fn passes_one_ending(walls: [Segment], faced: [Size?], region: Int, count:
       0
     }
 
-  if count > 0 {
-    passes_one_ending(walls, faced, region, count - 1, unit)
-    if has_unit(walls[count - 1], unit) { one_wall_on(walls, count - 1, unit) }
-  }
-}
-
-proof fn no_endings_past_the_grid(
-  walls: [Segment],
-  faced: [Size?],
-  region: Int,
-  count: Int,
-  cell: Cell,
-) {
-  require cell.x >= max_coordinate
-  claim endings_past(walls, faced, region, count, cell) == 0
+  if count > 0 { passes_one_ending(walls, faced, region, count - 1, unit) }
 }
 
 proof fn regions_are_on_the_grid(walls: [Segment], faced: [Size?], cell: Cell) {
@@ -66,16 +52,7 @@ proof fn regions_are_on_the_grid(walls: [Segment], faced: [Size?], cell: Cell) {
 
   if not is_on_grid(cell) {
     top = Cell { x: cell.x, y: max(cell.y, max_coordinate) }
-    if cell.x >= max_coordinate {
-      is_connected_to_itself(walls, cell)
-      goes_straight(walls, cell, :vertical, cell.x, cell.y, top.y)
-      unfold are_enclosed_spaces(walls, faced)
-      sees_nothing_off_the_grid(walls, top)
-      unfold region_among(walls, faced, top)
-    } else {
-      sees_nothing_off_the_grid(walls, cell)
-      unfold region_among(walls, faced, cell)
-    }
+    if cell.x >= max_coordinate { goes_straight(walls, cell, :vertical, cell.x, cell.y, top.y) }
   }
 }
 
@@ -86,19 +63,11 @@ proof fn endings_tell_the_region(walls: [Segment], faced: [Size?], region: Int, 
     == if region_among(walls, faced, cell) == region { 1 } else { 0 }
 
   if cell.x >= max_coordinate {
-    no_endings_past_the_grid(walls, faced, region, walls.size, cell)
     regions_are_on_the_grid(walls, faced, cell)
   } else {
     unit = Unit { axis: :vertical, at: cell.x + 1, along: cell.y }
     endings_tell_the_region(walls, faced, region, high_cell(unit))
     passes_one_ending(walls, faced, region, walls.size, unit)
-    if covers(walls, unit) {
-      unfold sides_face_their_cells(walls, faced)
-    } else {
-      is_connected_to_itself(walls, cell)
-      crosses_gap(walls, cell, unit)
-      unfold are_enclosed_spaces(walls, faced)
-    }
   }
 }
 
@@ -126,9 +95,7 @@ proof fn measures_strips(walls: [Segment], faced: [Size?], region: Int, count: I
 
     measures_strips(walls, faced, region, count - 1)
     total_of_patch(cell => strip.at(cell), strip)
-    prove grid_total(cell => strip.at(cell)) == sign * wall.at * (wall.to - wall.from) by {
-      cases wall.at < 0
-    }
+    prove grid_total(cell => strip.at(cell)) == sign * wall.at * (wall.to - wall.from)
 
     totals_add(
       cell => strips_at(walls, faced, region, count - 1, cell),
@@ -148,18 +115,12 @@ proof fn measures_cells(walls: [Segment], faced: [Size?], region: Int) {
       == if region_among(walls, faced, cell) == region { 1 } else { 0 }
   } by {
     margin = Cell { x: -max_coordinate - 1, y: cell.y }
-    endings_tell_the_region(walls, faced, region, cell)
-    endings_tell_the_region(walls, faced, region, margin)
-    regions_are_on_the_grid(walls, faced, margin)
+    endings_tell_the_region(walls, faced, region, margin)  // A whole row's endings cancel out.
+    endings_tell_the_region(walls, faced, region, cell)  // Those past a cell tell if it's counted.
   }
 
   count_is_bounded(cell => region_among(walls, faced, cell) == region, off_the_grid())
   measures_strips(walls, faced, region, walls.size)
-  totals_agree(
-    cell => strips_at(walls, faced, region, walls.size, cell),
-    cell => if region_among(walls, faced, cell) == region { 1 } else { 0 },
-  )
-  unfold area_among(walls, faced, region)
 }
 
 pub proof fn Survey.area_counts_cells(self, region: Int) {
@@ -167,13 +128,8 @@ pub proof fn Survey.area_counts_cells(self, region: Int) {
   claim @regions[region].area == count_cells(cell => @region_at(cell) == region)
   claim @regions[region].area > 0
 
-  unfold area_among(@walls, @faced, region)
   corner = cell_at(@regions[region].corner)
   regions_are_on_the_grid(@walls, @faced, corner)
-  counts_agree(
-    cell => @region_at(cell) == region,
-    cell => region_among(@walls, @faced, cell) == region,
-  )
   count_is_bounded(cell => @region_at(cell) == region, corner)
 }
 

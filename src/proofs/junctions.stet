@@ -88,13 +88,6 @@ spec fn next_among(steps: [Step], side: Int) -> Int {
     else back_of(side)
 }
 
-pub proof fn one_wall_on(walls: [Segment], index: Int, unit: Unit) {
-  require is_network(walls), 0 <= index < walls.size, has_unit(walls[index], unit)
-  claim wall_on(walls, unit) == index
-
-  if wall_on(walls, unit) is some(other) { network.neither_meets_middle(walls, index, other) }
-}
-
 // Where one wall ends, any other that's there ends too.
 proof fn exit_is_on_arm(junctions: Junctions, walls: [Segment], side: Int, heading: Int) {
   require is_network(walls), junctions.are_of(walls)
@@ -103,13 +96,7 @@ proof fn exit_is_on_arm(junctions: Junctions, walls: [Segment], side: Int, headi
   spec point = step_of(walls, side).to
   claim exit_among(junctions.steps, point, heading) == side_leaving(walls, cell_at(point), heading)
 
-  if exit_among(junctions.steps, point, heading) is some(exit) {
-    prove junctions.steps[exit] == step_of(walls, exit)
-    one_wall_on(walls, exit / 2, arm(cell_at(point), heading))
-  } else if side_leaving(walls, cell_at(point), heading) is some(exit) {
-    starts_at_junction(walls, side, heading)
-    prove junctions.steps[exit] == step_of(walls, exit)
-  }
+  starts_at_junction(walls, side, heading)
 }
 
 pub proof fn starts_at_junction(walls: [Segment], side: Int, heading: Int) {
@@ -121,11 +108,6 @@ pub proof fn starts_at_junction(walls: [Segment], side: Int, heading: Int) {
       and step_of(walls, exit).from == point
       and step_of(walls, exit).heading == heading
   }
-
-  if wall_on(walls, arm(cell_at(point), heading)) is some(other) {
-    network.neither_meets_middle(walls, side / 2, other)
-    cases heading
-  }
 }
 
 pub proof fn Junctions.next_is_on_paper(self, walls: [Segment], side: Int) {
@@ -134,8 +116,7 @@ pub proof fn Junctions.next_is_on_paper(self, walls: [Segment], side: Int) {
   claim @steps[back_of(side)].from == @steps[side].to
 
   heading = step_of(walls, side).heading
-  prove @steps[side] == step_of(walls, side)
-  exit_is_on_arm(self, walls, side, turned(heading, 1))
-  exit_is_on_arm(self, walls, side, heading)
-  exit_is_on_arm(self, walls, side, turned(heading, 3))
+  exit_is_on_arm(self, walls, side, turned(heading, 1))  // To the left.
+  exit_is_on_arm(self, walls, side, heading)             // Straight on.
+  exit_is_on_arm(self, walls, side, turned(heading, 3))  // To the right.
 }

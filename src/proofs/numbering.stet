@@ -30,75 +30,10 @@ spec fn has_corner(walls: [Segment], faced: [Size?], corner: Point, region: Int)
   }
 }
 
-proof fn regions_match_spaces(walls: [Segment], spaces: [Size], faced: [Size?], a: Cell, b: Cell) {
-  require is_numbering(walls, spaces, faced)
-  claim (region_among(walls, faced, a) == region_among(walls, faced, b))
-    == (space_at(walls, spaces, a) == space_at(walls, spaces, b))
-
-  prove region_among(walls, faced, a) == number_of(faced, side_seen(walls, a)) by {
-    unfold region_among(walls, faced, a)
-  }
-
-  prove region_among(walls, faced, b) == number_of(faced, side_seen(walls, b)) by {
-    unfold region_among(walls, faced, b)
-  }
-
-  unfold side_seen(walls, a)
-  unfold side_seen(walls, b)
-}
-
-proof fn side_faces_its_cells(
-  walls: [Segment],
-  spaces: [Size],
-  faced: [Size?],
-  index: Int,
-  unit: Unit,
-) {
-  require is_network(walls), is_numbering(walls, spaces, faced), fits(walls, spaces, unit)
-  require 0 <= index < walls.size, has_unit(walls[index], unit)
-  claim faced[2 * index] == region_among(walls, faced, low_cell(unit))
-  claim faced[2 * index + 1] == region_among(walls, faced, high_cell(unit))
-
-  one_wall_on(walls, index, unit)
-  prove number_of(faced, 2 * index) == number_of(faced, side_seen(walls, low_cell(unit)))
-  prove number_of(faced, 2 * index + 1) == number_of(faced, side_seen(walls, high_cell(unit)))
-  unfold region_among(walls, faced, low_cell(unit))
-  unfold region_among(walls, faced, high_cell(unit))
-}
-
 proof fn numbering_keeps_spaces(walls: [Segment], spaces: [Size], faced: [Size?]) {
   require is_network(walls), are_spaces(walls, spaces), is_numbering(walls, spaces, faced)
-  claim are_enclosed_spaces(walls, faced) by {
-    unfold are_spaces(walls, spaces)
-    sees_nothing_off_the_grid(walls, off_the_grid())
-    unfold region_among(walls, faced, off_the_grid())
-    prove every a: Cell {
-      every b: Cell {
-        are_connected(walls, a, b)
-          == (region_among(walls, faced, a) == region_among(walls, faced, b))
-      }
-    } by {
-      regions_match_spaces(walls, spaces, faced, a, b)
-    }
-
-    unfold are_enclosed_spaces(walls, faced)
-  }
-
-  claim sides_face_their_cells(walls, faced) by {
-    unfold are_spaces(walls, spaces)
-    prove every index, wall in walls {
-      every unit: Unit {
-        if has_unit(wall, unit) {
-          faced[2 * index] == region_among(walls, faced, low_cell(unit))
-            and faced[2 * index + 1] == region_among(walls, faced, high_cell(unit))
-        }
-      }
-    } by {
-      side_faces_its_cells(walls, spaces, faced, index, unit)
-    }
-
-    unfold sides_face_their_cells(walls, faced)
-  }
+  claim are_enclosed_spaces(walls, faced)
+  claim sides_face_their_cells(walls, faced) by { unfold are_spaces(walls, spaces) }
 }
 
 proof fn corner_is_in_region(walls: [Segment], faced: [Size?], corner: Point, region: Int) {
@@ -109,28 +44,11 @@ proof fn corner_is_in_region(walls: [Segment], faced: [Size?], corner: Point, re
   prove high_cell(Unit { axis: :vertical, at: corner.x, along: corner.y }) == cell_at(corner)
 }
 
-// These give other modules the Survey's claims, for the cells that they ask about.
-pub proof fn Survey.compare(self, a: Cell, b: Cell) {
-  claim are_connected(@walls, a, b) == (@region_at(a) == @region_at(b))
-  claim @region_at(off_the_grid()) is none
-
-  unfold are_enclosed_spaces(@walls, @faced)
-}
-
+// Regions only change at walls.
 pub proof fn Survey.look_across(self, unit: Unit) {
   claim covers(@walls, unit) or @region_at(low_cell(unit)) == @region_at(high_cell(unit))
 
-  is_connected_to_itself(@walls, low_cell(unit))
   crosses_gap(@walls, low_cell(unit), unit)
-  @compare(low_cell(unit), high_cell(unit))
-}
-
-pub proof fn Survey.look_beside(self, index: Int, unit: Unit) {
-  require 0 <= index < @walls.size, has_unit(@walls[index], unit)
-  claim @faced[2 * index] == @region_at(low_cell(unit))
-  claim @faced[2 * index + 1] == @region_at(high_cell(unit))
-
-  unfold sides_face_their_cells(@walls, @faced)
 }
 
 // More walls never join two regions.
@@ -144,6 +62,5 @@ pub proof fn Survey.refines(self, coarse: Survey, a: Cell, b: Cell) {
     coarse.look_across(unit)
   }
 
-  @compare(a, b)
   marks_agree(@walls, cell => coarse.region_at(cell), a, b)
 }

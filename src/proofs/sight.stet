@@ -23,34 +23,6 @@ spec fn is_ascending(entries: [Entry<Int, Size?>]) -> Bool {
 proof fn keys_ascend(map: SortedMap<Int, Size?>) {
   require map.is_valid()
   claim is_ascending(map.entries())
-
-  map.is_ascending_when_valid()
-}
-
-proof fn covering_changes_one_range(
-  before: [Entry<Int, Size?>],
-  after: [Entry<Int, Size?>],
-  wall: Segment,
-  index: Size,
-  y: Int,
-) {
-  require is_ascending(before), is_ascending(after)
-  require any entry in after { entry.key == wall.from }
-  require any entry in after { entry.key == wall.to }
-  require every entry in before { after.has(entry) or wall.from <= entry.key <= wall.to }
-  require every entry in after {
-    if entry.key == wall.from {
-      entry.value == index
-    } else if entry.key == wall.to {
-      entry.value == value_at(before, wall.to)
-    } else {
-      before.has(entry) and not (wall.from < entry.key < wall.to)
-    }
-  }
-
-  claim value_at(after, y) == if wall.from <= y < wall.to { index } else { value_at(before, y) }
-
-  cases y < wall.from, y < wall.to
 }
 
 spec fn are_on_grid(entries: [Entry<Int, Size?>]) -> Bool {
@@ -62,7 +34,5 @@ proof fn has_room(map: SortedMap<Int, Size?>) {
   require map.is_valid(), are_on_grid(map.entries())
   claim map.size <= 2 * max_coordinate + 1
 
-  keys_ascend(map)
-  map.size_counts_entries()
   pigeonhole_in_range(map.entries(), entry => entry.key, -max_coordinate, max_coordinate + 1)
 }

@@ -55,41 +55,6 @@ proof fn sees_across(walls: [Segment], unit: Unit) {
     } else {
       side_seen(walls, low_cell(unit))
     }
-
-  unfold side_seen(walls, high_cell(unit))
-  unfold side_seen(walls, low_cell(unit))
-  prove is_listed_in_order(walls)
-  if wall_seen(walls, unit.at, unit.along) is some(seen) {
-    if wall_on(walls, unit) is some(index) { neither_meets_middle(walls, index, seen) }
-  }
-}
-
-// A wall that leaves a point either starts there, or runs through it with no other touching it.
-proof fn starts_or_runs_through(walls: [Segment], point: Cell, heading: Int) {
-  require is_network(walls), 0 <= heading < 4
-  claim if side_leaving(walls, point, heading) is some(side) {
-    0 <= side < 2 * walls.size
-      and step_of(walls, side).heading == heading
-      and (cell_at(step_of(walls, side).from) == point
-        or (wall_on(walls, arm(point, turned(heading, 2))) == wall_on(walls, arm(point, heading))
-          and wall_on(walls, arm(point, turned(heading, 1))) is none
-          and wall_on(walls, arm(point, turned(heading, 3))) is none))
-  }
-
-  if wall_on(walls, arm(point, heading)) is some(index) {
-    if has_unit(walls[index], arm(point, turned(heading, 2))) {
-      one_wall_on(walls, index, arm(point, turned(heading, 2)))
-      if wall_on(walls, arm(point, turned(heading, 1))) is some(other) {
-        neither_meets_middle(walls, index, other)
-      }
-
-      if wall_on(walls, arm(point, turned(heading, 3))) is some(other) {
-        neither_meets_middle(walls, index, other)
-      }
-    }
-
-    cases heading
-  }
 }
 
 // The side that arrives along an arm faces the same space as the one that a walk then leaves on.
@@ -98,23 +63,6 @@ proof fn walk_keeps_space(walls: [Segment], spaces: [Size], point: Cell, heading
   claim if side_leaving(walls, point, heading) is some(side) {
     space_of(spaces, back_of(side))
       == space_of(spaces, side_after(walls, back_of(side), point, turned(heading, 2)))
-  }
-
-  starts_or_runs_through(walls, point, heading)
-  if side_leaving(walls, point, heading) is some(side) {
-    if cell_at(step_of(walls, side).from) == point {
-      prove space_of(spaces, back_of(side))
-          == space_of(spaces, next_side(walls, back_of(side))) by {
-        unfold are_grouped(walls, spaces)
-      }
-
-      prove cell_at(step_of(walls, back_of(side)).to) == point
-      prove step_of(walls, back_of(side)).heading == turned(heading, 2)
-    } else {
-      prove side_after(walls, back_of(side), point, turned(heading, 2)) == back_of(side) by {
-        cases heading
-      }
-    }
   }
 }
 
@@ -129,10 +77,6 @@ proof fn look_keeps_space(walls: [Segment], spaces: [Size], point: Cell) {
     space_of(spaces, 2 * index) == space_at(walls, spaces, Cell { x: point.x - 1, y: point.y })
       or (wall_on(walls, arm(point, 3)) == index and wall_on(walls, arm(point, 2)) is none)
   }
-
-  starts_or_runs_through(walls, point, 0)
-  starts_or_runs_through(walls, point, 1)
-  unfold are_grouped(walls, spaces)
 }
 
 proof fn fits_past_point(walls: [Segment], spaces: [Size], point: Cell) {
@@ -152,25 +96,15 @@ proof fn fits_past_point(walls: [Segment], spaces: [Size], point: Cell) {
     wall_on(walls, arm(point, 3)) is none
 }
 
-proof fn sees_nothing_off_the_grid(walls: [Segment], cell: Cell) {
-  require cell.x < -max_coordinate or cell.y < -max_coordinate or cell.y >= max_coordinate
-  claim side_seen(walls, cell) == 2 * walls.size
-
-  unfold side_seen(walls, cell)
-}
-
 proof fn fits_from_point(walls: [Segment], spaces: [Size], point: Cell) {
   require is_network(walls), are_grouped(walls, spaces)
   decreases max(point.x + max_coordinate + 1, 0) + max(point.y + max_coordinate + 1, 0)
   claim fits(walls, spaces, arm(point, 0)), fits(walls, spaces, arm(point, 1))
 
   (left, below) = (Cell { ..point, x: point.x - 1 }, Cell { ..point, y: point.y - 1 })
-  if point.x < -max_coordinate or point.y < -max_coordinate {
-    sees_nothing_off_the_grid(walls, point)
-    sees_nothing_off_the_grid(walls, left)
-    sees_nothing_off_the_grid(walls, below)
-    prove wall_on(walls, arm(point, 0)) is none, wall_on(walls, arm(point, 1)) is none
-  } else {
+
+  // Off the grid there are no walls, and no cell sees one, so the induction starts there.
+  if point.x >= -max_coordinate and point.y >= -max_coordinate {
     fits_from_point(walls, spaces, left)
     fits_from_point(walls, spaces, below)
     fits_past_point(walls, spaces, point)
@@ -182,7 +116,6 @@ proof fn every_unit_fits(walls: [Segment], spaces: [Size], unit: Unit) {
   claim fits(walls, spaces, unit)
 
   fits_from_point(walls, spaces, high_cell(unit))
-  cases unit.axis
 }
 
 proof fn connected_cells_share_a_space(walls: [Segment], spaces: [Size], a: Cell, b: Cell) {

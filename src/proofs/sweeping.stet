@@ -26,29 +26,11 @@ proof fn steps_ahead(sweep: Sweep, survey: Survey, along: Int, near: Int, far: I
   }
 }
 
-proof fn turning_is_free(
-  sweep: Sweep,
-  before: Survey,
-  after: Survey,
-  travel: Int,
-  along: Int,
-  depth: Int,
-) {
-  require sweep.turns(before, after, travel)
-  require sweep.wall.from <= along <= sweep.wall.to, 1 <= depth <= travel
-  claim sweep.is_free_at(before.walls, along, depth)
-
-  unfold sweep.turns(before, after, travel)
-  unfold sweep.is_free(before.walls, travel)
-}
-
 proof fn turning_leaves(sweep: Sweep, before: Survey, after: Survey, travel: Int, unit: Unit) {
   require sweep.turns(before, after, travel)
   claim covers(after.walls, unit) == sweep.leaves(before.walls, travel, unit)
   claim if has_unit(sweep.wall, unit) { covers(before.walls, unit) }
   claim travel >= 0, sweep.position_after(travel).abs() <= max_coordinate
-
-  unfold sweep.turns(before, after, travel)
 }
 
 // Past a gap in a track, nothing touches that track for as far as the wall goes.
@@ -71,8 +53,6 @@ proof fn track_stays_bare(
   if gap < depth - 1 {
     track_stays_bare(sweep, before, after, travel, along, gap, depth - 1)
   }
-
-  turning_is_free(sweep, before, after, travel, along, depth)
 }
 
 // A cell and its origin are in one region after the push, and so are it and its refuge before.
@@ -90,15 +70,6 @@ proof fn displacing_keeps_region(
   (along, across) = if sweep.wall.axis == :horizontal { (cell.x, cell.y) } else { (cell.y, cell.x) }
   depth = sweep.row_depth(across)
   if sweep.wall.from <= along < sweep.wall.to and 0 <= depth < travel {
-    prove cell == sweep.cell(along, depth)
-    prove every ahead in 1..travel + 1 { not covers(before.walls, sweep.face(along, ahead)) } by {
-      turning_is_free(sweep, before, after, travel, along, ahead)
-    }
-
-    prove every ahead in 0..travel { not covers(after.walls, sweep.face(along, ahead)) } by {
-      turning_leaves(sweep, before, after, travel, sweep.face(along, ahead))
-    }
-
     steps_ahead(sweep, before, along, depth, travel)
     steps_ahead(sweep, after, along, -1, depth)
   }
@@ -121,16 +92,12 @@ proof fn origins_cross_gap(sweep: Sweep, before: Survey, after: Survey, travel: 
     or before.region_at(sweep.origin(low_cell(unit), travel))
       == before.region_at(sweep.origin(high_cell(unit), travel))
 
-  turning_leaves(sweep, before, after, travel, unit)
   if not covers(after.walls, unit) {
     if sweep.sweeps(travel, unit) {
       depth = sweep.row_depth(unit.along)
       origins_cross_track(sweep, before, travel, unit.at, depth)
-      prove low_cell(unit) == sweep.cell(unit.at - 1, depth),
-        high_cell(unit) == sweep.cell(unit.at, depth)
     } else {
       before.look_across(unit)
-      cases unit.axis, sweep.wall.axis, sweep.is_rising
     }
   }
 }
@@ -158,7 +125,6 @@ proof fn refuges_cross_track(
       not covers(after.walls, sweep.face(beside, ahead))
     } by {
       track_stays_bare(sweep, before, after, travel, along, depth, ahead)
-      turning_leaves(sweep, before, after, travel, sweep.face(beside, ahead))
     }
 
     steps_ahead(sweep, after, beside, depth, travel)
@@ -171,17 +137,12 @@ proof fn refuges_cross_gap(sweep: Sweep, before: Survey, after: Survey, travel: 
     or after.region_at(sweep.refuge(low_cell(unit), travel))
       == after.region_at(sweep.refuge(high_cell(unit), travel))
 
-  turning_leaves(sweep, before, after, travel, unit)
   if not covers(before.walls, unit) {
     if sweep.sweeps(travel, unit) {
       depth = sweep.row_depth(unit.along)
-      prove unit == sweep.track(unit.at, depth)
       refuges_cross_track(sweep, before, after, travel, unit.at, depth)
-      prove low_cell(unit) == sweep.cell(unit.at - 1, depth),
-        high_cell(unit) == sweep.cell(unit.at, depth)
     } else {
       after.look_across(unit)
-      cases unit.axis, sweep.wall.axis, sweep.is_rising
     }
   }
 }
@@ -207,7 +168,6 @@ proof fn origins_keep_regions(
     origins_cross_gap(sweep, before, after, travel, unit)
   }
 
-  after.compare(a, b)
   marks_agree(after.walls, cell => before.region_at(sweep.origin(cell, travel)), a, b)
 }
 
@@ -232,7 +192,6 @@ proof fn refuges_keep_regions(
     refuges_cross_gap(sweep, before, after, travel, unit)
   }
 
-  before.compare(a, b)
   marks_agree(before.walls, cell => after.region_at(sweep.refuge(cell, travel)), a, b)
 }
 
@@ -257,11 +216,8 @@ proof fn regions_correspond(
   (origin_a, origin_b) = (sweep.origin(a, travel), sweep.origin(b, travel))
   origins_keep_regions(sweep, before, after, travel, a, b)
   refuges_keep_regions(sweep, before, after, travel, origin_a, origin_b)
-  prove sweep.refuge(origin_a, travel) == origin_a, sweep.refuge(origin_b, travel) == origin_b
   displacing_keeps_region(sweep, before, after, travel, a)
   displacing_keeps_region(sweep, before, after, travel, b)
-  unfold sweep.old_region(before, travel, a)
-  unfold sweep.old_region(before, travel, b)
 }
 
 proof fn outside_stays_outside(
@@ -275,13 +231,6 @@ proof fn outside_stays_outside(
   claim (after.region_at(cell) is none) == (sweep.old_region(before, travel, cell) is none)
 
   regions_correspond(sweep, before, after, travel, cell, off_the_grid())
-  before.compare(cell, cell)
-  after.compare(cell, cell)
-  prove sweep.origin(off_the_grid(), travel) == off_the_grid() by {
-    unfold sweep.turns(before, after, travel)
-  }
-
-  unfold sweep.old_region(before, travel, off_the_grid())
 }
 
 // Whether this has the region before the push of each region's corner after it.
@@ -313,8 +262,6 @@ proof fn source_holds_for_region(
   if after.region_at(cell) is some(region) {
     regions_correspond(sweep, before, after, travel, cell, cell_at(after.regions[region].corner))
   }
-
-  unfold sweep.old_region(before, travel, cell)
 }
 
 proof fn sources_pair_regions(
@@ -329,7 +276,6 @@ proof fn sources_pair_regions(
     source is some(region) and region < before.regions.size
   } by {
     outside_stays_outside(sweep, before, after, travel, cell_at(after.regions[index].corner))
-    unfold sweep.old_region(before, travel, cell_at(after.regions[index].corner))
   }
 
   claim every a in 0..found.size {
@@ -349,7 +295,6 @@ proof fn sources_pair_regions(
     any source in found { source == index }
   } by {
     refuge = sweep.refuge(cell_at(region.corner), travel)
-    prove sweep.origin(refuge, travel) == refuge
     displacing_keeps_region(sweep, before, after, travel, cell_at(region.corner))
     source_holds_for_region(sweep, before, after, travel, found, refuge)
   }
@@ -377,12 +322,6 @@ pub proof fn Sweep.swept_cell_is_ahead_of_wall(self, before: Survey, travel: Int
 
   depth = @row_depth(if @wall.axis == :horizontal { cell.y } else { cell.x })
   if @wall.from <= along < @wall.to and 0 <= depth < travel {
-    prove every step in 1..depth + 1 { not covers(before.walls, @face(along, step)) } by {
-      unfold @is_free(before.walls, travel)
-      prove @is_free_at(before.walls, along, step)
-    }
-
     steps_ahead(self, before, along, 0, depth)
-    prove cell == @cell(along, depth), ahead == @cell(along, 0)
   }
 }

@@ -36,18 +36,8 @@ proof fn walks_along_side(walls: [Segment], start: Cell, side: Int, along: Int) 
     cell_on_line(wall.axis, row, along),
   )
 
-  prove every place in wall.from + 1..wall.to {
-    not covers(walls, Unit { axis: wall.axis.other(), at: place, along: row })
-  } by {
-    if wall_on(walls, Unit { axis: wall.axis.other(), at: place, along: row }) is some(other) {
-      neither_meets_middle(walls, side / 2, other)
-    }
-  }
-
   goes_straight(walls, start, wall.axis, row, wall.from, along)
   goes_straight(walls, start, wall.axis, row, along, wall.to - 1)
-  unfold first_cell(walls, side)
-  cases wall.axis, side % 2 == 0
 }
 
 // At the end of a side, each arm either has a side that starts there, or can be stepped across.
@@ -61,13 +51,7 @@ proof fn leaves_or_crosses(walls: [Segment], start: Cell, side: Int, heading: In
       are_reached_alike(walls, start, quadrant(point, heading), quadrant(point, turned(heading, 3)))
   }
 
-  if side_leaving(walls, point, heading) is some(exit) {
-    starts_at_junction(walls, side, heading)
-    unfold first_cell(walls, exit)
-  } else {
-    crosses_gap(walls, start, arm(point, heading))
-    cases heading
-  }
+  crosses_gap(walls, start, arm(point, heading))
 }
 
 proof fn walks_to_next_side(walls: [Segment], side: Int) {
@@ -106,23 +90,15 @@ proof fn walks_round_end(walls: [Segment], start: Cell, side: Int) {
     walks_along_side(walls, start, side, if heading < 2 { wall.to - 1 } else { wall.from })
   }
 
-  prove first_cell(walls, back_of(side)) == quadrant(point, turned(heading, 2)) by {
-    unfold first_cell(walls, back_of(side))
-  }
-
   leaves_or_crosses(walls, start, side, turned(heading, 1))
   leaves_or_crosses(walls, start, side, heading)
   leaves_or_crosses(walls, start, side, turned(heading, 3))
-  unfold next_side(walls, side)
-  cases heading
 }
 
 proof fn walks_to_side_seen(walls: [Segment], start: Cell, cell: Cell) {
   require is_network(walls)
   claim are_reached_alike(walls, start, cell, first_cell(walls, side_seen(walls, cell)))
 
-  unfold side_seen(walls, cell)
-  prove is_listed_in_order(walls)
   if wall_seen(walls, cell.x, cell.y) is some(index) {
     goes_straight(walls, start, :horizontal, cell.y, walls[index].at, cell.x)
     walks_along_side(walls, start, 2 * index + 1, cell.y)
@@ -131,7 +107,6 @@ proof fn walks_to_side_seen(walls: [Segment], start: Cell, cell: Cell) {
     goes_straight(walls, start, :horizontal, cell.y, margin, cell.x)
     goes_straight(walls, start, :vertical, margin, min(cell.y, 0), max(cell.y, 0))
     goes_straight(walls, start, :horizontal, 0, margin, off_the_grid().x)
-    unfold first_cell(walls, 2 * walls.size)
   }
 }
 
@@ -149,7 +124,6 @@ proof fn walks_across(walls: [Segment], index: Int) {
       first_cell(walls, side_seen(walls, cell)),
     )
   } by {
-    walks_along_side(walls, start, side, walls[index].from)
     walks_to_side_seen(walls, start, cell)
   }
 }
@@ -176,8 +150,6 @@ proof fn cells_in_a_space_are_connected(walls: [Segment], spaces: [Size], a: Cel
   is_connected_to_itself(walls, a)
   walks_to_side_seen(walls, a, a)
   walks_to_side_seen(walls, a, b)
-  prove are_linked(walls, side_seen(walls, a), space_at(walls, spaces, a))
-  prove are_linked(walls, side_seen(walls, b), space_at(walls, spaces, b))
 }
 
 // Whether two cells are in one space just when they're connected, and each side is in the space of
@@ -205,6 +177,4 @@ proof fn grouping_finds_spaces(walls: [Segment], spaces: [Size]) {
     connected_cells_share_a_space(walls, spaces, a, b)
     cells_in_a_space_are_connected(walls, spaces, a, b)
   }
-
-  unfold are_spaces(walls, spaces)
 }
