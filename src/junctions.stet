@@ -6,7 +6,7 @@ part proofs/junctions
 
 import ./cells { Cell, cell_at }
 import ./geometry { Point, Segment }
-import ./network { Unit, covers, has_unit, is_network }
+import ./network { Unit, has_unit, is_network }
 
 pub type Side = Size
 

@@ -6,8 +6,8 @@ part proofs/spaces, proofs/walks, proofs/numbering, proofs/areas
 
 import graph { UnionFind }
 import ./cells {
-  are_reached_alike, crosses_gap, goes_straight, is_connected_to_itself, off_the_grid, Cell,
-  are_connected, cell_at, cell_on_line, high_cell, is_on_grid, low_cell, marks_agree,
+  Cell, are_connected, are_reached_alike, cell_at, cell_on_line, crosses_gap, goes_straight,
+  high_cell, is_connected_to_itself, is_on_grid, low_cell, marks_agree, off_the_grid,
 }
 import ./counting {
   Patch, count_cells, count_is_bounded, counts_add, grid_total, total_of_nothing, total_of_patch,
@@ -15,10 +15,10 @@ import ./counting {
 }
 import ./geometry { Point, Segment, max_coordinate }
 import ./junctions {
-  starts_at_junction, Junctions, arm, back_of, high_side, low_side, next_side, side_after,
-  side_leaving, step_of, turned, wall_on,
+  Junctions, arm, back_of, high_side, low_side, next_side, side_after, side_leaving, step_of,
+  turned, wall_on,
 }
-import ./network { Unit, covers, has_unit, is_listed_in_order, is_network }
+import ./network { Unit, covers, has_unit, is_network }
 import ./sight { Lookout, wall_seen, walls_seen_from }
 
 // A UnionFind holds 2^32 numbers, and it needs one for each side and one for the outside.
@@ -195,10 +195,6 @@ fn group_sides(walls: [Segment], junctions: Junctions) -> List<Size> {
   labels = spaces.labels(outside + 1)
   proof grouping_finds_spaces(walls, labels)
   labels
-}
-
-spec fn are_joined(spaces: UnionFind, a: Int, b: Int) -> Bool {
-  spaces.smallest_in_set(a) == spaces.smallest_in_set(b)
 }
 
 // Returns a cell on the low side of a vertical wall, or on the high side of a horizontal one.

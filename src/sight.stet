@@ -47,23 +47,6 @@ pub fn walls_seen_from(walls: [Segment], cells: [Lookout]) -> List<Size?> {
   seen
 }
 
-// The last vertical wall in a row, among the first `count`.
-spec fn last_in_row(walls: [Segment], count: Int, y: Int) -> Int? {
-  claim if result is some(index) {
-    0 <= index < count and index < walls.size and is_in_view(walls[index], walls[index].at, y)
-  }
-
-  claim every index, wall in walls {
-    if index < count <= walls.size and is_in_view(wall, wall.at, y) {
-      result is some(last) and index <= last
-    }
-  }
-
-  if count <= 0 or count > walls.size { return none }
-  wall = walls[count - 1]
-  if is_in_view(wall, wall.at, y) { count - 1 } else { last_in_row(walls, count - 1, y) }
-}
-
 // The last wall that a sweep toward higher x has passed in each row. An entry holds from its y up
 // to the next entry's.
 type View { walls: SortedMap<Int, Size?> = SortedMap.new() }
@@ -71,10 +54,6 @@ type View { walls: SortedMap<Int, Size?> = SortedMap.new() }
   claim are_on_grid(@walls.entries())
 
 spec fn View.shown(self, y: Int) -> Size? { value_at(@walls.entries(), y) }
-
-spec fn value_at(entries: [Entry<Int, Size?>], y: Int) -> Size? {
-  entries[try entries.find_last_where(entry => entry.key <= y)].value
-}
 
 fn View.wall_at(self, y: Int) -> Size? {
   claim result == @shown(y)

@@ -36,3 +36,24 @@ proof fn has_room(map: SortedMap<Int, Size?>) {
 
   pigeonhole_in_range(map.entries(), entry => entry.key, -max_coordinate, max_coordinate + 1)
 }
+
+// The last vertical wall in a row, among the first `count`.
+spec fn last_in_row(walls: [Segment], count: Int, y: Int) -> Int? {
+  claim if result is some(index) {
+    0 <= index < count and index < walls.size and is_in_view(walls[index], walls[index].at, y)
+  }
+
+  claim every index, wall in walls {
+    if index < count <= walls.size and is_in_view(wall, wall.at, y) {
+      result is some(last) and index <= last
+    }
+  }
+
+  if count <= 0 or count > walls.size { return none }
+  wall = walls[count - 1]
+  if is_in_view(wall, wall.at, y) { count - 1 } else { last_in_row(walls, count - 1, y) }
+}
+
+spec fn value_at(entries: [Entry<Int, Size?>], y: Int) -> Size? {
+  entries[try entries.find_last_where(entry => entry.key <= y)].value
+}

@@ -131,3 +131,7 @@ proof fn connected_cells_share_a_space(walls: [Segment], spaces: [Size], a: Cell
 
   marks_agree(walls, cell => space_at(walls, spaces, cell), a, b)
 }
+
+spec fn are_joined(spaces: UnionFind, a: Int, b: Int) -> Bool {
+  spaces.smallest_in_set(a) == spaces.smallest_in_set(b)
+}
