@@ -175,6 +175,7 @@ pub fn Plan.rename(edit self, id: RoomId, take name: Text?) fails NoSuchRoom {
 pub fn Plan.draw(edit self, segments: [Segment]) -> List<Change> fails OutOfIds {
   claim never panics except [too_many_walls]
   claim terminates
+  claim if old @ids.next <= 1 << 62 { succeeds }
   claim if fails { identical(self, old self) }
   claim if succeeds {
     every unit: Unit {
