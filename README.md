@@ -77,21 +77,31 @@ A `Segment { axis, at, from, to }` lies on the line y = `at` if it's `:horizonta
 Each edit surveys the whole plan again. For a grid of 10,000 rooms that takes about 5 ms, and for 10,000 rooms nested one inside another about 0.2 s. An eraser also tries each of its points against each wall.
 
 ## What's proved, and what's tested
-Proved, for calls that return:
-- In every plan, walls meet only at junctions. None overlaps or crosses another, or ends against the middle of one.
-- `plan.draw` adds just the wall that it's given, and loses none.
-- Of a divided room's parts, the largest keeps the id and name, and the others get new ids. Of joined rooms, the largest keeps its id, and its name if it has one. Finding and measuring those parts, and listing them by `plan.rooms()`, is only tested.
-- No two rooms in a plan have the same id, and the counter for new ids never goes back.
-- The distance that a push is allowed never takes the wall to one that it faces. Moving the walls by that distance is only tested.
-- An edit that fails changes nothing.
+The claims speak of cells, which are the grid's unit squares. guarantees.stet, src/cells.stet and src/push_rules.stet define their terms, and the lemmas are in proofs/ and src/proofs/. The proofs take Stet's own libraries on trust.
 
-Checked on every push, which would panic if they didn't hold:
+Proved of every plan, at any size:
+- Walls meet only at junctions. None overlaps or crosses another, or ends against the middle of one.
+- Every enclosed space is exactly one room. `plan.room_at` gives two points the same answer just when one can walk between them without crossing a wall, and gives none just when one can walk off the grid. `plan.walls()` has those same rooms on each wall's sides.
+- Rooms never overlap. `plan.rooms()` lists each room once, with its id and name. Its area is the number of cells in it, which is never zero, and the areas add up to `plan.area()`, the number of cells that are enclosed. Tracing a room's `outline` and `holes` is only tested.
+
+Proved of edits:
+- `plan.draw` adds just the wall that it's given, and `plan.erase` takes away just that.
+- When drawing divides a room, its largest part keeps the id and name. Every other new room has no name, and an id that the plan has never used.
+- When erasing joins rooms, the largest keeps its id, and its name if it has one. A named room is never joined into a nameless one. Which name a nameless room takes, and who wins a tie in a division or a join, are only tested.
+- The record has each new room and where it came from, and each room that's gone with its name and where it went. That it has nothing else is only tested.
+- `plan.push` is refused just when the stretch isn't all wall. Otherwise the stretch moves, the walls that join it are stretched, shortened or joined by a step, and no other wall changes.
+- A push keeps every room with its id and name, and makes none. The only cells that change hands are those that the wall passes over, which go to the side behind it.
 - Pushing an inner wall leaves the total enclosed area exactly the same.
-- Each room before the push is exactly one room after it.
+- A push keeps `clearance` from a wall that it faces, and from the end of one that's straight ahead. It only stops short at the edge of the grid, or with part of a wall within `clearance` ahead or at the edge of its path. Which walls at that edge stop it, and the list of rooms that were `resized`, are only tested.
+- A stroke keeps the rules above for ids, names and the record, and for what a push leaves and its clearance. One that's `:missed` changes nothing. Which walls a stroke draws, rubs out or drags, and how far, is only tested.
+- `plan.rename` changes only that room's name. A loaded plan has just the sketch's walls, and each label's room has its name and id. Which sketches are refused, and that `plan.sketch()` loads as the same plan, are only tested.
+- No two rooms have the same id, the counter for new ids never goes back, and an edit that fails changes nothing.
 
-Only tested, by comparing random edits with a model that floods squared paper: that each enclosed space is one room and rooms never overlap, areas and outlines, erasing, how a push stretches its neighbors, the record of changes, and that a sketch loads as the same plan.
+None of those rests on a check at run time. `plan.draw`, `plan.erase`, `plan.push`, `plan.room_at` and the dragging of a wall by a stroke are proved to end and never to panic, unless memory runs out or the plan would have 2^31 walls. Drawing is never refused before the ids have passed 2^62. For other calls the proofs cover those that return, and that they return is only tested.
 
-Straightening, snapping and picking walls are only tested, by examples and generated strokes. Those check that:
+Tests compare random edits with a model that floods squared paper, within a square of side 18. They cover exact edits and all four tools, with a `snap` of up to 3 and a `clearance` of up to 5, and compare walls, rooms, outlines, pushes and the record with its names. There the pen only draws square strokes with no `snap`. Another test makes crowded plans that reach the edges of the grid, and checks that their outlines cover each enclosed space exactly once.
+
+Straightening and snapping a drawn stroke are only tested, by examples and generated strokes. Those check that:
 - An exact trip round a rectangle whose sides are at least six times `snap` draws just that rectangle, from any start and with any overrun.
 - A stroke of horizontal and vertical legs, each longer than twice `snap`, draws the same walls with or without points between its corners.
 - A pen that shakes by 2, with a `snap` of 15, draws four walls round a rectangle whose sides are 150 or more. With more shake or shorter sides, a hook is now and then taken for shake, and moves its wall.
