@@ -99,7 +99,7 @@ Proved of edits:
 
 None of those rests on a check at run time. `plan.draw`, `plan.erase`, `plan.push`, `plan.room_at` and the dragging of a wall by a stroke are proved to end and never to panic, unless memory runs out or the plan would have 2^31 walls. Drawing is never refused before the ids have passed 2^62. For other calls the proofs cover those that return, and that they return is only tested.
 
-Tests compare random edits with a model that floods squared paper, within a square of side 18. They cover exact edits and all four tools, with a `snap` of up to 3 and a `clearance` of up to 5, and compare walls, rooms, outlines, pushes and the record with its names. There the pen only draws square strokes with no `snap`. Another test makes crowded plans that reach the edges of the grid, and checks that their outlines cover each enclosed space exactly once.
+Tests compare random edits with a model that floods squared paper. They draw within a square of side 12, and push within one of side 18. The edits are exact ones with a `clearance` of up to 5, and strokes of all four tools with a `snap` and a `clearance` of up to 3. The tests compare walls, rooms, outlines, pushes and the record with its names. There the pen only draws square strokes with no `snap`. Another test makes crowded plans that reach the edges of the grid, and checks that their outlines cover each enclosed space exactly once.
 
 Straightening and snapping a drawn stroke are only tested, by examples and generated strokes. Those check that:
 - An exact trip round a rectangle whose sides are at least six times `snap` draws just that rectangle, from any start and with any overrun.
