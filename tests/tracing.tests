@@ -277,3 +277,18 @@ test "a room traced beside another snaps to it, wherever the pen starts and stop
   pen = sampled(corners.map(point => Point(800 + point.x, point.y)), steps[rng.below(4)])
   expect drawn(room, pen) == plan_of(room + box(800, 0, 800 + width, 500))
 }
+
+test "a loop closes, though it begins halfway between its corner and another wall" {
+  walls = [vertical(26, 100, 300)]
+  corners = points([(13, 200), (0, 200), (0, 0), (300, 0), (300, 200), (13, 200)])
+  plan = drawn(walls, sampled(corners, each(steps)))
+  expect plan.area() == 60_000
+  expect plan == plan_of(walls + box(0, 0, 300, 200))
+}
+
+test "a side that's traced twice is drawn once, though it has two walls to snap to" {
+  walls = [vertical(-7, 0, 50), vertical(8, 150, 200)]
+  corners = points([(0, 100), (0, 200), (300, 200), (300, 0), (0, 0), (0, 200), (100, 200)])
+  plan = drawn(walls, sampled(corners, each(steps)))
+  expect segments_of(plan) == segments_of(plan_of(walls + box(-7, 0, 300, 200)))
+}
