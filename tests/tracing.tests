@@ -1,7 +1,8 @@
 // Where the draw tool puts walls, for a pen that's sampled as a real pointer is.
 import random
-import ../floorplan { Coordinate, Options, Plan, Point, Segment, Stroke, path }
+import ../floorplan { Coordinate, Options, Plan, Point, Segment, Stroke, path, rectangle }
 import ../src/samples { box, horizontal, points, sampled, vertical }
+import ../src/straighten { straighten }
 import ./plans { plan_of, segments_of, summary }
 
 const snap = 15
@@ -291,4 +292,50 @@ test "a side that's traced twice is drawn once, though it has two walls to snap 
   corners = points([(0, 100), (0, 200), (300, 200), (300, 0), (0, 0), (0, 200), (100, 200)])
   plan = drawn(walls, sampled(corners, each(steps)))
   expect segments_of(plan) == segments_of(plan_of(walls + box(-7, 0, 300, 200)))
+}
+
+// Returns a few rooms and loose walls, most of them within twice the snap of the corners' lines.
+fn clutter(corners: [Point], edit rng: random.Rng) -> List<Segment> {
+  var walls = List<Segment>()
+  for _ in 0..between(edit rng, 1, 4) {
+    sides = rectangle(point_near(corners, edit rng), point_near(corners, edit rng))
+    walls.extend(if rng.below(2) == 0 { sides } else { sides.filter(_ => rng.below(2) == 0) })
+  }
+
+  walls
+}
+
+fn point_near(corners: [Point], edit rng: random.Rng) -> Point {
+  Point { x, y } = corners[rng.below(corners.size)]
+  reach = [2 * snap, 2 * snap, 300]
+  (right, up) = (reach[rng.below(3)], reach[rng.below(3)])
+  Point(x + between(edit rng, -right, right), y + between(edit rng, -up, up))
+}
+
+// Returns the ends of walls that meet no other wall.
+fn loose_ends(plan: Plan) -> Set<Point> {
+  ends = segments_of(plan).flat_map(wall => [wall.start(), wall.end()])
+  Set.of(ends.filter(end => ends.count(other => other == end) == 1))
+}
+
+test "a loop that the pen closed is closed with no stub, whatever walls are near" (seed: u32) {
+  var rng = random.new(seed)
+  (shake, shortest) = each((0, 6 * snap), (2, 10 * snap))
+  for _ in 0..10 {
+    (width, height) = (between(edit rng, shortest, 400), between(edit rng, shortest, 400))
+    lap = 2 * (width + height)
+    start = [0, between(edit rng, -3 * snap, 3 * snap), rng.below(lap)][rng.below(3)]
+    overrun = [0, rng.below(4 * snap), rng.below(2 * lap)][rng.below(3)]
+    corners = trip(width, height, start, start + [1, -1][rng.below(2)] * (lap + overrun))
+    pen = shaken(sampled(corners, between(edit rng, 1, 10)), shake, edit rng)
+    walls = plan_of(clutter(corners, edit rng))
+    expect loose_ends(walls).has_all(loose_ends(drawn(segments_of(walls), pen)))
+
+    // The stroke's own walls make one room, with no help from the others.
+    rooms = plan_of(straighten(pen, segments_of(walls), snap)).rooms()
+    expect rooms.size == 1 and rooms[0].outline.size == 4
+    (low, high) = (rooms[0].outline[0], rooms[0].outline[2])
+    most = if shake == 0 { snap } else { snap + 5 * shake + 1 }
+    expect [low.x, low.y, high.x - width, high.y - height].all(miss => miss.abs() <= most)
+  }
 }
