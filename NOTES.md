@@ -14,6 +14,7 @@ None.
 8. Walls are horizontal or vertical only. Slanted ones would cross between integer points, so either the plan or its areas would stop being exact.
 9. A stroke of horizontal and vertical legs, each longer than twice `snap`, draws the same walls whether it has only its corners or also points between them.
 10. On an empty plan, tracing exactly round a rectangle whose sides are at least six times `snap` gives exactly that rectangle, from any start, in either direction, and however far the pen runs on past the start.
+11. Whatever walls are near, such a trip draws one closed rectangle, with each side within `snap` of the pen's, and leaves no stub.
 
 ## Other rules that a user would notice
 - A push can move one wall, or the whole straight line that it's in.
@@ -32,6 +33,6 @@ None.
 - A drawn stroke has to move more than twice `snap` to make a wall or turn a corner. Going back along a leg shortens it.
 - Where the pen runs exactly along a line for more than two thirds of a leg, the wall goes on that line, unless it snaps to a wall nearby. Otherwise a first or last leg is in line with where the pen was pressed or let go, and any other follows the middle of its samples.
 - A hook of up to twice `snap` at either end of a stroke doesn't pull a wall off its line. It's drawn only as far as a wall that it reaches, give or take `snap`, so it closes a loop but never leaves a stub. On a leg that isn't exactly straight, a hook has to go farther aside than ahead, and farther than the rest of the leg wavers. If that leg is short, or wavers or slants by `snap` or more, the hook has to go more than `snap` farther aside than ahead.
-- A drawn leg snaps to a wall that's within `snap` of any part of it, from corner to corner. When that leg closes a loop, the start of the loop moves with it.
+- A drawn leg snaps to a wall that's within `snap` of any part of it, from corner to corner. Legs of one stroke that are in line and touch, give or take `snap`, snap as one side, from where the first of them was drawn. So a later one can move by up to twice `snap`.
 - The eraser ignores `snap` at each end of a wall, or a third of the wall if that's less, so that rubbing out a wall spares those that join it.
 - A sketch is refused if a label is outside every room, a room has two labels, or two labels have one id.

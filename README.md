@@ -102,6 +102,6 @@ None of those rests on a check at run time. `plan.draw`, `plan.erase`, `plan.pus
 Tests compare random edits with a model that floods squared paper. They draw within a square of side 12, and push within one of side 18. The edits are exact ones with a `clearance` of up to 5, and strokes of all four tools with a `snap` and a `clearance` of up to 3. The tests compare walls, rooms, outlines, pushes and the record with its names. There the pen only draws square strokes with no `snap`. Another test makes crowded plans that reach the edges of the grid, and checks that their outlines cover each enclosed space exactly once.
 
 Straightening and snapping a drawn stroke are only tested, by examples and generated strokes. Those check that:
-- An exact trip round a rectangle whose sides are at least six times `snap` draws just that rectangle, from any start and with any overrun.
+- An exact trip round a rectangle whose sides are at least six times `snap` draws just that rectangle, from any start and with any overrun. Among other walls, it draws one closed rectangle with no stub.
 - A stroke of horizontal and vertical legs, each longer than twice `snap`, draws the same walls with or without points between its corners.
 - A pen that shakes by 2, with a `snap` of 15, draws four walls round a rectangle whose sides are 150 or more. With more shake or shorter sides, a hook is now and then taken for shake, and moves its wall.

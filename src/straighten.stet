@@ -7,7 +7,7 @@ pub fn straighten(points: [Point], walls: [Segment], snap: Snap) -> List<Segment
   var legs = find_legs(points, snap)
   if legs.is_empty() { return [] }
 
-  // The stroke snaps to its own earlier legs too, so that a loop closes.
+  // The stroke snaps to its own earlier legs too.
   var magnets = Magnets { walls: copy walls, snap }
   var at = magnets.line_for(legs[0], legs[1..])
   var from = magnets.start_for(legs, at, points[0])
@@ -51,22 +51,36 @@ fn hook_end(hook: Leg, legs: [Leg], walls: [Segment], snap: Snap) -> Coordinate 
   end
 }
 
-type Magnets { walls: List<Segment>, snap: Snap }
+// A leg that has been given its line. If it carried on an earlier leg, it has that one's `at`, so
+// that a spiral can't pull leg after leg onto one line.
+data Placed { leg: Leg, line: Coordinate }
 
-// Returns the line that a leg is drawn on. A later leg that closes a loop will snap to the stroke's
-// start, so the start has to suit it: a hook becomes part of it, and others follow it to a wall.
-fn Magnets.line_for(self, leg: Leg, later: [Leg]) -> Coordinate {
-  own = @line_near(leg)
-  if leg.aim is none and not leg.is_hook { return own else leg.at }
+type Magnets { walls: List<Segment>, snap: Snap, placed: List<Placed> = [] }
 
-  closer = later.first_where(other => other.carries_on(leg, @snap)) else return own else leg.at
-  if leg.is_hook {
-    (from, to) = (min(leg.low(), closer.low()), max(leg.high(), closer.high()))
-    return @line_near(Leg { ..closer, from, to }) else closer.at
+// Returns the line that a leg is drawn on. The pen may pass along one side of a room several times,
+// and each pass gets the same line, since a loop would come apart if they snapped to different
+// walls.
+fn Magnets.line_for(edit self, leg: Leg, later: [Leg]) -> Coordinate {
+  earlier = @placed.first_where(other => other.leg.carries_on(leg, @snap))
+  (at, line) = (earlier?.leg.at else leg.at, earlier?.line else @line_for_side(leg, later))
+  @placed.push(Placed { leg: Leg { ..leg, at }, line })
+  line
+}
+
+// Snaps the first pass along a side, together with the later ones. A hook is too short to say
+// where the side is.
+fn Magnets.line_for_side(self, leg: Leg, later: [Leg]) -> Coordinate {
+  closers = later.filter(other => other.carries_on(leg, @snap))
+  if closers.is_empty() { return @line_near(leg) else leg.at }
+
+  var from = leg.low(), to = leg.high()
+  for closer in closers {
+    from = min(from, closer.low())
+    to = max(to, closer.high())
   }
 
-  line = own else @line_near(closer) else leg.at
-  if (line - leg.at).abs() <= @snap { line } else { leg.at }
+  at = if leg.is_hook { closers[0].at } else { leg.at }
+  @nearest_line(leg.axis, at, from, to) else at
 }
 
 // Looks for a wall for a leg to snap to, first where the pen was aimed and then all along it.
@@ -77,28 +91,28 @@ fn Magnets.line_near(self, leg: Leg) -> Coordinate? {
 }
 
 // Returns where the first leg begins, when it's on this line. If the pen comes back round a corner
-// just behind the press, it begins at that corner, and so can't pull the corner along to the press.
-fn Magnets.start_for(self, legs: [Leg], at: Coordinate, press: Point) -> Coordinate {
+// behind the press, it begins at that corner, and so can't leave a gap or a stub there.
+fn Magnets.start_for(edit self, legs: [Leg], at: Coordinate, press: Point) -> Coordinate {
   first = legs[0]
   along = press.along(first.axis)
   for index in 2..legs.size {
     (before, leg) = (legs[index - 1], legs[index])
     if leg.carries_on(first, @snap) and leg.heading() == first.heading() {
-      behind = (along - before.at) * first.heading()
-      if behind >= 0 and (behind <= @snap or leg.is_hook) { return @line_for(before, []) }
+      if (along - before.at) * first.heading() >= 0 { return @line_for(before, legs[index..]) }
     }
   }
 
-  if first.is_hook { return along }
-
-  // The press snaps as a leg of no length would, across the start of the first.
-  @line_for(Leg { axis: first.axis.other(), at: along, from: at, to: at, aim: at }, legs[1..])
+  if first.is_hook { along } else { @line_for(across_tip(first, press, at), legs[1..]) }
 }
 
 // Returns where the last leg ends, when it's on this line.
-fn Magnets.end_for(self, last: Leg, at: Coordinate, release: Point) -> Coordinate {
-  along = release.along(last.axis)
-  if last.is_hook { along } else { @nearest_line(last.axis.other(), along, at, at) else along }
+fn Magnets.end_for(edit self, last: Leg, at: Coordinate, release: Point) -> Coordinate {
+  if last.is_hook { release.along(last.axis) } else { @line_for(across_tip(last, release, at), []) }
+}
+
+// An end of the stroke snaps as a leg of no length would, across the leg that it ends.
+fn across_tip(leg: Leg, tip: Point, line: Coordinate) -> Leg {
+  Leg { axis: leg.axis.other(), at: tip.along(leg.axis), from: leg.at, to: leg.at, aim: line }
 }
 
 // Looks beside a stretch of a line for a parallel wall to draw over, which avoids a sliver of a
