@@ -339,3 +339,11 @@ test "a loop that the pen closed is closed with no stub, whatever walls are near
     expect [low.x, low.y, high.x - width, high.y - height].all(miss => miss.abs() <= most)
   }
 }
+
+test "a stroke from one room to another reaches both, though their corners aren't in line" {
+  // The first room's corner is near the press, but a wall in line with it would miss the second.
+  walls = box(0, 0, 100, 200) + box(200, 50, 300, 195) + [horizontal(100, 100, 200)]
+  plan = traced(walls, [(100, 190), (200, 190)], each(steps))
+  expect plan.room_at(Point(150, 150)) is not none
+  expect segments_of(plan) == segments_of(plan_of(walls + [horizontal(195, 100, 200)]))
+}
