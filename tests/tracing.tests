@@ -347,3 +347,29 @@ test "a stroke from one room to another reaches both, though their corners aren'
   expect plan.room_at(Point(150, 150)) is not none
   expect segments_of(plan) == segments_of(plan_of(walls + [horizontal(195, 100, 200)]))
 }
+
+// Returns a short wall that's square to the leg from `end` to `next`, and passes through `end`.
+fn wall_across(end: Point, next: Point, edit rng: random.Rng) -> Segment {
+  (back, on) = (between(edit rng, 0, 2 * snap), between(edit rng, 1, 2 * snap))
+  if end.y == next.y {
+    vertical(end.x, end.y - back, end.y + on)
+  } else {
+    horizontal(end.y, end.x - back, end.x + on)
+  }
+}
+
+test "a stroke from wall to wall leaves no loose end, whatever walls are near" (seed: u32) {
+  var rng = random.new(seed)
+  for _ in 0..10 {
+    (width, height) = (between(edit rng, 6 * snap, 300), between(edit rng, 6 * snap, 300))
+    var corners = points([(0, 0), (width, 0), (width, height), (0, height)])
+    corners.truncate(between(edit rng, 2, 4))
+    if rng.below(2) == 0 { corners = corners.map(corner => Point(corner.y, corner.x)) }
+
+    var walls = clutter(corners, edit rng)
+    for way in [corners, corners.reversed()] { walls.push(wall_across(way[0], way[1], edit rng)) }
+
+    plan = drawn(walls, sampled(corners, steps[rng.below(4)]))
+    expect loose_ends(plan_of(walls)).has_all(loose_ends(plan))
+  }
+}
