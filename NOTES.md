@@ -34,5 +34,6 @@ None.
 - Where the pen runs exactly along a line for more than two thirds of a leg, the wall goes on that line, unless it snaps to a wall nearby. Otherwise a first or last leg is in line with where the pen was pressed or let go, and any other follows the middle of its samples.
 - A hook of up to twice `snap` at either end of a stroke doesn't pull a wall off its line. It's drawn only as far as a wall that it reaches, give or take `snap`, so it closes a loop but never leaves a stub. On a leg that isn't exactly straight, a hook has to go farther aside than ahead, and farther than the rest of the leg wavers. If that leg is short, or wavers or slants by `snap` or more, the hook has to go more than `snap` farther aside than ahead.
 - A drawn leg snaps to a wall that's within `snap` of any part of it, from corner to corner. Legs of one stroke that are in line and touch, give or take `snap`, snap as one side, from where the first of them was drawn. So a later one can move by up to twice `snap`.
+- A drawn leg doesn't snap past the end of a wall that the stroke begins or ends on, unless it has to follow an earlier leg of the same stroke.
 - The eraser ignores `snap` at each end of a wall, or a third of the wall if that's less, so that rubbing out a wall spares those that join it.
 - A sketch is refused if a label is outside every room, a room has two labels, or two labels have one id.

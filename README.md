@@ -103,5 +103,6 @@ Tests compare random edits with a model that floods squared paper. They draw wit
 
 Straightening and snapping a drawn stroke are only tested, by examples and generated strokes. Those check that:
 - An exact trip round a rectangle whose sides are at least six times `snap` draws just that rectangle, from any start and with any overrun. Among other walls, it draws one closed rectangle with no stub.
+- An exact stroke of up to three legs that begins and ends across a wall leaves no loose end, whatever other walls are near.
 - A stroke of horizontal and vertical legs, each longer than twice `snap`, draws the same walls with or without points between its corners.
 - A pen that shakes by 2, with a `snap` of 15, draws four walls round a rectangle whose sides are 150 or more. With more shake or shorter sides, a hook is now and then taken for shake, and moves its wall.

@@ -9,8 +9,8 @@ pub data Leg {
   at: Coordinate,
   from: Coordinate,
   to: Coordinate,
-  aim: Coordinate? = none,  // How far along it the pen was pressed or let go, if it was.
-  is_hook: Bool = false,    // Whether it only links an end of the stroke to the next leg's line.
+  aims: List<Coordinate> = [],  // How far along it the pen was pressed and let go, if it was.
+  is_hook: Bool = false,  // Whether it only links an end of the stroke to the next leg's line.
 }
 
 pub fn Leg.segment(self) -> Segment? { Segment.on_line(@axis, @at, @from, @to) }
@@ -29,6 +29,20 @@ pub fn Leg.carries_on(self, other: Leg, snap: Snap) -> Bool {
     and (@at - other.at).abs() <= snap
     and @low() <= other.high() + snap
     and other.low() <= @high() + snap
+}
+
+// Returns one leg, from low to high, for this one and others that carry it on. It's on this one's
+// line, unless that's a hook, which is too short to say where the line is.
+pub fn Leg.joined_by(self, others: [Leg]) -> Leg {
+  var joined = Leg { ..self, from: @low(), to: @high() }
+  if @is_hook and others.first() is some(other) { joined.at = other.at }
+  for other in others {
+    joined.from = min(joined.from, other.low())
+    joined.to = max(joined.to, other.high())
+    joined.aims.extend(other.aims)
+  }
+
+  joined
 }
 
 // Lengthens the leg, if it has to, so that it reaches a line that crosses its own.
@@ -57,9 +71,12 @@ pub fn find_legs(points: [Point], snap: Snap) -> List<Leg> {
       else median(points[kept[first]..kept[last] + 1], axis)
 
     (from, to) = (start.along(axis), end.along(axis))
-    aim: Coordinate? = if is_first { from } else if is_last { to } else { none }
+    var aims = List<Coordinate>()
+    if is_first { aims.push(from) }
+    if is_last { aims.push(to) }
+
     if is_first and opening != start.across(axis) { legs.push(hook(axis, at, start).reversed()) }
-    legs.push(Leg { axis, at, from, to, aim })
+    legs.push(Leg { axis, at, from, to, aims })
     if is_last and closing != end.across(axis) { legs.push(hook(axis, at, end)) }
   }
 

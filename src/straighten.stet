@@ -19,8 +19,11 @@ pub fn straighten(points: [Point], walls: [Segment], snap: Snap) -> List<Segment
       magnets.end_for(legs[last], at, points[points.size - 1])
     }
 
-    legs[index] = Leg { ..legs[index], at, from, to }
-    if legs[index].segment() is some(segment) { magnets.walls.push(segment) }
+    edit leg = legs[index]
+    leg.at = at
+    leg.from = from
+    leg.to = to
+    if leg.segment() is some(segment) { magnets.walls.push(segment) }
     from = at
     at = to
   }
@@ -61,33 +64,36 @@ type Magnets { walls: List<Segment>, snap: Snap, placed: List<Placed> = [] }
 // and each pass gets the same line, since a loop would come apart if they snapped to different
 // walls.
 fn Magnets.line_for(edit self, leg: Leg, later: [Leg]) -> Coordinate {
-  earlier = @placed.first_where(other => other.leg.carries_on(leg, @snap))
-  (at, line) = (earlier?.leg.at else leg.at, earlier?.line else @line_for_side(leg, later))
+  (at, line) = match @placed.first_where(other => other.leg.carries_on(leg, @snap)) {
+    some(earlier) => (earlier.leg.at, earlier.line)
+    none => (leg.at, @line_for_side(leg, later))
+  }
+
   @placed.push(Placed { leg: Leg { ..leg, at }, line })
   line
 }
 
-// Snaps the first pass along a side, together with the later ones. A hook is too short to say
-// where the side is.
+// Snaps the first pass along a side, together with the later ones. A side that's passed only once
+// looks for a wall where the pen was aimed, before it looks all along.
 fn Magnets.line_for_side(self, leg: Leg, later: [Leg]) -> Coordinate {
   closers = later.filter(other => other.carries_on(leg, @snap))
-  if closers.is_empty() { return @line_near(leg) else leg.at }
-
-  var from = leg.low(), to = leg.high()
-  for closer in closers {
-    from = min(from, closer.low())
-    to = max(to, closer.high())
+  Leg { axis, at, from, to, aims, .. } = leg.joined_by(closers)
+  var lines = @lines_near(axis, at, from, to)
+  if closers.is_empty() and aims.first() is some(aim) {
+    lines = @lines_near(axis, at, aim, aim) + lines
   }
 
-  at = if leg.is_hook { closers[0].at } else { leg.at }
-  @nearest_line(leg.axis, at, from, to) else at
+  // A line that's past the end of a wall that the stroke ends on would leave a gap there.
+  attached = aims.filter(aim => @ends_on_wall(axis, at, aim))
+  lines.first_where(line => attached.all(aim => @ends_on_wall(axis, line, aim))) else at
 }
 
-// Looks for a wall for a leg to snap to, first where the pen was aimed and then all along it.
-fn Magnets.line_near(self, leg: Leg) -> Coordinate? {
-  Leg { axis, at, .. } = leg
-  if leg.aim is some(aim) and @nearest_line(axis, at, aim, aim) is some(line) { return line }
-  @nearest_line(axis, at, leg.low(), leg.high())
+// Whether a leg on this line would touch a wall with the end that's aimed here.
+fn Magnets.ends_on_wall(self, axis: Axis, line: Coordinate, aim: Coordinate) -> Bool {
+  end = Point.on_line(axis, line, @lines_near(axis.other(), aim, line, line).first() else aim)
+  @walls.any(wall => {
+    end.across(wall.axis) == wall.at and wall.from <= end.along(wall.axis) <= wall.to
+  })
 }
 
 // Returns where the first leg begins, when it's on this line. If the pen comes back round a corner
@@ -112,12 +118,12 @@ fn Magnets.end_for(edit self, last: Leg, at: Coordinate, release: Point) -> Coor
 
 // An end of the stroke snaps as a leg of no length would, across the leg that it ends.
 fn across_tip(leg: Leg, tip: Point, line: Coordinate) -> Leg {
-  Leg { axis: leg.axis.other(), at: tip.along(leg.axis), from: leg.at, to: leg.at, aim: line }
+  Leg { axis: leg.axis.other(), at: tip.along(leg.axis), from: leg.at, to: leg.at, aims: [line] }
 }
 
 // Looks beside a stretch of a line for a parallel wall to draw over, which avoids a sliver of a
-// room, or else for the end of a wall to pass through.
-fn Magnets.nearest_line(self, axis: Axis, at: Coordinate, from: Int, to: Int) -> Coordinate? {
+// room, and for the end of a wall to pass through. Returns the nearest of each, in that order.
+fn Magnets.lines_near(self, axis: Axis, at: Coordinate, from: Int, to: Int) -> List<Coordinate> {
   var parallel = List<Coordinate>(), ends = List<Coordinate>()
   for wall in @walls {
     if wall.axis == axis {
@@ -127,7 +133,7 @@ fn Magnets.nearest_line(self, axis: Axis, at: Coordinate, from: Int, to: Int) ->
     }
   }
 
-  nearest(parallel, at, @snap) else nearest(ends, at, @snap)
+  [nearest(parallel, at, @snap), nearest(ends, at, @snap)].filter_map(line => line)
 }
 
 // Returns the choice that's closest to the target, if it's within snapping distance.
