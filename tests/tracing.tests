@@ -373,3 +373,12 @@ test "a stroke from wall to wall leaves no loose end, whatever walls are near" (
     expect loose_ends(plan_of(walls)).has_all(loose_ends(plan))
   }
 }
+
+test "a steep drag makes one wall, however often the pen is sampled" {
+  (reach, end): (Int, Point) =
+    each((snap, Point(237, 243)), (3, Point(375, 407)), (0, Point(78, 267)))
+  var plan = Plan()
+  pen = sampled([Point(0, 0), end], each(steps))
+  _ = plan.apply(Stroke { tool: :draw, points: pen }, Options { snap: reach })
+  expect segments_of(plan) == [vertical(0, 0, end.y)]
+}
