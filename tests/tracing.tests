@@ -382,3 +382,34 @@ test "a steep drag makes one wall, however often the pen is sampled" {
   _ = plan.apply(Stroke { tool: :draw, points: pen }, Options { snap: reach })
   expect segments_of(plan) == [vertical(0, 0, end.y)]
 }
+
+test "a straight drag in any direction makes one wall, in line with where it began" (seed: u32) {
+  var rng = random.new(seed)
+  (reach, shake) = each((0, 0), (1, 0), (3, 0), (8, 1), (snap, 0), (snap, 2))
+  for _ in 0..5 {
+    // Half of these are near a diagonal, where either axis is nearly as good.
+    length = between(edit rng, 10 * snap, 600)
+    drift = length - rng.below(if rng.below(2) == 0 { length / 10 } else { length })
+    (x, y) = if rng.below(2) == 0 { (length, drift) } else { (drift, length) }
+    end = Point([x, -x][rng.below(2)], [y, -y][rng.below(2)])
+    pen = shaken(sampled([Point(0, 0), end], between(edit rng, 1, 10)), shake, edit rng)
+
+    var plan = Plan()
+    _ = plan.apply(Stroke { tool: :draw, points: pen }, Options { snap: reach })
+    (press, release) = (pen[0], pen[pen.size - 1])
+    level = plan_of(path([press, Point(release.x, press.y)]))
+    upright = plan_of(path([press, Point(press.x, release.y)]))
+    expect plan == (if x > y { level } else { upright })
+      or (length - drift <= length / 20 and (plan == level or plan == upright))
+  }
+}
+
+test "a shaky zigzag keeps a short step, though it's near a diagonal" (seed: u32) {
+  var rng = random.new(seed)
+  for _ in 0..10 {
+    [a, b, c] = List.filled_by(3, _ => between(edit rng, 35, 50)) else panic("three were made")
+    corners = points([(0, 0), (a, 0), (a, b), (a + c, b)])
+    pen = shaken(sampled(corners, between(edit rng, 1, 10)), 1, edit rng)
+    expect drawn([], pen).walls().size == 3
+  }
+}
