@@ -105,4 +105,5 @@ Straightening and snapping a drawn stroke are only tested, by examples and gener
 - An exact trip round a rectangle whose sides are at least six times `snap` draws just that rectangle, from any start and with any overrun. Among other walls, it draws one closed rectangle with no stub.
 - An exact stroke of up to three legs that begins and ends across a wall leaves no loose end, whatever other walls are near.
 - A stroke of horizontal and vertical legs, each longer than twice `snap`, draws the same walls with or without points between its corners.
+- A straight drag of 150 or more in any direction makes one wall, if the pen shakes by no more than about an eighth of `snap`.
 - A pen that shakes by 2, with a `snap` of 15, draws four walls round a rectangle whose sides are 150 or more. With more shake or shorter sides, a hook is now and then taken for shake, and moves its wall.

@@ -121,12 +121,16 @@ data Span { axis: Axis, first: Size, last: Size }
 fn find_spans(points: [Point], snap: Snap) -> List<Span> {
   var spans = List<Span>(), anchor = 0
   for index, point in points {
-    (width, height) = ((point.x - points[anchor].x).abs(), (point.y - points[anchor].y).abs())
-    if max(width, height) <= 2 * snap { continue }
+    axis = main_axis(points[anchor], point)
+    if distance(points[anchor], point, axis) <= 2 * snap { continue }
 
-    axis: Axis = if width >= height { :horizontal } else { :vertical }
     if spans.last()?.axis == axis {
       spans[spans.size - 1].last = index
+    } else if spans.last() is some(span) and span.leads_straight_to(points, index, snap) {
+      // Near a diagonal, shake or rounding tips a move onto the other axis though the pen hasn't
+      // turned. Only the first span may change its axis, since the others have to alternate.
+      spans[spans.size - 1].last = index
+      if spans.size == 1 { spans[0].axis = main_axis(points[0], point) }
     } else {
       spans.push(Span { axis, first: anchor, last: index })
     }
@@ -135,6 +139,23 @@ fn find_spans(points: [Point], snap: Snap) -> List<Span> {
   }
 
   spans
+}
+
+fn main_axis(from: Point, to: Point) -> Axis {
+  if (to.x - from.x).abs() >= (to.y - from.y).abs() { :horizontal } else { :vertical }
+}
+
+// Whether the pen goes on from the span to a later point without leaving the line from the span's
+// start to that point. An exactly square corner is always a turn, however small.
+fn Span.leads_straight_to(self, points: [Point], index: Size, snap: Snap) -> Bool {
+  (from, before, to) = (points[@first], points[@last - 1], points[index])
+  if points[@last] == Point.on_line(@axis, before.across(@axis), to.along(@axis)) { return false }
+
+  // Even with no shake, rounding to the grid can put a point 2 off a diagonal.
+  most = max(snap, 2) * distance(from, to, main_axis(from, to))
+  points[@last..index].all(point => {
+    ((point.x - from.x) * (to.y - from.y) - (point.y - from.y) * (to.x - from.x)).abs() <= most
+  })
 }
 
 // Returns the line that the pen keeps to exactly, if one move along it is most of the path. Half

@@ -399,8 +399,11 @@ test "a straight drag in any direction makes one wall, in line with where it beg
     (press, release) = (pen[0], pen[pen.size - 1])
     level = plan_of(path([press, Point(release.x, press.y)]))
     upright = plan_of(path([press, Point(press.x, release.y)]))
-    expect plan == (if x > y { level } else { upright })
-      or (length - drift <= length / 20 and (plan == level or plan == upright))
+
+    // Shake and rounding can hide which axis is the longer, all the more since the last bit of a
+    // stroke is too short to have a direction.
+    is_close = length - drift <= 6 * shake + 2
+    expect (plan == level and (x > y or is_close)) or (plan == upright and (y > x or is_close))
   }
 }
 
