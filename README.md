@@ -93,11 +93,11 @@ Proved of edits:
 - A push keeps every room with its id and name, and makes none. The only cells that change hands are those that the wall passes over, which go to the side behind it.
 - Pushing an inner wall leaves the total enclosed area exactly the same.
 - A push keeps `clearance` from a wall that it faces, and from the end of one that's straight ahead. It only stops short at the edge of the grid, or with part of a wall within `clearance` ahead or at the edge of its path. Which walls at that edge stop it, and the list of rooms that were `resized`, are only tested.
-- A stroke keeps the rules above for ids, names and the record, and for what a push leaves and its clearance. One that's `:missed` changes nothing. Which walls a stroke draws, rubs out or drags, and how far, is only tested.
+- A stroke keeps the rules above for ids, names and the record, and for what a push leaves and its clearance. A pen never takes wall away, an eraser never adds any, and no tool does another's job. One that's `:missed` changes nothing. Which walls a stroke draws, rubs out or drags, and how far, is only tested.
 - `plan.rename` changes only that room's name. A loaded plan has just the sketch's walls, and each label's room has its name and id. Which sketches are refused, and that `plan.sketch()` loads as the same plan, are only tested.
 - No two rooms have the same id, the counter for new ids never goes back, and an edit that fails changes nothing.
 
-None of those rests on a check at run time. `plan.draw`, `plan.erase`, `plan.push`, `plan.room_at` and the dragging of a wall by a stroke are proved to end and never to panic, unless memory runs out or the plan would have 2^31 walls. Drawing is never refused before the ids have passed 2^62. For other calls the proofs cover those that return, and that they return is only tested.
+None of those rests on a check at run time. `plan.draw`, `plan.erase`, `plan.push`, `plan.room_at` and the dragging of a wall by a stroke are proved to end and never to panic, unless memory runs out or the plan would have 2^31 walls. Drawing, exactly or by a stroke, is never refused before the ids have passed 2^62, and other strokes never are. For other calls the proofs cover those that return, and that they return is only tested.
 
 Tests compare random edits with a model that floods squared paper. They draw within a square of side 12, and push within one of side 18. The edits are exact ones with a `clearance` of up to 5, and strokes of all four tools with a `snap` and a `clearance` of up to 3. The tests compare walls, rooms, outlines, pushes and the record with its names. There the pen only draws square strokes with no `snap`. Another test makes crowded plans that reach the edges of the grid, and checks that their outlines cover each enclosed space exactly once.
 

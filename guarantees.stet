@@ -131,8 +131,25 @@ spec fn Plan.is_swept_from(self, before: Plan, sweep: Sweep, travel: Int) -> Boo
 spec fn Plan.has_outcome(self, before: Plan, outcome: Outcome, clearance: Int) -> Bool {
   match outcome {
     :missed => identical(self, before)
-    :drew(changes) => @is_divided_from(before) and @is_recorded(before, changes)
+    :drew(changes) =>
+      @has_walls_of(before) and @is_divided_from(before) and @is_recorded(before, changes)
     :pushed(push) => @is_after_push(before, push, clearance)
-    :erased(changes) => @is_joined_from(before) and @is_recorded(before, changes)
+    :erased(changes) =>
+      before.has_walls_of(self) and @is_joined_from(before) and @is_recorded(before, changes)
+  }
+}
+
+spec fn Plan.has_walls_of(self, other: Plan) -> Bool {
+  every unit: Unit {
+    covers(@survey.walls, unit) or not covers(other.survey.walls, unit)
+  }
+}
+
+spec fn Outcome.suits(self, tool: Tool) -> Bool {
+  match self {
+    :missed => true
+    :drew(_) => tool == :draw
+    :pushed(_) => tool is :push | :push_line
+    :erased(_) => tool == :erase
   }
 }

@@ -21,8 +21,11 @@ pub type Outcome =
 // Applies a whole stroke. To preview one that's under way, apply it so far to a copy of the plan.
 pub fn Plan.apply(edit self, stroke: Stroke, options: Options = Options {}) -> Outcome
     fails OutOfIds {
+  claim if stroke.tool != :draw or old @ids.next <= 1 << 62 { succeeds }
   claim if fails { identical(self, old self) }
-  claim if succeeds { @has_outcome(old self, result, options.clearance) }
+  claim if succeeds {
+    result.suits(stroke.tool) and @has_outcome(old self, result, options.clearance)
+  }
 
   match stroke.tool {
     :draw => {
@@ -40,7 +43,7 @@ pub fn Plan.apply(edit self, stroke: Stroke, options: Options = Options {}) -> O
 fn Plan.drag(edit self, stroke: Stroke, options: Options) -> Outcome {
   claim never panics except [too_many_walls]
   claim terminates
-  claim @has_outcome(old self, result, options.clearance)
+  claim result.suits(:push) and @has_outcome(old self, result, options.clearance)
 
   press = stroke.points.first() else return :missed
   release = stroke.points[stroke.points.size - 1]
