@@ -1,7 +1,9 @@
 # Notes
 
 ## Open questions about the spec
-None.
+- Should `clearance` also hold to the side of a push? Today it's only measured straight ahead. If a shared wall ends 3 from a room's corner, pushing it leaves a strip of that room 3 wide, even with a `clearance` of 100. The alternative is to stop such a push, and then that wall couldn't go that way at all.
+- When a shaky pen's hook can't be told from a slant, which should win? Today the slant does, so the wall stays in line with the press, and a loop can get a stub or a sliver. With a `snap` of 15 and a shake of 2, that's about 1 in 1,400 rectangles with sides of 90 to 150, and 1 in 50 with sides of 50 to 90. The alternative would now and then move a slanted drag off where it began.
+- Should an eraser reach a very short wall more easily? Since it spares a wall's ends, no tap or square swipe takes a wall of length 1, or of length 3 unless `snap` is 0. Rubbing along it does. The alternative is for a tap to take the nearest wall.
 
 ## Rules that must always hold
 1. Walls meet only at junctions: none crosses or overlaps another, or ends against the middle of one.
@@ -14,7 +16,7 @@ None.
 8. Walls are horizontal or vertical only. Slanted ones would cross between integer points, so either the plan or its areas would stop being exact.
 9. A stroke of horizontal and vertical legs, each longer than twice `snap`, draws the same walls whether it has only its corners or also points between them.
 10. On an empty plan, tracing exactly round a rectangle whose sides are at least six times `snap` gives exactly that rectangle, from any start, in either direction, and however far the pen runs on past the start.
-11. Whatever walls are near, such a trip draws one closed rectangle, with each side within `snap` of the pen's, and leaves no stub.
+11. On any plan, such a trip draws one closed rectangle, with each side within `snap` of the pen's, and leaves no stub.
 
 ## Other rules that a user would notice
 - A push can move one wall, or the whole straight line that it's in.

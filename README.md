@@ -74,7 +74,7 @@ A `Segment { axis, at, from, to }` lies on the line y = `at` if it's `:horizonta
 | `plan.push(segment, distance, clearance)` | Pushes any unbroken stretch of wall. Part of a wall makes an alcove. |
 | `Plan.load(sketch)`, `plan.sketch()` | Pass a whole plan in or out as walls and labels. A `Sketch` reads and writes as JSON. |
 
-Each edit surveys the whole plan again. For a grid of 10,000 rooms that takes about 5 ms, and for 10,000 rooms nested one inside another about 0.2 s. An eraser also tries each of its points against each wall.
+Each edit surveys the whole plan again. For a grid of 10,000 rooms that takes about 5 ms, and for 10,000 rooms nested one inside another about 0.2 s, which grows with the square of their number. `plan.room_at` looks across the whole plan too, in about 0.6 ms for that grid. An eraser tries each of its points against each wall, and a pen each of its legs against each wall and each other leg.
 
 ## What's proved, and what's tested
 The claims speak of cells, which are the grid's unit squares. guarantees.stet, src/cells.stet and src/push_rules.stet define their terms, and the lemmas are in proofs/ and src/proofs/. The proofs take Stet's own libraries on trust.
