@@ -153,3 +153,27 @@ spec fn Outcome.suits(self, tool: Tool) -> Bool {
     :erased(_) => tool == :erase
   }
 }
+
+// Whether an eraser was pressed, and never went more than `snap` steps along the grid from there.
+spec fn Stroke.is_eraser_tap(self, snap: Int) -> Bool {
+  press = @points.first() else return false
+  @tool == :erase and every point in @points {
+    (point.x - press.x).abs() + (point.y - press.y).abs() <= snap
+  }
+}
+
+// Whether the whole of this wall has gone, and nothing else has come or gone.
+spec fn Plan.lacks_just(self, before: Plan, wall: Segment) -> Bool {
+  every unit: Unit {
+    covers(@survey.walls, unit) == (covers(before.survey.walls, unit) and not has_unit(wall, unit))
+  }
+}
+
+spec fn Plan.is_only_wall_at(self, wall: Segment, point: Point) -> Bool {
+  every other in @survey.walls { has_point(other, point) == (other == wall) }
+}
+
+// A wall's ends count as part of it.
+spec fn has_point(wall: Segment, point: Point) -> Bool {
+  wall.start().x <= point.x <= wall.end().x and wall.start().y <= point.y <= wall.end().y
+}

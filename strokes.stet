@@ -27,6 +27,17 @@ pub fn Plan.apply(edit self, stroke: Stroke, options: Options = Options {}) -> O
     result.suits(stroke.tool) and @has_outcome(old self, result, options.clearance)
   }
 
+  // A tap of the eraser takes one whole wall or none. One that's exactly on a single wall takes it.
+  claim if stroke.is_eraser_tap(options.snap) {
+    identical(self, old self) or any wall in old @survey.walls { @lacks_just(old self, wall) }
+  }
+
+  claim if stroke.is_eraser_tap(options.snap) {
+    every wall in old @survey.walls {
+      if (old self).is_only_wall_at(wall, stroke.points[0]) { @lacks_just(old self, wall) }
+    }
+  }
+
   match stroke.tool {
     :draw => {
       segments = straighten(stroke.points, @survey.walls, options.snap)

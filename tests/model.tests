@@ -57,6 +57,19 @@ test "pointer strokes agree with squared paper" (seed: u32) {
   }
 }
 
+// Taps are rare above, and seldom meet a tie. These are each tried afresh on one crowded plan.
+test "taps of the eraser agree with squared paper" (seed: u32) {
+  var rng = random.new(seed), plan = Plan(), grid = Grid {}
+  for _ in 0..=rng.below(6) { draw_both(edit plan, edit grid, random_corners(edit rng)) }
+
+  for _ in 0..20 {
+    var tapped = copy plan, paper = copy grid
+    snap = rng.below(4)
+    rub_both(edit tapped, edit paper, random_tap(snap, edit rng), Options { snap })
+    expect_same(tapped, paper)
+  }
+}
+
 fn rename_some(edit plan: Plan, edit grid: Grid, step: Int, edit rng: random.Rng) {
   for edit room in grid.rooms {
     if rng.below(2) == 0 { continue }
@@ -79,10 +92,10 @@ fn draw_both(edit plan: Plan, edit grid: Grid, corners: [Point]) {
 
 fn rub_both(edit plan: Plan, edit grid: Grid, points: [Point], options: Options) {
   before = grid
-  rubbed = pointer.rubbed_walls(grid, points, options.snap)
-  grid.erase(rubbed)
+  erased = pointer.erased_walls(grid, points, options.snap)
+  grid.erase(erased)
   outcome = plan.apply(Stroke { tool: :erase, points: copy points }, options)
-  expect (outcome == :missed) == rubbed.is_empty()
+  expect (outcome == :missed) == erased.is_empty()
   if outcome != :missed {
     :erased(changes) = outcome else panic("an eraser can only erase")
     expect_record(changes, before, grid)
@@ -121,6 +134,16 @@ fn random_swipe(edit rng: random.Rng) -> List<Point> {
   List.filled_by(1 + rng.below(3), _ => {
     Point(center.x + rng.below(7) - 3, center.y + rng.below(7) - 3)
   })
+}
+
+// Returns a press and up to two more points, which now and then stray too far for a tap.
+fn random_tap(snap: Int, edit rng: random.Rng) -> List<Point> {
+  press = random_point(edit rng)
+  shakes = List.filled_by(rng.below(3), _ => {
+    Point(press.x + rng.below(2 * snap + 1) - snap, press.y + rng.below(2 * snap + 1) - snap)
+  })
+
+  [press] + shakes
 }
 
 fn random_place(edit rng: random.Rng) -> Int { rng.below(13) - 6 }

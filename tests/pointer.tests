@@ -29,19 +29,23 @@ fn drag_across(wall: Segment, press: Point, release: Point) -> Int {
   place(release, wall).1 - place(press, wall).1
 }
 
-// Looks farther and farther from the press, in steps along the grid, until it finds a wall.
-pub fn grabbed_wall(grid: Grid, press: Point, release: Point, snap: Int) -> Segment? {
+// Looks farther and farther from the press, in steps along the grid, until it finds walls.
+fn nearest_walls(grid: Grid, press: Point, snap: Int) -> List<Segment> {
   for reach in 0..=snap {
     found = walls_of(grid).filter(wall => {
       (along, across) = place(press, wall)
       any spot in wall.from..=wall.to { (spot - along).abs() + (wall.at - across).abs() == reach }
     })
 
-    if found.is_empty() { continue }
-    return found.sorted_by(wall => -drag_across(wall, press, release).abs())[0]
+    if not found.is_empty() { return found }
   }
 
-  none
+  []
+}
+
+pub fn grabbed_wall(grid: Grid, press: Point, release: Point, snap: Int) -> Segment? {
+  found = nearest_walls(grid, press, snap)
+  found.sorted_by(wall => -drag_across(wall, press, release).abs()).first()
 }
 
 // Grows a wall both ways, for as long as the same sides of it face the outside.
@@ -80,9 +84,19 @@ pub fn asked_distance(grid: Grid, wall: Segment, press: Point, release: Point, s
   dragged
 }
 
+// Returns the walls that an eraser takes, whether it taps or rubs.
+pub fn erased_walls(grid: Grid, points: [Point], snap: Int) -> List<Segment> {
+  press = points.first() else return []
+  strays = points.map(point => (point.x - press.x).abs() + (point.y - press.y).abs())
+  if strays.any(steps => steps > snap) { return rubbed_walls(grid, points, snap) }
+
+  shortest_first = nearest_walls(grid, press, snap).sorted_by(wall => wall.to - wall.from)
+  copy shortest_first.first_items(1)
+}
+
 // Returns the walls that an eraser touches. It moves in steps so small that it stops on every line
 // of a half-unit grid that it crosses.
-pub fn rubbed_walls(grid: Grid, points: [Point], snap: Int) -> List<Segment> {
+fn rubbed_walls(grid: Grid, points: [Point], snap: Int) -> List<Segment> {
   walls_of(grid).filter(wall => {
     spared = min(snap, (wall.to - wall.from) / 3)
     any index in 0..points.size {
