@@ -3,7 +3,6 @@
 ## Open questions about the spec
 - Should `clearance` also hold to the side of a push? Today it's only measured straight ahead. If a shared wall ends 3 from a room's corner, pushing it leaves a strip of that room 3 wide, even with a `clearance` of 100. The alternative is to stop such a push, and then that wall couldn't go that way at all.
 - When a shaky pen's hook can't be told from a slant, which should win? Today the slant does, so the wall stays in line with the press, and a loop can get a stub or a sliver. With a `snap` of 15 and a shake of 2, that's about 1 in 1,400 rectangles with sides of 90 to 150, and 1 in 50 with sides of 50 to 90. The alternative would now and then move a slanted drag off where it began.
-- Should an eraser reach a very short wall more easily? Since it spares a wall's ends, no tap or square swipe takes a wall of length 1, or of length 3 unless `snap` is 0. Rubbing along it does. The alternative is for a tap to take the nearest wall.
 
 ## Rules that must always hold
 1. Walls meet only at junctions: none crosses or overlaps another, or ends against the middle of one.
@@ -17,6 +16,8 @@
 9. A stroke of horizontal and vertical legs, each longer than twice `snap`, draws the same walls whether it has only its corners or also points between them.
 10. On an empty plan, tracing exactly round a rectangle whose sides are at least six times `snap` gives exactly that rectangle, from any start, in either direction, and however far the pen runs on past the start.
 11. On any plan, such a trip draws one closed rectangle, with each side within `snap` of the pen's, and leaves no stub.
+12. A tap of the eraser never erases more than one wall.
+13. A tap of the eraser exactly on a point that only one wall has erases that wall, however short the wall and whatever the `snap`.
 
 ## Other rules that a user would notice
 - A push can move one wall, or the whole straight line that it's in.
@@ -38,5 +39,5 @@
 - A hook of up to twice `snap` at either end of a stroke doesn't pull a wall off its line. It's drawn only as far as a wall that it reaches, give or take `snap`, so it closes a loop but never leaves a stub. On a leg that isn't exactly straight, a hook has to go farther aside than ahead, and farther than the rest of the leg wavers. If that leg is short, or wavers or slants by `snap` or more, the hook has to go more than `snap` farther aside than ahead.
 - A drawn leg snaps to a wall that's within `snap` of any part of it, from corner to corner. Legs of one stroke that are in line and touch, give or take `snap`, snap as one side, from where the first of them was drawn. So a later one can move by up to twice `snap`.
 - A drawn leg doesn't snap past the end of a wall that the stroke begins or ends on, unless it has to follow an earlier leg of the same stroke.
-- The eraser ignores `snap` at each end of a wall, or a third of the wall if that's less, so that rubbing out a wall spares those that join it.
+- An eraser stroke that isn't a tap ignores `snap` at each end of a wall, or a third of the wall if that's less. So a swipe squarely across a very short wall can miss it.
 - A sketch is refused if a label is outside every room, a room has two labels, or two labels have one id.

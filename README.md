@@ -46,9 +46,11 @@ demo/main.stet lays out a flat in eight strokes. Build it with `stet build demo/
 | `:draw` | Straightens the stroke into walls, snaps them to those nearby, and makes junctions where they meet. |
 | `:push` | Drags the wall under the first point, from junction to junction. The walls that join it stretch or shorten, and one that's left behind is joined by a step. |
 | `:push_line` | Drags that wall together with those that carry on its line. |
-| `:erase` | Erases each wall that the stroke touches, from junction to junction. |
+| `:erase` | A tap erases the nearest wall, and any other stroke erases each wall that it touches. Walls go whole, from junction to junction. |
 
 A drawn wall goes on the line that the pen ran along, unless it snaps to a wall nearby, and a slanted drag makes one wall in line with where it began. A hook of up to twice `snap` at either end of the stroke doesn't move the wall, and is drawn only if it reaches another, so you can close a loop by running on round its first corner.
+
+An eraser stroke is a tap if all its points are within `snap` of its first, counted in steps along the grid. It erases the one wall that's nearest to that first point, ends included, and is `:missed` if none is within `snap`. Of walls that are as near, it takes the shortest, and then the first in `plan.walls()`. Any other eraser stroke spares the ends of walls, so rubbing out a wall leaves those that join it.
 
 `snap` is how far the pointer may miss by, so set it to a few pixels' worth. `clearance` is the least gap that a push leaves ahead of the wall. They default to 0 and 1.
 
@@ -74,7 +76,7 @@ A `Segment { axis, at, from, to }` lies on the line y = `at` if it's `:horizonta
 | `plan.push(segment, distance, clearance)` | Pushes any unbroken stretch of wall. Part of a wall makes an alcove. |
 | `Plan.load(sketch)`, `plan.sketch()` | Pass a whole plan in or out as walls and labels. A `Sketch` reads and writes as JSON. |
 
-Each edit surveys the whole plan again. For a grid of 10,000 rooms that takes about 5 ms, and for 10,000 rooms nested one inside another about 0.2 s, which grows with the square of their number. `plan.room_at` looks across the whole plan too, in about 0.6 ms for that grid. An eraser tries each of its points against each wall, and a pen each of its legs against each wall and each other leg.
+Each edit surveys the whole plan again. For a grid of 10,000 rooms that takes about 5 ms, and for 10,000 rooms nested one inside another about 0.2 s, which grows with the square of their number. `plan.room_at` looks across the whole plan too, in about 0.6 ms for that grid. An eraser that rubs tries each of its points against each wall, and a pen each of its legs against each wall and each other leg.
 
 ## What's proved, and what's tested
 The claims speak of cells, which are the grid's unit squares. guarantees.stet, src/cells.stet and src/push_rules.stet define their terms, and the lemmas are in proofs/ and src/proofs/. The proofs take Stet's own libraries on trust.
@@ -94,6 +96,7 @@ Proved of edits:
 - Pushing an inner wall leaves the total enclosed area exactly the same.
 - A push keeps `clearance` from a wall that it faces, and from the end of one that's straight ahead. It only stops short at the edge of the grid, or with part of a wall within `clearance` ahead or at the edge of its path. Which walls at that edge stop it, and the list of rooms that were `resized`, are only tested.
 - A stroke keeps the rules above for ids, names and the record, and for what a push leaves and its clearance. A pen never takes wall away, an eraser never adds any, and no tool does another's job. One that's `:missed` changes nothing. Which walls a stroke draws, rubs out or drags, and how far, is only tested.
+- A tap of the eraser takes one whole wall or changes nothing. A tap exactly on a point that only one wall has erases that wall, however short it is and whatever the `snap`. Which wall any other tap takes, and when it's missed, are only tested.
 - `plan.rename` changes only that room's name. A loaded plan has just the sketch's walls, and each label's room has its name and id. Which sketches are refused, and that `plan.sketch()` loads as the same plan, are only tested.
 - No two rooms have the same id, the counter for new ids never goes back, and an edit that fails changes nothing.
 

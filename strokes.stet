@@ -5,7 +5,7 @@ pub type Tool =
   | draw       // Draws walls along the stroke, straightened.
   | push       // Drags the wall where the stroke begins, as far as the junctions on either side.
   | push_line  // Drags that wall together with those that carry on its line.
-  | erase      // Erases each wall that the stroke touches, from junction to junction.
+  | erase      // Erases the wall nearest to a tap, or each that a longer stroke touches.
 
 // The places that a pointer passed, from press to release, in the plan's units.
 pub data Stroke { tool: Tool, points: List<Point> }
@@ -45,8 +45,8 @@ pub fn Plan.apply(edit self, stroke: Stroke, options: Options = Options {}) -> O
     }
     :push | :push_line => @drag(stroke, options)
     :erase => {
-      rubbed = @survey.walls.filter(wall => picking.is_rubbed(wall, stroke.points, options.snap))
-      if rubbed.is_empty() { :missed } else { :erased(@erase(rubbed)) }
+      walls = picking.erased(@survey.walls, stroke.points, options.snap)
+      if walls.is_empty() { :missed } else { :erased(@erase(walls)) }
     }
   }
 }

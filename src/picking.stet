@@ -38,9 +38,22 @@ pub fn push_distance(
   target - wall.at
 }
 
+// Returns the walls that an eraser takes. A tap is aimed at one wall, and a rub at all in its way.
+pub fn erased(walls: [Segment], points: [Point], snap: Snap) -> List<Segment> {
+  press = points.first() else return []
+  is_tap = points.all(point => steps_between(press, point) <= snap)
+  if not is_tap { return walls.filter(wall => is_rubbed(wall, points, snap)) }
+
+  // Where walls meet, the shortest wins, since a longer one is easy to tap somewhere else.
+  closest = walls.min_by(wall => (gap(wall, press), wall.length())) else return []
+  if gap(closest, press) <= snap { [closest] } else { [] }
+}
+
+fn steps_between(a: Point, b: Point) -> Int { (a.x - b.x).abs() + (a.y - b.y).abs() }
+
 // Whether an eraser that follows the points comes within `snap` of the wall. The wall's ends don't
 // count, or rubbing out one wall would take all those that join it.
-pub fn is_rubbed(wall: Segment, points: [Point], snap: Snap) -> Bool {
+fn is_rubbed(wall: Segment, points: [Point], snap: Snap) -> Bool {
   margin = min(snap, wall.length() / 3)
 
   // These are in half units, so that even with no margin the target stops short of the ends.

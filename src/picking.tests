@@ -21,7 +21,22 @@ test "a dragged wall lines up with its neighbor, but a click doesn't move it" {
   expect distances == [0, 3, 3, 8, 19]
 }
 
-test "an eraser takes a wall that it taps or crosses between samples" {
+test "a tap takes the nearest wall, then the shortest, and then the first" {
+  walls = corner[..] + [vertical(8, 20, 50)]
+  expect erased(walls, points([(3, 30)]), 9) == [walls[1]]
+  expect erased(walls, points([(4, 30)]), 9) == [walls[2]]
+  expect erased(walls, points([(0, 0)]), 9) == [walls[0]]
+  expect erased([], points([(0, 0)]), 9).is_empty()
+}
+
+test "a tap with the widest snap is measured exactly" {
+  far = max_coordinate
+  walls = [vertical(far, 0, 1)]
+  expect erased(walls, points([(-far, 0), (0, far)]), 2 * far) == walls
+  expect erased(walls, points([(-far, -1), (-far, 0)]), 2 * far).is_empty()
+}
+
+test "a rub takes a wall that it comes near, or crosses between samples" {
   wall = vertical(0, 0, 60)
   expect is_rubbed(wall, points([(4, 30)]), 4) and not is_rubbed(wall, points([(5, 30)]), 4)
   expect is_rubbed(wall, points([(-50, -20), (50, 80)]), 0)
