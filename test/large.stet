@@ -32,6 +32,10 @@ fn edit_grid() {
   check(plan.rooms().size == side * side + side)
   apply(edit plan, :erase, along_row)
   check(plan.area() == size * size and plan.rooms().size == side * side)
+
+  // This tap trembles beside a junction for a million samples.
+  apply(edit plan, :erase, List.filled_by(1_000_000, sample => Point(500 + sample % 2, 501)))
+  check(plan.area() == size * size and plan.rooms().size == side * side - 1)
 }
 
 // No two of these rooms touch, and they all stand in one more.
