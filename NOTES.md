@@ -1,8 +1,7 @@
 # Notes
 
 ## Open questions about the spec
-- Should `clearance` also hold to the side of a push? Today it's only measured straight ahead. If a shared wall ends 3 from a room's corner, pushing it leaves a strip of that room 3 wide, even with a `clearance` of 100. The alternative is to stop such a push, and then that wall couldn't go that way at all.
-- When a shaky pen's hook can't be told from a slant, which should win? Today the slant does, so the wall stays in line with the press, and a loop can get a stub or a sliver. With a `snap` of 15 and a shake of 2, that's about 1 in 1,400 rectangles with sides of 90 to 150, and 1 in 50 with sides of 50 to 90. The alternative would now and then move a slanted drag off where it began.
+None.
 
 ## Rules that must always hold
 1. Walls meet only at junctions: none crosses or overlaps another, or ends against the middle of one.
@@ -28,7 +27,8 @@
 - A wall that stands inside a room isn't part of its outline. A hole may touch the outline, or another hole, at a corner.
 - A point on a wall belongs to the room on the side with higher coordinates.
 - A push also stops short of a loose wall, a corner that it would graze, and the far end of a wall that leads ahead from its middle. It stops at the edge of the grid.
-- Clearance is measured straight ahead, so a push can leave a narrower gap to one side. A gap that's already narrower can be widened but not narrowed.
+- Clearance is measured only straight ahead, so a push can leave a narrower strip to one side. That limit is meant, since a wall that couldn't move at all would be worse.
+- A gap ahead that's already narrower than the clearance can be widened but not narrowed.
 - A wall that leads ahead from the end of a pushed wall can shrink to nothing. That's how a step closes.
 - A pushed line ends where the outside begins or ends on either side, so an inner wall never takes an outer one along.
 - In a push, only the drag's first and last points count. The wall lines up with the nearest parallel one that leads away from level with either of its ends, if that's within `snap`, and with the lower of two that are as near.
@@ -37,7 +37,8 @@
 - Very near a diagonal, a straight drag's wall may take either axis, and a pen that shakes by a quarter of `snap` or more can make steps. An exactly square corner is always a turn, so with a `snap` of 0, a pointer that moves along one axis at a time draws stairs.
 - Where the pen runs exactly along a line for more than two thirds of a leg, the wall goes on that line, unless it snaps to a wall nearby. Otherwise a first or last leg is in line with where the pen was pressed or let go, and any other follows the middle of its samples.
 - A hook of up to twice `snap` at either end of a stroke doesn't pull a wall off its line. It's drawn only as far as a wall that it reaches, give or take `snap`, so it closes a loop but never leaves a stub. On a leg that isn't exactly straight, a hook has to go farther aside than ahead, and farther than the rest of the leg wavers. If that leg is short, or wavers or slants by `snap` or more, the hook has to go more than `snap` farther aside than ahead.
+- When a shaky hook can't be told from a slant, the slant wins. The wall stays in line with the press, so a loop can get a stub or a sliver. That limit is meant, so don't sharpen the guess.
 - A drawn leg snaps to a wall that's within `snap` of any part of it, from corner to corner. Legs of one stroke that are in line and touch, give or take `snap`, snap as one side, from where the first of them was drawn. So a later one can move by up to twice `snap`.
-- A drawn leg doesn't snap past the end of a wall that the stroke begins or ends on, unless it has to follow an earlier leg of the same stroke.
+- A drawn leg doesn't snap past the end of a wall that the stroke begins or ends on, unless it has to follow an earlier leg of the same stroke. So a stroke that comes back within `snap` of itself may still miss the wall that it ends on, and that limit is meant.
 - An eraser stroke that isn't a tap ignores `snap` at each end of a wall, or a third of the wall if that's less. So a swipe squarely across a very short wall can miss it.
 - A sketch is refused if a label is outside every room, a room has two labels, or two labels have one id.
