@@ -17,6 +17,10 @@ None.
 11. On any plan, such a trip draws one closed rectangle, with each side within `snap` of the pen's, and leaves no stub.
 12. A tap of the eraser never erases more than one wall.
 13. A tap of the eraser exactly on a point that only one wall has erases that wall, however short the wall and whatever the `snap`.
+14. Every opening lies within one wall and overlaps no other. It keeps its id, kind and width, and an id is never given to a second opening.
+15. Openings never change a wall, a room or an area, except by stopping or refusing a push.
+16. A push never loses an opening, or changes which rooms are on its sides.
+17. An opening only goes when it's removed by id, or is in the record.
 
 ## Other rules that a user would notice
 - A push can move one wall, or the whole straight line that it's in.
@@ -42,3 +46,9 @@ None.
 - A drawn leg doesn't snap past the end of a wall that the stroke begins or ends on, unless it has to follow an earlier leg of the same stroke. So a stroke that comes back within `snap` of itself may still miss the wall that it ends on, and that limit is meant.
 - An eraser stroke that isn't a tap ignores `snap` at each end of a wall, or a third of the wall if that's less. So a swipe squarely across a very short wall can miss it.
 - A sketch is refused if a label is outside every room, a room has two labels, or two labels have one id.
+- A stretch that breaks several rules for an opening is refused for the first of these: it isn't all wall, it has a junction inside it, it overlaps another.
+- A push that isn't all wall is refused for that, even if it also holds part of an opening. One that holds part of an opening is refused whatever the distance, even 0.
+- A push that comes up to an opening still keeps its clearance from walls. It only counts as stopped if it was asked to go farther, and so does a slide.
+- A slide ends at a junction, even if another wall carries on the line.
+- Placing tries only the one wall, and is missed if that has no place, even if another wall within `snap` has.
+- A sketch's openings that have no id get theirs in the order that they're listed, from `next_opening_id` on, or from past the highest id if that's higher.
