@@ -4,11 +4,12 @@
 
 pub module
 
-part guarantees, sketches, strokes, proofs/plans
+part guarantees, openings, sketches, strokes, proofs/plans
 
 import json { Json }
 import ./src/cells { Cell, are_connected, cell_at, high_cell, low_cell, off_the_grid }
 import ./src/counting { count_cells }
+import ./src/fitting { Openings }
 import ./src/geometry
 import ./src/identity { IdSource, Part }
 import ./src/junctions { high_side, low_side }
@@ -62,10 +63,7 @@ NoSuchRoom is Shown {
 pub data NoSuchWall { segment: Segment }
 
 NoSuchWall is Shown {
-  fn text(self) -> Text {
-    (a, b) = (@segment.start(), @segment.end())
-    "the plan has no unbroken wall from ({a.x}, {a.y}) to ({b.x}, {b.y})"
-  }
+  fn text(self) -> Text { "the plan has no unbroken wall {geometry.span(@segment)}" }
 }
 
 pub data Resize { room: RoomId, old_area: Int, new_area: Int }
@@ -79,7 +77,7 @@ pub data Push {
 }
 
 // A plan is a plain value, so keep a copy to undo an edit.
-pub type Plan { survey: Survey, tags: List<Tag>, ids: IdSource }
+pub type Plan { survey: Survey, tags: List<Tag>, ids: IdSource, fitted: Openings }
   where tags.size == survey.regions.size
   claim network.meet_only_at_junctions(@survey.walls)
   claim identity.are_distinct(@tags, @ids.next)
@@ -88,7 +86,9 @@ pub type Plan { survey: Survey, tags: List<Tag>, ids: IdSource }
 pub Plan is Equal
 
 // Returns a plan with no walls.
-pub fn Plan.new() -> Plan { Plan { survey: Survey([]), tags: [], ids: IdSource {} } }
+pub fn Plan.new() -> Plan {
+  Plan { survey: Survey([]), tags: [], ids: IdSource {}, fitted: Openings() }
+}
 
 // Returns the horizontal walls and then the vertical ones, each in order of position.
 pub fn Plan.walls(self) -> List<Wall> {
@@ -192,7 +192,7 @@ pub fn Plan.draw(edit self, segments: [Segment]) -> List<Change> fails OutOfIds 
   var ids = @ids
   tags = identity.divide(@tags, parts, edit ids)
   changes = identity.division_record(@tags, parts, tags)
-  after = Plan { survey, tags, ids }
+  after = Plan { survey, tags, ids, fitted: @fitted }
   proof after.follows_division(self, parts)
   self = after
   changes
@@ -213,7 +213,7 @@ pub fn Plan.erase(edit self, segments: [Segment]) -> List<Change> {
   proof no_region_is_new(parts, @survey, survey)
   tags = identity.unite(@tags, parts, survey.regions.size)
   changes = identity.union_record(@tags, parts, tags)
-  after = Plan { survey, tags, ids: @ids }
+  after = Plan { survey, tags, ids: @ids, fitted: @fitted }
   proof after.follows_union(self, parts)
   self = after
   changes
@@ -301,5 +301,5 @@ fn Plan.swept(self, sweep: Sweep, travel: Size) -> (Plan, List<Resize>) {
   }
 
   resized.sort_by(resize => resize.room)
-  (Plan { survey, tags, ids: @ids }, resized)
+  (Plan { survey, tags, ids: @ids, fitted: @fitted }, resized)
 }

@@ -62,7 +62,7 @@ pub fn Plan.load(sketch: Sketch) -> Plan fails BadLabel | OutOfIds {
   }
 
   tags = tags_for(labels, edit ids)
-  Plan { survey, tags, ids }
+  Plan { survey, tags, ids, fitted: Openings() }
 }
 
 fn tags_for(labels: [Label?], edit ids: IdSource) -> List<Tag> fails OutOfIds {

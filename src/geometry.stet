@@ -59,6 +59,12 @@ pub fn Segment.overlaps(self, other: Segment) -> Bool {
   @is_in_line_with(other) and @from < other.to and other.from < @to
 }
 
+// Says where a segment runs, for a message.
+pub fn span(segment: Segment) -> Text {
+  (a, b) = (segment.start(), segment.end())
+  "from ({a.x}, {a.y}) to ({b.x}, {b.y})"
+}
+
 // Two neighboring corners of a path weren't on one horizontal or vertical line.
 pub data Slanted { from: Point, to: Point }
 

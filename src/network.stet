@@ -42,7 +42,7 @@ pub spec fn is_all_wall(walls: [Segment], stretch: Segment) -> Bool {
   }
 }
 
-spec fn is_within(part: Segment, whole: Segment) -> Bool {
+pub fn is_within(part: Segment, whole: Segment) -> Bool {
   part.axis == whole.axis
     and part.at == whole.at
     and whole.from <= part.from
@@ -191,6 +191,17 @@ pub fn is_unbroken(walls: [Segment], stretch: Segment) -> Bool {
   }
 
   bare.is_empty()
+}
+
+// Returns the index of the wall that has all of a stretch. The walls have to be from `join`.
+pub fn wall_holding(walls: [Segment], stretch: Segment) -> Size? {
+  index = walls.partition_point(wall => comes_before(wall, stretch))
+  if is_within(stretch, try walls.get(index)) { index } else { none }
+}
+
+// Whether `join` would list one segment before another, which it doesn't overlap.
+fn comes_before(a: Segment, b: Segment) -> Bool {
+  if a.axis == b.axis { (a.at, a.to) <= (b.at, b.from) } else { a.axis == :horizontal }
 }
 
 fn remainder(wall: Segment, gaps: [Segment]) -> List<Segment> {

@@ -1,6 +1,6 @@
 // Short ways for tests to build and read plans.
-import ../floorplan { Coordinate, Plan, Point, RoomId, Segment }
-import ../src/samples { box, vertical }
+import ../floorplan { Coordinate, OpeningId, Plan, Point, RoomId, Segment }
+import ../src/samples { box, horizontal, vertical }
 
 pub fn plan_of(segments: [Segment]) -> Plan {
   var plan = Plan()
@@ -16,9 +16,27 @@ pub fn two_rooms() -> Plan {
   plan
 }
 
+pub const inner_door = vertical(300, 100, 190)
+pub const front_window = horizontal(0, 400, 520)
+
+// The Kitchen (1) and the Lounge (2) share a wall at x = 300, in a flat of 800 by 500. Door 1 is
+// between them, and window 2 is the Lounge's.
+pub fn flat() -> Plan {
+  var plan = plan_of(box(0, 0, 800, 500) + [vertical(300, 0, 500)])
+  plan.rename(1, "Kitchen")
+  plan.rename(2, "Lounge")
+  _ = plan.add_opening(:door, inner_door)
+  _ = plan.add_opening(:window, front_window)
+  plan
+}
+
 // Lists each room's id, name and area, as in "1 Kitchen 2400, 3 - 50".
 pub fn summary(plan: Plan) -> Text {
   plan.rooms().map(room => "{room.id} {room.name else "-"} {room.area}").join(", ")
 }
 
 pub fn segments_of(plan: Plan) -> List<Segment> { plan.walls().map(wall => wall.segment) }
+
+pub fn stretches(plan: Plan) -> List<(OpeningId, Segment)> {
+  plan.openings().map(opening => (opening.id, opening.segment))
+}

@@ -1,0 +1,78 @@
+// Fits doors and windows to walls.
+//
+// An opening knows only its own stretch of the grid, and its wall is looked up when that's needed.
+// So walls can be cut, joined and renumbered freely.
+import ./geometry { Segment, span }
+import ./network
+
+pub type OpeningId = Int where it >= 1
+
+pub type OpeningKind = door | window
+
+pub data Opening { id: OpeningId, kind: OpeningKind, segment: Segment }
+
+// Why there can't be an opening on a stretch.
+pub type BadOpening = no_wall(Segment) | junction(Segment) | overlap(Segment)
+
+BadOpening is Shown {
+  fn text(self) -> Text {
+    match self {
+      :no_wall(stretch) => "the opening {span(stretch)} isn't on wall all the way along"
+      :junction(stretch) => "the opening {span(stretch)} has a junction inside it"
+      :overlap(stretch) => "the opening {span(stretch)} overlaps another"
+    }
+  }
+}
+
+pub data NoSuchOpening { id: OpeningId }
+
+NoSuchOpening is Shown {
+  fn text(self) -> Text { "the plan has no opening {@id}" }
+}
+
+// Only a plan that was loaded with an enormous id can run out.
+pub data OutOfOpeningIds {}
+
+OutOfOpeningIds is Shown {
+  fn text(self) -> Text { "the plan has no opening ids left" }
+}
+
+fn id_after(id: OpeningId) -> OpeningId fails OutOfOpeningIds {
+  id.checked_add(1) else fail OutOfOpeningIds {}
+}
+
+// A plan's openings, in order of their ids.
+pub type Openings { pub readonly list: List<Opening>, pub readonly next_id: OpeningId }
+
+pub Openings is Equal
+
+pub fn Openings.new() -> Openings { Openings { list: [], next_id: 1 } }
+
+pub fn Openings.add(edit self, walls: [Segment], kind: OpeningKind, segment: Segment) -> OpeningId
+    fails BadOpening | OutOfOpeningIds {
+  check_wall(walls, segment)
+  if @list.any(other => other.segment.overlaps(segment)) { fail BadOpening.overlap(segment) }
+
+  id = @next_id
+  @next_id = id_after(id)
+  @list.push(Opening { id, kind, segment })
+  id
+}
+
+// Fails unless the stretch lies within one wall.
+fn check_wall(walls: [Segment], stretch: Segment) fails BadOpening {
+  if network.wall_holding(walls, stretch) is not none { return }
+  if network.is_unbroken(walls, stretch) { fail BadOpening.junction(stretch) }
+  fail BadOpening.no_wall(stretch)
+}
+
+pub fn Openings.remove(edit self, id: OpeningId) fails NoSuchOpening { @list.remove(@index_of(id)) }
+
+fn Openings.index_of(self, id: OpeningId) -> Size fails NoSuchOpening {
+  @list.find_where(opening => opening.id == id) else fail NoSuchOpening { id }
+}
+
+// Returns the index of the wall that an opening is on.
+pub fn Opening.wall_among(self, walls: [Segment]) -> Size {
+  network.wall_holding(walls, @segment) else panic("an opening lies within one wall")
+}

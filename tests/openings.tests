@@ -1,0 +1,55 @@
+// Doors and windows that are added, listed and removed exactly.
+import ../floorplan { ListedOpening, NoSuchOpening, Segment }
+import ../src/samples { horizontal, vertical }
+import ./plans { flat, front_window, inner_door, stretches, summary }
+
+test "openings leave the walls and rooms as they are, and know the rooms on their sides" {
+  plan = flat()
+  expect plan.walls().size == 7 and summary(plan) == "1 Kitchen 150000, 2 Lounge 250000"
+  expect plan.openings() == [
+    ListedOpening { id: 1, kind: :door, segment: inner_door, low: 1, high: 2 },
+    ListedOpening { id: 2, kind: :window, segment: front_window, low: none, high: 2 },
+  ]
+}
+
+fn refusal(segment: Segment) -> Text {
+  var plan = flat()
+  _ = plan.add_opening(:door, segment) catch e {
+    expect plan == flat()
+    return "{e}"
+  }
+
+  "none"
+}
+
+test "a stretch that breaks a rule is refused, with the reason" {
+  expect refusal(horizontal(500, 250, 350))
+    == "the opening from (250, 500) to (350, 500) has a junction inside it"
+
+  expect refusal(vertical(300, 180, 260))
+    == "the opening from (300, 180) to (300, 260) overlaps another"
+
+  expect refusal(horizontal(250, 0, 90))
+    == "the opening from (0, 250) to (90, 250) isn't on wall all the way along"
+}
+
+test "a stretch that breaks several rules is refused for the first" {
+  var plan = flat()
+  expect plan.add_opening(:door, horizontal(0, 250, 801)) fails :no_wall(_)
+  expect plan.add_opening(:door, horizontal(0, 250, 800)) fails :junction(_)
+}
+
+test "an opening may touch another, and reach the ends of its wall" {
+  var plan = flat()
+  expect plan.add_opening(:window, vertical(300, 190, 500)) == 3
+  expect plan.add_opening(:door, vertical(300, 0, 1)) == 4
+  expect plan.add_opening(:door, horizontal(0, 0, 300)) == 5
+}
+
+test "a removed opening is gone, and its id isn't used again" {
+  var plan = flat()
+  plan.remove_opening(2)
+  expect stretches(plan) == [(1, inner_door)]
+  expect plan.remove_opening(2) fails NoSuchOpening { id: 2 }
+  expect plan.add_opening(:window, front_window) == 3
+}
