@@ -192,10 +192,11 @@ pub fn Plan.draw(edit self, segments: [Segment]) -> List<Change> fails OutOfIds 
   var ids = @ids
   tags = identity.divide(@tags, parts, edit ids)
   changes = identity.division_record(@tags, parts, tags)
-  after = Plan { survey, tags, ids, fitted: @fitted }
+  (fitted, lost) = @fitted.sift(survey.walls)
+  after = Plan { survey, tags, ids, fitted }
   proof after.follows_division(self, parts)
   self = after
-  changes
+  changes + lost.map(opening => Change.lost(opening))
 }
 
 // Takes away whatever wall lies along the segments, whether that's part of one or several.
@@ -213,10 +214,11 @@ pub fn Plan.erase(edit self, segments: [Segment]) -> List<Change> {
   proof no_region_is_new(parts, @survey, survey)
   tags = identity.unite(@tags, parts, survey.regions.size)
   changes = identity.union_record(@tags, parts, tags)
-  after = Plan { survey, tags, ids: @ids, fitted: @fitted }
+  (fitted, lost) = @fitted.sift(survey.walls)
+  after = Plan { survey, tags, ids: @ids, fitted }
   proof after.follows_union(self, parts)
   self = after
-  changes
+  changes + lost.map(opening => Change.lost(opening))
 }
 
 // Says where each region of `fine` lies in `coarse`, whose walls have to be among those of `fine`.

@@ -64,7 +64,7 @@ fn new_rooms(change: Change) -> List<RoomId> {
   match change {
     :enclosed(id) => [id]
     :split(split) => split.added
-    :merged(_) | :opened(_) => []
+    :merged(_) | :opened(_) | :lost(_) => []
   }
 }
 
@@ -83,5 +83,6 @@ fn describe_change(change: Change) -> Text {
     :split(split) => "split {split.added} from room {split.kept}"
     :merged(merge) => "merged {merge.absorbed.map(tag => tag.id)} into room {merge.kept}"
     :opened(tag) => "opened room {tag.id}"
+    :lost(opening) => "lost {opening.kind.name} {opening.id}"
   }
 }

@@ -72,6 +72,20 @@ fn Openings.index_of(self, id: OpeningId) -> Size fails NoSuchOpening {
   @list.find_where(opening => opening.id == id) else fail NoSuchOpening { id }
 }
 
+// Returns the openings that still lie within one wall after drawing or erasing, and then the rest.
+pub fn Openings.sift(self, walls: [Segment]) -> (Openings, List<Opening>) {
+  var kept = List<Opening>(), lost = List<Opening>()
+  for opening in @list {
+    if network.wall_holding(walls, opening.segment) is none {
+      lost.push(opening)
+    } else {
+      kept.push(opening)
+    }
+  }
+
+  (Openings { list: kept, next_id: @next_id }, lost)
+}
+
 // Returns the index of the wall that an opening is on.
 pub fn Opening.wall_among(self, walls: [Segment]) -> Size {
   network.wall_holding(walls, @segment) else panic("an opening lies within one wall")

@@ -1,4 +1,5 @@
 // Decides which room keeps an id and a name when rooms are divided or joined, and records it.
+import ./fitting { Opening }
 
 pub type RoomId = Int where it >= 1
 
@@ -15,7 +16,8 @@ pub type Change =
   | enclosed(RoomId)  // Space that was outside became this new room.
   | split(Split)
   | merged(Merge)
-  | opened(Tag)  // This room became part of the outside, and is gone.
+  | opened(Tag)    // This room became part of the outside, and is gone.
+  | lost(Opening)  // Wall under this opening was erased, or a new one made a junction inside it.
 
 // Whether a record says that a new room was made out of another, or for none, out of the outside.
 pub spec fn records_arrival(changes: [Change], id: RoomId, source: RoomId?) -> Bool {
@@ -23,7 +25,7 @@ pub spec fn records_arrival(changes: [Change], id: RoomId, source: RoomId?) -> B
     match change {
       :enclosed(added) => added == id and source is none
       :split(split) => split.added.has(id) and source == split.kept
-      :merged(_) | :opened(_) => false
+      :merged(_) | :opened(_) | :lost(_) => false
     }
   }
 }
@@ -34,7 +36,7 @@ pub spec fn records_loss(changes: [Change], tag: Tag, heir: RoomId?) -> Bool {
     match change {
       :opened(lost) => lost == tag and heir is none
       :merged(merge) => merge.absorbed.has(tag) and heir == merge.kept
-      :enclosed(_) | :split(_) => false
+      :enclosed(_) | :split(_) | :lost(_) => false
     }
   }
 }

@@ -299,6 +299,7 @@ fn expect_record(changes: [Change], before: Grid, after: Grid) {
         recorded.push((tag.id, none))
         gone.push(tag)
       }
+      :lost(_) => panic("these plans have no openings")
     }
   }
 
