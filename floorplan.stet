@@ -66,6 +66,13 @@ NoSuchWall is Shown {
   fn text(self) -> Text { "the plan has no unbroken wall {geometry.span(@segment)}" }
 }
 
+// A segment that was to be pushed holds only part of this opening.
+pub data PartOfOpening { id: OpeningId }
+
+PartOfOpening is Shown {
+  fn text(self) -> Text { "the stretch holds only part of opening {@id}" }
+}
+
 pub data Resize { room: RoomId, old_area: Int, new_area: Int }
 
 // What a push did.
@@ -234,9 +241,10 @@ fn parts_within(fine: Survey, coarse: Survey) -> List<Part> {
 
 // Moves a stretch of wall sideways, toward higher coordinates if the distance is positive. The
 // stretch may be one wall, part of one, or several in line. Walls that join it are stretched or
-// shortened, and it stops `clearance` short of anything else in its way.
+// shortened, and it stops `clearance` short of anything else in its way. Its openings go with it,
+// and it may come right up to one in a wall that leads ahead.
 pub fn Plan.push(edit self, segment: Segment, distance: Int, clearance: Clearance = 1) -> Push
-    fails NoSuchWall {
+    fails NoSuchWall | PartOfOpening {
   claim never panics except [too_many_walls]
   claim terminates
   claim succeeds == network.is_all_wall(old @survey.walls, segment)
@@ -249,6 +257,7 @@ pub fn Plan.push(edit self, segment: Segment, distance: Int, clearance: Clearanc
   claim if (old self).is_inner(segment) { @enclosed_area() == (old self).enclosed_area() }
 
   if not network.is_unbroken(@survey.walls, segment) { fail NoSuchWall { segment } }
+  if @fitted.cut_by(segment) is some(opening) { fail PartOfOpening { id: opening.id } }
   @push_wall(segment, distance, clearance)
 }
 
@@ -267,7 +276,7 @@ fn Plan.push_wall(edit self, segment: Segment, distance: Int, clearance: Clearan
   }
 
   sweep = Sweep { wall: segment, is_rising: distance > 0 }
-  limit = sweep.limit(@survey.walls, clearance)
+  limit = sweep.short_of(@fitted.list, sweep.limit(@survey.walls, clearance))
   allowed = distance.clamp(-limit, limit)
   proof sweep.shorter_is_free(@survey.walls, allowed.abs(), limit)
   (after, resized) = @swept(sweep, allowed.abs())
@@ -303,5 +312,6 @@ fn Plan.swept(self, sweep: Sweep, travel: Size) -> (Plan, List<Resize>) {
   }
 
   resized.sort_by(resize => resize.room)
-  (Plan { survey, tags, ids: @ids, fitted: @fitted }, resized)
+  fitted = @fitted.carried(sweep.wall, sweep.moved(travel).at)
+  (Plan { survey, tags, ids: @ids, fitted }, resized)
 }

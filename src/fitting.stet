@@ -2,7 +2,7 @@
 //
 // An opening knows only its own stretch of the grid, and its wall is looked up when that's needed.
 // So walls can be cut, joined and renumbered freely.
-import ./geometry { Segment, span }
+import ./geometry { Coordinate, Segment, span }
 import ./network
 
 pub type OpeningId = Int where it >= 1
@@ -84,6 +84,23 @@ pub fn Openings.sift(self, walls: [Segment]) -> (Openings, List<Opening>) {
   }
 
   (Openings { list: kept, next_id: @next_id }, lost)
+}
+
+// Returns the first opening that's partly on a stretch, and partly off it.
+pub fn Openings.cut_by(self, stretch: Segment) -> Opening? {
+  @list.first_where(opening => {
+    opening.segment.overlaps(stretch) and not network.is_within(opening.segment, stretch)
+  })
+}
+
+// Returns the openings as they are once a stretch of wall has been pushed to another line.
+pub fn Openings.carried(self, stretch: Segment, at: Coordinate) -> Openings {
+  Openings { list: @list.map(opening => opening.carried(stretch, at)), next_id: @next_id }
+}
+
+fn Opening.carried(self, stretch: Segment, at: Coordinate) -> Opening {
+  if not network.is_within(@segment, stretch) { return self }
+  Opening { ..self, segment: Segment { ..@segment, at } }
 }
 
 // Returns the index of the wall that an opening is on.

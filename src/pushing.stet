@@ -8,6 +8,7 @@ part push_rules, proofs/clearing, proofs/sweeping
 import ./cells {
   Cell, cell_at, cell_on_line, high_cell, is_on_grid, low_cell, marks_agree, off_the_grid,
 }
+import ./fitting { Opening }
 import ./geometry { Coordinate, Point, Segment, max_coordinate }
 import ./network { Unit, covers, has_unit, is_all_wall }
 import ./regions { Survey }
@@ -91,6 +92,19 @@ fn Sweep.obstacle_depth(self, other: Segment, rails: (Int, Int)) -> Int? {
 
   // A wall that leads ahead from the middle of the stretch gets shorter, but has to survive.
   if near > 0 { near } else { far }
+}
+
+// Cuts a travel short at the first opening in a wall that leads ahead. No clearance is kept there.
+pub fn Sweep.short_of(self, openings: [Opening], travel: Size) -> Size {
+  var limit = travel
+  for opening in openings {
+    other = opening.segment
+    if other.axis == @wall.axis or other.at < @wall.from or other.at > @wall.to { continue }
+    (near, _) = @depths(other)
+    if near >= 0 { limit = min(limit, near) }
+  }
+
+  limit
 }
 
 // Returns the wall as it stands after it has traveled so far.
