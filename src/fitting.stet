@@ -11,6 +11,14 @@ pub type OpeningKind = door | window
 
 pub data Opening { id: OpeningId, kind: OpeningKind, segment: Segment }
 
+// What a slide did.
+pub data Slide {
+  id: OpeningId,
+  segment: Segment,  // Where the opening now is.
+  distance: Int,     // How far it went, with the sign that was asked for.
+  is_stopped: Bool,  // Whether that's less than was asked for.
+}
+
 // Why there can't be an opening on a stretch.
 pub type BadOpening = no_wall(Segment) | junction(Segment) | overlap(Segment)
 
@@ -68,8 +76,30 @@ fn check_wall(walls: [Segment], stretch: Segment) fails BadOpening {
 
 pub fn Openings.remove(edit self, id: OpeningId) fails NoSuchOpening { @list.remove(@index_of(id)) }
 
-fn Openings.index_of(self, id: OpeningId) -> Size fails NoSuchOpening {
+pub fn Openings.index_of(self, id: OpeningId) -> Size fails NoSuchOpening {
   @list.find_where(opening => opening.id == id) else fail NoSuchOpening { id }
+}
+
+pub fn Openings.slide(edit self, walls: [Segment], index: Size, distance: Int) -> Slide {
+  Opening { id, segment, .. } = @list[index]
+  (low, high) = @bounds(walls[@list[index].wall_among(walls)], segment.from, segment.to)
+  allowed = distance.clamp(low - segment.from, high - segment.to)
+  moved = Segment { ..segment, from: segment.from + allowed, to: segment.to + allowed }
+  @list[index].segment = moved
+  Slide { id, segment: moved, distance: allowed, is_stopped: allowed != distance }
+}
+
+// Looks down a wall from one place and up it from another, as far as an opening or the wall's end.
+fn Openings.bounds(self, wall: Segment, from: Int, to: Int) -> (Coordinate, Coordinate) {
+  var low = wall.from, high = wall.to
+  for opening in @list {
+    other = opening.segment
+    if not other.is_in_line_with(wall) { continue }
+    if other.to <= from { low = max(low, other.to) }
+    if other.from >= to { high = min(high, other.from) }
+  }
+
+  (low, high)
 }
 
 // Returns the openings that still lie within one wall after drawing or erasing, and then the rest.

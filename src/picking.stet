@@ -1,4 +1,5 @@
-// Finds the walls that a pointer means.
+// Finds the walls and openings that a pointer means.
+import ./fitting { Opening }
 import ./geometry { Point, Segment, Snap }
 import ./straighten { nearest }
 
@@ -7,6 +8,12 @@ import ./straighten { nearest }
 pub fn grabbed(walls: [Segment], press: Point, release: Point, snap: Snap) -> Size? {
   index = try walls.find_min_by(wall => (gap(wall, press), -drag(wall, press, release).abs()))
   if gap(walls[index], press) <= snap { index } else { none }
+}
+
+// Returns the index of the first opening that's closest to a point, if one is near enough.
+pub fn opening_near(openings: [Opening], point: Point, snap: Snap) -> Size? {
+  index = try openings.find_min_by(opening => gap(opening.segment, point))
+  if gap(openings[index].segment, point) <= snap { index } else { none }
 }
 
 fn gap(wall: Segment, point: Point) -> Int {

@@ -1,5 +1,5 @@
-// Doors and windows that are added, listed and removed exactly.
-import ../floorplan { ListedOpening, NoSuchOpening, Segment }
+// Doors and windows that are added, listed, found, slid and removed exactly.
+import ../floorplan { ListedOpening, NoSuchOpening, Point, Segment, Slide }
 import ../src/samples { horizontal, vertical }
 import ./plans { flat, front_window, inner_door, stretches, summary }
 
@@ -46,10 +46,45 @@ test "an opening may touch another, and reach the ends of its wall" {
   expect plan.add_opening(:door, horizontal(0, 0, 300)) == 5
 }
 
+test "the nearest opening is found within the snap, and the lowest id wins a tie" {
+  var plan = flat()
+  expect plan.opening_near(Point(305, 200), 15) == 1
+  expect plan.opening_near(Point(305, 201), 15) is none
+
+  _ = plan.add_opening(:window, vertical(300, 190, 500))
+  expect plan.opening_near(Point(305, 190), 15) == 1
+  expect plan.opening_near(Point(305, 191), 15) == 3
+  expect plan.opening_near(Point(316, 150), 15) is none
+}
+
+test "a slide stops against another opening" {
+  var plan = flat()
+  _ = plan.add_opening(:door, horizontal(0, 600, 690))
+  expect plan.slide_opening(2, 200)
+    == Slide { id: 2, segment: horizontal(0, 480, 600), distance: 80, is_stopped: true }
+
+  expect plan.slide_opening(3, -1).distance == 0
+}
+
+test "a slide of any distance stops at the end of its wall, even if another carries on" {
+  var plan = flat()
+  distance = each(-100, -101, Int.min_value())
+  expect plan.slide_opening(2, distance) == Slide {
+    id: 2,
+    segment: horizontal(0, 300, 420),
+    distance: -100,
+    is_stopped: distance < -100,
+  }
+
+  expect plan.slide_opening(2, Int.max_value()).distance == 380
+  expect stretches(plan) == [(1, inner_door), (2, horizontal(0, 680, 800))]
+}
+
 test "a removed opening is gone, and its id isn't used again" {
   var plan = flat()
   plan.remove_opening(2)
   expect stretches(plan) == [(1, inner_door)]
   expect plan.remove_opening(2) fails NoSuchOpening { id: 2 }
+  expect plan.slide_opening(2, 10) fails NoSuchOpening { id: 2 }
   expect plan.add_opening(:window, front_window) == 3
 }
