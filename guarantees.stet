@@ -136,6 +136,7 @@ spec fn Plan.has_outcome(self, before: Plan, outcome: Outcome, clearance: Int) -
     :pushed(push) => @is_after_push(before, push, clearance)
     :erased(changes) =>
       before.has_walls_of(self) and @is_joined_from(before) and @is_recorded(before, changes)
+    :slid(_) | :placed(_) => identical(self, Plan { ..before, fitted: @fitted })
   }
 }
 
@@ -151,6 +152,8 @@ spec fn Outcome.suits(self, tool: Tool) -> Bool {
     :drew(_) => tool == :draw
     :pushed(_) => tool is :push | :push_line
     :erased(_) => tool == :erase
+    :slid(_) => tool == :slide
+    :placed(_) => tool is :place(_, _)
   }
 }
 

@@ -3,6 +3,7 @@ part of floorplan
 
 pub type OpeningId = fitting.OpeningId
 pub type OpeningKind = fitting.OpeningKind
+pub type Width = fitting.Width
 pub type Opening = fitting.Opening
 pub type Slide = fitting.Slide
 pub type BadOpening = fitting.BadOpening

@@ -1,4 +1,5 @@
-// Edits a plan by pointer strokes, which are turned into the exact edits in floorplan.stet.
+// Edits a plan by pointer strokes, which are turned into the exact edits in floorplan.stet and
+// openings.stet.
 part of floorplan
 
 pub type Tool =
@@ -6,6 +7,9 @@ pub type Tool =
   | push       // Drags the wall where the stroke begins, as far as the junctions on either side.
   | push_line  // Drags that wall together with those that carry on its line.
   | erase      // Erases the wall nearest to a tap, or each that a longer stroke touches.
+  | slide      // Drags the opening where the stroke begins along its wall.
+  // Puts a door or a window on the wall where the stroke begins.
+  | place(kind: OpeningKind, width: Width)
 
 // The places that a pointer passed, from press to release, in the plan's units.
 pub data Stroke { tool: Tool, points: List<Point> }
@@ -13,14 +17,16 @@ pub data Stroke { tool: Tool, points: List<Point> }
 pub data Options { snap: Snap = 0, clearance: Clearance = 1 }
 
 pub type Outcome =
-  | missed  // The stroke found no wall, or was too short to draw one.
+  | missed  // The stroke found nothing to work on, or was too short to draw a wall.
   | drew(List<Change>)
   | pushed(Push)
   | erased(List<Change>)
+  | slid(Slide)
+  | placed(OpeningId)
 
 // Applies a whole stroke. To preview one that's under way, apply it so far to a copy of the plan.
 pub fn Plan.apply(edit self, stroke: Stroke, options: Options = Options {}) -> Outcome
-    fails OutOfIds {
+    fails OutOfIds | OutOfOpeningIds {
   claim if stroke.tool != :draw or old @ids.next <= 1 << 62 { succeeds }
   claim if fails { identical(self, old self) }
   claim if succeeds {
@@ -48,7 +54,26 @@ pub fn Plan.apply(edit self, stroke: Stroke, options: Options = Options {}) -> O
       walls = picking.erased(@survey.walls, stroke.points, options.snap)
       if walls.is_empty() { :missed } else { :erased(@erase(walls)) }
     }
+    :slide => @drag_opening(stroke.points, options.snap)
+    :place(kind, width) => @place(kind, width, stroke.points, options.snap)
   }
+}
+
+fn Plan.drag_opening(edit self, points: [Point], snap: Snap) -> Outcome {
+  press = points.first() else return :missed
+  release = points[points.size - 1]
+  index = picking.opening_near(@fitted.list, press, snap) else return :missed
+  axis = @fitted.list[index].segment.axis
+  :slid(@fitted.slide(@survey.walls, index, release.along(axis) - press.along(axis)))
+}
+
+fn Plan.place(edit self, kind: OpeningKind, width: Width, points: [Point], snap: Snap) -> Outcome
+    fails OutOfOpeningIds {
+  press = points.first() else return :missed
+  wall = picking.tapped(@survey.walls, press, snap) else return :missed
+  spot = press.along(wall.axis).clamp(wall.from, wall.to)
+  segment = @fitted.place_at(wall, spot, width) else return :missed
+  :placed(@fitted.insert(kind, segment))
 }
 
 fn Plan.drag(edit self, stroke: Stroke, options: Options) -> Outcome {

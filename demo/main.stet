@@ -74,6 +74,9 @@ fn describe(outcome: Outcome) -> Text {
     :drew(changes) | :erased(changes) => changes.map(describe_change).join(", ")
     :pushed(push) =>
       "{if push.is_stopped { "stopped after" } else { "moved" }} {push.distance.abs()} cm"
+    :slid(slide) =>
+      "{if slide.is_stopped { "stopped after" } else { "moved" }} {slide.distance.abs()} cm"
+    :placed(id) => "placed opening {id}"
   }
 }
 

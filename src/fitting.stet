@@ -9,6 +9,8 @@ pub type OpeningId = Int where it >= 1
 
 pub type OpeningKind = door | window
 
+pub type Width = Int where it >= 1
+
 pub data Opening { id: OpeningId, kind: OpeningKind, segment: Segment }
 
 // What a slide did.
@@ -60,7 +62,12 @@ pub fn Openings.add(edit self, walls: [Segment], kind: OpeningKind, segment: Seg
     fails BadOpening | OutOfOpeningIds {
   check_wall(walls, segment)
   if @list.any(other => other.segment.overlaps(segment)) { fail BadOpening.overlap(segment) }
+  @insert(kind, segment)
+}
 
+// Adds an opening on a stretch that's known to be free.
+pub fn Openings.insert(edit self, kind: OpeningKind, segment: Segment) -> OpeningId
+    fails OutOfOpeningIds {
   id = @next_id
   @next_id = id_after(id)
   @list.push(Opening { id, kind, segment })
@@ -87,6 +94,18 @@ pub fn Openings.slide(edit self, walls: [Segment], index: Size, distance: Int) -
   moved = Segment { ..segment, from: segment.from + allowed, to: segment.to + allowed }
   @list[index].segment = moved
   Slide { id, segment: moved, distance: allowed, is_stopped: allowed != distance }
+}
+
+// Returns the free stretch of a wall that's most nearly centered on a spot, if any reaches it.
+pub fn Openings.place_at(self, wall: Segment, spot: Coordinate, width: Width) -> Segment? {
+  is_taken = @list.any(opening => {
+    opening.segment.is_in_line_with(wall) and opening.segment.from < spot < opening.segment.to
+  })
+
+  (low, high) = @bounds(wall, spot, spot)
+  if is_taken or high - low < width { return none }
+  from = (spot - width / 2).clamp(low, high - width)
+  Segment { ..wall, from, to: from + width }
 }
 
 // Looks down a wall from one place and up it from another, as far as an opening or the wall's end.

@@ -51,9 +51,14 @@ pub fn erased(walls: [Segment], points: [Point], snap: Snap) -> List<Segment> {
   is_tap = points.all(point => steps_between(press, point) <= snap)
   if not is_tap { return walls.filter(wall => is_rubbed(wall, points, snap)) }
 
+  if tapped(walls, press, snap) is some(wall) { [wall] } else { [] }
+}
+
+// Returns the wall that a tap is aimed at, if one is near enough.
+pub fn tapped(walls: [Segment], press: Point, snap: Snap) -> Segment? {
   // Where walls meet, the shortest wins, since a longer one is easy to tap somewhere else.
-  closest = walls.min_by(wall => (gap(wall, press), wall.length())) else return []
-  if gap(closest, press) <= snap { [closest] } else { [] }
+  closest = try walls.min_by(wall => (gap(wall, press), wall.length()))
+  if gap(closest, press) <= snap { closest } else { none }
 }
 
 fn steps_between(a: Point, b: Point) -> Int { (a.x - b.x).abs() + (a.y - b.y).abs() }

@@ -56,7 +56,7 @@ test "rubbing along a wall from end to end leaves the walls that it joins" {
 
 test "a stroke that finds nothing changes nothing" {
   var plan = two_rooms()
-  tool = each(Tool.all)
+  tool: Tool = each(:draw, :push, :push_line, :erase, :slide, :place(:door, 9))
   expect stroke(edit plan, tool, []) == :missed
   expect stroke(edit plan, tool, [(20, 30), (22, 31)]) == :missed
   expect plan == two_rooms()
