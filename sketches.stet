@@ -4,9 +4,18 @@ part of floorplan
 // Gives a name or an id to the room at a point, as `Plan.room_at` finds it.
 pub data Label { at: Point, name: Text? = none, id: RoomId? = none }
 
+pub type SketchedOpening = fitting.SketchedOpening
+
 // The walls may cross and overlap, and a room needn't have a label. New rooms get ids from
-// `next_id` on, or from past the labels' highest if that's higher.
-pub data Sketch { walls: List<Segment>, labels: List<Label> = [], next_id: RoomId = 1 }
+// `next_id` on, or from past the labels' highest if that's higher. New openings get theirs from
+// `next_opening_id` in the same way.
+pub data Sketch {
+  walls: List<Segment>,
+  labels: List<Label> = [],
+  next_id: RoomId = 1,
+  openings: List<SketchedOpening> = [],
+  next_opening_id: OpeningId = 1,
+}
 
 pub Sketch is Json
 
@@ -23,7 +32,7 @@ BadLabel is Shown {
   }
 }
 
-pub fn Plan.load(sketch: Sketch) -> Plan fails BadLabel | OutOfIds {
+pub fn Plan.load(sketch: Sketch) -> Plan fails BadLabel | BadOpening | OutOfIds | OutOfOpeningIds {
   claim if succeeds {
     every unit: Unit {
       covers(result.survey.walls, unit) == covers(sketch.walls, unit)
@@ -62,7 +71,8 @@ pub fn Plan.load(sketch: Sketch) -> Plan fails BadLabel | OutOfIds {
   }
 
   tags = tags_for(labels, edit ids)
-  Plan { survey, tags, ids, fitted: Openings() }
+  fitted = Openings.load(survey.walls, sketch.openings, sketch.next_opening_id)
+  Plan { survey, tags, ids, fitted }
 }
 
 fn tags_for(labels: [Label?], edit ids: IdSource) -> List<Tag> fails OutOfIds {
@@ -109,5 +119,15 @@ pub fn Plan.sketch(self) -> Sketch {
     id: @tags[index].id,
   })
 
-  Sketch { walls: @survey.walls, labels, next_id: @ids.next }
+  openings = @fitted.list.map(opening => {
+    SketchedOpening { kind: opening.kind, segment: opening.segment, id: opening.id }
+  })
+
+  Sketch {
+    walls: @survey.walls,
+    labels,
+    next_id: @ids.next,
+    openings,
+    next_opening_id: @fitted.next_id,
+  }
 }

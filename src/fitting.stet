@@ -13,6 +13,9 @@ pub type Width = Int where it >= 1
 
 pub data Opening { id: OpeningId, kind: OpeningKind, segment: Segment }
 
+// An opening that's passed in with a whole plan. One that has no id gets a new one.
+pub data SketchedOpening { kind: OpeningKind, segment: Segment, id: OpeningId? = none }
+
 // What a slide did.
 pub data Slide {
   id: OpeningId,
@@ -21,8 +24,12 @@ pub data Slide {
   is_stopped: Bool,  // Whether that's less than was asked for.
 }
 
-// Why there can't be an opening on a stretch.
-pub type BadOpening = no_wall(Segment) | junction(Segment) | overlap(Segment)
+// Why an opening is refused. Only a sketch can repeat an id.
+pub type BadOpening =
+  | no_wall(Segment)
+  | junction(Segment)
+  | overlap(Segment)
+  | repeated_id(OpeningId)
 
 BadOpening is Shown {
   fn text(self) -> Text {
@@ -30,6 +37,7 @@ BadOpening is Shown {
       :no_wall(stretch) => "the opening {span(stretch)} isn't on wall all the way along"
       :junction(stretch) => "the opening {span(stretch)} has a junction inside it"
       :overlap(stretch) => "the opening {span(stretch)} overlaps another"
+      :repeated_id(id) => "two openings have the id {id}"
     }
   }
 }
@@ -57,6 +65,42 @@ pub type Openings { pub readonly list: List<Opening>, pub readonly next_id: Open
 pub Openings is Equal
 
 pub fn Openings.new() -> Openings { Openings { list: [], next_id: 1 } }
+
+// New ids are from `first_id` on, or from past the highest that's given if that's higher.
+pub fn Openings.load(walls: [Segment], sketched: [SketchedOpening], first_id: OpeningId) -> Openings
+    fails BadOpening | OutOfOpeningIds {
+  var next_id = first_id
+  for opening in sketched {
+    check_wall(walls, opening.segment)
+    if opening.id is some(id) { next_id = max(next_id, id_after(id)) }
+  }
+
+  var list = List<Opening>()
+  for opening in sketched {
+    list.push(Opening { id: opening.id else next_id, kind: opening.kind, segment: opening.segment })
+    if opening.id is none { next_id = id_after(next_id) }
+  }
+
+  list.sort_by(opening => opening.id)
+  for index in 1..list.size {
+    if list[index - 1].id == list[index].id { fail BadOpening.repeated_id(list[index].id) }
+  }
+
+  check_apart(list)
+  Openings { list, next_id }
+}
+
+// Fails if two openings overlap. Once they're in order of position, two neighbors would.
+fn check_apart(openings: [Opening]) fails BadOpening {
+  sorted = openings.sorted_by(opening => {
+    (Int(opening.segment.axis), opening.segment.at, opening.segment.from)
+  })
+
+  for index in 1..sorted.size {
+    segment = sorted[index].segment
+    if segment.overlaps(sorted[index - 1].segment) { fail BadOpening.overlap(segment) }
+  }
+}
 
 pub fn Openings.add(edit self, walls: [Segment], kind: OpeningKind, segment: Segment) -> OpeningId
     fails BadOpening | OutOfOpeningIds {

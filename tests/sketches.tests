@@ -1,7 +1,10 @@
 import json
-import ../floorplan { Label, OutOfIds, Plan, Point, Sketch }
+import ../floorplan {
+  Label, OpeningId, OutOfIds, OutOfOpeningIds, Plan, Point, Segment, Sketch, SketchedOpening,
+  Stroke,
+}
 import ../src/samples { box, horizontal, vertical }
-import ./plans { summary, two_rooms }
+import ./plans { flat, front_window, segments_of, stretches, summary, two_rooms }
 
 const house = box(0, 0, 100, 60) + [vertical(40, 0, 60)]
 
@@ -44,5 +47,74 @@ test "a drawing that runs out of ids changes nothing" {
   var plan = Plan.load(Sketch { walls: house, next_id: Int.max_value() - 3 })
   before = plan
   expect plan.draw([horizontal(30, 0, 100)]) fails OutOfIds {}
+  expect plan == before
+}
+
+test "openings come back from JSON, and their ids still aren't reused" {
+  var plan = flat()
+  plan.remove_opening(2)
+  var loaded = Plan.load(json.decode<Sketch>(json.encode(plan.sketch())))
+  expect loaded == plan
+  expect loaded.add_opening(:window, front_window) == 3
+}
+
+test "JSON from before there were openings loads with none" {
+  older = `{"walls":[{"axis":"vertical","at":0,"from":0,"to":5}],"labels":[],"next_id":4}`
+  var plan = Plan.load(json.decode<Sketch>(older))
+  expect plan.openings().is_empty()
+  expect plan.add_opening(:door, vertical(0, 0, 5)) == 1
+}
+
+fn door(segment: Segment, id: OpeningId? = none) -> SketchedOpening {
+  SketchedOpening { kind: :door, segment, id }
+}
+
+test "openings that have no id get ones past the others, and past the sketch's next" {
+  (a, b, c) = (vertical(0, 20, 30), vertical(0, 10, 20), vertical(0, 0, 10))
+  (next_opening_id, first) = each((1, 8), (20, 20))
+  plan =
+    Plan.load(Sketch { walls: house, openings: [door(a), door(b, 7), door(c)], next_opening_id })
+  expect stretches(plan) == [(7, b), (first, a), (first + 1, c)]
+  expect plan.sketch().next_opening_id == first + 2
+}
+
+test "an opening may span two of a sketch's segments that make one wall" {
+  walls: List<Segment> = [vertical(0, 0, 5), vertical(0, 5, 9)]
+  expect Plan.load(Sketch { walls, openings: [door(vertical(0, 3, 7))] }).openings().size == 1
+}
+
+fn opening_refusal(openings: [SketchedOpening]) -> Text {
+  _ = Plan.load(Sketch { walls: segments_of(flat()), openings }) catch e { return "{e}" }
+  "none"
+}
+
+test "an opening that can't be kept is refused" {
+  expect opening_refusal([door(horizontal(0, 250, 350))])
+    == "the opening from (250, 0) to (350, 0) has a junction inside it"
+
+  expect opening_refusal([door(horizontal(1, 0, 9))])
+    == "the opening from (0, 1) to (9, 1) isn't on wall all the way along"
+
+  (a, b) = (horizontal(0, 0, 90), vertical(0, 5, 50))
+  expect opening_refusal([door(horizontal(0, 10, 20)), door(b), door(a)])
+    == "the opening from (10, 0) to (20, 0) overlaps another"
+
+  expect opening_refusal([door(a), door(a)])
+    == "the opening from (0, 0) to (90, 0) overlaps another"
+  expect opening_refusal([door(a, 4), door(front_window), door(b, 4)])
+    == "two openings have the id 4"
+
+  expect opening_refusal([door(a, Int.max_value())]) == "the plan has no opening ids left"
+}
+
+test "an opening that there's no id for changes nothing" {
+  var plan = Plan.load(Sketch { walls: house, next_opening_id: Int.max_value() })
+  before = plan
+  expect plan.add_opening(:door, vertical(0, 0, 9)) fails OutOfOpeningIds {}
+  expect plan.apply(Stroke {
+    tool: :place(:door, 9),
+    points: [Point(0, 9)],
+  }) fails OutOfOpeningIds {}
+
   expect plan == before
 }
