@@ -1,6 +1,6 @@
 // A slow model of a plan on squared paper, where a wall is a set of unit edges and a room is a set
 // of cells that's found by flooding. It shares no logic with the package.
-import ../floorplan { Axis, RoomId, Segment }
+import ../floorplan { Axis, Opening, OpeningKind, RoomId, Segment }
 
 // Walls stay within this distance of the origin.
 pub const extent = 9
@@ -68,10 +68,17 @@ pub fn enclosed_spaces(edges: Set<Edge>, reach: Int = extent) -> List<List<Cell>
 
 pub data Space { id: RoomId, name: Text?, cells: List<Cell> }
 
-pub data Grid { edges: Set<Edge> = Set(), rooms: List<Space> = [], next_id: Int = 1 }
+pub data Grid {
+  edges: Set<Edge> = Set(),
+  rooms: List<Space> = [],
+  next_id: Int = 1,
+  openings: List<Opening> = [],
+  next_opening_id: Int = 1,
+}
 
 pub fn Grid.draw(edit self, segments: [Segment]) {
   @edges.extend(segments.flat_map(edges_of))
+  @openings = @openings.filter(opening => not @has_junction_in(opening.segment))
   spaces = enclosed_spaces(@edges)
   var rooms = List<Space>()
   for cells in spaces {
@@ -89,6 +96,7 @@ pub fn Grid.draw(edit self, segments: [Segment]) {
 
 pub fn Grid.erase(edit self, segments: [Segment]) {
   @edges = @edges.difference(Set.of(segments.flat_map(edges_of)))
+  @openings = @openings.filter(opening => @is_wall(opening.segment))
   @rooms = enclosed_spaces(@edges).map(cells => {
     joined = @rooms.filter(room => cells.has(room.cells[0])).sorted_by(room => -room.cells.size)
     Space { id: joined[0].id, name: joined.filter_map(room => room.name).first(), cells }
@@ -111,7 +119,7 @@ pub fn edges_at(axis: Axis, at: Int, along: Int) -> List<Edge> {
 }
 
 // Moves a stretch of wall a square at a time, and returns it as it then stands. It only takes a
-// step if it could go on to within one square of the clearance.
+// step if it could go on to within one square of the clearance, and never one along an opening.
 pub fn Grid.push(edit self, wall: Segment, distance: Int, clearance: Int) -> Segment {
   direction = distance.sign()
   var scout = copy self, free = 0
@@ -121,10 +129,27 @@ pub fn Grid.push(edit self, wall: Segment, distance: Int, clearance: Int) -> Seg
     free += 1
   }
 
-  travel = max(free + 1 - clearance, 0)
-  for step in 0..travel { _ = @nudge(shifted(wall, step * direction), direction) }
+  var moved = wall
+  for _ in 0..max(free + 1 - clearance, 0) {
+    if @has_opening_ahead(moved, direction) { break }
+    _ = @nudge(moved, direction)
+    for edit opening in @openings {
+      if shares_edge(opening.segment, moved) {
+        opening.segment = shifted(opening.segment, direction)
+      }
+    }
 
-  shifted(wall, travel * direction)
+    moved = shifted(moved, direction)
+  }
+
+  moved
+}
+
+fn Grid.has_opening_ahead(self, wall: Segment, direction: Int) -> Bool {
+  any along in wall.from..=wall.to {
+    track = edges_at(wall.axis, wall.at, along)[if direction > 0 { 3 } else { 2 }]
+    @openings.any(opening => edges_of(opening.segment).has(track))
+  }
 }
 
 fn shifted(wall: Segment, distance: Int) -> Segment { Segment { ..wall, at: wall.at + distance } }
@@ -171,4 +196,50 @@ fn Grid.nudge(edit self, wall: Segment, direction: Int) -> Bool {
   @rooms.sort_by(room => (room.cells[0].x, room.cells[0].y))
   @edges = edges
   true
+}
+
+pub fn shares_edge(a: Segment, b: Segment) -> Bool {
+  edges_of(a).any(edge => edges_of(b).has(edge))
+}
+
+fn Grid.is_wall(self, stretch: Segment) -> Bool { edges_of(stretch).all(edge => @edges.has(edge)) }
+
+fn Grid.has_junction_in(self, stretch: Segment) -> Bool {
+  any along in stretch.from + 1..stretch.to {
+    edges_at(stretch.axis, stretch.at, along)[2..].any(edge => @edges.has(edge))
+  }
+}
+
+// Names the first rule that an opening on this stretch would break.
+pub fn Grid.refusal(self, stretch: Segment) -> Text? {
+  if not @is_wall(stretch) { return "no_wall" }
+  if @has_junction_in(stretch) { return "junction" }
+  if @openings.any(opening => shares_edge(opening.segment, stretch)) { return "overlap" }
+  none
+}
+
+pub fn Grid.add_opening(edit self, kind: OpeningKind, segment: Segment) -> Int {
+  @openings.push(Opening { id: @next_opening_id, kind, segment })
+  @next_opening_id += 1
+  @next_opening_id - 1
+}
+
+// Lifts an opening out, and moves it a square at a time while it would stay on its wall and be
+// free.
+pub fn Grid.slide(edit self, id: Int, distance: Int) -> Segment {
+  index = @openings.find_where(opening => opening.id == id) else panic("it's on the paper")
+  var opening = @openings.remove(index)
+  for _ in 0..distance.abs() {
+    Segment { axis, at, from, to } = opening.segment
+    next = Segment { axis, at, from: from + distance.sign(), to: to + distance.sign() }
+    if @refusal(Segment { axis, at, from: min(from, next.from), to: max(to, next.to) })
+        is not none {
+      break
+    }
+
+    opening.segment = next
+  }
+
+  @openings.insert(index, opening)
+  opening.segment
 }

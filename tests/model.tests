@@ -1,10 +1,11 @@
 // Runs the same edits on a plan and on squared paper, and compares all that a caller can see.
 import random
 import ../floorplan {
-  Axis, Change, Options, Plan, Point, Push, Resize, Room, Segment, Stroke, Tag, Tool, path,
+  Axis, BadOpening, Change, Opening, OpeningKind, Options, PartOfOpening, Plan, Point, Push, Resize,
+  Room, Segment, Slide, Stroke, Tag, Tool, path,
 }
 import ../src/samples { box }
-import ./grid { Cell, Edge, Grid, all_cells, edges_of, enclosed_spaces, extent }
+import ./grid { Cell, Edge, Grid, all_cells, edges_of, enclosed_spaces, extent, shares_edge }
 import ./plans { segments_of }
 import ./pointer
 
@@ -68,6 +69,127 @@ test "taps of the eraser agree with squared paper" (seed: u32) {
     rub_both(edit tapped, edit paper, random_tap(snap, edit rng), Options { snap })
     expect_same(tapped, paper)
   }
+}
+
+test "doors and windows agree with squared paper" (seed: u32) {
+  var rng = random.new(seed), plan = Plan(), grid = Grid {}
+  for _ in 0..3 { draw_both(edit plan, edit grid, random_corners(edit rng)) }
+
+  for _ in 0..40 {
+    options = Options { snap: rng.below(4), clearance: 1 + rng.below(3) }
+    for _ in 0..3 { edit_openings(edit plan, edit grid, options, edit rng) }
+
+    match rng.below(10) {
+      0..=1 => draw_both(edit plan, edit grid, random_corners(edit rng))
+      2 => rub_both(edit plan, edit grid, random_swipe(edit rng), options)
+      3 => {
+        (before, segments) = (grid, random_erasure(plan, edit rng))
+        grid.erase(segments)
+        expect_record(plan.erase(segments), before, grid)
+      }
+      4..=5 => {
+        tool: Tool = if rng.below(2) == 0 { :push } else { :push_line }
+        points = List.filled_by(2, _ => random_point(edit rng))
+        drag_both(edit plan, edit grid, Stroke { tool, points }, options)
+      }
+      else => if random_stretch(plan, edit rng) is some(wall) {
+        push_both(edit plan, edit grid, wall, random_place(edit rng) - wall.at, options.clearance)
+      }
+    }
+
+    expect_same(plan, grid)
+    expect Plan.load(plan.sketch()) == plan
+  }
+}
+
+fn edit_openings(edit plan: Plan, edit grid: Grid, options: Options, edit rng: random.Rng) {
+  kind = OpeningKind.all[rng.below(2)]
+  points = List.filled_by(1 + rng.below(3), _ => random_point(edit rng))
+  match rng.below(12) {
+    0..=3 => if rng.choice(segments_of(plan)) is some(wall) {
+      from = wall.from - 1 + rng.below(wall.length() + 1)
+      add_both(edit plan, edit grid, kind, Segment { ..wall, from, to: from + 1 + rng.below(3) })
+    }
+    4..=6 => place_both(edit plan, edit grid, kind, 1 + rng.below(4), points, options)
+    7..=8 => slide_both(edit plan, edit grid, points, options)
+    9..=10 => if rng.choice(copy grid.openings) is some(opening) {
+      distance = rng.below(13) - 6
+      expect_slide(plan.slide_opening(opening.id, distance), edit grid, opening, distance)
+    }
+    else => if not grid.openings.is_empty() {
+      plan.remove_opening(grid.openings.remove(rng.below(grid.openings.size)).id)
+    }
+  }
+
+  expect_openings(plan, grid)
+}
+
+fn add_both(edit plan: Plan, edit grid: Grid, kind: OpeningKind, segment: Segment) {
+  id = plan.add_opening(kind, segment) catch BadOpening(reason) {
+    expect grid.refusal(segment) == reason.name
+    return
+  }
+
+  expect grid.refusal(segment) is none
+  expect id == grid.add_opening(kind, segment)
+}
+
+fn place_both(
+  edit plan: Plan,
+  edit grid: Grid,
+  kind: OpeningKind,
+  width: Int,
+  points: [Point],
+  options: Options,
+) {
+  outcome = plan.apply(Stroke { tool: :place(kind, width), points: copy points }, options)
+  match pointer.placed_stretch(grid, points[0], width, options.snap) {
+    some(segment) => expect outcome == :placed(grid.add_opening(kind, segment))
+    none => expect outcome == :missed
+  }
+}
+
+fn slide_both(edit plan: Plan, edit grid: Grid, points: [Point], options: Options) {
+  (press, release) = (points[0], points[points.size - 1])
+  nearest = pointer.nearest_opening(grid, press, options.snap)
+  expect plan.opening_near(press, options.snap) == nearest?.id
+  outcome = plan.apply(Stroke { tool: :slide, points: copy points }, options)
+  opening = nearest else {
+    expect outcome == :missed
+    return
+  }
+
+  :slid(slide) = outcome else panic("the drag missed an opening")
+  expect_slide(slide, edit grid, opening, pointer.drag_along(opening.segment, press, release))
+}
+
+fn expect_slide(slide: Slide, edit grid: Grid, opening: Opening, asked: Int) {
+  segment = grid.slide(opening.id, asked)
+  distance = segment.from - opening.segment.from
+  expect slide == Slide { id: opening.id, segment, distance, is_stopped: distance != asked }
+}
+
+fn push_both(edit plan: Plan, edit grid: Grid, wall: Segment, distance: Int, clearance: Int) {
+  cut = grid.openings.first_where(opening => {
+    shares_edge(opening.segment, wall)
+      and not Set.of(edges_of(wall)).has_all(Set.of(edges_of(opening.segment)))
+  })
+
+  sides = sides_of_openings(plan)
+  push = plan.push(wall, distance, clearance) catch PartOfOpening(refusal) {
+    expect cut?.id == refusal.id
+    return
+  }
+
+  expect cut is none
+  expect_push(push, plan, edit grid, wall, distance, clearance)
+
+  // This is the harm, whatever the rules for a push may be.
+  expect sides_of_openings(plan) == sides
+}
+
+fn sides_of_openings(plan: Plan) -> List<(Int, Int?, Int?)> {
+  plan.openings().map(opening => (opening.id, opening.low, opening.high))
 }
 
 fn rename_some(edit plan: Plan, edit grid: Grid, step: Int, edit rng: random.Rng) {
@@ -220,6 +342,12 @@ fn expect_same(plan: Plan, grid: Grid) {
   edges = segments_of(plan).flat_map(edges_of)
   expect Set.of(edges) == grid.edges and edges.size == grid.edges.size
   expect_junctions(segments_of(plan), grid.edges)
+  expect_openings(plan, grid)
+  for opening in plan.openings() {
+    for edge in edges_of(opening.segment) {
+      expect opening.low == owners.get(edge.low()) and opening.high == owners.get(edge.high())
+    }
+  }
 
   expect plan.area() == owners.size
   expect plan.rooms().map(room => (room.id, room.name, room.area))
@@ -231,6 +359,11 @@ fn expect_same(plan: Plan, grid: Grid) {
       expect plan.room_at(Point(cell.x, cell.y)) == owners.get(cell)
     }
   }
+}
+
+fn expect_openings(plan: Plan, grid: Grid) {
+  expect plan.openings().map(opening => (opening.id, opening.kind, opening.segment))
+    == grid.openings.map(opening => (opening.id, opening.kind, opening.segment))
 }
 
 // A wall passes through just the points where one edge leads straight on to another.
@@ -273,8 +406,12 @@ fn expect_outline(room: Room, owners: Map<Cell, Int>) {
   expect Set.of(traced) == boundary and traced.size == boundary.size
 }
 
-// The record has one entry for each way in which cells changed hands.
-fn expect_record(changes: [Change], before: Grid, after: Grid) {
+// The record has one entry for each way in which cells changed hands, and then each lost opening.
+fn expect_record(record: [Change], before: Grid, after: Grid) {
+  losses = before.openings.filter(opening => not after.openings.has(opening))
+  expect record.last_items(losses.size) == losses.map(opening => Change.lost(opening))
+  changes = record[..record.size - losses.size]
+
   (old_owners, new_owners) = (before.owners(), after.owners())
   var moves = Set<(Int?, Int?)>(), recorded = List<(Int?, Int?)>()
   for cell in all_cells() {
@@ -299,7 +436,7 @@ fn expect_record(changes: [Change], before: Grid, after: Grid) {
         recorded.push((tag.id, none))
         gone.push(tag)
       }
-      :lost(_) => panic("these plans have no openings")
+      :lost(_) => panic("the lost openings were all at the end")
     }
   }
 

@@ -1,6 +1,6 @@
-// A slow model of which walls a pointer means on squared paper. It shares no logic with the
-// package.
-import ../floorplan { Axis, Point, Segment }
+// A slow model of which walls and openings a pointer means on squared paper. It shares no logic
+// with the package.
+import ../floorplan { Axis, Opening, Point, Segment }
 import ./grid { Cell, Edge, Grid, edges_at, edges_of }
 
 // Returns the walls from junction to junction, in the order that a plan lists them.
@@ -32,15 +32,42 @@ fn drag_across(wall: Segment, press: Point, release: Point) -> Int {
 // Looks farther and farther from the press, in steps along the grid, until it finds walls.
 fn nearest_walls(grid: Grid, press: Point, snap: Int) -> List<Segment> {
   for reach in 0..=snap {
-    found = walls_of(grid).filter(wall => {
-      (along, across) = place(press, wall)
-      any spot in wall.from..=wall.to { (spot - along).abs() + (wall.at - across).abs() == reach }
-    })
-
+    found = walls_of(grid).filter(wall => has_spot_at(wall, press, reach))
     if not found.is_empty() { return found }
   }
 
   []
+}
+
+fn has_spot_at(wall: Segment, press: Point, reach: Int) -> Bool {
+  (along, across) = place(press, wall)
+  any spot in wall.from..=wall.to { (spot - along).abs() + (wall.at - across).abs() == reach }
+}
+
+pub fn nearest_opening(grid: Grid, press: Point, snap: Int) -> Opening? {
+  for reach in 0..=snap {
+    found = grid.openings.filter(opening => has_spot_at(opening.segment, press, reach))
+    if not found.is_empty() { return found.min_by(opening => opening.id) }
+  }
+
+  none
+}
+
+pub fn drag_along(wall: Segment, press: Point, release: Point) -> Int {
+  place(release, wall).0 - place(press, wall).0
+}
+
+// Tries every stretch of the tapped wall, and takes the one that's nearest to being centered.
+pub fn placed_stretch(grid: Grid, press: Point, width: Int, snap: Int) -> Segment? {
+  wall = try erased_walls(grid, [press], snap).first()
+  spots = List.filled_by(wall.to - wall.from + 1, step => wall.from + step)
+  spot = try spots.min_by(along => (along - place(press, wall).0).abs())
+  fitting = spots
+    .filter(from => from + width <= wall.to and from <= spot <= from + width)
+    .map(from => Segment { ..wall, from, to: from + width })
+    .filter(stretch => grid.refusal(stretch) is none)
+
+  fitting.min_by(stretch => ((stretch.to - spot) - (spot - stretch.from) - width % 2).abs())
 }
 
 pub fn grabbed_wall(grid: Grid, press: Point, release: Point, snap: Int) -> Segment? {
