@@ -27,6 +27,9 @@ const steps = [
     name: "Lounge",
   },
   Step { title: "Divide it", stroke: stroke(:draw, [(300, -8), (311, 494)]), name: "Kitchen" },
+  Step { title: "Place a door", stroke: stroke(:place(:door, 90), [(306, 145)]) },
+  Step { title: "Place a window", stroke: stroke(:place(:window, 120), [(180, 6)]) },
+  Step { title: "Slide it", stroke: stroke(:slide, [(190, -4), (130, 20)]) },
   Step { title: "Divide again", stroke: stroke(:draw, [(9, 300), (306, 290)]), name: "Bath" },
   Step { title: "Push the whole line", stroke: stroke(:push_line, [(304, 150), (384, 170)]) },
   Step { title: "Push one wall too far", stroke: stroke(:push, [(380, 400), (-50, 420)]) },
@@ -35,6 +38,7 @@ const steps = [
     stroke: stroke(:draw, [(806, 100), (1000, 108), (1000, 400), (795, 400)]),
     name: "Porch",
   },
+  Step { title: "Place another door", stroke: stroke(:place(:door, 90), [(994, 380)]) },
   Step { title: "Push an outer wall", stroke: stroke(:push, [(200, 4), (210, -76)]) },
   Step { title: "Knock through", stroke: stroke(:erase, [(760, 230), (840, 270)]) },
 ]
@@ -72,12 +76,14 @@ fn describe(outcome: Outcome) -> Text {
   match outcome {
     :missed => "missed"
     :drew(changes) | :erased(changes) => changes.map(describe_change).join(", ")
-    :pushed(push) =>
-      "{if push.is_stopped { "stopped after" } else { "moved" }} {push.distance.abs()} cm"
-    :slid(slide) =>
-      "{if slide.is_stopped { "stopped after" } else { "moved" }} {slide.distance.abs()} cm"
+    :pushed(push) => describe_move(push.distance, push.is_stopped)
+    :slid(slide) => describe_move(slide.distance, slide.is_stopped)
     :placed(id) => "placed opening {id}"
   }
+}
+
+fn describe_move(distance: Int, is_stopped: Bool) -> Text {
+  "{if is_stopped { "stopped after" } else { "moved" }} {distance.abs()} cm"
 }
 
 fn describe_change(change: Change) -> Text {

@@ -17,3 +17,11 @@ test "the story ends with the Porch knocked into the Lounge" {
 }
 
 test "the picture has a panel for each step" { expect printed(["svg"]).count("<g ") == steps.size }
+
+test "the last panel has each door and window where the pushes left it" {
+  last = printed(["svg"]).split_text("<g ").last() else panic("there are panels")
+  expect last.count(`class="door"`) == 2 and last.count(`class="window"`) == 1
+  expect last.contains(`class="door" d="M 380 100 L 380 190"`)
+  expect last.contains(`class="window" d="M 60 -80 L 180 -80"`)
+  expect last.contains(`class="door" d="M 1000 310 L 1000 400"`)
+}

@@ -1,5 +1,5 @@
 // Draws plans as SVG, from what the package returns.
-import floorplan { Plan, Point, Room, Stroke }
+import floorplan { ListedOpening, Plan, Point, Room, Stroke }
 import markup
 
 pub data Panel { title: Text, caption: Text, stroke: Stroke, plan: Plan }
@@ -28,6 +28,7 @@ fn draw_panel(panel: Panel, index: Int) -> Html {
   (x, y) = (index % columns * panel_width + 90, index / columns * panel_height + 280)
   rooms = panel.plan.rooms().map(draw_room)
   walls = panel.plan.walls().map(wall => line([wall.segment.start(), wall.segment.end()])).join(" ")
+  openings = panel.plan.openings().map(draw_opening)
   press = panel.stroke.points[0]
   """
     <g transform="translate({x} {y})">
@@ -35,6 +36,7 @@ fn draw_panel(panel: Panel, index: Int) -> Html {
     <text y="-125" font-size="42" fill="#666">{panel.caption}</text>
     {rooms}
     <path d="{walls}" fill="none" stroke="#223" stroke-width="12" stroke-linecap="square"/>
+    {openings}
     <path d="{line(panel.stroke.points)}" fill="none" stroke="#e4402e" stroke-width="7"/>
     <circle cx="{press.x}" cy="{press.y}" r="14" fill="#e4402e"/>
     </g>
@@ -49,6 +51,20 @@ fn draw_room(room: Room) -> Html {
     <path d="{loops}" fill="{colors[(room.id - 1) % colors.size]}"/>
     <text x="{x + 16}" y="{y + 52}" font-size="36">{room.name else ""}</text>
     <text x="{x + 16}" y="{y + 90}" font-size="26">{square_meters(room.area)}</text>
+    """
+}
+
+// An opening is a bar that's thicker than its wall: brown for a door, and pale blue for a window.
+fn draw_opening(opening: ListedOpening) -> Html {
+  color = match opening.kind {
+    :door => "#c0782c"
+    :window => "#8fdcff"
+  }
+
+  stretch = line([opening.segment.start(), opening.segment.end()])
+  """
+    <path d="{stretch}" stroke="#223" stroke-width="34"/>
+    <path class="{opening.kind.name}" d="{stretch}" stroke="{color}" stroke-width="24"/>
     """
 }
 
