@@ -6,20 +6,27 @@ const options = Options { snap: 2 }
 
 fn main() {
   edit_grid()
+  edit_grid_with_doors()
   load_islands()
   load_rings()
   trace_largest_room()
 }
 
-fn edit_grid() {
-  size = 100 * side
+const size = 100 * side  // The grid's rooms are 100 square.
+
+fn grid_walls() -> List<Segment> {
   var walls = List<Segment>()
   for line in 0..=side {
     walls.push(Segment { axis: :horizontal, at: 100 * line, from: 0, to: size })
     walls.push(Segment { axis: :vertical, at: 100 * line, from: 0, to: size })
   }
 
-  var plan = timed("load a grid", () => Plan.load(Sketch { walls }))
+  walls
+}
+
+fn edit_grid() {
+  sketch = Sketch { walls: grid_walls() }
+  var plan = timed("load a grid", () => Plan.load(sketch))
   check(timed("list its rooms", () => plan.rooms()).size == side * side)
 
   apply(edit plan, :push, [Point(100, 50), Point(size, 50)])
@@ -36,6 +43,41 @@ fn edit_grid() {
   // This tap trembles beside a junction for a million samples.
   apply(edit plan, :erase, List.filled_by(1_000_000, sample => Point(500 + sample % 2, 501)))
   check(plan.area() == size * size and plan.rooms().size == side * side - 1)
+}
+
+// Each room has a door in the wall on its low y side. Their ids are in no order of position.
+fn edit_grid_with_doors() {
+  count = side * side
+  var plan = Plan.load(Sketch { walls: grid_walls() })
+  timed("add a door to each room", () => {
+    for index in 0..count {
+      room = index * 7919 % count
+      (x, y) = (room % side * 100, room / side * 100)
+      _ = plan.add_opening(:door, Segment { axis: :horizontal, at: y, from: x + 40, to: x + 60 })
+    }
+  })
+
+  sketch = plan.sketch()
+  check(timed("load it", () => Plan.load(sketch)) == plan)
+  check(timed("list its doors", () => plan.openings()).all(door => door.high is not none))
+
+  apply(edit plan, :push, [Point(100, 50), Point(size, 50)])
+  apply(edit plan, :push_line, [Point(50, 300), Point(50, 340)])
+  check(plan.room_at(Point(139, 50)) != plan.room_at(Point(140, 50)))
+  check(plan.openings().count(door => door.segment.at == 340) == side)
+
+  apply(edit plan, :place(:window, 30), [Point(500, 550)])
+  apply(edit plan, :slide, [Point(500, 550), Point(500, size)])
+  check(plan.openings()[count].segment == Segment { axis: :vertical, at: 500, from: 570, to: 600 })
+
+  // The pen goes through a column of doors, and the tap takes one more.
+  apply(edit plan, :draw, [Point(750, 0), Point(750, size)])
+  apply(edit plan, :erase, [Point(950, 900)])
+  check(plan.openings().size == count - side)
+
+  walls = plan.walls().map(wall => wall.segment)
+  changes = timed("erase it all", () => plan.erase(walls))
+  check(changes.count(change => change is :lost(_)) == count - side)
 }
 
 // No two of these rooms touch, and they all stand in one more.
