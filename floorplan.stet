@@ -13,7 +13,7 @@ import ./src/fitting { Openings }
 import ./src/geometry
 import ./src/identity { IdSource, Part }
 import ./src/junctions { high_side, low_side }
-import ./src/network { Unit, covers, has_unit }
+import ./src/network { Unit, covers, has_junction_in, has_unit, is_on_one_wall, share_wall }
 import ./src/outlines { trace_shapes }
 import ./src/picking
 import ./src/pushing { Sweep }
@@ -89,11 +89,15 @@ pub type Plan { survey: Survey, tags: List<Tag>, ids: IdSource, fitted: Openings
   claim network.meet_only_at_junctions(@survey.walls)
   claim identity.are_distinct(@tags, @ids.next)
   claim every pub method { @ids.next >= old @ids.next }
+  claim network.are_whole(@survey.walls)
+  claim @fitted.are_on(@survey.walls)
+  claim every pub method { @fitted.carry_on(old @fitted) }
 
 pub Plan is Equal
 
 // Returns a plan with no walls.
 pub fn Plan.new() -> Plan {
+  proof network.no_walls_are_whole()
   Plan { survey: Survey([]), tags: [], ids: IdSource {}, fitted: Openings() }
 }
 
@@ -168,7 +172,7 @@ fn Plan.id_of(self, region: Size?) -> RoomId? { @tags[try region].id }
 pub fn Plan.rename(edit self, id: RoomId, take name: Text?) fails NoSuchRoom {
   claim succeeds == (old self).has_room(id)
   claim if fails { identical(self, old self) }
-  claim identical(@survey, old @survey) and @ids == old @ids
+  claim identical(@survey, old @survey) and @ids == old @ids and @fitted == old @fitted
   claim every cell: Cell {
     was = (old self).tag_at(cell)
     @tag_at(cell) == if was?.id == id { Tag { id, name } } else { was }
@@ -194,6 +198,13 @@ pub fn Plan.draw(edit self, segments: [Segment]) -> List<Change> fails OutOfIds 
     @is_divided_from(old self) and @is_recorded(old self, result)
   }
 
+  claim if succeeds { @records_openings(old self, result) }
+  claim if succeeds {
+    every opening in old @fitted.list {
+      @fitted.list.has(opening) == not has_junction_in(segments, opening.segment)
+    }
+  }
+
   survey = Survey(network.join(@survey.walls + segments))
   parts = parts_within(survey, @survey)
   var ids = @ids
@@ -202,6 +213,13 @@ pub fn Plan.draw(edit self, segments: [Segment]) -> List<Change> fails OutOfIds 
   (fitted, lost) = @fitted.sift(survey.walls)
   after = Plan { survey, tags, ids, fitted }
   proof after.follows_division(self, parts)
+  prove every opening in @fitted.list {
+    is_on_one_wall(after.survey.walls, opening.segment)
+      == not has_junction_in(segments, opening.segment)
+  } by {
+    network.drawing_keeps_stretch(@survey.walls, segments, after.survey.walls, opening.segment)
+  }
+
   self = after
   changes + lost.map(opening => Change.lost(opening))
 }
@@ -215,6 +233,10 @@ pub fn Plan.erase(edit self, segments: [Segment]) -> List<Change> {
   }
 
   claim @is_joined_from(old self) and @is_recorded(old self, result)
+  claim @records_openings(old self, result)
+  claim every opening in old @fitted.list {
+    @fitted.list.has(opening) == not any gap in segments { share_wall(gap, opening.segment) }
+  }
 
   survey = Survey(network.join(network.without(@survey.walls, segments)))
   parts = parts_within(@survey, survey)
@@ -224,6 +246,13 @@ pub fn Plan.erase(edit self, segments: [Segment]) -> List<Change> {
   (fitted, lost) = @fitted.sift(survey.walls)
   after = Plan { survey, tags, ids: @ids, fitted }
   proof after.follows_union(self, parts)
+  prove every opening in @fitted.list {
+    is_on_one_wall(after.survey.walls, opening.segment)
+      == not any gap in segments { share_wall(gap, opening.segment) }
+  } by {
+    network.erasing_keeps_stretch(@survey.walls, segments, after.survey.walls, opening.segment)
+  }
+
   self = after
   changes + lost.map(opening => Change.lost(opening))
 }
@@ -247,7 +276,8 @@ pub fn Plan.push(edit self, segment: Segment, distance: Int, clearance: Clearanc
     fails NoSuchWall | PartOfOpening {
   claim never panics except [too_many_walls]
   claim terminates
-  claim succeeds == network.is_all_wall(old @survey.walls, segment)
+  claim succeeds
+    == (network.is_all_wall(old @survey.walls, segment) and not (old @fitted).straddle(segment))
   claim if fails { identical(self, old self) }
   claim if succeeds {
     result.answers(old self, segment, distance, clearance)
@@ -262,7 +292,7 @@ pub fn Plan.push(edit self, segment: Segment, distance: Int, clearance: Clearanc
 }
 
 fn Plan.push_wall(edit self, segment: Segment, distance: Int, clearance: Clearance) -> Push {
-  proved require network.is_all_wall(@survey.walls, segment)
+  proved require network.is_all_wall(@survey.walls, segment), not @fitted.straddle(segment)
   claim never panics except [too_many_walls]
   claim result.answers(old self, segment, distance, clearance)
   claim @is_after_push(old self, result, clearance)
@@ -276,11 +306,13 @@ fn Plan.push_wall(edit self, segment: Segment, distance: Int, clearance: Clearan
   }
 
   sweep = Sweep { wall: segment, is_rising: distance > 0 }
-  limit = sweep.short_of(@fitted.list, sweep.limit(@survey.walls, clearance))
+  free = sweep.limit(@survey.walls, clearance)
+  limit = sweep.short_of(@fitted.list, free)
   allowed = distance.clamp(-limit, limit)
-  proof sweep.shorter_is_free(@survey.walls, allowed.abs(), limit)
+  proof sweep.shorter_is_free(@survey.walls, allowed.abs(), free)
   (after, resized) = @swept(sweep, allowed.abs())
   proof if @is_inner(segment) { after.keeps_area(self, sweep, allowed.abs()) }
+  proof after.keeps_sides(self, sweep, allowed.abs())
 
   self = after
   Push {
@@ -296,8 +328,11 @@ fn Plan.swept(self, sweep: Sweep, travel: Size) -> (Plan, List<Resize>) {
   proved require network.is_all_wall(@survey.walls, sweep.wall)
   proved require sweep.is_free(@survey.walls, travel),
     sweep.position_after(travel).abs() <= max_coordinate
+  proved require not @fitted.straddle(sweep.wall),
+    every opening in @fitted.list { sweep.spares(opening.segment, travel) }
   claim never panics except [too_many_walls]
   claim result.0.is_swept_from(self, sweep, travel), result.0.ids == @ids
+  claim result.0.fitted.are_carried(@fitted, sweep.wall, sweep.position_after(travel))
 
   survey = Survey(network.join(sweep.apply(@survey.walls, travel)))
   sources = sweep.match_regions(@survey, survey, travel)
@@ -312,6 +347,14 @@ fn Plan.swept(self, sweep: Sweep, travel: Size) -> (Plan, List<Resize>) {
   }
 
   resized.sort_by(resize => resize.room)
-  fitted = @fitted.carried(sweep.wall, sweep.moved(travel).at)
+  at = sweep.moved(travel).at
+  prove every opening in @fitted.list {
+    is_on_one_wall(survey.walls, fitting.after_push(opening.segment, sweep.wall, at))
+      and (travel == 0 or not share_wall(opening.segment, Segment { ..sweep.wall, at }))
+  } by {
+    sweep.keeps_opening(@survey, survey, travel, opening.segment)
+  }
+
+  fitted = @fitted.carried(sweep.wall, at)
   (Plan { survey, tags, ids: @ids, fitted }, resized)
 }

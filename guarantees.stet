@@ -87,6 +87,35 @@ spec fn Plan.records_gone(self, before: Plan, changes: [Change], cell: Cell) -> 
   @has_room(tag.id) or identity.records_loss(changes, tag, @id_at(cell))
 }
 
+// Whether each opening is just as it was, or else is gone and in the record. None is new, and the
+// record ends with the lost ones in order.
+spec fn Plan.records_openings(self, before: Plan, changes: [Change]) -> Bool {
+  opaque
+  lost = before.fitted.list.filter(opening => not is_on_one_wall(@survey.walls, opening.segment))
+  @fitted.next_id == before.fitted.next_id
+    and @fitted.list
+      == before.fitted.list.filter(opening => is_on_one_wall(@survey.walls, opening.segment))
+    and lost.size <= changes.size
+    and changes[changes.size - lost.size..] == lost.map(opening => Change.lost(opening))
+}
+
+// The rooms on the low side and the high side of a unit.
+spec fn Plan.sides_of(self, unit: Unit) -> (RoomId?, RoomId?) {
+  (@id_at(low_cell(unit)), @id_at(high_cell(unit)))
+}
+
+// Whether each opening has the same rooms beside it as before a push, all the way along.
+spec fn Plan.has_sides_of(self, before: Plan) -> Bool {
+  opaque
+  @fitted.list.size == before.fitted.list.size and every index, was in before.fitted.list {
+    every unit: Unit {
+      if has_unit(was.segment, unit) {
+        @sides_of(Unit { ..unit, at: @fitted.list[index].segment.at }) == before.sides_of(unit)
+      }
+    }
+  }
+}
+
 // The stretch of wall as it stood before the push, and which way it went.
 spec fn Push.sweep(self) -> Sweep {
   require (@segment.at - @distance).abs() <= max_coordinate
@@ -95,7 +124,7 @@ spec fn Push.sweep(self) -> Sweep {
 }
 
 // Whether this is what a push makes of a plan. It keeps the clearance, and if its wall was an inner
-// one, the total area.
+// one, the total area. Its openings go with it, and every opening keeps its rooms.
 spec fn Plan.is_after_push(self, before: Plan, push: Push, clearance: Int) -> Bool {
   if (push.segment.at - push.distance).abs() > max_coordinate { return false }
 
@@ -104,6 +133,9 @@ spec fn Plan.is_after_push(self, before: Plan, push: Push, clearance: Int) -> Bo
     and @is_swept_from(before, sweep, travel)
     and sweep.keeps_clearance(before.survey.walls, travel, clearance)
     and (not before.is_inner(sweep.wall) or @enclosed_area() == before.enclosed_area())
+    and @fitted.are_carried(before.fitted, sweep.wall, push.segment.at)
+    and (every opening in before.fitted.list { sweep.spares(opening.segment, travel) })
+    and @has_sides_of(before)
 }
 
 // Whether a push went as far as was asked, or else went part of the way and was blocked.
@@ -113,7 +145,9 @@ spec fn Push.answers(self, plan: Plan, segment: Segment, distance: Int, clearanc
     and @sweep().wall == segment
     and min(distance, 0) <= @distance <= max(distance, 0)
     and @is_stopped == (@distance != distance)
-    and (not @is_stopped or sweep.is_blocked(plan.survey.walls, @distance.abs(), clearance))
+    and (not @is_stopped
+      or sweep.is_blocked(plan.survey.walls, @distance.abs(), clearance)
+      or any opening in plan.fitted.list { sweep.comes_up_to(opening.segment, @distance.abs()) })
 }
 
 // Whether the walls are those that a push leaves, the rooms are the same ones with the same names,
@@ -131,13 +165,23 @@ spec fn Plan.is_swept_from(self, before: Plan, sweep: Sweep, travel: Int) -> Boo
 spec fn Plan.has_outcome(self, before: Plan, outcome: Outcome, clearance: Int) -> Bool {
   match outcome {
     :missed => identical(self, before)
-    :drew(changes) =>
-      @has_walls_of(before) and @is_divided_from(before) and @is_recorded(before, changes)
+    :drew(changes) => @has_walls_of(before)
+      and @is_divided_from(before)
+      and @is_recorded(before, changes)
+      and @records_openings(before, changes)
     :pushed(push) => @is_after_push(before, push, clearance)
-    :erased(changes) =>
-      before.has_walls_of(self) and @is_joined_from(before) and @is_recorded(before, changes)
-    :slid(_) | :placed(_) => identical(self, Plan { ..before, fitted: @fitted })
+    :erased(changes) => before.has_walls_of(self)
+      and @is_joined_from(before)
+      and @is_recorded(before, changes)
+      and @records_openings(before, changes)
+    :slid(slide) => @has_rooms_of(before) and @fitted.are_slid(before.fitted, @survey.walls, slide)
+    :placed(id) => @has_rooms_of(before) and @fitted.gain(before.fitted, id)
   }
+}
+
+// Whether nothing but the openings has changed.
+spec fn Plan.has_rooms_of(self, other: Plan) -> Bool {
+  identical(@survey, other.survey) and @tags == other.tags and @ids == other.ids
 }
 
 spec fn Plan.has_walls_of(self, other: Plan) -> Bool {
@@ -179,4 +223,10 @@ spec fn Plan.is_only_wall_at(self, wall: Segment, point: Point) -> Bool {
 // A wall's ends count as part of it.
 spec fn has_point(wall: Segment, point: Point) -> Bool {
   wall.start().x <= point.x <= wall.end().x and wall.start().y <= point.y <= wall.end().y
+}
+
+// How many steps along the grid it is from a point to the nearest spot of a stretch.
+spec fn steps_to(stretch: Segment, point: Point) -> Int {
+  (start, end) = (stretch.start(), stretch.end())
+  max(max(start.x - point.x, point.x - end.x), 0) + max(max(start.y - point.y, point.y - end.y), 0)
 }

@@ -45,6 +45,14 @@ pub fn Plan.load(sketch: Sketch) -> Plan fails BadLabel | BadOpening | OutOfIds 
     }
   }
 
+  claim if succeeds {
+    result.fitted.next_id >= sketch.next_opening_id
+      and result.fitted.list.size == sketch.openings.size
+      and every given in sketch.openings {
+        any opening in result.fitted.list { given.fits(opening) }
+      }
+  }
+
   survey = Survey(network.join(sketch.walls))
   var ids = IdSource { next: sketch.next_id }, used = Set<RoomId>()
   var labels: List<Label?> = List.filled(survey.regions.size, none)

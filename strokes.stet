@@ -27,10 +27,18 @@ pub type Outcome =
 // Applies a whole stroke. To preview one that's under way, apply it so far to a copy of the plan.
 pub fn Plan.apply(edit self, stroke: Stroke, options: Options = Options {}) -> Outcome
     fails OutOfIds | OutOfOpeningIds {
-  claim if stroke.tool != :draw or old @ids.next <= 1 << 62 { succeeds }
+  claim succeeds
+    or (stroke.tool == :draw and old @ids.next > 1 << 62)
+    or (stroke.tool is :place(_, _) and old @fitted.next_id == Int.max_value())
   claim if fails { identical(self, old self) }
   claim if succeeds {
     result.suits(stroke.tool) and @has_outcome(old self, result, options.clearance)
+  }
+
+  claim if succeeds and result is :placed(_) and stroke.tool is :place(kind, width) {
+    @fitted.list.last() is some(opening)
+      and opening.kind == kind
+      and opening.segment.length() == width
   }
 
   // A tap of the eraser takes one whole wall or none. One that's exactly on a single wall takes it.
@@ -54,15 +62,18 @@ pub fn Plan.apply(edit self, stroke: Stroke, options: Options = Options {}) -> O
       walls = picking.erased(@survey.walls, stroke.points, options.snap)
       if walls.is_empty() { :missed } else { :erased(@erase(walls)) }
     }
-    :slide => @drag_opening(stroke.points, options.snap)
+    :slide => @drag_opening(stroke, options)
     :place(kind, width) => @place(kind, width, stroke.points, options.snap)
   }
 }
 
-fn Plan.drag_opening(edit self, points: [Point], snap: Snap) -> Outcome {
-  press = points.first() else return :missed
-  release = points[points.size - 1]
-  index = picking.opening_near(@fitted.list, press, snap) else return :missed
+fn Plan.drag_opening(edit self, stroke: Stroke, options: Options) -> Outcome {
+  claim never panics
+  claim result.suits(:slide) and @has_outcome(old self, result, options.clearance)
+
+  press = stroke.points.first() else return :missed
+  release = stroke.points[stroke.points.size - 1]
+  index = picking.opening_near(@fitted.list, press, options.snap) else return :missed
   axis = @fitted.list[index].segment.axis
   :slid(@fitted.slide(@survey.walls, index, release.along(axis) - press.along(axis)))
 }
@@ -95,6 +106,7 @@ fn Plan.line_through(self, index: Size) -> Segment {
   proved require index < @survey.walls.size
   claim never panics
   claim network.is_all_wall(@survey.walls, result)
+  claim not @fitted.straddle(result)
 
   walls = @walls()
   grabbed = walls[index]
@@ -102,12 +114,21 @@ fn Plan.line_through(self, index: Size) -> Segment {
     wall.segment.is_in_line_with(grabbed.segment) and wall.exposure() == grabbed.exposure()
   })
 
-  lines = network.join(alike.map(wall => wall.segment))
+  chosen = alike.map(wall => wall.segment)
+  lines = network.join(chosen)
   prove covers(lines, Unit {
     axis: grabbed.segment.axis,
     at: grabbed.segment.at,
     along: grabbed.segment.from,
   })
 
-  lines.first_where(line => line.overlaps(grabbed.segment)) else panic("a wall is in its own line")
+  line = lines.first_where(each => each.overlaps(grabbed.segment))
+    else panic("a wall is in its own line")
+  prove every opening in @fitted.list {
+    network.is_within(opening.segment, line) or not share_wall(opening.segment, line)
+  } by {
+    network.line_takes_all_or_none(@survey.walls, chosen, lines, line, opening.segment)
+  }
+
+  line
 }

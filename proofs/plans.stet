@@ -96,3 +96,23 @@ proof fn no_region_is_new(parts: [Part], fine: Survey, coarse: Survey) {
     any part in parts { part.whole == region }
   }
 }
+
+proof fn Plan.keeps_sides(self, before: Plan, sweep: Sweep, travel: Int) {
+  require @is_swept_from(before, sweep, travel), sweep.is_free(before.survey.walls, travel)
+  require travel >= 0, sweep.position_after(travel).abs() <= max_coordinate
+  require network.is_all_wall(before.survey.walls, sweep.wall),
+    not before.fitted.straddle(sweep.wall)
+  require @fitted.are_carried(before.fitted, sweep.wall, sweep.position_after(travel))
+  require every opening in before.fitted.list { sweep.spares(opening.segment, travel) }
+  claim @has_sides_of(before)
+
+  prove every index, was in before.fitted.list {
+    every unit: Unit {
+      if has_unit(was.segment, unit) {
+        @sides_of(Unit { ..unit, at: @fitted.list[index].segment.at }) == before.sides_of(unit)
+      }
+    }
+  } by {
+    sweep.keeps_sides(before.survey, travel, was.segment)
+  }
+}

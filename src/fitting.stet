@@ -2,8 +2,10 @@
 //
 // An opening knows only its own stretch of the grid, and its wall is looked up when that's needed.
 // So walls can be cut, joined and renumbered freely.
-import ./geometry { Coordinate, Segment, span }
-import ./network
+part fit_rules
+
+import ./geometry { Coordinate, Segment, holds, span }
+import ./network { are_whole, is_on_one_wall, is_within, share_wall }
 
 pub type OpeningId = Int where it >= 1
 
@@ -61,6 +63,8 @@ fn id_after(id: OpeningId) -> OpeningId fails OutOfOpeningIds {
 
 // A plan's openings, in order of their ids.
 pub type Openings { pub readonly list: List<Opening>, pub readonly next_id: OpeningId }
+  claim have_rising_ids(@list, @next_id)
+  claim are_apart(@list)
 
 pub Openings is Equal
 
@@ -69,20 +73,42 @@ pub fn Openings.new() -> Openings { Openings { list: [], next_id: 1 } }
 // New ids are from `first_id` on, or from past the highest that's given if that's higher.
 pub fn Openings.load(walls: [Segment], sketched: [SketchedOpening], first_id: OpeningId) -> Openings
     fails BadOpening | OutOfOpeningIds {
+  proved require are_whole(walls)
+  claim if succeeds {
+    result.are_on(walls) and result.next_id >= first_id and result.list.size == sketched.size
+  }
+
+  claim if succeeds {
+    every given in sketched {
+      any opening in result.list { given.fits(opening) }
+    }
+  }
+
   var next_id = first_id
-  for opening in sketched {
+  for index, opening in sketched {
+    invariant next_id >= first_id
+    invariant every done in sketched[..index] {
+      is_on_one_wall(walls, done.segment) and if done.id is some(id) { id < next_id }
+    }
+
     check_wall(walls, opening.segment)
     if opening.id is some(id) { next_id = max(next_id, id_after(id)) }
   }
 
   var list = List<Opening>()
-  for opening in sketched {
+  spec first_new = next_id
+  for index, opening in sketched {
+    invariant list.size == index and next_id >= first_new
+    invariant every at, done in list { sketched[at].fits(done) and done.id < next_id }
+
     list.push(Opening { id: opening.id else next_id, kind: opening.kind, segment: opening.segment })
     if opening.id is none { next_id = id_after(next_id) }
   }
 
   list.sort_by(opening => opening.id)
   for index in 1..list.size {
+    invariant have_rising_ids(list[..min(index, list.size)], next_id)
+
     if list[index - 1].id == list[index].id { fail BadOpening.repeated_id(list[index].id) }
   }
 
@@ -92,11 +118,15 @@ pub fn Openings.load(walls: [Segment], sketched: [SketchedOpening], first_id: Op
 
 // Fails if two openings overlap. Once they're in order of position, two neighbors would.
 fn check_apart(openings: [Opening]) fails BadOpening {
+  claim if succeeds { are_apart(openings) }
+
   sorted = openings.sorted_by(opening => {
     (Int(opening.segment.axis), opening.segment.at, opening.segment.from)
   })
 
   for index in 1..sorted.size {
+    invariant are_apart(sorted[..min(index, sorted.size)])
+
     segment = sorted[index].segment
     if segment.overlaps(sorted[index - 1].segment) { fail BadOpening.overlap(segment) }
   }
@@ -104,6 +134,16 @@ fn check_apart(openings: [Opening]) fails BadOpening {
 
 pub fn Openings.add(edit self, walls: [Segment], kind: OpeningKind, segment: Segment) -> OpeningId
     fails BadOpening | OutOfOpeningIds {
+  proved require are_whole(walls)
+  claim succeeds
+    == (is_on_one_wall(walls, segment)
+      and (old self).leave_free(segment)
+      and old @next_id < Int.max_value())
+  claim if fails { identical(self, old self) }
+  claim if succeeds {
+    @gain(old self, result) and @list.last() == Opening { id: result, kind, segment }
+  }
+
   check_wall(walls, segment)
   if @list.any(other => other.segment.overlaps(segment)) { fail BadOpening.overlap(segment) }
   @insert(kind, segment)
@@ -112,6 +152,13 @@ pub fn Openings.add(edit self, walls: [Segment], kind: OpeningKind, segment: Seg
 // Adds an opening on a stretch that's known to be free.
 pub fn Openings.insert(edit self, kind: OpeningKind, segment: Segment) -> OpeningId
     fails OutOfOpeningIds {
+  proved require @leave_free(segment)
+  claim succeeds == (old @next_id < Int.max_value())
+  claim if fails { identical(self, old self) }
+  claim if succeeds {
+    @gain(old self, result) and @list.last() == Opening { id: result, kind, segment }
+  }
+
   id = @next_id
   @next_id = id_after(id)
   @list.push(Opening { id, kind, segment })
@@ -120,6 +167,9 @@ pub fn Openings.insert(edit self, kind: OpeningKind, segment: Segment) -> Openin
 
 // Fails unless the stretch lies within one wall.
 fn check_wall(walls: [Segment], stretch: Segment) fails BadOpening {
+  proved require are_whole(walls)
+  claim succeeds == is_on_one_wall(walls, stretch)
+
   if network.wall_holding(walls, stretch) is not none { return }
   if network.is_unbroken(walls, stretch) { fail BadOpening.junction(stretch) }
   fail BadOpening.no_wall(stretch)
@@ -132,6 +182,12 @@ pub fn Openings.index_of(self, id: OpeningId) -> Size fails NoSuchOpening {
 }
 
 pub fn Openings.slide(edit self, walls: [Segment], index: Size, distance: Int) -> Slide {
+  proved require are_whole(walls), @are_on(walls), index < @list.size
+  claim never panics
+  claim result.id == (old @list)[index].id and @are_on(walls)
+  claim @are_slid(old self, walls, result)
+  claim (old self).answer(walls, distance, result)
+
   Opening { id, segment, .. } = @list[index]
   (low, high) = @bounds(walls[@list[index].wall_among(walls)], segment.from, segment.to)
   allowed = distance.clamp(low - segment.from, high - segment.to)
@@ -142,6 +198,15 @@ pub fn Openings.slide(edit self, walls: [Segment], index: Size, distance: Int) -
 
 // Returns the free stretch of a wall that's most nearly centered on a spot, if any reaches it.
 pub fn Openings.place_at(self, wall: Segment, spot: Coordinate, width: Width) -> Segment? {
+  proved require wall.from <= spot <= wall.to
+  claim never panics
+  claim if result is some(stretch) {
+    is_within(stretch, wall)
+      and @leave_free(stretch)
+      and stretch.to - stretch.from == width
+      and stretch.from <= spot <= stretch.to
+  }
+
   is_taken = @list.any(opening => {
     opening.segment.is_in_line_with(wall) and opening.segment.from < spot < opening.segment.to
   })
@@ -154,8 +219,12 @@ pub fn Openings.place_at(self, wall: Segment, spot: Coordinate, width: Width) ->
 
 // Looks down a wall from one place and up it from another, as far as an opening or the wall's end.
 fn Openings.bounds(self, wall: Segment, from: Int, to: Int) -> (Coordinate, Coordinate) {
+  claim are_bounds(@list, wall, from, to, result.0, result.1)
+
   var low = wall.from, high = wall.to
-  for opening in @list {
+  for index, opening in @list {
+    invariant are_bounds(@list[..index], wall, from, to, low, high)
+
     other = opening.segment
     if not other.is_in_line_with(wall) { continue }
     if other.to <= from { low = max(low, other.to) }
@@ -167,8 +236,17 @@ fn Openings.bounds(self, wall: Segment, from: Int, to: Int) -> (Coordinate, Coor
 
 // Returns the openings that still lie within one wall after drawing or erasing, and then the rest.
 pub fn Openings.sift(self, walls: [Segment]) -> (Openings, List<Opening>) {
+  proved require are_whole(walls)
+  claim never panics
+  claim result.0.next_id == @next_id
+  claim result.0.list == @list.filter(opening => is_on_one_wall(walls, opening.segment))
+  claim result.1 == @list.filter(opening => not is_on_one_wall(walls, opening.segment))
+
   var kept = List<Opening>(), lost = List<Opening>()
-  for opening in @list {
+  for index, opening in @list {
+    invariant kept == @list[..index].filter(done => is_on_one_wall(walls, done.segment))
+    invariant lost == @list[..index].filter(done => not is_on_one_wall(walls, done.segment))
+
     if network.wall_holding(walls, opening.segment) is none {
       lost.push(opening)
     } else {
@@ -181,22 +259,35 @@ pub fn Openings.sift(self, walls: [Segment]) -> (Openings, List<Opening>) {
 
 // Returns the first opening that's partly on a stretch, and partly off it.
 pub fn Openings.cut_by(self, stretch: Segment) -> Opening? {
+  claim (result is not none) == @straddle(stretch)
+
   @list.first_where(opening => {
-    opening.segment.overlaps(stretch) and not network.is_within(opening.segment, stretch)
+    opening.segment.overlaps(stretch) and not holds(stretch, opening.segment)
   })
 }
 
 // Returns the openings as they are once a stretch of wall has been pushed to another line.
 pub fn Openings.carried(self, stretch: Segment, at: Coordinate) -> Openings {
+  proved require every opening in @list {
+    at == stretch.at or not share_wall(opening.segment, Segment { ..stretch, at })
+  }
+
+  claim never panics
+  claim result.are_carried(self, stretch, at)
+
   Openings { list: @list.map(opening => opening.carried(stretch, at)), next_id: @next_id }
 }
 
 fn Opening.carried(self, stretch: Segment, at: Coordinate) -> Opening {
-  if not network.is_within(@segment, stretch) { return self }
+  if not holds(stretch, @segment) { return self }
   Opening { ..self, segment: Segment { ..@segment, at } }
 }
 
 // Returns the index of the wall that an opening is on.
 pub fn Opening.wall_among(self, walls: [Segment]) -> Size {
+  proved require are_whole(walls), is_on_one_wall(walls, @segment)
+  claim never panics
+  claim result < walls.size and is_within(@segment, walls[result])
+
   network.wall_holding(walls, @segment) else panic("an opening lies within one wall")
 }

@@ -59,6 +59,11 @@ pub fn Segment.overlaps(self, other: Segment) -> Bool {
   @is_in_line_with(other) and @from < other.to and other.from < @to
 }
 
+// Whether one segment has all of another.
+pub fn holds(whole: Segment, part: Segment) -> Bool {
+  whole.is_in_line_with(part) and whole.from <= part.from and part.to <= whole.to
+}
+
 // Says where a segment runs, for a message.
 pub fn span(segment: Segment) -> Text {
   (a, b) = (segment.start(), segment.end())

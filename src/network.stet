@@ -2,7 +2,9 @@
 //
 // The result depends only on which parts of the grid are covered, and not on how they were drawn.
 // So an edit can add and remove segments freely, and leave the tidying to this module.
-import ./geometry { Axis, Segment }
+part proofs/stretches
+
+import ./geometry { Axis, Segment, holds }
 
 // No two walls overlap, and where two touch at a right angle, both of them end.
 pub spec fn meet_only_at_junctions(walls: [Segment]) -> Bool {
@@ -42,11 +44,25 @@ pub spec fn is_all_wall(walls: [Segment], stretch: Segment) -> Bool {
   }
 }
 
-pub fn is_within(part: Segment, whole: Segment) -> Bool {
+pub spec fn is_within(part: Segment, whole: Segment) -> Bool {
   part.axis == whole.axis
     and part.at == whole.at
     and whole.from <= part.from
     and part.to <= whole.to
+}
+
+// Whether two stretches have a unit in common.
+pub spec fn share_wall(a: Segment, b: Segment) -> Bool {
+  a.axis == b.axis and a.at == b.at and max(a.from, b.from) < min(a.to, b.to)
+}
+
+pub spec fn is_on_one_wall(walls: [Segment], stretch: Segment) -> Bool {
+  any wall in walls { is_within(stretch, wall) }
+}
+
+// Whether a wall on the other axis touches a stretch anywhere but at its ends.
+pub spec fn has_junction_in(walls: [Segment], stretch: Segment) -> Bool {
+  any wall in walls { wall.axis != stretch.axis and meets_middle(stretch, wall) }
 }
 
 // Whether the runs are all on the axis, in order, with gaps between those on one line.
@@ -79,16 +95,39 @@ pub spec fn is_network(walls: [Segment]) -> Bool {
   meet_only_at_junctions(walls) and is_listed_in_order(walls)
 }
 
+spec fn precedes(a: Segment, b: Segment) -> Bool {
+  if a.axis != b.axis { return a.axis == :horizontal }
+  a.at < b.at or (a.at == b.at and a.to <= b.from)
+}
+
+spec fn are_in_sequence(walls: [Segment]) -> Bool {
+  every index, wall in walls {
+    every earlier in walls[..index] { precedes(earlier, wall) }
+  }
+}
+
+// Whether the walls are fully in order, and only end where there's a gap or a junction.
+pub spec fn are_whole(walls: [Segment]) -> Bool {
+  opaque
+  are_in_sequence(walls) and every stretch: Segment {
+    is_on_one_wall(walls, stretch)
+      == (is_all_wall(walls, stretch) and not has_junction_in(walls, stretch))
+  }
+}
+
 // Returns the walls that cover the same ground as the segments. Each runs from one junction or free
 // end to the next. The horizontal ones come first, and each kind is in order of `at`, then `from`.
 pub fn join(segments: [Segment]) -> List<Segment> {
   claim meet_only_at_junctions(result)
   claim is_network(result)
+  claim are_whole(result)
   claim every unit: Unit { covers(result, unit) == covers(segments, unit) }
 
   rows = straight_runs(segments, :horizontal)
   columns = straight_runs(segments, :vertical)
-  cut_runs(rows, columns) + cut_runs(columns, rows)
+  walls = cut_runs(rows, columns) + cut_runs(columns, rows)
+  proof cutting_leaves_whole_walls(walls, rows, columns)
+  walls
 }
 
 // Merges the segments on one axis wherever they overlap or touch end to end.
@@ -135,9 +174,19 @@ fn cut_runs(runs: [Segment], crossers: [Segment]) -> List<Segment> {
   }
 
   claim every unit: Unit { covers(result, unit) == covers(runs, unit) }
+  claim if are_in_sequence(runs) { are_in_sequence(result) }
+  claim cuts_only_at(result, runs, crossers)
 
   var walls = List<Segment>()
-  for run in runs { walls.append(cut_run(run, crossers)) }
+  for index, run in runs {
+    invariant cuts_only_at(walls, runs[..index], crossers)
+    invariant if are_in_sequence(runs) { are_in_sequence(walls) }
+    invariant every wall in walls {
+      any done in runs[..index] { is_within(wall, done) }
+    }
+
+    walls.append(cut_run(run, crossers))
+  }
 
   walls
 }
@@ -151,6 +200,8 @@ fn cut_run(run: Segment, crossers: [Segment]) -> List<Segment> {
   }
 
   claim every unit: Unit { covers(result, unit) == has_unit(run, unit) }
+  claim are_in_sequence(result)
+  claim cuts_only_at(result, [run], crossers)
 
   var walls = List<Segment>(), rest = run
   for index in crossers.partition_point(crosser => crosser.at <= run.from)..crossers.size {
@@ -158,6 +209,12 @@ fn cut_run(run: Segment, crossers: [Segment]) -> List<Segment> {
     invariant every wall in walls { is_within(wall, run) and wall.to <= rest.from }
 
     invariant every other in crossers[..index] { not meets_middle(rest, other) }
+    invariant are_in_sequence(walls)
+    invariant every stretch: Segment {
+      if is_within(stretch, run) and is_uncut(stretch, crossers) {
+        is_on_one_wall(walls, stretch) or is_within(stretch, rest)
+      }
+    }
 
     crosser = crossers[index]
     if crosser.at >= run.to { break }
@@ -193,10 +250,16 @@ pub fn is_unbroken(walls: [Segment], stretch: Segment) -> Bool {
   bare.is_empty()
 }
 
-// Returns the index of the wall that has all of a stretch. The walls have to be from `join`.
+// Returns the index of the wall that has all of a stretch.
 pub fn wall_holding(walls: [Segment], stretch: Segment) -> Size? {
+  proved require are_whole(walls)
+  claim never panics
+  claim (result is not none) == is_on_one_wall(walls, stretch)
+  claim if result is some(index) { index < walls.size and is_within(stretch, walls[index]) }
+
+  prove are_in_sequence(walls)
   index = walls.partition_point(wall => comes_before(wall, stretch))
-  if is_within(stretch, try walls.get(index)) { index } else { none }
+  if holds(try walls.get(index), stretch) { index } else { none }
 }
 
 // Whether `join` would list one segment before another, which it doesn't overlap.

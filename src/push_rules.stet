@@ -76,6 +76,20 @@ spec fn Sweep.reaches(self, line: Int, travel: Int) -> Bool {
   if @is_rising { @wall.at < line <= end } else { end <= line < @wall.at }
 }
 
+// Whether an opening leads ahead from an end or the middle of the wall, once that has gone so far.
+pub spec fn Sweep.comes_up_to(self, opening: Segment, travel: Int) -> Bool {
+  opening.axis != @wall.axis
+    and @wall.from <= opening.at <= @wall.to
+    and @position_after(travel) == if @is_rising { opening.from } else { opening.to }
+}
+
+// Whether the wall never enters or passes an opening that's ahead.
+pub spec fn Sweep.spares(self, opening: Segment, travel: Int) -> Bool {
+  opening.axis == @wall.axis
+    or not (@wall.from <= opening.at <= @wall.to)
+    or not (0 <= @depth(if @is_rising { opening.from } else { opening.to }) < travel)
+}
+
 // Whether the wall meets nothing new on its way. Whatever it touches is joined to it already.
 pub spec fn Sweep.is_free(self, walls: [Segment], travel: Int) -> Bool {
   opaque

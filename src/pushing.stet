@@ -3,14 +3,17 @@
 // The stretch sweeps a rectangle, which passes from the rooms ahead of it to the rooms behind. It
 // stops before it touches any wall that it isn't already joined to, so the rooms stay the same
 // ones.
-part push_rules, proofs/clearing, proofs/sweeping
+part push_rules, proofs/carrying, proofs/clearing, proofs/sweeping
 
 import ./cells {
   Cell, cell_at, cell_on_line, high_cell, is_on_grid, low_cell, marks_agree, off_the_grid,
 }
-import ./fitting { Opening }
+import ./fitting { Opening, after_push }
 import ./geometry { Coordinate, Point, Segment, max_coordinate }
-import ./network { Unit, covers, has_unit, is_all_wall }
+import ./network {
+  Unit, are_whole, covers, has_junction_in, has_unit, is_all_wall, is_met_at, is_on_one_wall,
+  is_within, junctions_are_met, share_wall,
+}
 import ./regions { Survey }
 
 // The least gap that a push leaves ahead of the wall.
@@ -96,8 +99,16 @@ fn Sweep.obstacle_depth(self, other: Segment, rails: (Int, Int)) -> Int? {
 
 // Cuts a travel short at the first opening in a wall that leads ahead. No clearance is kept there.
 pub fn Sweep.short_of(self, openings: [Opening], travel: Size) -> Size {
+  claim result <= travel
+  claim every opening in openings { @spares(opening.segment, result) }
+  claim result == travel or any opening in openings { @comes_up_to(opening.segment, result) }
+
   var limit = travel
-  for opening in openings {
+  for index, opening in openings {
+    invariant limit <= travel
+    invariant every done in openings[..index] { @spares(done.segment, limit) }
+    invariant limit == travel or any done in openings[..index] { @comes_up_to(done.segment, limit) }
+
     other = opening.segment
     if other.axis == @wall.axis or other.at < @wall.from or other.at > @wall.to { continue }
     (near, _) = @depths(other)
