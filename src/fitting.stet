@@ -86,7 +86,6 @@ pub fn Openings.load(walls: [Segment], sketched: [SketchedOpening], first_id: Op
 
   var next_id = first_id
   for index, opening in sketched {
-    invariant next_id >= first_id
     invariant every done in sketched[..index] {
       is_on_one_wall(walls, done.segment) and if done.id is some(id) { id < next_id }
     }
@@ -125,8 +124,6 @@ fn check_apart(openings: [Opening]) fails BadOpening {
   })
 
   for index in 1..sorted.size {
-    invariant are_apart(sorted[..min(index, sorted.size)])
-
     segment = sorted[index].segment
     if segment.overlaps(sorted[index - 1].segment) { fail BadOpening.overlap(segment) }
   }
@@ -222,9 +219,7 @@ fn Openings.bounds(self, wall: Segment, from: Int, to: Int) -> (Coordinate, Coor
   claim are_bounds(@list, wall, from, to, result.0, result.1)
 
   var low = wall.from, high = wall.to
-  for index, opening in @list {
-    invariant are_bounds(@list[..index], wall, from, to, low, high)
-
+  for opening in @list {
     other = opening.segment
     if not other.is_in_line_with(wall) { continue }
     if other.to <= from { low = max(low, other.to) }
@@ -243,10 +238,7 @@ pub fn Openings.sift(self, walls: [Segment]) -> (Openings, List<Opening>) {
   claim result.1 == @list.filter(opening => not is_on_one_wall(walls, opening.segment))
 
   var kept = List<Opening>(), lost = List<Opening>()
-  for index, opening in @list {
-    invariant kept == @list[..index].filter(done => is_on_one_wall(walls, done.segment))
-    invariant lost == @list[..index].filter(done => not is_on_one_wall(walls, done.segment))
-
+  for opening in @list {
     if network.wall_holding(walls, opening.segment) is none {
       lost.push(opening)
     } else {

@@ -179,8 +179,6 @@ fn cut_runs(runs: [Segment], crossers: [Segment]) -> List<Segment> {
 
   var walls = List<Segment>()
   for index, run in runs {
-    invariant cuts_only_at(walls, runs[..index], crossers)
-    invariant if are_in_sequence(runs) { are_in_sequence(walls) }
     invariant every wall in walls {
       any done in runs[..index] { is_within(wall, done) }
     }
@@ -209,7 +207,8 @@ fn cut_run(run: Segment, crossers: [Segment]) -> List<Segment> {
     invariant every wall in walls { is_within(wall, run) and wall.to <= rest.from }
 
     invariant every other in crossers[..index] { not meets_middle(rest, other) }
-    invariant are_in_sequence(walls)
+
+    // A stretch that no crosser touches inside is never cut, so it's all done or all still to do.
     invariant every stretch: Segment {
       if is_within(stretch, run) and is_uncut(stretch, crossers) {
         is_on_one_wall(walls, stretch) or is_within(stretch, rest)
@@ -257,7 +256,6 @@ pub fn wall_holding(walls: [Segment], stretch: Segment) -> Size? {
   claim (result is not none) == is_on_one_wall(walls, stretch)
   claim if result is some(index) { index < walls.size and is_within(stretch, walls[index]) }
 
-  prove are_in_sequence(walls)
   index = walls.partition_point(wall => comes_before(wall, stretch))
   if holds(try walls.get(index), stretch) { index } else { none }
 }

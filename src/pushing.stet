@@ -104,11 +104,7 @@ pub fn Sweep.short_of(self, openings: [Opening], travel: Size) -> Size {
   claim result == travel or any opening in openings { @comes_up_to(opening.segment, result) }
 
   var limit = travel
-  for index, opening in openings {
-    invariant limit <= travel
-    invariant every done in openings[..index] { @spares(done.segment, limit) }
-    invariant limit == travel or any done in openings[..index] { @comes_up_to(done.segment, limit) }
-
+  for opening in openings {
     other = opening.segment
     if other.axis == @wall.axis or other.at < @wall.from or other.at > @wall.to { continue }
     (near, _) = @depths(other)

@@ -14,7 +14,6 @@ proof fn opening_is_not_swept(sweep: Sweep, walls: [Segment], travel: Int, openi
   require is_all_wall(walls, sweep.wall), sweep.respects(walls, travel, opening)
   claim every unit: Unit { not (has_unit(opening, unit) and sweep.sweeps(travel, unit)) }
 
-  junctions_are_met(walls, opening)
   if opening.axis != sweep.wall.axis and sweep.wall.from <= opening.at <= sweep.wall.to {
     prove is_met_at(walls, opening, sweep.wall.at)
   }
@@ -28,7 +27,6 @@ proof fn opening_is_not_reached(sweep: Sweep, walls: [Segment], travel: Int, ope
   if sweep.faces(opening) and 0 < sweep.depth(opening.at) <= travel {
     along = max(opening.from, sweep.wall.from)
     prove covers(walls, sweep.face(along, sweep.depth(opening.at)))
-    prove sweep.is_free_at(walls, along, sweep.depth(opening.at))
   }
 }
 
@@ -46,8 +44,6 @@ proof fn carried_place_stays_plain(
     not covers(after.walls, sweep.track(along, travel))
 
   track_stays_bare(sweep, before, after, travel, along, 0, travel)
-  turning_leaves(sweep, before, after, travel, sweep.track(along, travel - 1))
-  turning_leaves(sweep, before, after, travel, sweep.track(along, travel))
 }
 
 // Neither the wall nor a trail of it comes to touch the middle of an opening that stays behind.
@@ -68,9 +64,6 @@ proof fn other_place_stays_plain(
   opening_is_not_reached(sweep, before.walls, travel, opening)
   prove not sweep.sweeps(travel, Unit { axis: opening.axis, at: opening.at, along })
   prove not sweep.sweeps(travel, Unit { axis: opening.axis, at: opening.at, along: along - 1 })
-  low = Unit { axis: opening.axis.other(), at: along, along: opening.at - 1 }
-  turning_leaves(sweep, before, after, travel, low)
-  turning_leaves(sweep, before, after, travel, Unit { ..low, along: opening.at })
 }
 
 pub proof fn Sweep.keeps_opening(
@@ -89,21 +82,13 @@ pub proof fn Sweep.keeps_opening(
   claim is_on_one_wall(after.walls, moved)
   claim travel == 0 or not share_wall(opening, Segment { ..@wall, at: @position_after(travel) })
 
-  prove @respects(before.walls, travel, opening)
   opening_is_not_swept(self, before.walls, travel, opening)
   opening_is_not_reached(self, before.walls, travel, opening)
-  prove every unit: Unit {
-    if has_unit(moved, unit) { covers(after.walls, unit) }
-  } by {
-    turning_leaves(self, before, after, travel, unit)
-  }
 
-  junctions_are_met(before.walls, opening)
   junctions_are_met(after.walls, moved)
   prove every along in opening.from + 1..opening.to {
     not is_met_at(after.walls, moved, along)
   } by {
-    prove not is_met_at(before.walls, opening, along)
     if travel > 0 and is_within(opening, @wall) {
       carried_place_stays_plain(self, before, after, travel, along)
     } else {
@@ -127,7 +112,6 @@ pub proof fn Sweep.keeps_sides(self, before: Survey, travel: Int, opening: Segme
           == before.region_at(high_cell(unit))
     }
   } by {
-    prove @respects(before.walls, travel, opening)
     opening_is_not_swept(self, before.walls, travel, opening)
     opening_is_not_reached(self, before.walls, travel, opening)
     if has_unit(opening, unit) and is_within(opening, @wall) {

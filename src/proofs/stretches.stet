@@ -38,7 +38,6 @@ proof fn stretch_is_in_one_run(runs: [Segment], stretch: Segment) {
   claim is_on_one_wall(runs, stretch)
 
   first = Unit { axis: stretch.axis, at: stretch.at, along: stretch.from }
-  prove covers(runs, first)
   if runs.first_where(run => has_unit(run, first)) is some(run) {
     prove not covers(runs, Unit { ..first, along: run.to })
   }
@@ -61,9 +60,7 @@ proof fn cutting_leaves_whole_walls(walls: [Segment], rows: [Segment], columns: 
   } by {
     (runs, crossers) = if stretch.axis == :horizontal { (rows, columns) } else { (columns, rows) }
     stretch_is_in_one_run(runs, stretch)
-    junctions_are_met(walls, stretch)
     junctions_are_met(crossers, stretch)
-    prove is_uncut(stretch, crossers)
   }
 }
 
@@ -80,8 +77,6 @@ pub proof fn drawing_keeps_stretch(
 
   claim is_on_one_wall(after, stretch) == not has_junction_in(drawn, stretch)
 
-  junctions_are_met(before, stretch)
-  junctions_are_met(drawn, stretch)
   junctions_are_met(after, stretch)
 }
 
@@ -98,7 +93,6 @@ pub proof fn erasing_keeps_stretch(
 
   claim is_on_one_wall(after, stretch) == not any gap in gaps { share_wall(gap, stretch) }
 
-  junctions_are_met(before, stretch)
   junctions_are_met(after, stretch)
   if gaps.first_where(gap => share_wall(gap, stretch)) is some(gap) {
     prove not covers(after, Unit { axis: gap.axis, at: gap.at, along: max(gap.from, stretch.from) })
