@@ -33,7 +33,7 @@ None.
 - A push also stops short of a loose wall, a corner that it would graze, and the far end of a wall that leads ahead from its middle. It stops at the edge of the grid.
 - Clearance is measured only straight ahead, so a push can leave a narrower strip to one side. That limit is meant, since a wall that couldn't move at all would be worse.
 - A gap ahead that's already narrower than the clearance can be widened but not narrowed.
-- A wall that leads ahead from the end of a pushed wall can shrink to nothing. That's how a step closes.
+- A wall that leads ahead from the end of a pushed wall can shrink to nothing, unless it has an opening. That's how a step closes.
 - A pushed line ends where the outside begins or ends on either side, so an inner wall never takes an outer one along.
 - In a push, only the drag's first and last points count. The wall lines up with the nearest parallel one that leads away from level with either of its ends, if that's within `snap`, and with the lower of two that are as near.
 - A drag takes the nearest wall within `snap`, counted in steps along the grid. Of those that are as near, it takes the one that it would move farthest, and then the first in `plan.walls()`.

@@ -1,5 +1,5 @@
 # floorplan
-A Stet package that edits a plan of rooms or zones through the walls that they share. You pass in an integer plan, and pointer strokes that draw, push or erase walls. It returns the walls, each room's outline and area, and a record of which rooms split or merged, while names stay attached.
+A Stet package that edits a plan of rooms or zones through the walls that they share. You pass in an integer plan, and pointer strokes that draw, push or erase walls. It returns the walls, each room's outline and area, and a record of which rooms split or merged, while names stay attached, and doors and windows stay on their walls.
 
 Walls are horizontal or vertical and have no thickness, and every space that they enclose is a room. Coordinates run from -1,000,000,000 to 1,000,000,000, in any unit.
 
@@ -36,10 +36,10 @@ Kitchen 350000
 
 A plan is a plain value. Keep a copy to undo, and to preview a stroke that's under way, apply the points so far to a copy.
 
-demo/main.stet lays out a flat in eight strokes. Build it with `stet build demo/main.stet -o tmp/demo`. Then `tmp/demo` tells the story, and `tmp/demo svg > tmp/demo.svg` draws it.
+demo/main.stet lays out a flat in twelve strokes. Build it with `stet build demo/main.stet -o tmp/demo`. Then `tmp/demo` tells the story, and `tmp/demo svg > tmp/demo.svg` draws it.
 
 ## Strokes
-`plan.apply(stroke, options)` returns `:drew(changes)`, `:pushed(push)`, `:erased(changes)` or `:missed`.
+`plan.apply(stroke, options)` returns `:drew(changes)`, `:pushed(push)`, `:erased(changes)`, `:placed(id)`, `:slid(slide)` or `:missed`.
 
 | Tool | What it does |
 |-|-|
@@ -47,6 +47,8 @@ demo/main.stet lays out a flat in eight strokes. Build it with `stet build demo/
 | `:push` | Drags the wall under the first point, from junction to junction. The walls that join it stretch or shorten, and one that's left behind is joined by a step. |
 | `:push_line` | Drags that wall together with those that carry on its line. |
 | `:erase` | A tap erases the nearest wall, and any other stroke erases each wall that it touches. Walls go whole, from junction to junction. |
+| `:place(kind, width)` | Puts a `:door` or a `:window` on the wall that a tap of the eraser would take at the first point. |
+| `:slide` | Drags the opening that's nearest to the first point along its wall, as far as the last point is from the first. |
 
 A drawn wall goes on the line that the pen ran along, unless it snaps to a wall nearby, and a slanted drag makes one wall in line with where it began. A hook of up to twice `snap` at either end of the stroke doesn't move the wall, and is drawn only if it reaches another, so you can close a loop by running on round its first corner.
 
@@ -60,8 +62,26 @@ An eraser stroke is a tap if all its points are within `snap` of its first, coun
 | `:split(Split { kept, added })` | A room was divided. Its largest part kept the id and name. |
 | `:merged(Merge { kept, absorbed })` | Rooms were joined into the largest. `absorbed` has the others' ids and names. |
 | `:opened(Tag { id, name })` | A room became part of the outside. |
+| `:lost(Opening { id, kind, segment })` | Wall under an opening was erased, or a new wall made a junction inside it. These come last, in order of id. |
 
 A push makes none of those. Its `Push` has the wall's new `segment`, the `distance` that it went, whether it `is_stopped` short, and the rooms that were `resized`.
+
+## Doors and windows
+An opening is a `:door` or a `:window` on a stretch of one wall. It may reach that wall's ends and touch another opening, but never overlaps one or has a junction inside it. The wall stays whole, so walls, rooms and areas are as they'd be without it. Openings' ids count from 1, separately from rooms', and are never reused.
+
+| Call | What it does |
+|-|-|
+| `plan.add_opening(kind, segment)` | Returns the new opening's id, or fails with a `BadOpening`: `:no_wall`, `:junction` or `:overlap`. |
+| `plan.openings()` | Returns each opening's `id`, `kind` and `segment`, and the rooms on its `low` and `high` sides, in order of id. |
+| `plan.opening_near(point, snap)` | Returns the id of the nearest opening within `snap`, counted in steps along the grid, ends included. The lowest id wins a tie. |
+| `plan.slide_opening(id, distance)` | Slides it as far as its wall's end or another opening. The `Slide` has its `id`, its new `segment`, the `distance` that it went and whether it `is_stopped` short. |
+| `plan.remove_opening(id)` | Removes it. This and sliding fail with `NoSuchOpening` for an unknown id. |
+
+A stroke that places an opening centers it on the wall's nearest spot to the point, with any odd unit on the high side. It's then shifted as little as it takes to fit, and is `:missed` if no free stretch of that wall reaches the spot.
+
+Openings on a pushed stretch go with it, and all others stay where they are. A push stops at an opening in a wall that leads ahead, and may come right up to it whatever the `clearance`. Pushing a stretch that holds only part of an opening fails with `PartOfOpening`.
+
+A `Sketch` has `openings` and a `next_opening_id`, which older sketches can leave out. A `SketchedOpening` that has no `id` gets a new one. Loading fails with a `BadOpening` if one breaks the rules above, or with its `:repeated_id` if two share an id.
 
 ## Other calls
 A `Segment { axis, at, from, to }` lies on the line y = `at` if it's `:horizontal`, or x = `at` if it's `:vertical`, and has `start()`, `end()` and `length()`. `path(corners)` and `rectangle(a, b)` make lists of them. Check a number from outside with `Coordinate.of(n)`.
@@ -74,35 +94,42 @@ A `Segment { axis, at, from, to }` lies on the line y = `at` if it's `:horizonta
 | `plan.rename(id, name)` | Names a room. |
 | `plan.draw(segments)`, `plan.erase(segments)` | Edit exactly, with no snapping. Erasing can take part of a wall. |
 | `plan.push(segment, distance, clearance)` | Pushes any unbroken stretch of wall. Part of a wall makes an alcove. |
-| `Plan.load(sketch)`, `plan.sketch()` | Pass a whole plan in or out as walls and labels. A `Sketch` reads and writes as JSON. |
+| `Plan.load(sketch)`, `plan.sketch()` | Pass a whole plan in or out as walls, labels and openings. A `Sketch` reads and writes as JSON. |
 
-Each edit surveys the whole plan again. For a grid of 10,000 rooms that takes about 5 ms, and for 10,000 rooms nested one inside another about 0.2 s, which grows with the square of their number. `plan.room_at` looks across the whole plan too, in about 0.6 ms for that grid. An eraser that rubs tries each of its points against each wall, and a pen each of its legs against each wall and each other leg.
+Each edit of the walls surveys the whole plan again. For a grid of 10,000 rooms that takes about 5 ms, or a tenth more with a door in each, and for 10,000 rooms nested one inside another about 0.2 s, which grows with the square of their number. `plan.room_at` looks across the whole plan too, in about 0.6 ms for that grid. Adding, placing, finding, sliding or removing an opening needs no survey, and takes under a millisecond there. An eraser that rubs tries each of its points against each wall, and a pen each of its legs against each wall and each other leg.
 
 ## What's proved, and what's tested
-The claims speak of cells, which are the grid's unit squares. guarantees.stet, src/cells.stet and src/push_rules.stet define their terms, and the lemmas are in proofs/ and src/proofs/. The proofs take Stet's own libraries on trust.
+The claims speak of cells, which are the grid's unit squares. guarantees.stet, src/cells.stet, src/push_rules.stet and src/fit_rules.stet define their terms, and the lemmas are in proofs/ and src/proofs/. The proofs take Stet's own libraries on trust.
 
 Proved of every plan, at any size:
 - Walls meet only at junctions. None overlaps or crosses another, or ends against the middle of one.
 - Every enclosed space is exactly one room. `plan.room_at` gives two points the same answer just when one can walk between them without crossing a wall, and gives none just when one can walk off the grid. `plan.walls()` has those same rooms on each wall's sides.
 - Rooms never overlap. `plan.rooms()` lists each room once, with its id and name. Its area is the number of cells in it, which is never zero, and the areas add up to `plan.area()`, the number of cells that are enclosed. Tracing a room's `outline` and `holes` is only tested.
+- Every opening lies within one wall, overlaps no other, and has an id of its own. `plan.openings()` lists each in order of id, with the rooms that are beside it all the way along, and `plan.opening_near` finds the nearest within `snap`, or the lowest id of those that are as near.
 
 Proved of edits:
 - `plan.draw` adds just the wall that it's given, and `plan.erase` takes away just that.
 - When drawing divides a room, its largest part keeps the id and name. Every other new room has no name, and an id that the plan has never used.
 - When erasing joins rooms, the largest keeps its id, and its name if it has one. A named room is never joined into a nameless one. Which name a nameless room takes, and who wins a tie in a division or a join, are only tested.
 - The record has each new room and where it came from, and each room that's gone with its name and where it went. That it has nothing else is only tested.
-- `plan.push` is refused just when the stretch isn't all wall. Otherwise the stretch moves, the walls that join it are stretched, shortened or joined by a step, and no other wall changes.
+- `plan.push` is refused just when the stretch isn't all wall, or holds only part of an opening. Otherwise the stretch moves, the walls that join it are stretched, shortened or joined by a step, and no other wall changes.
 - A push keeps every room with its id and name, and makes none. The only cells that change hands are those that the wall passes over, which go to the side behind it.
 - Pushing an inner wall leaves the total enclosed area exactly the same.
-- A push keeps `clearance` from a wall that it faces, and from the end of one that's straight ahead. It only stops short at the edge of the grid, or with part of a wall within `clearance` ahead or at the edge of its path. Which walls at that edge stop it, and the list of rooms that were `resized`, are only tested.
+- A push keeps `clearance` from a wall that it faces, and from the end of one that's straight ahead. It only stops short at the edge of the grid, right up against an opening, or with part of a wall within `clearance` ahead or at the edge of its path. Which walls at that edge stop it, and the list of rooms that were `resized`, are only tested.
 - A stroke keeps the rules above for ids, names and the record, and for what a push leaves and its clearance. A pen never takes wall away, an eraser never adds any, and no tool does another's job. One that's `:missed` changes nothing. Which walls a stroke draws, rubs out or drags, and how far, is only tested.
 - A tap of the eraser takes one whole wall or changes nothing. A tap exactly on a point that only one wall has erases that wall, however short it is and whatever the `snap`. Which wall any other tap takes, and when it's missed, are only tested.
-- `plan.rename` changes only that room's name. A loaded plan has just the sketch's walls, and each label's room has its name and id. Which sketches are refused, and that `plan.sketch()` loads as the same plan, are only tested.
-- No two rooms have the same id, the counter for new ids never goes back, and an edit that fails changes nothing.
+- `plan.rename` changes only that room's name. A loaded plan has just the sketch's walls, and each label's room has its name and id. It has as many openings as the sketch, and each of the sketch's is among them, with its id if it had one. Which sketches are refused, and that `plan.sketch()` loads as the same plan, are only tested.
+- An opening keeps its id, kind and width through every edit, and a new one gets an id that the plan has never used.
+- A push keeps every opening, with the same rooms on its sides. Those on the stretch go with it, all others stay, and it never enters or passes one that's ahead.
+- `plan.draw` loses just the openings that it makes a junction inside, and `plan.erase` just those that it takes wall from under. The record ends with those, in order of id, and the others are unchanged.
+- `plan.add_opening` adds just what it's given, and is refused just when that would break the rules or the ids have run out. Which reason it gives is only tested. `plan.remove_opening` removes just that one.
+- `plan.slide_opening` moves just that opening, along its wall and past no other, and only stops short if it can't go a unit farther. It and `plan.remove_opening` are refused just for an unknown id. Adding, sliding and removing change no wall or room.
+- A stroke only loses an opening that's in its record, and one that pushes loses none. One that places adds one opening of the given kind and width, and one that slides moves one along its wall. Neither changes anything else. Where a stroke places an opening, which it slides and how far, and when it's missed, are only tested.
+- No two rooms have the same id, the counters for new ids never go back, and an edit that fails changes nothing.
 
-None of those rests on a check at run time. `plan.draw`, `plan.erase`, `plan.push`, `plan.room_at` and the dragging of a wall by a stroke are proved to end and never to panic, unless memory runs out or the plan would have 2^31 walls. Drawing, exactly or by a stroke, is never refused before the ids have passed 2^62, and other strokes never are. For other calls the proofs cover those that return, and that they return is only tested.
+None of those rests on a check at run time. `plan.draw`, `plan.erase`, `plan.push`, `plan.room_at` and the dragging of a wall by a stroke are proved to end and never to panic, unless memory runs out or the plan would have 2^31 walls. Drawing, exactly or by a stroke, is never refused before the ids have passed 2^62, placing an opening only once its ids have run out, and other strokes never are. For other calls the proofs cover those that return, and that they return is only tested.
 
-Tests compare random edits with a model that floods squared paper. They draw within a square of side 12, and push within one of side 18. The edits are exact ones with a `clearance` of up to 5, and strokes of all four tools with a `snap` and a `clearance` of up to 3. The tests compare walls, rooms, outlines, pushes and the record with its names. There the pen only draws square strokes with no `snap`. Another test makes crowded plans that reach the edges of the grid, and checks that their outlines cover each enclosed space exactly once.
+Tests compare random edits with a model that floods squared paper. They draw within a square of side 12, and push within one of side 18. The edits are exact ones with a `clearance` of up to 5, and strokes of all six tools with a `snap` and a `clearance` of up to 3. The tests compare walls, rooms, outlines, pushes, openings and the record with its names. There the pen only draws square strokes with no `snap`. Another test makes crowded plans that reach the edges of the grid, and checks that their outlines cover each enclosed space exactly once.
 
 Straightening and snapping a drawn stroke are only tested, by examples and generated strokes. Those check that:
 - An exact trip round a rectangle whose sides are at least six times `snap` draws just that rectangle, from any start and with any overrun. Among other walls, it draws one closed rectangle with no stub.
