@@ -1,7 +1,7 @@
 # Notes
 
 ## Open questions about the spec
-None.
+- What should a change of width do when the wider opening doesn't fit about its middle? The ticket doesn't say, and rule 14 forbids passing an end of the wall or overlapping another opening. For now it's refused, even if there's room to one side. Shifting it to fit, as placing does, would move its middle, so stepping through sizes would make it creep. A caller can slide it first.
 
 ## Rules that must always hold
 1. Walls meet only at junctions: none crosses or overlaps another, or ends against the middle of one.
@@ -17,10 +17,12 @@ None.
 11. On any plan, such a trip draws one closed rectangle, with each side within `snap` of the pen's, and leaves no stub.
 12. A tap of the eraser never erases more than one wall.
 13. A tap of the eraser exactly on a point that only one wall has erases that wall, however short the wall and whatever the `snap`.
-14. Every opening lies within one wall and overlaps no other. It keeps its id, kind and width, and an id is never given to a second opening.
+14. Every opening lies within one wall and overlaps no other. It keeps its id and kind, and an id is never given to a second opening.
 15. Openings never change a wall, a room or an area, except by stopping or refusing a push.
 16. A push never loses an opening, or changes which rooms are on its sides.
 17. An opening only goes when it's removed by id, or is in the record.
+18. Changing an opening's width keeps its middle, uses up no id, and changes no wall, room or other opening.
+19. No other edit ever changes an opening's width.
 
 ## Other rules that a user would notice
 - A push can move one wall, or the whole straight line that it's in.
@@ -50,5 +52,6 @@ None.
 - A push that isn't all wall is refused for that, even if it also holds part of an opening. One that holds part of an opening is refused whatever the distance, even 0.
 - A push that comes up to an opening still keeps its clearance from walls. It only counts as stopped if it was asked to go farther, and so does a slide.
 - A slide ends at a junction, even if another wall carries on the line.
+- A width that would both pass an end of the wall and overlap another opening is refused for the wall. Of several openings that it would overlap, the refusal names the one with the lowest id.
 - Placing tries only the one wall, and is missed if that has no place, even if another wall within `snap` has.
 - A sketch's openings that have no id get theirs in the order that they're listed, from `next_opening_id` on, or from past the highest id if that's higher.
