@@ -91,7 +91,7 @@ pub type Plan { survey: Survey, tags: List<Tag>, ids: IdSource, fitted: Openings
   claim every pub method { @ids.next >= old @ids.next }
   claim network.are_whole(@survey.walls)
   claim @fitted.are_on(@survey.walls)
-  claim every pub method { @fitted.carry_on(old @fitted) }
+  claim every pub method except [resize_opening] { @fitted.carry_on(old @fitted) }
 
 pub Plan is Equal
 

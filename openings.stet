@@ -8,6 +8,7 @@ pub type Opening = fitting.Opening
 pub type Slide = fitting.Slide
 pub type BadOpening = fitting.BadOpening
 pub type NoSuchOpening = fitting.NoSuchOpening
+pub type TooWide = fitting.TooWide
 pub type OutOfOpeningIds = fitting.OutOfOpeningIds
 
 // An opening with the rooms on its sides, which are given as they are for a Wall.
@@ -90,6 +91,13 @@ pub fn Plan.slide_opening(edit self, id: OpeningId, distance: Int) -> Slide fail
   }
 
   @fitted.slide(@survey.walls, @fitted.index_of(id), distance)
+}
+
+// Grows or shrinks an opening about its middle, with any odd unit on the high side, and returns its
+// new stretch. It may reach its wall's ends and touch others, but is never shifted to fit.
+pub fn Plan.resize_opening(edit self, id: OpeningId, width: Width) -> Segment
+    fails NoSuchOpening | TooWide {
+  @fitted.resize(@survey.walls, @fitted.index_of(id), width)
 }
 
 pub fn Plan.remove_opening(edit self, id: OpeningId) fails NoSuchOpening {

@@ -50,6 +50,18 @@ NoSuchOpening is Shown {
   fn text(self) -> Text { "the plan has no opening {@id}" }
 }
 
+// What a wider opening would run into: an end of the wall that it's on, or another opening.
+pub type TooWide = past_end(Segment) | overlap(OpeningId)
+
+TooWide is Shown {
+  fn text(self) -> Text {
+    match self {
+      :past_end(wall) => "at that width, the opening would pass an end of its wall {span(wall)}"
+      :overlap(id) => "at that width, the opening would overlap opening {id}"
+    }
+  }
+}
+
 // Only a plan that was loaded with an enormous id can run out.
 pub data OutOfOpeningIds {}
 
@@ -191,6 +203,26 @@ pub fn Openings.slide(edit self, walls: [Segment], index: Size, distance: Int) -
   moved = Segment { ..segment, from: segment.from + allowed, to: segment.to + allowed }
   @list[index].segment = moved
   Slide { id, segment: moved, distance: allowed, is_stopped: allowed != distance }
+}
+
+// Refuses a width that doesn't fit, since shifting the opening would make it creep along its wall.
+pub fn Openings.resize(edit self, walls: [Segment], index: Size, width: Width) -> Segment
+    fails TooWide {
+  proved require are_whole(walls), @are_on(walls), index < @list.size
+
+  Opening { id, segment, .. } = @list[index]
+  wall = walls[@list[index].wall_among(walls)]
+  middle = segment.from + segment.length() / 2
+  from = middle - width / 2
+  if from < wall.from or from + width > wall.to { fail TooWide.past_end(wall) }
+
+  resized = Segment { ..segment, from, to: from + width }
+  if @list.first_where(other => other.id != id and other.segment.overlaps(resized)) is some(hit) {
+    fail TooWide.overlap(hit.id)
+  }
+
+  @list[index].segment = resized
+  resized
 }
 
 // Returns the free stretch of a wall that's most nearly centered on a spot, if any reaches it.
