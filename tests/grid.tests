@@ -243,3 +243,22 @@ pub fn Grid.slide(edit self, id: Int, distance: Int) -> Segment {
   @openings.insert(index, opening)
   opening.segment
 }
+
+// Lifts an opening out, and builds one up from its middle a square at a time, on the high side and
+// the low side by turns. If that one would break a rule, it names the rule and keeps the old one.
+pub fn Grid.resize(edit self, id: Int, width: Int) -> Text? {
+  index = @openings.find_where(opening => opening.id == id) else panic("it's on the paper")
+  var opening = @openings.remove(index)
+  edges = edges_of(opening.segment)
+  middle = edges[edges.size / 2].along
+  var from = middle, to = middle
+  for square in 0..width {
+    if square % 2 == 0 { to += 1 } else { from -= 1 }
+  }
+
+  stretch = Segment { ..opening.segment, from, to }
+  refusal = @refusal(stretch)
+  if refusal is none { opening.segment = stretch }
+  @openings.insert(index, opening)
+  refusal
+}

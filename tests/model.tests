@@ -2,7 +2,7 @@
 import random
 import ../floorplan {
   Axis, BadOpening, Change, Opening, OpeningKind, Options, PartOfOpening, Plan, Point, Push, Resize,
-  Room, Segment, Slide, Stroke, Tag, Tool, path,
+  Room, Segment, Slide, Stroke, Tag, TooWide, Tool, path,
 }
 import ../src/samples { box }
 import ./grid { Cell, Edge, Grid, all_cells, edges_of, enclosed_spaces, extent, shares_edge }
@@ -77,7 +77,7 @@ test "doors and windows agree with squared paper" (seed: u32) {
 
   for _ in 0..40 {
     options = Options { snap: rng.below(4), clearance: 1 + rng.below(3) }
-    for _ in 0..3 { edit_openings(edit plan, edit grid, options, edit rng) }
+    for _ in 0..4 { edit_openings(edit plan, edit grid, options, edit rng) }
 
     match rng.below(10) {
       0..=1 => draw_both(edit plan, edit grid, random_corners(edit rng))
@@ -105,7 +105,7 @@ test "doors and windows agree with squared paper" (seed: u32) {
 fn edit_openings(edit plan: Plan, edit grid: Grid, options: Options, edit rng: random.Rng) {
   kind = OpeningKind.all[rng.below(2)]
   points = List.filled_by(1 + rng.below(3), _ => random_point(edit rng))
-  match rng.below(12) {
+  match rng.below(15) {
     0..=3 => if rng.choice(segments_of(plan)) is some(wall) {
       from = wall.from - 1 + rng.below(wall.length() + 1)
       add_both(edit plan, edit grid, kind, Segment { ..wall, from, to: from + 1 + rng.below(3) })
@@ -115,6 +115,9 @@ fn edit_openings(edit plan: Plan, edit grid: Grid, options: Options, edit rng: r
     9..=10 => if rng.choice(copy grid.openings) is some(opening) {
       distance = rng.below(13) - 6
       expect_slide(plan.slide_opening(opening.id, distance), edit grid, opening, distance)
+    }
+    11..=13 => if rng.choice(copy grid.openings) is some(opening) {
+      resize_both(edit plan, edit grid, opening.id, 1 + rng.below(7))
     }
     else => if not grid.openings.is_empty() {
       plan.remove_opening(grid.openings.remove(rng.below(grid.openings.size)).id)
@@ -167,6 +170,21 @@ fn expect_slide(slide: Slide, edit grid: Grid, opening: Opening, asked: Int) {
   segment = grid.slide(opening.id, asked)
   distance = segment.from - opening.segment.from
   expect slide == Slide { id: opening.id, segment, distance, is_stopped: distance != asked }
+}
+
+fn resize_both(edit plan: Plan, edit grid: Grid, id: Int, width: Int) {
+  refusal = grid.resize(id, width)
+  segment = plan.resize_opening(id, width) catch TooWide(reason) {
+    match reason {
+      :past_end(_) => expect refusal == "no_wall" or refusal == "junction"
+      :overlap(_) => expect refusal == "overlap"
+    }
+
+    return
+  }
+
+  expect refusal is none
+  expect grid.openings.first_where(opening => opening.id == id)?.segment == segment
 }
 
 fn push_both(edit plan: Plan, edit grid: Grid, wall: Segment, distance: Int, clearance: Int) {
