@@ -61,6 +61,14 @@ fn edit_grid_with_doors() {
   check(timed("load it", () => Plan.load(sketch)) == plan)
   check(timed("list its doors", () => plan.openings()).all(door => door.high is not none))
 
+  timed("widen each door to fill its wall", () => {
+    for id in 1..=count { _ = plan.resize_opening(id, 100) }
+  })
+
+  check(plan.openings().all(door => door.segment.from % 100 == 0 and door.segment.length() == 100))
+  for id in 1..=count { _ = plan.resize_opening(id, 20) }
+  check(plan.sketch() == sketch)
+
   apply(edit plan, :push, [Point(100, 50), Point(size, 50)])
   apply(edit plan, :push_line, [Point(50, 300), Point(50, 340)])
   check(plan.room_at(Point(139, 50)) != plan.room_at(Point(140, 50)))
