@@ -97,6 +97,22 @@ pub fn Plan.slide_opening(edit self, id: OpeningId, distance: Int) -> Slide fail
 // new stretch. It may reach its wall's ends and touch others, but is never shifted to fit.
 pub fn Plan.resize_opening(edit self, id: OpeningId, width: Width) -> Segment
     fails NoSuchOpening | TooWide {
+  claim never panics
+  claim succeeds == (old @fitted).allow_width(@survey.walls, id, width)
+  claim if fails { identical(self, old self) }
+  claim if succeeds {
+    result.length() == width
+      and @has_rooms_of(old self)
+      and @fitted.are_resized(old @fitted, id, result)
+  }
+
+  // An opening can always be narrowed, or given the width that it has.
+  claim every was in old @fitted.list {
+    if was.id == id and width <= was.segment.length() {
+      succeeds and network.is_within(result, was.segment)
+    }
+  }
+
   @fitted.resize(@survey.walls, @fitted.index_of(id), width)
 }
 

@@ -81,8 +81,13 @@ spec fn is_shifted(now: Segment, was: Segment, distance: Int) -> Bool {
 
 // Whether all that an opening would pass over is on one wall, and has no other opening.
 spec fn Openings.clear_way(self, opening: Opening, walls: [Segment], distance: Int) -> Bool {
-  Segment { axis, at, from, to } = opening.segment
-  (low, high) = (from + min(distance, 0), to + max(distance, 0))
+  Segment { from, to, .. } = opening.segment
+  @have_space(opening, walls, from + min(distance, 0), to + max(distance, 0))
+}
+
+// Whether an opening's line is one wall from `low` to `high`, and has no other opening there.
+spec fn Openings.have_space(self, opening: Opening, walls: [Segment], low: Int, high: Int) -> Bool {
+  Segment { axis, at, .. } = opening.segment
   (any wall in walls {
     wall.axis == axis and wall.at == at and wall.from <= low and high <= wall.to
   })
@@ -103,6 +108,32 @@ pub spec fn Openings.answer(self, walls: [Segment], distance: Int, slide: Slide)
       was.id != slide.id
         or not slide.is_stopped
         or not @clear_way(was, walls, slide.distance + distance.sign())
+    }
+}
+
+spec fn middle_of(stretch: Segment) -> Int { (stretch.from + stretch.to).floor_div(2) }
+
+// Whether there's an opening with this id, and it has space for this width about its middle.
+pub spec fn Openings.allow_width(self, walls: [Segment], id: Int, width: Int) -> Bool {
+  any opening in @list {
+    middle = middle_of(opening.segment)
+    opening.id == id
+      and @have_space(opening, walls, middle - width.floor_div(2), middle + width.ceil_div(2))
+  }
+}
+
+// Whether only one opening has changed, to a stretch that has the same line and the same middle.
+pub spec fn Openings.are_resized(self, before: Openings, id: Int, stretch: Segment) -> Bool {
+  @next_id == before.next_id
+    and @list.size == before.list.size
+    and every index, was in before.list {
+      if was.id != id {
+        @list[index] == was
+      } else {
+        @list[index] == Opening { ..was, segment: stretch }
+          and is_in_line(was, stretch)
+          and middle_of(stretch) == middle_of(was.segment)
+      }
     }
 }
 

@@ -209,6 +209,14 @@ pub fn Openings.slide(edit self, walls: [Segment], index: Size, distance: Int) -
 pub fn Openings.resize(edit self, walls: [Segment], index: Size, width: Width) -> Segment
     fails TooWide {
   proved require are_whole(walls), @are_on(walls), index < @list.size
+  claim never panics
+  claim succeeds == (old self).allow_width(walls, (old @list)[index].id, width)
+  claim if fails { identical(self, old self) }
+  claim if succeeds {
+    result.length() == width
+      and @are_resized(old self, (old @list)[index].id, result)
+      and @are_on(walls)
+  }
 
   Opening { id, segment, .. } = @list[index]
   wall = walls[@list[index].wall_among(walls)]
