@@ -75,7 +75,10 @@ An opening is a `:door` or a `:window` on a stretch of one wall. It may reach th
 | `plan.openings()` | Returns each opening's `id`, `kind` and `segment`, and the rooms on its `low` and `high` sides, in order of id. |
 | `plan.opening_near(point, snap)` | Returns the id of the nearest opening within `snap`, counted in steps along the grid, ends included. The lowest id wins a tie. |
 | `plan.slide_opening(id, distance)` | Slides it as far as its wall's end or another opening. The `Slide` has its `id`, its new `segment`, the `distance` that it went and whether it `is_stopped` short. |
-| `plan.remove_opening(id)` | Removes it. This and sliding fail with `NoSuchOpening` for an unknown id. |
+| `plan.resize_opening(id, width)` | Changes its width and returns its new stretch, or fails with a `TooWide`: `:past_end(wall)` or `:overlap(id)`. |
+| `plan.remove_opening(id)` | Removes it. This, sliding and resizing fail with `NoSuchOpening` for an unknown id. |
+
+Resizing keeps an opening's middle, which is its low end plus half its width, rounded down. Any odd unit goes on the high side, so stepping through sizes doesn't make it creep. It's never shifted to fit, so to widen one that's against a corner or another opening, slide it away first.
 
 A stroke that places an opening centers it on the wall's nearest spot to the point, with any odd unit on the high side. It's then shifted as little as it takes to fit, and is `:missed` if no free stretch of that wall reaches the spot.
 
@@ -96,7 +99,7 @@ A `Segment { axis, at, from, to }` lies on the line y = `at` if it's `:horizonta
 | `plan.push(segment, distance, clearance)` | Pushes any unbroken stretch of wall. Part of a wall makes an alcove. |
 | `Plan.load(sketch)`, `plan.sketch()` | Pass a whole plan in or out as walls, labels and openings. A `Sketch` reads and writes as JSON. |
 
-Each edit of the walls surveys the whole plan again. For a grid of 10,000 rooms that takes about 5 ms, or a tenth more with a door in each, and for 10,000 rooms nested one inside another about 0.2 s, which grows with the square of their number. `plan.room_at` looks across the whole plan too, in about 0.6 ms for that grid. Adding, placing, finding, sliding or removing an opening needs no survey, and takes under a millisecond there. An eraser that rubs tries each of its points against each wall, and a pen each of its legs against each wall and each other leg.
+Each edit of the walls surveys the whole plan again. For a grid of 10,000 rooms that takes about 5 ms, or a tenth more with a door in each, and for 10,000 rooms nested one inside another about 0.2 s, which grows with the square of their number. `plan.room_at` looks across the whole plan too, in about 0.6 ms for that grid. Adding, placing, finding, sliding, resizing or removing an opening needs no survey, and takes under a millisecond there. An eraser that rubs tries each of its points against each wall, and a pen each of its legs against each wall and each other leg.
 
 ## What's proved, and what's tested
 The claims speak of cells, which are the grid's unit squares. guarantees.stet, src/cells.stet, src/push_rules.stet and src/fit_rules.stet define their terms, and the lemmas are in proofs/ and src/proofs/. The proofs take Stet's own libraries on trust.
@@ -119,11 +122,12 @@ Proved of edits:
 - A stroke keeps the rules above for ids, names and the record, and for what a push leaves and its clearance. A pen never takes wall away, an eraser never adds any, and no tool does another's job. One that's `:missed` changes nothing. Which walls a stroke draws, rubs out or drags, and how far, is only tested.
 - A tap of the eraser takes one whole wall or changes nothing. A tap exactly on a point that only one wall has erases that wall, however short it is and whatever the `snap`. Which wall any other tap takes, and when it's missed, are only tested.
 - `plan.rename` changes only that room's name. A loaded plan has just the sketch's walls, and each label's room has its name and id. It has as many openings as the sketch, and each of the sketch's is among them, with its id if it had one. Which sketches are refused, and that `plan.sketch()` loads as the same plan, are only tested.
-- An opening keeps its id, kind and width through every edit, and a new one gets an id that the plan has never used.
+- An opening keeps its id and kind through every edit, and its width through all but `plan.resize_opening`. A new one gets an id that the plan has never used.
 - A push keeps every opening, with the same rooms on its sides. Those on the stretch go with it, all others stay, and it never enters or passes one that's ahead.
 - `plan.draw` loses just the openings that it makes a junction inside, and `plan.erase` just those that it takes wall from under. The record ends with those, in order of id, and the others are unchanged.
 - `plan.add_opening` adds just what it's given, and is refused just when that would break the rules or the ids have run out. Which reason it gives is only tested. `plan.remove_opening` removes just that one.
 - `plan.slide_opening` moves just that opening, along its wall and past no other, and only stops short if it can't go a unit farther. It and `plan.remove_opening` are refused just for an unknown id. Adding, sliding and removing change no wall or room.
+- `plan.resize_opening` gives just that opening the width that's asked for, about the same middle, and returns its stretch. It uses up no id, and changes no wall or room. It's refused just for an unknown id, or a stretch that would leave the wall or overlap another opening, so narrowing always works. Which reason it gives is only tested.
 - A stroke only loses an opening that's in its record, and one that pushes loses none. One that places adds one opening of the given kind and width, and one that slides moves one along its wall. Neither changes anything else. Where a stroke places an opening, which it slides and how far, and when it's missed, are only tested.
 - No two rooms have the same id, the counters for new ids never go back, and an edit that fails changes nothing.
 
