@@ -102,42 +102,79 @@ A `Segment { axis, at, from, to }` lies on the line y = `at` if it's `:horizonta
 Each edit of the walls surveys the whole plan again. For a grid of 10,000 rooms that takes about 5 ms, or a tenth more with a door in each, and for 10,000 rooms nested one inside another about 0.2 s, which grows with the square of their number. `plan.room_at` looks across the whole plan too, in about 0.6 ms for that grid. Adding, placing, finding, sliding, resizing or removing an opening needs no survey, and takes under a millisecond there. An eraser that rubs tries each of its points against each wall, and a pen each of its legs against each wall and each other leg.
 
 ## What's proved, and what's tested
-The claims speak of cells, which are the grid's unit squares. guarantees.stet, src/cells.stet, src/push_rules.stet and src/fit_rules.stet define their terms, and the lemmas are in proofs/ and src/proofs/. The proofs take Stet's own libraries on trust.
+These rules are proved for plans of any size. Where part of a job is only tested, that's said after its rules. A cell is one of the grid's unit squares.
 
-Proved of every plan, at any size:
+### Walls and rooms
 - Walls meet only at junctions. None overlaps or crosses another, or ends against the middle of one.
-- Every enclosed space is exactly one room. `plan.room_at` gives two points the same answer just when one can walk between them without crossing a wall, and gives none just when one can walk off the grid. `plan.walls()` has those same rooms on each wall's sides.
-- Rooms never overlap. `plan.rooms()` lists each room once, with its id and name. Its area is the number of cells in it, which is never zero, and the areas add up to `plan.area()`, the number of cells that are enclosed. Tracing a room's `outline` and `holes` is only tested.
-- Every opening lies within one wall, overlaps no other, and has an id of its own. `plan.openings()` lists each in order of id, with the rooms that are beside it all the way along, and `plan.opening_near` finds the nearest within `snap`, or the lowest id of those that are as near.
+- Every enclosed space is exactly one room, so rooms never overlap. `plan.room_at` gives two points the same answer just when one can walk between them without crossing a wall, and gives none just when one can walk off the grid. `plan.walls()` has those same rooms on each wall's sides.
+- `plan.rooms()` lists each room once, with its id and name. No two have the same id.
+- A room's area is the number of cells in it, which is never zero. The areas add up to `plan.area()`.
+- `plan.rename` changes only that room's name.
+- An edit that fails changes nothing, and no edit gives out an id that the plan has used before.
 
-Proved of edits:
+Only tested: a room's `outline` and `holes`.
+
+### Drawing and erasing
 - `plan.draw` adds just the wall that it's given, and `plan.erase` takes away just that.
-- When drawing divides a room, its largest part keeps the id and name. Every other new room has no name, and an id that the plan has never used.
-- When erasing joins rooms, the largest keeps its id, and its name if it has one. A named room is never joined into a nameless one. Which name a nameless room takes, and who wins a tie in a division or a join, are only tested.
-- The record has each new room and where it came from, and each room that's gone with its name and where it went. That it has nothing else is only tested.
-- `plan.push` is refused just when the stretch isn't all wall, or holds only part of an opening. Otherwise the stretch moves, the walls that join it are stretched, shortened or joined by a step, and no other wall changes.
+- When drawing divides a room, its largest part keeps the id and name. Every other new room has a new id and no name.
+- When erasing joins rooms, the largest keeps its id, and its name if it has one. If any of them had a name, the joined room has one.
+- The record, which is the list of changes that they return, has each new room and where it came from. It has each room that's gone, with its name and where it went.
+- Drawing loses just the openings that it makes a junction inside, and erasing just those that it takes wall from under. The record ends with those, in order of id. The other openings are unchanged.
+
+Only tested: which room wins a tie for largest, what name a nameless room has after erasing, and that the record has nothing extra.
+
+### Pushing
+- `plan.push` is refused just when the stretch isn't all wall, or holds only part of an opening.
+- Otherwise the stretch moves, and the walls that join it are stretched, shortened or joined by a step. No other wall changes.
 - A push keeps every room with its id and name, and makes none. The only cells that change hands are those that the wall passes over, which go to the side behind it.
-- Pushing an inner wall leaves the total enclosed area exactly the same.
-- A push keeps `clearance` from a wall that it faces, and from the end of one that's straight ahead. It only stops short at the edge of the grid, right up against an opening, or with part of a wall within `clearance` ahead or at the edge of its path. Which walls at that edge stop it, and the list of rooms that were `resized`, are only tested.
-- A stroke keeps the rules above for ids, names and the record, and for what a push leaves and its clearance. A pen never takes wall away, an eraser never adds any, and no tool does another's job. One that's `:missed` changes nothing. Which walls a stroke draws, rubs out or drags, and how far, is only tested.
-- A tap of the eraser takes one whole wall or changes nothing. A tap exactly on a point that only one wall has erases that wall, however short it is and whatever the `snap`. Which wall any other tap takes, and when it's missed, are only tested.
-- `plan.rename` changes only that room's name. A loaded plan has just the sketch's walls, and each label's room has its name and id. It has as many openings as the sketch, and each of the sketch's is among them, with its id if it had one. Which sketches are refused, and that `plan.sketch()` loads as the same plan, are only tested.
-- An opening keeps its id and kind through every edit, and its width through all but `plan.resize_opening`. A new one gets an id that the plan has never used.
-- A push keeps every opening, with the same rooms on its sides. Those on the stretch go with it, all others stay, and it never enters or passes one that's ahead.
-- `plan.draw` loses just the openings that it makes a junction inside, and `plan.erase` just those that it takes wall from under. The record ends with those, in order of id, and the others are unchanged.
-- `plan.add_opening` adds just what it's given, and is refused just when that would break the rules or the ids have run out. Which reason it gives is only tested. `plan.remove_opening` removes just that one.
-- `plan.slide_opening` moves just that opening, along its wall and past no other, and only stops short if it can't go a unit farther. It and `plan.remove_opening` are refused just for an unknown id. Adding, sliding and removing change no wall or room.
-- `plan.resize_opening` gives just that opening the width that's asked for, about the same middle, and returns its stretch. It uses up no id, and changes no wall or room. It's refused just for an unknown id, or a stretch that would leave the wall or overlap another opening, so narrowing always works. Which reason it gives is only tested.
-- A stroke only loses an opening that's in its record, and one that pushes loses none. One that places adds one opening of the given kind and width, and one that slides moves one along its wall. Neither changes anything else. Where a stroke places an opening, which it slides and how far, and when it's missed, are only tested.
-- No two rooms have the same id, the counters for new ids never go back, and an edit that fails changes nothing.
+- Pushing an inner wall, which has a room on each side all the way along, leaves the total enclosed area exactly the same.
+- A push never moves the wall closer than `clearance` to one that it faces, or to the end of one that's straight ahead.
+- It keeps every opening, with the same rooms on its sides. Those on the stretch go with it, and all others stay. It never enters or passes one that's ahead.
+- It only stops short at the grid's edge, right up against an opening, or for another wall. That wall is within `clearance` ahead, or touches the side of the push's path.
 
-None of those rests on a check at run time. `plan.draw`, `plan.erase`, `plan.push`, `plan.room_at` and the dragging of a wall by a stroke are proved to end and never to panic, unless memory runs out or the plan would have 2^31 walls. Drawing, exactly or by a stroke, is never refused before the ids have passed 2^62, placing an opening only once its ids have run out, and other strokes never are. For other calls the proofs cover those that return, and that they return is only tested.
+Only tested: which of the walls that touch the side of its path stop it, and the list of rooms that were `resized`.
 
+### Openings
+- Every opening lies within one wall, overlaps no other, and has an id of its own. It keeps its id and kind through every edit, and its width through all but `plan.resize_opening`.
+- `plan.openings()` lists them in order of id, each with the rooms that are beside it all the way along.
+- `plan.opening_near` finds the nearest within `snap`, or the lowest id of those that are as near.
+- Adding, sliding, resizing or removing an opening changes no wall, room or other opening.
+- `plan.add_opening` adds just what it's given. It's refused just when the stretch isn't within one wall, or overlaps another opening, or the ids have run out.
+- `plan.slide_opening` moves it along its wall and past no other, and only stops short if it can't go a unit farther. Sliding and removing are refused just for an unknown id.
+- `plan.resize_opening` gives it the width that's asked for, about the same middle, and returns its stretch. It uses up no id. It's refused just for an unknown id, or a stretch that would leave the wall or overlap another opening, so narrowing always works.
+
+Only tested: which reason a refusal gives, here or in a push.
+
+### Strokes
+- No tool does another's job. A pen never takes wall away, and an eraser never adds any. A stroke that's `:missed` changes nothing.
+- A stroke that draws or erases keeps the rules above for ids, names and the record, and only loses an opening that's in its record.
+- One that pushes keeps the rules above for walls, rooms, openings and `clearance`.
+- One that places adds one opening of the given kind and width, and one that slides moves one along its wall. Neither changes anything else.
+- A tap of the eraser takes one whole wall or changes nothing. A tap exactly on a point that only one wall has erases that wall, however short it is and whatever the `snap`.
+
+Only tested, apart from that exact tap: where a stroke draws or places, which walls or opening it takes, how far it drags, and when it's missed.
+
+### Sketches
+- A loaded plan has just the sketch's walls, and each label's room has that label's name and id.
+- It has as many openings as the sketch. Each of the sketch's is among them, with its id if it had one.
+
+Only tested: that `plan.sketch()` and its JSON load as the same plan, which sketches are refused, and which id a room or an opening gets if it came without one. So it's only tested that an id is never reused after a save.
+
+### What the proofs rest on
+None of those rules rests on a check at run time. The proofs take Stet's own libraries on trust.
+
+`plan.draw`, `plan.erase`, `plan.push`, `plan.room_at` and the dragging of a wall by a stroke are proved to end and never to panic, unless memory runs out or the plan would have 2^31 walls. For other calls, the rules hold whenever they return, and that they do return is only tested.
+
+Drawing, exactly or by a stroke, is never refused before the rooms' ids have passed 2^62. A stroke that places an opening is only refused once the openings' ids have run out, and no other stroke ever is.
+
+guarantees.stet, src/cells.stet, src/push_rules.stet and src/fit_rules.stet define the claims' terms, and the lemmas are in proofs/ and src/proofs/.
+
+### The tests
 Tests compare random edits with a model that floods squared paper. They draw within a square of side 12, and push within one of side 18. The edits are exact ones with a `clearance` of up to 5, and strokes of all six tools with a `snap` and a `clearance` of up to 3. The tests compare walls, rooms, outlines, pushes, openings and the record with its names. There the pen only draws square strokes with no `snap`. Another test makes crowded plans that reach the edges of the grid, and checks that their outlines cover each enclosed space exactly once.
 
 Straightening and snapping a drawn stroke are only tested, by examples and generated strokes. Those check that:
 - An exact trip round a rectangle whose sides are at least six times `snap` draws just that rectangle, from any start and with any overrun. Among other walls, it draws one closed rectangle with no stub.
-- An exact stroke of up to three legs that begins and ends across a wall leaves no loose end, whatever other walls are near.
+- An exact stroke along up to three sides of such a rectangle, which begins and ends across a wall, leaves no loose end, whatever other walls are near.
 - A stroke of horizontal and vertical legs, each longer than twice `snap`, draws the same walls with or without points between its corners.
 - A straight drag of 150 or more in any direction makes one wall, if the pen shakes by no more than about an eighth of `snap`.
 - A pen that shakes by 2, with a `snap` of 15, draws four walls round a rectangle whose sides are 150 or more. With more shake or shorter sides, a hook is now and then taken for shake, and moves its wall.
