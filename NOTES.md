@@ -1,7 +1,7 @@
 # Notes
 
 ## Open questions about the spec
-- What should a change of width do when the wider opening doesn't fit about its middle? The ticket doesn't say, and rule 14 forbids passing an end of the wall or overlapping another opening. For now it's refused, even if there's room to one side. Shifting it to fit, as placing does, would move its middle, so stepping through sizes would make it creep. A caller can slide it first.
+None.
 
 ## Rules that must always hold
 1. Walls meet only at junctions: none crosses or overlaps another, or ends against the middle of one.
