@@ -1,25 +1,10 @@
 // Where the draw tool puts walls, for a pen that's sampled as a real pointer is.
 import random
-import ../floorplan { Coordinate, Options, Plan, Point, Segment, Stroke, path, rectangle }
+import ../floorplan { Coordinate, Options, Plan, Point, Segment, Stroke, path }
 import ../src/samples { box, horizontal, points, sampled, vertical }
 import ../src/straighten { straighten }
+import ./pens { between, clutter, drawn, loose_ends, room, shaken, snap, steps, traced }
 import ./plans { plan_of, segments_of, summary }
-
-const snap = 15
-const room = box(0, 0, 800, 500)
-
-// The last of these is longer than any leg, so it leaves only the corners.
-const steps = [1, 5, 10, 10_000]
-
-fn drawn(walls: [Segment], take pen: List<Point>) -> Plan {
-  var plan = plan_of(walls)
-  _ = plan.apply(Stroke { tool: :draw, points: pen }, Options { snap })
-  plan
-}
-
-fn traced(walls: [Segment], corners: [(Coordinate, Coordinate)], step: Int) -> Plan {
-  drawn(walls, sampled(points(corners), step))
-}
 
 test "a loop that begins or ends just round a corner is the rectangle that was traced" {
   corners: List<(Coordinate, Coordinate)> = each(
@@ -58,18 +43,6 @@ test "a slanted drag divides a room in line with where it began" {
   plan = traced(room, [(300, 0), (320, 250), (340, 500)], each(steps))
   expect summary(plan) == "1 - 250000, 2 - 150000"
   expect segments_of(plan) == segments_of(plan_of(room + [vertical(300, 0, 500)]))
-}
-
-fn between(edit rng: random.Rng, low: Int, high: Int) -> Int { low + rng.below(high - low + 1) }
-
-// Moves each point by up to `most` along each axis.
-fn shaken(pen: [Point], most: Int, edit rng: random.Rng) -> List<Point> {
-  var shaky = List<Point>()
-  for Point { x, y } in pen {
-    shaky.push(Point(x + between(edit rng, -most, most), y + between(edit rng, -most, most)))
-  }
-
-  shaky
 }
 
 test "points between the corners make no difference" (seed: u32) {
@@ -292,30 +265,6 @@ test "a side that's traced twice is drawn once, though it has two walls to snap 
   corners = points([(0, 100), (0, 200), (300, 200), (300, 0), (0, 0), (0, 200), (100, 200)])
   plan = drawn(walls, sampled(corners, each(steps)))
   expect segments_of(plan) == segments_of(plan_of(walls + box(-7, 0, 300, 200)))
-}
-
-// Returns a few rooms and loose walls, most of them within twice the snap of the corners' lines.
-fn clutter(corners: [Point], edit rng: random.Rng) -> List<Segment> {
-  var walls = List<Segment>()
-  for _ in 0..between(edit rng, 1, 4) {
-    sides = rectangle(point_near(corners, edit rng), point_near(corners, edit rng))
-    walls.extend(if rng.below(2) == 0 { sides } else { sides.filter(_ => rng.below(2) == 0) })
-  }
-
-  walls
-}
-
-fn point_near(corners: [Point], edit rng: random.Rng) -> Point {
-  Point { x, y } = corners[rng.below(corners.size)]
-  reach = [2 * snap, 2 * snap, 300]
-  (right, up) = (reach[rng.below(3)], reach[rng.below(3)])
-  Point(x + between(edit rng, -right, right), y + between(edit rng, -up, up))
-}
-
-// Returns the ends of walls that meet no other wall.
-fn loose_ends(plan: Plan) -> Set<Point> {
-  ends = segments_of(plan).flat_map(wall => [wall.start(), wall.end()])
-  Set.of(ends.filter(end => ends.count(other => other == end) == 1))
 }
 
 test "a loop that the pen closed is closed with no stub, whatever walls are near" (seed: u32) {
