@@ -41,7 +41,7 @@ None.
 - A drag takes the nearest wall within `snap`, counted in steps along the grid. Of those that are as near, it takes the one that it would move farthest, and then the first in `plan.walls()`.
 - A drawn stroke has to move more than twice `snap` to make a wall or turn a corner. Going back along a leg shortens it.
 - Very near a diagonal, a straight drag's wall may take either axis, and a pen that shakes by a quarter of `snap` or more can make steps. An exactly square corner is always a turn, so with a `snap` of 0, a pointer that moves along one axis at a time draws stairs.
-- Where the pen runs exactly along a line for more than two thirds of a leg, the wall goes on that line, unless it snaps to a wall nearby. Otherwise a first or last leg is in line with where the pen was pressed or let go, and any other follows the middle of its samples.
+- Where the pen runs exactly along a line for more than two thirds of a leg, in one run or several, the wall goes on that line, unless it snaps to a wall nearby. A stretch that's passed twice counts once. Otherwise a first or last leg is in line with where the pen was pressed or let go, and any other follows the middle of its samples.
 - A hook of up to twice `snap` at either end of a stroke doesn't pull a wall off its line. It's drawn only as far as a wall that it reaches, give or take `snap`, so it closes a loop but never leaves a stub. On a leg that isn't exactly straight, a hook has to go farther aside than ahead, and farther than the rest of the leg wavers. If that leg is short, or wavers or slants by `snap` or more, the hook has to go more than `snap` farther aside than ahead.
 - When a shaky hook can't be told from a slant, the slant wins. The wall stays in line with the press, so a loop can get a stub or a sliver. That limit is meant, so don't sharpen the guess.
 - A drawn leg snaps to a wall that's within `snap` of any part of it, from corner to corner. Legs of one stroke that are in line and touch, give or take `snap`, snap as one side, from where the first of them was drawn. So a later one can move by up to twice `snap`.

@@ -50,7 +50,7 @@ demo/main.stet lays out a flat in twelve strokes. Build it with `stet build demo
 | `:place(kind, width)` | Puts a `:door` or a `:window` on the wall that a tap of the eraser would take at the first point. |
 | `:slide` | Drags the opening that's nearest to the first point along its wall, as far as the last point is from the first. |
 
-A drawn wall goes on the line that the pen ran along, unless it snaps to a wall nearby, and a slanted drag makes one wall in line with where it began. A hook of up to twice `snap` at either end of the stroke doesn't move the wall, and is drawn only if it reaches another, so you can close a loop by running on round its first corner.
+A drawn wall goes on the line that the pen ran exactly along for more than two thirds of the way, in one run or several, unless it snaps to a wall nearby. A slanted drag makes one wall in line with where it began. A hook of up to twice `snap` at either end of the stroke doesn't move the wall, and is drawn only if it reaches another, so you can close a loop by running on round its first corner.
 
 An eraser stroke is a tap if all its points are within `snap` of its first, counted in steps along the grid. It erases the one wall that's nearest to that first point, ends included, and is `:missed` if none is within `snap`. Of walls that are as near, it takes the shortest, and then the first in `plan.walls()`. Any other eraser stroke spares the ends of walls, so rubbing out a wall leaves those that join it.
 
@@ -176,5 +176,6 @@ Straightening and snapping a drawn stroke are only tested, by examples and gener
 - An exact trip round a rectangle whose sides are at least six times `snap` draws just that rectangle, from any start and with any overrun. Among other walls, it draws one closed rectangle with no stub.
 - An exact stroke along up to three sides of such a rectangle, which begins and ends across a wall, leaves no loose end, whatever other walls are near.
 - A stroke of horizontal and vertical legs, each longer than twice `snap`, draws the same walls with or without points between its corners.
+- A leg that's on one line for more than two thirds of the way goes on that line, though it twitches back or aside.
 - A straight drag of 150 or more in any direction makes one wall, if the pen shakes by no more than about an eighth of `snap`.
 - A pen that shakes by 2, with a `snap` of 15, draws four walls round a rectangle whose sides are 150 or more. With more shake or shorter sides, a hook is now and then taken for shake, and moves its wall.

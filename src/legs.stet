@@ -2,6 +2,7 @@
 //
 // A hand may stray by `snap` to either side, so only a longer move than twice that has a direction.
 import ./geometry { Axis, Coordinate, Point, Segment, Snap }
+import ./network
 
 // The pen went along the line `at`, from `from` to `to`. The next leg takes the other axis.
 pub data Leg {
@@ -63,12 +64,25 @@ pub fn find_legs(points: [Point], snap: Snap) -> List<Leg> {
     (is_first, is_last) = (index == 0, index == spans.size - 1)
     path = if is_last { turns[first..] } else { turns[first..last + 1] }
     (start, end) = (path[0], path[path.size - 1])
-    opening: Coordinate? = if is_first { end_line(path, axis, snap) } else { none }
-    closing: Coordinate? = if is_last { end_line(path.reversed(), axis, snap) } else { none }
-    at = opening
-      else closing
-      else steady_line(path, axis, snap)
-      else median(points[kept[first]..kept[last] + 1], axis)
+
+    // A twitch can end a span before its corner, so the whole leg is tried first. If the corner is
+    // rounded, the span alone may still be steady, but a short run there is only part of a slant.
+    steady = if is_last {
+      steady_line(path, axis)
+    } else {
+      corner = last + last_near_start(turns[last..], axis.other(), snap)
+      steady_line(turns[first..corner + 1], axis) else steady_line(path, axis, least: 2 * snap)
+    }
+
+    opening: Coordinate? = if is_first { steady else end_line(path, axis, snap) } else { none }
+    closing: Coordinate? = if is_last {
+      back = path.reversed()
+      steady_line(back, axis) else end_line(back, axis, snap)
+    } else {
+      none
+    }
+
+    at = opening else closing else steady else median(points[kept[first]..kept[last] + 1], axis)
 
     (from, to) = (start.along(axis), end.along(axis))
     var aims = List<Coordinate>()
@@ -158,22 +172,30 @@ fn Span.leads_straight_to(self, points: [Point], index: Size, snap: Snap) -> Boo
   })
 }
 
-// Returns the line that the pen keeps to exactly, if one move along it is most of the path. Half
-// wouldn't do, because the grid can round a slight slant into a move that long.
-fn steady_line(path: [Point], axis: Axis, snap: Snap) -> Coordinate? {
-  least = max(2 * snap, 2 * spread(path, axis) / 3)
+// Returns the first line that the pen keeps to exactly for most of the path, in one run or several.
+// Half wouldn't do, because the grid can round a slight slant into a run that long.
+fn steady_line(path: [Point], axis: Axis, least: Int = 0) -> Coordinate? {
+  var runs = List<Segment>()
   for index in 1..path.size {
     (a, b) = (path[index - 1], path[index])
-    if a.across(axis) == b.across(axis) and distance(a, b, axis) > least { return a.across(axis) }
+    if a.across(axis) != b.across(axis) { continue }
+    if Segment.on_line(axis, a.across(axis), a.along(axis), b.along(axis)) is some(run) {
+      runs.push(run)
+    }
   }
 
-  none
+  // The runs are joined first, so that a stretch that's passed twice counts once.
+  var covered = Map<Coordinate, Int>()
+  for run in network.join(runs) { covered.get_or_insert(run.at, 0) += run.length() }
+
+  needed = max(least, 2 * spread(path, axis) / 3)
+  runs.first_where(run => covered[run.at] > needed)?.at
 }
 
-// Returns the line for a path that begins at an end of the stroke. People aim where they press and
-// let go, so it goes through that point, unless the pen keeps to another line or hooks onto one.
+// Returns the line for an unsteady path that begins at an end of the stroke. People aim where they
+// press and let go, so it goes through that point, unless the pen hooks onto another line.
 fn end_line(path: [Point], axis: Axis, snap: Snap) -> Coordinate {
-  steady_line(path, axis, snap) else line_past_hook(path, axis, snap) else path[0].across(axis)
+  line_past_hook(path, axis, snap) else path[0].across(axis)
 }
 
 // Returns the line that the pen sets off along, if the path begins with a hook. That goes aside by
