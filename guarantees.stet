@@ -209,6 +209,22 @@ spec fn Stroke.is_eraser_tap(self, snap: Int) -> Bool {
   }
 }
 
+// Whether an eraser went more than twice `snap` along a wall, and was never more than `snap` steps
+// along the grid from it.
+spec fn Stroke.rubs_along(self, wall: Segment, snap: Int) -> Bool {
+  @tool == :erase
+    and (every point in @points { steps_to(wall, point) <= snap })
+    and any a in @points {
+      any b in @points { b.along(wall.axis) - a.along(wall.axis) > 2 * snap }
+    }
+}
+
+// Whether two walls have a point in common.
+spec fn touch(a: Segment, b: Segment) -> Bool {
+  max(a.start().x, b.start().x) <= min(a.end().x, b.end().x)
+    and max(a.start().y, b.start().y) <= min(a.end().y, b.end().y)
+}
+
 // Whether the whole of this wall has gone, and nothing else has come or gone.
 spec fn Plan.lacks_just(self, before: Plan, wall: Segment) -> Bool {
   every unit: Unit {

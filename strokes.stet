@@ -52,6 +52,15 @@ pub fn Plan.apply(edit self, stroke: Stroke, options: Options = Options {}) -> O
     }
   }
 
+  // A rub along one wall leaves all of every wall that joins it.
+  claim every wall in old @survey.walls {
+    every other in old @survey.walls {
+      if stroke.rubs_along(wall, options.snap) and other != wall and touch(wall, other) {
+        network.is_all_wall(@survey.walls, other)
+      }
+    }
+  }
+
   match stroke.tool {
     :draw => {
       segments = straighten(stroke.points, @survey.walls, options.snap)

@@ -115,10 +115,27 @@ pub fn asked_distance(grid: Grid, wall: Segment, press: Point, release: Point, s
 pub fn erased_walls(grid: Grid, points: [Point], snap: Int) -> List<Segment> {
   press = points.first() else return []
   strays = points.map(point => (point.x - press.x).abs() + (point.y - press.y).abs())
-  if strays.any(steps => steps > snap) { return rubbed_walls(grid, points, snap) }
+  if strays.any(steps => steps > snap) {
+    spared = walls_of(grid)
+      .filter(wall => goes_along(wall, points, snap))
+      .flat_map(wall => walls_joining(grid, wall))
+    return rubbed_walls(grid, points, snap).filter(wall => not spared.has(wall))
+  }
 
   shortest_first = nearest_walls(grid, press, snap).sorted_by(wall => wall.to - wall.from)
   copy shortest_first.first_items(1)
+}
+
+fn goes_along(wall: Segment, points: [Point], snap: Int) -> Bool {
+  places = points.map(point => place(point, wall).0).sorted()
+  places[places.size - 1] - places[0] > 2 * snap and points.all(point => {
+    any reach in 0..=snap { has_spot_at(wall, point, reach) }
+  })
+}
+
+fn walls_joining(grid: Grid, wall: Segment) -> List<Segment> {
+  around = [wall.from, wall.to].flat_map(end => edges_at(wall.axis, wall.at, end))
+  walls_of(grid).filter(other => other != wall and edges_of(other).any(edge => around.has(edge)))
 }
 
 // Returns the walls that an eraser touches. It moves in steps so small that it stops on every line

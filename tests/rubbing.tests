@@ -26,3 +26,9 @@ test "a rub along the short wall takes just that" {
   expect segments_of(rubbed([(400, 252), (400, 268)], each(steps)))
     == room_with([vertical(400, 0, 250), vertical(400, 270, 500), left, right])
 }
+
+test "a rub that's too short or strays too far to be along a wall takes all that it touches" {
+  pairs: List<(Coordinate, Coordinate)> = each([(360, 258), (390, 258)], [(20, 258), (408, 258)])
+  expect segments_of(rubbed(pairs, each(steps)))
+    == room_with([vertical(400, 0, 250), vertical(400, 270, 500), right])
+}
