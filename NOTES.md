@@ -23,6 +23,7 @@ None.
 17. An opening only goes when it's removed by id, or is in the record.
 18. Changing an opening's width keeps its middle, uses up no id, and changes no wall, room or other opening.
 19. No other edit ever changes an opening's width.
+20. A rub that goes more than twice `snap` along one wall, and is never farther than `snap` from it in steps along the grid, never erases a wall that joins that one.
 
 ## Other rules that a user would notice
 - A push can move one wall, or the whole straight line that it's in.
@@ -47,6 +48,7 @@ None.
 - A drawn leg snaps to a wall that's within `snap` of any part of it, from corner to corner. Legs of one stroke that are in line and touch, give or take `snap`, snap as one side, from where the first of them was drawn. So a later one can move by up to twice `snap`.
 - A drawn leg doesn't snap past the end of a wall that the stroke begins or ends on, unless it has to follow an earlier leg of the same stroke. So a stroke that comes back within `snap` of itself may still miss the wall that it ends on, and that limit is meant.
 - An eraser stroke that isn't a tap ignores `snap` at each end of a wall, or a third of the wall if that's less. So a swipe squarely across a very short wall can miss it.
+- How far a rub goes along a wall is the distance between its outermost points, including any that are past the wall's end.
 - A sketch is refused if a label is outside every room, a room has two labels, or two labels have one id.
 - A stretch that breaks several rules for an opening is refused for the first of these: it isn't all wall, it has a junction inside it, it overlaps another.
 - A push that isn't all wall is refused for that, even if it also holds part of an opening. One that holds part of an opening is refused whatever the distance, even 0.

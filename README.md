@@ -52,7 +52,7 @@ demo/main.stet lays out a flat in twelve strokes. Build it with `stet build demo
 
 A drawn wall goes on the line that the pen ran exactly along for more than two thirds of the way, in one run or several, unless it snaps to a wall nearby. A slanted drag makes one wall in line with where it began. A hook of up to twice `snap` at either end of the stroke doesn't move the wall, and is drawn only if it reaches another, so you can close a loop by running on round its first corner.
 
-An eraser stroke is a tap if all its points are within `snap` of its first, counted in steps along the grid. It erases the one wall that's nearest to that first point, ends included, and is `:missed` if none is within `snap`. Of walls that are as near, it takes the shortest, and then the first in `plan.walls()`. Any other eraser stroke spares the ends of walls, so rubbing out a wall leaves those that join it.
+An eraser stroke is a tap if all its points are within `snap` of its first, counted in steps along the grid. It erases the one wall that's nearest to that first point, ends included, and is `:missed` if none is within `snap`. Of walls that are as near, it takes the shortest, and then the first in `plan.walls()`. Any other eraser stroke spares the ends of walls. If it goes more than twice `snap` along one wall, and is never farther than `snap` from it in steps along the grid, it leaves every wall that joins that one. A rub that's shorter or strays farther can take a short wall that joins.
 
 `snap` is how far the pointer may miss by, so set it to a few pixels' worth. `clearance` is the least gap that a push leaves ahead of the wall. They default to 0 and 1.
 
@@ -151,8 +151,9 @@ Only tested: which reason a refusal gives, here or in a push.
 - One that pushes keeps the rules above for walls, rooms, openings and `clearance`.
 - One that places adds one opening of the given kind and width, and one that slides moves one along its wall. Neither changes anything else.
 - A tap of the eraser takes one whole wall or changes nothing. A tap exactly on a point that only one wall has erases that wall, however short it is and whatever the `snap`.
+- A rub that goes more than twice `snap` along one wall, and is never farther than `snap` from it, leaves all of every wall that joins that one.
 
-Only tested, apart from that exact tap: where a stroke draws or places, which walls or opening it takes, how far it drags, and when it's missed.
+Only tested, apart from that exact tap and what that rub leaves: where a stroke draws or places, which walls or opening it takes, how far it drags, and when it's missed.
 
 ### Sketches
 - A loaded plan has just the sketch's walls, and each label's room has that label's name and id.

@@ -35,6 +35,23 @@ pub fn Point.on_line(axis: Axis, at: Coordinate, along: Coordinate) -> Point {
   if axis == :horizontal { Point(along, at) } else { Point(at, along) }
 }
 
+// Returns how far apart the outermost points are along the axis.
+pub fn spread(points: [Point], axis: Axis) -> Int {
+  claim every a in points {
+    every b in points { b.along(axis) - a.along(axis) <= result }
+  }
+
+  var low = points[0].along(axis), high = low
+  for index, point in points {
+    invariant every seen in points[..index] { low <= seen.along(axis) <= high }
+
+    low = min(low, point.along(axis))
+    high = max(high, point.along(axis))
+  }
+
+  high - low
+}
+
 // A horizontal segment lies on the line y = at, and runs from x = from to x = to. A vertical one
 // swaps x and y.
 pub data Segment { axis: Axis, at: Coordinate, from: Coordinate, to: Coordinate } where from < to

@@ -1,7 +1,7 @@
 // Reads the path of a pen as horizontal and vertical legs, without regard to any walls.
 //
 // A hand may stray by `snap` to either side, so only a longer move than twice that has a direction.
-import ./geometry { Axis, Coordinate, Point, Segment, Snap }
+import ./geometry { Axis, Coordinate, Point, Segment, Snap, spread }
 import ./network
 
 // The pen went along the line `at`, from `from` to `to`. The next leg takes the other axis.
@@ -226,14 +226,3 @@ fn median(samples: [Point], axis: Axis) -> Coordinate {
 }
 
 fn distance(a: Point, b: Point, axis: Axis) -> Int { (a.along(axis) - b.along(axis)).abs() }
-
-// Returns how far apart the outermost points are along the axis.
-fn spread(points: [Point], axis: Axis) -> Int {
-  var low = points[0].along(axis), high = low
-  for point in points {
-    low = min(low, point.along(axis))
-    high = max(high, point.along(axis))
-  }
-
-  high - low
-}

@@ -1,6 +1,6 @@
 // Finds the walls and openings that a pointer means.
 import ./fitting { Opening }
-import ./geometry { Point, Segment, Snap }
+import ./geometry { Point, Segment, Snap, spread }
 import ./straighten { nearest }
 
 // Returns the index of the wall that's closest to where a drag began, if one is near enough. At a
@@ -49,7 +49,7 @@ pub fn push_distance(
 pub fn erased(walls: [Segment], points: [Point], snap: Snap) -> List<Segment> {
   press = points.first() else return []
   is_tap = points.all(point => steps_between(press, point) <= snap)
-  if not is_tap { return walls.filter(wall => is_rubbed(wall, points, snap)) }
+  if not is_tap { return rubbed(walls, points, snap) }
 
   if tapped(walls, press, snap) is some(wall) { [wall] } else { [] }
 }
@@ -62,6 +62,23 @@ pub fn tapped(walls: [Segment], press: Point, snap: Snap) -> Segment? {
 }
 
 fn steps_between(a: Point, b: Point) -> Int { (a.x - b.x).abs() + (a.y - b.y).abs() }
+
+// Returns the walls that a rub touches, but for those that join one that it goes along. Sparing
+// their ends isn't enough, since a short one may be within `snap` from end to end.
+fn rubbed(walls: [Segment], points: [Point], snap: Snap) -> List<Segment> {
+  (width, height) = (spread(points, :horizontal), spread(points, :vertical))
+  followed = walls.filter(wall => {
+    (if wall.axis == :horizontal { width } else { height }) > 2 * snap
+      and points.all(point => gap(wall, point) <= snap)
+  })
+
+  walls.filter(wall => is_rubbed(wall, points, snap) and not followed.any(one => joins(wall, one)))
+}
+
+fn joins(wall: Segment, other: Segment) -> Bool {
+  wall != other
+    and [wall.start(), wall.end()].any(end => end == other.start() or end == other.end())
+}
 
 // Whether an eraser that follows the points comes within `snap` of the wall. The wall's ends don't
 // count, or rubbing out one wall would take all those that join it.
