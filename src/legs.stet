@@ -24,6 +24,9 @@ pub fn Leg.heading(self) -> Int { (@to - @from).sign() }
 
 pub fn Leg.reversed(self) -> Leg { Leg { ..self, from: @to, to: @from } }
 
+// Whether it's a hook so short that the pointer only missed the line, and never turned off it.
+pub fn Leg.is_slip(self, snap: Snap) -> Bool { @is_hook and @high() - @low() <= snap }
+
 // Whether the two are in line and touch, give or take `snap`.
 pub fn Leg.carries_on(self, other: Leg, snap: Snap) -> Bool {
   @axis == other.axis

@@ -1,7 +1,7 @@
 // Finds the walls and openings that a pointer means.
 import ./fitting { Opening }
 import ./geometry { Point, Segment, Snap, spread }
-import ./straighten { nearest }
+import ./nearby { nearest }
 
 // Returns the index of the wall that's closest to where a drag began, if one is near enough. At a
 // junction, it's the one that the drag would move farthest.

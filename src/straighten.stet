@@ -1,6 +1,7 @@
 // Turns the path of a pen into horizontal and vertical segments that meet the walls near them.
 import ./geometry { Axis, Coordinate, Point, Segment, Snap }
 import ./legs { Leg, find_legs }
+import ./nearby { line_across, nearest }
 
 // Returns a segment for each leg of the path, with each starting where the one before it ends.
 pub fn straighten(points: [Point], walls: [Segment], snap: Snap) -> List<Segment> {
@@ -9,14 +10,21 @@ pub fn straighten(points: [Point], walls: [Segment], snap: Snap) -> List<Segment
 
   // The stroke snaps to its own earlier legs too.
   var magnets = Magnets { walls: copy walls, snap }
-  var at = magnets.line_for(legs[0], legs[1..])
+  var at = if legs[0].is_slip(snap) {
+    magnets.line_for_end(legs[0], legs[1..], magnets.line_for_side(legs[1], legs[2..]))
+  } else {
+    magnets.line_for(legs[0], legs[1..])
+  }
+
   var from = magnets.start_for(legs, at, points[0])
   last = legs.size - 1
   for index in 0..=last {
-    to = if index < last {
-      magnets.line_for(legs[index + 1], legs[index + 2..])
-    } else {
+    to = if index == last {
       magnets.end_for(legs[last], at, points[points.size - 1])
+    } else if legs[index + 1].is_slip(snap) {
+      magnets.line_for_end(legs[index + 1], [], at)
+    } else {
+      magnets.line_for(legs[index + 1], legs[index + 2..])
     }
 
     edit leg = legs[index]
@@ -73,27 +81,48 @@ fn Magnets.line_for(edit self, leg: Leg, later: [Leg]) -> Coordinate {
   line
 }
 
+// Returns the line for a tip or a slip, which ends a leg that's drawn on `path`. It's that of the
+// nearest wall across the path, unless the stroke passes here again and so has a loop to close.
+fn Magnets.line_for_end(edit self, end: Leg, later: [Leg], path: Coordinate) -> Coordinate {
+  is_passed_again = @placed.any(other => other.leg.carries_on(end, @snap))
+    or later.any(other => other.carries_on(end, @snap))
+  if is_passed_again { return @line_for(end, later) }
+
+  axis = end.axis.other()
+  line_across(@walls, axis, Point.on_line(axis, path, end.at), @snap) else @line_for(end, later)
+}
+
 // Snaps the first pass along a side, together with the later ones. A side that's passed only once
 // looks for a wall where the pen was aimed, before it looks all along.
 fn Magnets.line_for_side(self, leg: Leg, later: [Leg]) -> Coordinate {
   closers = later.filter(other => other.carries_on(leg, @snap))
-  Leg { axis, at, from, to, aims, .. } = leg.joined_by(closers)
+  side = leg.joined_by(closers)
+  Leg { axis, at, from, to, aims, .. } = side
   var lines = @lines_near(axis, at, from, to)
   if closers.is_empty() and aims.first() is some(aim) {
     lines = @lines_near(axis, at, aim, aim) + lines
   }
 
   // A line that's past the end of a wall that the stroke ends on would leave a gap there.
-  attached = aims.filter(aim => @ends_on_wall(axis, at, aim))
-  lines.first_where(line => attached.all(aim => @ends_on_wall(axis, line, aim))) else at
+  attached = aims.filter(aim => @ends_on_wall(side, at, aim))
+  lines.first_where(line => attached.all(aim => @ends_on_wall(side, line, aim))) else at
 }
 
 // Whether a leg on this line would touch a wall with the end that's aimed here.
-fn Magnets.ends_on_wall(self, axis: Axis, line: Coordinate, aim: Coordinate) -> Bool {
+fn Magnets.ends_on_wall(self, leg: Leg, line: Coordinate, aim: Coordinate) -> Bool {
+  if @has_wall_across(leg, line, aim) { return true }
+
+  axis = leg.axis
   end = Point.on_line(axis, line, @lines_near(axis.other(), aim, line, line).first() else aim)
   @walls.any(wall => {
     end.across(wall.axis) == wall.at and wall.from <= end.along(wall.axis) <= wall.to
   })
+}
+
+// A tip has no length, and so no path for a wall to be across.
+fn Magnets.has_wall_across(self, leg: Leg, line: Coordinate, aim: Coordinate) -> Bool {
+  leg.from != leg.to
+    and line_across(@walls, leg.axis, Point.on_line(leg.axis, line, aim), @snap) is not none
 }
 
 // Returns where the first leg begins, when it's on this line. If the pen comes back round a corner
@@ -108,12 +137,13 @@ fn Magnets.start_for(edit self, legs: [Leg], at: Coordinate, press: Point) -> Co
     }
   }
 
-  if first.is_hook { along } else { @line_for(across_tip(first, press, at), legs[1..]) }
+  if first.is_hook { along } else { @line_for_end(across_tip(first, press, at), legs[1..], at) }
 }
 
 // Returns where the last leg ends, when it's on this line.
 fn Magnets.end_for(edit self, last: Leg, at: Coordinate, release: Point) -> Coordinate {
-  if last.is_hook { release.along(last.axis) } else { @line_for(across_tip(last, release, at), []) }
+  if last.is_hook { return release.along(last.axis) }
+  @line_for_end(across_tip(last, release, at), [], at)
 }
 
 // An end of the stroke snaps as a leg of no length would, across the leg that it ends.
@@ -134,10 +164,4 @@ fn Magnets.lines_near(self, axis: Axis, at: Coordinate, from: Int, to: Int) -> L
   }
 
   [nearest(parallel, at, @snap), nearest(ends, at, @snap)].filter_map(line => line)
-}
-
-// Returns the choice that's closest to the target, if it's within snapping distance.
-pub fn nearest(choices: [Coordinate], target: Int, snap: Snap) -> Coordinate? {
-  best = try choices.min_by(choice => (choice - target).abs())
-  if (best - target).abs() <= snap { best } else { none }
 }

@@ -1,0 +1,15 @@
+// Finds the walls that are near enough to snap to.
+import ./geometry { Axis, Coordinate, Point, Segment, Snap }
+
+// Returns the choice that's closest to the target, if it's within snapping distance.
+pub fn nearest(choices: [Coordinate], target: Int, snap: Snap) -> Coordinate? {
+  best = try choices.min_by(choice => (choice - target).abs())
+  if (best - target).abs() <= snap { best } else { none }
+}
+
+// Returns the line of the nearest wall that lies across the path of a leg, which follows the axis
+// and ends at the tip. The wall may be up to `snap` short of the tip or past it.
+pub fn line_across(walls: [Segment], axis: Axis, tip: Point, snap: Snap) -> Coordinate? {
+  across = walls.filter(wall => wall.axis != axis and wall.from <= tip.across(axis) <= wall.to)
+  nearest(across.map(wall => wall.at), tip.along(axis), snap)
+}
