@@ -3,7 +3,7 @@ import random
 import ../floorplan { Axis, Coordinate, Point, Segment, path }
 import ../src/samples { horizontal, points, sampled, vertical }
 import ../src/straighten { straighten }
-import ./pens { between, drawn, snap, steps, traced }
+import ./pens { between, drawn, room, snap, steps, traced }
 import ./plans { plan_of, segments_of, summary }
 
 test "a divider ends on the wall that's straight ahead, though a step beside it is nearer" {
@@ -47,4 +47,10 @@ test "with no wall across its path, an end lines up with one that it doesn't tou
   walls = [vertical(300, 0, 100), horizontal(490, 310, 800)]
   plan = traced(walls, [(300, 100), (300, 494)], each(steps))
   expect segments_of(plan) == [horizontal(490, 310, 800), vertical(300, 0, 490)]
+}
+
+test "drawing over a wall changes nothing, though one that carries on from its end is nearer" {
+  walls = room + [vertical(400, 0, 500), horizontal(250, 0, 400), horizontal(253, 400, 800)]
+  corners = points([(400, 251), (800, 251)])
+  expect drawn(walls, sampled(each(corners, corners.reversed()), each(steps))) == plan_of(walls)
 }
