@@ -1,7 +1,7 @@
 // Which of several walls near a stroke it snaps to.
 import random
 import ../floorplan { Axis, Coordinate, Point, Segment, path }
-import ../src/samples { horizontal, points, sampled, vertical }
+import ../src/samples { box, horizontal, points, sampled, vertical }
 import ../src/straighten { straighten }
 import ./pens { between, drawn, room, snap, steps, traced }
 import ./plans { plan_of, segments_of, summary }
@@ -53,4 +53,39 @@ test "drawing over a wall changes nothing, though one that carries on from its e
   walls = room + [vertical(400, 0, 500), horizontal(250, 0, 400), horizontal(253, 400, 800)]
   corners = points([(400, 251), (800, 251)])
   expect drawn(walls, sampled(each(corners, corners.reversed()), each(steps))) == plan_of(walls)
+}
+
+test "drawing over a room's sides changes nothing, whatever walls carry on from them" (seed: u32) {
+  var rng = random.new(seed)
+  for _ in 0..10 {
+    // Each side is in two walls, and others lead away from near both of its ends.
+    (width, height) = (between(edit rng, 10 * snap, 400), between(edit rng, 10 * snap, 400))
+    var walls = box(0, 0, width, height) + [vertical(70, 0, height), horizontal(70, 0, width)]
+    for (from, to) in [(-99, 0), (0, 99)] {
+      (x, y) = if from < 0 { (0, 0) } else { (width, height) }
+      [a, b, c, d] = List.filled_by(4, _ => between(edit rng, 1, snap)) else panic("four were made")
+      walls.extend([a, height - b].map(at => horizontal(at, x + from, x + to)))
+      walls.extend([c, width - d].map(at => vertical(at, y + from, y + to)))
+    }
+
+    [x0, y0, x1, y1] = [0, 0, width, height].map(at => at + between(edit rng, -snap, snap))
+      else panic("four were made")
+    lap = points([(x0, y0), (x1, y0), (x1, y1), (x0, y1)])
+    (start, way) = (rng.below(4), [1, 3][rng.below(2)])
+    corners = List.filled_by(between(edit rng, 2, 6), turn => lap[(start + way * turn) % 4])
+    expect drawn(walls, sampled(corners, steps[rng.below(4)])) == plan_of(walls)
+  }
+}
+
+test "a wall is only beside a leg if it's unbroken, and within the snap of both ends" {
+  (beside, line): (List<Segment>, Coordinate) = each(
+    ([horizontal(253, 415, 785)], 253),
+    ([horizontal(253, 416, 785)], 250),
+    ([horizontal(253, 415, 784)], 250),
+    ([horizontal(253, 415, 600), horizontal(253, 601, 785)], 250),
+  )
+
+  y = each(250, 251)
+  pen = sampled(points([(400, y), (800, y)]), each(steps))
+  expect straighten(pen, [horizontal(250, 0, 400)] + beside, snap).map(wall => wall.at) == [line]
 }
