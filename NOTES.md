@@ -47,7 +47,7 @@ None.
 - When a shaky hook can't be told from a slant, the slant wins. The wall stays in line with the press, so a loop can get a stub or a sliver. That limit is meant, so don't sharpen the guess.
 - A drawn leg snaps to a wall that's within `snap` of any part of it, from corner to corner. Legs of one stroke that are in line and touch, give or take `snap`, snap as one side, from where the first of them was drawn. So a later one can move by up to twice `snap`.
 - A hook of up to `snap` makes no difference to which wall across its path a stroke ends on. A longer one snaps as a leg does.
-- A drawn leg doesn't snap past the end of a wall that the stroke begins or ends on, unless it has to follow an earlier leg of the same stroke. So a stroke that comes back within `snap` of itself may still miss the wall that it ends on, and that limit is meant.
+- A drawn leg doesn't snap past the end of a wall that the stroke begins or ends on, unless it has to follow an earlier leg of the same stroke. For a wall that's beside it all the way, it does leave one that it only carries on. So a stroke that comes back within `snap` of itself may still miss the wall that it ends on, and that limit is meant.
 - An eraser stroke that isn't a tap ignores `snap` at each end of a wall, or a third of the wall if that's less. So a swipe squarely across a very short wall can miss it.
 - How far a rub goes along a wall is the distance between its outermost points, including any that are past the wall's end.
 - A sketch is refused if a label is outside every room, a room has two labels, or two labels have one id.

@@ -1,5 +1,6 @@
 // Finds the walls that are near enough to snap to.
 import ./geometry { Axis, Coordinate, Point, Segment, Snap }
+import ./network
 
 // Returns the choice that's closest to the target, if it's within snapping distance.
 pub fn nearest(choices: [Coordinate], target: Int, snap: Snap) -> Coordinate? {
@@ -12,4 +13,14 @@ pub fn nearest(choices: [Coordinate], target: Int, snap: Snap) -> Coordinate? {
 pub fn line_across(walls: [Segment], axis: Axis, tip: Point, snap: Snap) -> Coordinate? {
   across = walls.filter(wall => wall.axis != axis and wall.from <= tip.across(axis) <= wall.to)
   nearest(across.map(wall => wall.at), tip.along(axis), snap)
+}
+
+// Returns the lines within `snap` of a stretch that have unbroken wall beside it all the way, give
+// or take `snap` at each end. The nearest comes first.
+pub fn lines_beside(walls: [Segment], stretch: Segment, snap: Snap) -> List<Coordinate> {
+  near = walls.filter(wall => wall.axis == stretch.axis and (wall.at - stretch.at).abs() <= snap)
+  network.join(near)
+    .filter(run => run.from <= stretch.from + snap and run.to >= stretch.to - snap)
+    .map(run => run.at)
+    .sorted_by(line => (line - stretch.at).abs())
 }

@@ -1,7 +1,7 @@
 // Turns the path of a pen into horizontal and vertical segments that meet the walls near them.
 import ./geometry { Axis, Coordinate, Point, Segment, Snap }
 import ./legs { Leg, find_legs }
-import ./nearby { line_across, nearest }
+import ./nearby { line_across, lines_beside, nearest }
 
 // Returns a segment for each leg of the path, with each starting where the one before it ends.
 pub fn straighten(points: [Point], walls: [Segment], snap: Snap) -> List<Segment> {
@@ -92,8 +92,9 @@ fn Magnets.line_for_end(edit self, end: Leg, later: [Leg], path: Coordinate) -> 
   line_across(@walls, axis, Point.on_line(axis, path, end.at), @snap) else @line_for(end, later)
 }
 
-// Snaps the first pass along a side, together with the later ones. A side that's passed only once
-// looks for a wall where the pen was aimed, before it looks all along.
+// Snaps the first pass along a side, together with the later ones. A wall that's beside it all the
+// way comes first, since any other line would make a sliver of a room. Next, a side that's passed
+// only once looks for a wall where the pen was aimed, before it looks all along.
 fn Magnets.line_for_side(self, leg: Leg, later: [Leg]) -> Coordinate {
   closers = later.filter(other => other.carries_on(leg, @snap))
   side = leg.joined_by(closers)
@@ -103,9 +104,23 @@ fn Magnets.line_for_side(self, leg: Leg, later: [Leg]) -> Coordinate {
     lines = @lines_near(axis, at, aim, aim) + lines
   }
 
+  if lines.is_empty() { return at }
+  if @line_beside(side) is some(line) { return line }
+
   // A line that's past the end of a wall that the stroke ends on would leave a gap there.
   attached = aims.filter(aim => @ends_on_wall(side, at, aim))
   lines.first_where(line => attached.all(aim => @ends_on_wall(side, line, aim))) else at
+}
+
+// Returns the line of a wall that's beside a side all the way. The side may leave a wall that it
+// only carries on for that, but not one that's across its path.
+fn Magnets.line_beside(self, side: Leg) -> Coordinate? {
+  stretch = try side.segment()
+  if stretch.length() <= @snap { return none }  // Any wall that's near a slip would count.
+
+  attached = side.aims.filter(aim => @has_wall_across(side, side.at, aim))
+  lines_beside(@walls, stretch, @snap)
+    .first_where(line => attached.all(aim => @ends_on_wall(side, line, aim)))
 }
 
 // Whether a leg on this line would touch a wall with the end that's aimed here.
