@@ -1,7 +1,8 @@
 // Straight strokes from the end of one wall to the end of a parallel one.
-import ../floorplan { Options, Plan, Stroke, path }
+import random
+import ../floorplan { Options, Plan, Point, Segment, Stroke, path }
 import ../src/samples { box, horizontal, points, sampled }
-import ./pens { drawn, snap, steps }
+import ./pens { between, drawn, loose_ends, shaken, snap, steps }
 import ./plans { plan_of, segments_of, summary }
 
 test "a lid closes a room, though one arm is a little longer" {
@@ -31,4 +32,72 @@ test "a stroke between two rooms' corners goes through the one that lets it meet
   plan = drawn(walls, sampled(each(corners, corners.reversed()), each(steps)))
   expect summary(plan) == "1 - 150000, 2 - 148500, 3 - 148500"
   expect segments_of(plan) == segments_of(plan_of(walls + [horizontal(495, 300, 600)]))
+}
+
+test "four straight strokes in any order and direction make one room with four walls" (seed: u32) {
+  var rng = random.new(seed)
+  reach = each(3, snap, 40)
+  for _ in 0..10 {
+    [width, height] = List.filled_by(2, _ => 10 * reach + [0, rng.below(500)][rng.below(2)])
+      else panic("two were made")
+    corners = points([(0, 0), (width, 0), (width, height), (0, height), (0, 0)])
+    var sides = List.filled_by(4, side => shaken(corners[side..side + 2], reach / 3, edit rng))
+    rng.shuffle(edit sides)
+
+    var plan = Plan()
+    for side in sides {
+      pen = sampled(if rng.below(2) == 0 { side } else { side.reversed() }, steps[rng.below(4)])
+      _ = plan.apply(Stroke { tool: :draw, points: pen }, Options { snap: reach })
+    }
+
+    expect plan.rooms().size == 1 and plan.walls().size == 4
+    [low, _, high, _] = plan.rooms()[0].outline else panic("the room isn't a rectangle")
+    expect [low.x, low.y, high.x - width, high.y - height].all(miss => miss.abs() <= reach / 3)
+  }
+}
+
+// Returns an upright wall that leads up or down from an end. That end may be loose, or the corner
+// with a wall that leads outward.
+fn arm(end: Point, outward: Int, edit rng: random.Rng) -> List<Segment> {
+  corners = [Point(end.x, end.y + [200, -200][rng.below(2)]), end, Point(end.x + outward, end.y)]
+  path(corners[..between(edit rng, 2, 3)]) catch _ { panic("the corners are square") }
+}
+
+fn flipped(wall: Segment) -> Segment { Segment { ..wall, axis: wall.axis.other() } }
+
+test "a stroke between two ends joins them, with no stub or lengthening that it can avoid" (
+  seed: u32,
+) {
+  var rng = random.new(seed)
+  for _ in 0..20 {
+    (a, b) = (Point(0, 0), Point(between(edit rng, 6 * snap, 400), between(edit rng, -snap, snap)))
+    walls = arm(a, -99, edit rng) + arm(b, 99, edit rng)
+
+    // The wall may go through either end. The best way has the fewest loose ends, and then the
+    // least wall.
+    ways = [a.y, b.y].map(y => plan_of(walls + path([a, Point(a.x, y), Point(b.x, y), b])))
+    least = ways.map(way => untidiness(way)).min()
+    best = ways.filter(way => untidiness(way) == least).map(way => segments_of(way))
+
+    var pen = sampled(shaken([a, b], snap, edit rng), steps[rng.below(4)])
+    if rng.below(2) == 0 { pen.reverse() }
+    expect best.has(segments_of(drawn(walls, pen)))
+
+    upright = drawn(walls.map(flipped), pen.map(point => Point(point.y, point.x)))
+    expect best.has(segments_of(plan_of(segments_of(upright).map(flipped))))
+  }
+}
+
+fn untidiness(plan: Plan) -> (Int, Int) {
+  (loose_ends(plan).size, segments_of(plan).sum(wall => wall.length()))
+}
+
+test "a shaky lid closes a room" (seed: u32) {
+  var rng = random.new(seed)
+  for _ in 0..10 {
+    (a, b) = (Point(0, 500), Point(800, 500 + between(edit rng, -snap, snap)))
+    line = sampled(shaken([a, b], snap / 3, edit rng), between(edit rng, 1, 10))
+    plan = drawn(path([a, Point(0, 0), Point(800, 0), b]), shaken(line, 2, edit rng))
+    expect plan == plan_of(box(0, 0, 800, max(a.y, b.y)))
+  }
 }
