@@ -1,7 +1,7 @@
 # Notes
 
 ## Open questions about the spec
-None.
+- Which comes first, when a straight stroke between two walls' ends also meets one of the other rules for snapping? Nothing says. For now, a wall that already goes across is drawn over, if it's on a line through one of those ends or one that meets both walls, even if that leaves a stub. And an end that's behind another wall, which is nearer to the pen, isn't joined, since the stroke ends on that wall.
 
 ## Rules that must always hold
 1. Walls meet only at junctions: none crosses or overlaps another, or ends against the middle of one.
@@ -24,6 +24,7 @@ None.
 18. Changing an opening's width keeps its middle, uses up no id, and changes no wall, room or other opening.
 19. No other edit ever changes an opening's width.
 20. A rub that goes more than twice `snap` along one wall, and is never farther than `snap` from it in steps along the grid, never erases a wall that joins that one.
+21. On an empty plan, a rectangle whose sides are at least ten times `snap`, drawn as four straight strokes in any order and direction, gives one room and four walls, if each end is off by at most a third of `snap` in x and y.
 
 ## Other rules that a user would notice
 - A push can move one wall, or the whole straight line that it's in.
@@ -47,7 +48,10 @@ None.
 - When a shaky hook can't be told from a slant, the slant wins. The wall stays in line with the press, so a loop can get a stub or a sliver. That limit is meant, so don't sharpen the guess.
 - A drawn leg snaps to a wall that's within `snap` of any part of it, from corner to corner. Legs of one stroke that are in line and touch, give or take `snap`, snap as one side, from where the first of them was drawn. So a later one can move by up to twice `snap`.
 - A hook of up to `snap` makes no difference to which wall across its path a stroke ends on. A longer one snaps as a leg does.
-- A drawn leg doesn't snap past the end of a wall that the stroke begins or ends on, unless it has to follow an earlier leg of the same stroke. For a wall that's beside it all the way, it does leave one that it only carries on. So a stroke that comes back within `snap` of itself may still miss the wall that it ends on, and that limit is meant.
+- A drawn leg doesn't snap past the end of a wall that the stroke begins or ends on, unless it joins two walls' ends, or has to follow an earlier leg of the same stroke. For a wall that's beside it all the way, it does leave one that it only carries on. So a stroke that comes back within `snap` of itself may still miss the wall that it ends on, and that limit is meant.
+- Any end of a wall can be joined by a straight stroke, whether it's loose, a corner or another junction. Of several pairs that are level, the stroke takes the one that it misses by least, in steps along the grid.
+- If the lines through those two ends are as good as each other, the wall goes through the one at the press. Walls that lead opposite ways and pass each other keep a stub, since a pen takes no wall away.
+- Where a small step joins one of those ends to a wall that reaches the line, the stroke meets that wall, and lengthens nothing there.
 - An eraser stroke that isn't a tap ignores `snap` at each end of a wall, or a third of the wall if that's less. So a swipe squarely across a very short wall can miss it.
 - How far a rub goes along a wall is the distance between its outermost points, including any that are past the wall's end.
 - A sketch is refused if a label is outside every room, a room has two labels, or two labels have one id.

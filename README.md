@@ -56,6 +56,10 @@ A leg snaps first to a wall, or an unbroken line of walls, that's beside it all 
 
 If an end of the stroke is within `snap` of a wall across its path, short of it or past it, it ends on the nearest such wall. Only if there's none does it line up with a wall that it doesn't touch. The limit is an end that the stroke itself passes within `snap` of, which closes on the stroke's own wall, even if another is nearer.
 
+You can draw a room a side at a time. Say that a straight stroke goes across from the end of one wall to the end of a parallel one, and misses each by no more than `snap` in x and y. If those ends are level to within `snap`, its wall meets both. It goes through one of them, on a line that meets both walls and leaves no stub if there is one, and otherwise the wall that falls short is lengthened. A wall that already goes across there is drawn over instead.
+
+No other stroke lengthens a wall that it doesn't draw along, so any other can leave a gap or a stub. That includes one whose ends are farther off or farther out of level, one that turns a corner or has a hook of more than `snap`, and one that's aimed at an end behind a nearer wall. Like any stroke, it has to go more than twice `snap`, and farther across than aside.
+
 An eraser stroke is a tap if all its points are within `snap` of its first, counted in steps along the grid. It erases the one wall that's nearest to that first point, ends included, and is `:missed` if none is within `snap`. Of walls that are as near, it takes the shortest, and then the first in `plan.walls()`. Any other eraser stroke spares the ends of walls. If it goes more than twice `snap` along one wall, and is never farther than `snap` from it in steps along the grid, it leaves every wall that joins that one. A rub that's shorter or strays farther can take a short wall that joins.
 
 `snap` is how far the pointer may miss by, so set it to a few pixels' worth. `clearance` is the least gap that a push leaves ahead of the wall. They default to 0 and 1.
@@ -179,6 +183,8 @@ Tests compare random edits with a model that floods squared paper. They draw wit
 
 Straightening and snapping a drawn stroke are only tested, by examples and generated strokes. Those check that:
 - An exact trip round a rectangle whose sides are at least six times `snap` draws just that rectangle, from any start and with any overrun. Among other walls, it draws one closed rectangle with no stub.
+- Four straight strokes in any order and direction make one room with four walls, if its sides are at least ten times `snap` and each end is off by at most a third of `snap`.
+- A straight stroke joins the ends of two parallel walls that are at least six times `snap` apart, with no stub or lengthening that it could avoid.
 - An exact stroke along up to three sides of such a rectangle, which begins and ends across a wall, leaves no loose end, whatever other walls are near.
 - A stroke of one or two legs ends on the nearest wall across its path, whatever walls stop just short of that path.
 - Drawing over any of a room's sides, up to `snap` off, changes nothing, though other walls lead away from near its corners.

@@ -35,6 +35,8 @@ pub fn Point.on_line(axis: Axis, at: Coordinate, along: Coordinate) -> Point {
   if axis == :horizontal { Point(along, at) } else { Point(at, along) }
 }
 
+pub fn steps_between(a: Point, b: Point) -> Int { (a.x - b.x).abs() + (a.y - b.y).abs() }
+
 // Returns how far apart the outermost points are along the axis.
 pub fn spread(points: [Point], axis: Axis) -> Int {
   claim every a in points {

@@ -1,6 +1,6 @@
 // Finds the walls and openings that a pointer means.
 import ./fitting { Opening }
-import ./geometry { Point, Segment, Snap, spread }
+import ./geometry { Point, Segment, Snap, spread, steps_between }
 import ./nearby { nearest }
 
 // Returns the index of the wall that's closest to where a drag began, if one is near enough. At a
@@ -60,8 +60,6 @@ pub fn tapped(walls: [Segment], press: Point, snap: Snap) -> Segment? {
   closest = try walls.min_by(wall => (gap(wall, press), wall.length()))
   if gap(closest, press) <= snap { closest } else { none }
 }
-
-fn steps_between(a: Point, b: Point) -> Int { (a.x - b.x).abs() + (a.y - b.y).abs() }
 
 // Returns the walls that a rub touches, but for those that join one that it goes along. Sparing
 // their ends isn't enough, since a short one may be within `snap` from end to end.

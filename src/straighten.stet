@@ -1,12 +1,17 @@
 // Turns the path of a pen into horizontal and vertical segments that meet the walls near them.
+import ./bridging { bridge }
 import ./geometry { Axis, Coordinate, Point, Segment, Snap }
 import ./legs { Leg, find_legs }
 import ./nearby { line_across, lines_beside, nearest }
 
-// Returns a segment for each leg of the path, with each starting where the one before it ends.
+// Returns a segment for each leg of the path, with each starting where the one before it ends. A
+// stroke that joins the ends of two walls may have more, which lengthen those walls.
 pub fn straighten(points: [Point], walls: [Segment], snap: Snap) -> List<Segment> {
   var legs = find_legs(points, snap)
   if legs.is_empty() { return [] }
+  if bridge(legs, points[0], points[points.size - 1], walls, snap) is some(segments) {
+    return segments
+  }
 
   // The stroke snaps to its own earlier legs too.
   var magnets = Magnets { walls: copy walls, snap }
