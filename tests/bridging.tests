@@ -1,9 +1,9 @@
 // Straight strokes from the end of one wall to the end of a parallel one.
 import random
-import ../floorplan { Options, Plan, Point, Segment, Stroke, path }
-import ../src/samples { box, horizontal, points, sampled }
-import ./pens { between, drawn, loose_ends, shaken, snap, steps }
-import ./plans { plan_of, segments_of, summary }
+import ../floorplan { Coordinate, Options, Plan, Point, Segment, Stroke, path }
+import ../src/samples { box, horizontal, points, sampled, vertical }
+import ./pens { between, drawn, loose_ends, shaken, snap, steps, traced }
+import ./plans { plan_of, segments_of, stretches, summary }
 
 test "a lid closes a room, though one arm is a little longer" {
   var plan = plan_of(path(points([(0, 500), (0, 0), (800, 0), (800, 505)])))
@@ -100,4 +100,76 @@ test "a shaky lid closes a room" (seed: u32) {
     plan = drawn(path([a, Point(0, 0), Point(800, 0), b]), shaken(line, 2, edit rng))
     expect plan == plan_of(box(0, 0, 800, max(a.y, b.y)))
   }
+}
+
+const arms: List<Segment> = [horizontal(0, 0, 800), vertical(0, 0, 500), vertical(800, 0, 505)]
+
+// Returns whether a stroke adds just these walls, whichever way it's drawn and however it's
+// sampled.
+fn adds(walls: [Segment], pairs: [(Coordinate, Coordinate)], added: [Segment]) -> Bool {
+  expected = segments_of(plan_of(walls + added))
+  steps.all(step => {
+    [pairs, pairs.reversed()].all(way => segments_of(traced(walls, way, step)) == expected)
+  })
+}
+
+test "a lid that's drawn again makes no sliver, and mends its gap if it has one" {
+  lid: List<(Coordinate, Coordinate)> = [(0, 500), (800, 505)]
+  expect adds(arms + [horizontal(each(495, 500), 0, 800)], lid, [])
+  expect adds(arms + [horizontal(505, 0, 800)], lid, [vertical(0, 500, 505)])
+}
+
+test "drawing over a double wall changes nothing, though it's aimed at a corner of each" {
+  walls = box(0, 0, 800, 500) + box(10, 10, 790, 490)
+  expect traced(walls, [(0, 500), (790, 490)], each(steps)) == plan_of(walls)
+}
+
+test "a lid closes a room that stands just inside another" {
+  expect adds(
+    arms + box(-10, -10, 810, 512),
+    [(0, 500), (800, 505)],
+    [horizontal(505, 0, 800), vertical(0, 500, 505)],
+  )
+}
+
+test "a wall isn't lengthened to close off a small step" {
+  step = [horizontal(500, 0, 10), vertical(10, 500, 700)]
+  expect adds(arms + step, [(2, 503), (800, 505)], [horizontal(505, 10, 800)])
+}
+
+test "a lid ends on a wall that's nearer than the arm, and meets the arm if it gets that far" {
+  expect adds(
+    arms + [vertical(-10, 400, 600)],
+    [(-6, 503), (800, 505)],
+    [horizontal(505, -10, 800), vertical(0, 500, 505)],
+  )
+
+  walls = arms + [vertical(10, 400, 600)]
+  expect segments_of(traced(walls, [(800, 505), (6, 505)], each(steps)))
+    == segments_of(plan_of(walls + [horizontal(505, 10, 800)]))
+}
+
+test "a lid joins two ends that are level, though it's nearer to a junction that isn't" {
+  walls = arms + [horizontal(488, -99, 0)]
+  expect adds(walls, [(0, 490), (800, 505)], [horizontal(505, 0, 800), vertical(0, 500, 505)])
+}
+
+test "nothing is lengthened for ends that are too far out of level, or missed by too much" {
+  (top, tip): (Coordinate, Coordinate) = each((516, 516), (505, 521))
+  walls = [vertical(0, 0, 500), vertical(800, 0, top)]
+  plan = traced(walls, [(0, 500), (800, tip)], each(steps))
+  expect segments_of(plan) == segments_of(plan_of(walls + [horizontal(500, 0, 800)]))
+}
+
+test "a lid with hooks stays on the line that the pen ran along" {
+  corners: List<(Coordinate, Coordinate)> = [(0, 510), (0, 525), (800, 525), (800, 510)]
+  expect traced(arms, corners, each(steps)) == plan_of(box(0, 0, 800, 525))
+}
+
+test "a wall that's lengthened keeps its door" {
+  var plan = plan_of(arms)
+  id = plan.add_opening(:door, vertical(0, 420, 500))
+  lid = Stroke { tool: :draw, points: points([(0, 500), (800, 505)]) }
+  expect plan.apply(lid, Options { snap }) == :drew([:enclosed(1)])
+  expect stretches(plan) == [(id, vertical(0, 420, 500))]
 }
