@@ -1,5 +1,7 @@
 // Edits plans that are far larger than any building's, checks the answers and prints the times.
-import floorplan { Options, Plan, Point, Segment, Sketch, Stroke, Tool, max_coordinate, rectangle }
+import floorplan {
+  Options, Plan, Point, Segment, Sketch, Stroke, Tool, max_coordinate, path, rectangle,
+}
 
 const side = 100  // Each plan has this many rooms squared.
 const options = Options { snap: 2 }
@@ -10,6 +12,7 @@ fn main() {
   load_islands()
   load_rings()
   trace_largest_room()
+  close_largest_room()
 }
 
 const size = 100 * side  // The grid's rooms are 100 square.
@@ -43,6 +46,10 @@ fn edit_grid() {
   // This tap trembles beside a junction for a million samples.
   apply(edit plan, :erase, List.filled_by(1_000_000, sample => Point(500 + sample % 2, 501)))
   check(plan.area() == size * size and plan.rooms().size == side * side - 1)
+
+  // This rub goes along one wall, from junction to junction.
+  apply(edit plan, :erase, List.filled_by(101, sample => Point(800 + sample, 801)))
+  check(plan.area() == size * size and plan.rooms().size == side * side - 2)
 }
 
 // Each room has a door in the wall on its low y side. Their ids are in no order of position.
@@ -127,6 +134,27 @@ fn trace_largest_room() {
   points.push(Point(2 * options.snap - edge, -edge))
   var plan = Plan()
   apply(edit plan, :draw, points)
+  check(plan.walls().size == 4 and plan.area() == 4 * edge * edge)
+}
+
+// The largest room's last side twitches for a million samples, between ends that aren't level.
+fn close_largest_room() {
+  (edge, count) = (max_coordinate, 500_000)
+  var plan = Plan()
+  _ = plan.draw(path([
+    Point(-edge, edge - 1),
+    Point(-edge, -edge),
+    Point(edge, -edge),
+    Point(edge, edge),
+  ]))
+
+  var points = List<Point>()
+  for sample in 1..=count {
+    x = 2 * edge * sample / count - edge
+    points.extend([Point(x, edge - 1), Point(x - 1, edge - 1)])
+  }
+
+  apply(edit plan, :draw, [Point(-edge, edge - 1)] + points)
   check(plan.walls().size == 4 and plan.area() == 4 * edge * edge)
 }
 
