@@ -48,7 +48,8 @@
 - When a shaky hook can't be told from a slant, the slant wins. The wall stays in line with the press, so a loop can get a stub or a sliver. That limit is meant, so don't sharpen the guess.
 - A drawn leg snaps to a wall that's within `snap` of any part of it, from corner to corner. Legs of one stroke that are in line and touch, give or take `snap`, snap as one side, from where the first of them was drawn. So a later one can move by up to twice `snap`.
 - A hook of up to `snap` makes no difference to which wall across its path a stroke ends on. A longer one snaps as a leg does.
-- A drawn leg doesn't snap past the end of a wall that the stroke begins or ends on, unless it joins two walls' ends, or has to follow an earlier leg of the same stroke. For a wall that's beside it all the way, it does leave one that it only carries on. So a stroke that comes back within `snap` of itself may still miss the wall that it ends on, and that limit is meant.
+- A drawn leg doesn't snap past the end of a wall that the stroke begins or ends on, unless it joins two walls' ends, or has to follow an earlier leg of the same stroke. So a stroke that comes back within `snap` of itself may still miss the wall that it ends on, and that limit is meant.
+- A leg that begins or ends on a wall that it only carries on still leaves that line for a wall that's beside it all the way.
 - Any end of a wall can be joined by a straight stroke, whether it's loose, a corner or another junction. Of several pairs that are level, the stroke takes the one that it misses by least, in steps along the grid.
 - If the lines through those two ends are as good as each other, the wall goes through the one at the press. Walls that lead opposite ways and pass each other keep a stub, since a pen takes no wall away.
 - Where a small step joins one of those ends to a wall that reaches the line, the stroke meets that wall, and lengthens nothing there.

@@ -52,7 +52,7 @@ demo/main.stet lays out a flat in twelve strokes. Build it with `stet build demo
 
 A drawn wall goes on the line that the pen ran exactly along for more than two thirds of the way, in one run or several, unless it snaps to a wall nearby. A slanted drag makes one wall in line with where it began. A hook of up to twice `snap` at either end of the stroke doesn't move the wall, and is drawn only if it reaches another, so you can close a loop by running on round its first corner.
 
-A leg snaps first to a wall, or an unbroken line of walls, that's beside it all the way, give or take `snap` at each end. That comes before one that only carries on from its end, even if that's nearer. A wall that's beside less of the leg has no such claim, so drawing partly over one can still make a sliver of a room.
+A leg snaps first to a wall, or an unbroken line of walls, that's beside it all the way, give or take `snap` at each end. That comes before one that only carries on from its end, even if that's nearer. A wall that's beside less of the leg doesn't come first, and nor does one that would take the leg off a wall across its path. So drawing over those can still make a sliver of a room.
 
 If an end of the stroke is within `snap` of a wall across its path, short of it or past it, it ends on the nearest such wall. Only if there's none does it line up with a wall that it doesn't touch. The limit is an end that the stroke itself passes within `snap` of, which closes on the stroke's own wall, even if another is nearer.
 
@@ -183,11 +183,11 @@ Tests compare random edits with a model that floods squared paper. They draw wit
 
 Straightening and snapping a drawn stroke are only tested, by examples and generated strokes. Those check that:
 - An exact trip round a rectangle whose sides are at least six times `snap` draws just that rectangle, from any start and with any overrun. Among other walls, it draws one closed rectangle with no stub.
+- An exact stroke along up to three sides of such a rectangle, which begins and ends across a wall, leaves no loose end, whatever other walls are near.
 - Four straight strokes in any order and direction make one room with four walls, if its sides are at least ten times `snap` and each end is off by at most a third of `snap`.
 - A straight stroke joins the ends of two parallel walls that are at least six times `snap` apart, with no stub or lengthening that it could avoid.
-- An exact stroke along up to three sides of such a rectangle, which begins and ends across a wall, leaves no loose end, whatever other walls are near.
 - A stroke of one or two legs ends on the nearest wall across its path, whatever walls stop just short of that path.
-- Drawing over any of a room's sides, up to `snap` off, changes nothing, though other walls lead away from near its corners.
+- Drawing over any of a room's sides, up to `snap` off, changes nothing, though other walls lead outward from near the ends of those sides.
 - A stroke of horizontal and vertical legs, each longer than twice `snap`, draws the same walls with or without points between its corners.
 - A leg that's on one line for more than two thirds of the way goes on that line, though it twitches back or aside.
 - A straight drag of 150 or more in any direction makes one wall, if the pen shakes by no more than about an eighth of `snap`.
