@@ -2,8 +2,8 @@
 import random
 import ../floorplan { Coordinate, Options, Plan, Point, Segment, Stroke, path }
 import ../src/samples { box, horizontal, points, sampled, vertical }
-import ./pens { between, drawn, loose_ends, shaken, snap, steps, traced }
-import ./plans { plan_of, segments_of, stretches, summary }
+import ./helpers/pens { between, drawn, loose_ends, shaken, snap, steps, traced }
+import ./helpers/plans { plan_of, segments_of, stretches, summary }
 
 test "a lid closes a room, though one arm is a little longer" {
   var plan = plan_of(path(points([(0, 500), (0, 0), (800, 0), (800, 505)])))

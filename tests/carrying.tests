@@ -1,7 +1,7 @@
 // What a push does to doors and windows, and what they do to a push.
 import ../floorplan { NoSuchWall, Options, PartOfOpening, Stroke, Tool }
 import ../src/samples { horizontal, points, vertical }
-import ./plans { flat, front_window, inner_door, stretches, summary }
+import ./helpers/plans { flat, front_window, inner_door, stretches, summary }
 
 test "a door goes with its wall, which stops at a window in the wall ahead" {
   var plan = flat()

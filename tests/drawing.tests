@@ -1,6 +1,6 @@
 import ../floorplan { NoSuchRoom, Plan, Point, Room, Split, Wall, path, rectangle }
 import ../src/samples { box, horizontal, points, vertical }
-import ./plans { plan_of, summary, two_rooms }
+import ./helpers/plans { plan_of, summary, two_rooms }
 
 test "closing a loop encloses a room" {
   var plan = Plan()

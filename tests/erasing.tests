@@ -1,6 +1,6 @@
 import ../floorplan { Merge, Split, Tag }
 import ../src/samples { box, horizontal, vertical }
-import ./plans { plan_of, segments_of, summary, two_rooms }
+import ./helpers/plans { plan_of, segments_of, summary, two_rooms }
 
 const kitchen = Tag { id: 1, name: "Kitchen" }
 const hall = Tag { id: 2, name: "Hall" }

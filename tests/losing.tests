@@ -1,7 +1,7 @@
 // What drawing and erasing do to doors and windows.
 import ../floorplan { Change, Merge, Opening, Options, Point, Split, Stroke, Tag }
 import ../src/samples { horizontal, vertical }
-import ./plans { flat, front_window, inner_door, stretches, summary }
+import ./helpers/plans { flat, front_window, inner_door, stretches, summary }
 
 const lounge_split = Change.split(Split { kept: 2, added: [3] })
 const kitchen_merge = Change.merged(Merge { kept: 2, absorbed: [Tag { id: 1, name: "Kitchen" }] })

@@ -5,9 +5,9 @@ import ../floorplan {
   Room, Segment, Slide, Stroke, Tag, TooWide, Tool, path,
 }
 import ../src/samples { box }
-import ./grid { Cell, Edge, Grid, all_cells, edges_of, enclosed_spaces, extent, shares_edge }
-import ./plans { segments_of }
-import ./pointer
+import ./models/grid { Cell, Edge, Grid, all_cells, edges_of, enclosed_spaces, extent, shares_edge }
+import ./helpers/plans { segments_of }
+import ./models/pointer
 
 test "a plan agrees with squared paper" (seed: u32) {
   widest_clearance = each(1, 5)

@@ -1,7 +1,7 @@
 // Doors and windows that are added, listed, found, slid and removed exactly.
 import ../floorplan { ListedOpening, NoSuchOpening, Point, Segment, Slide }
 import ../src/samples { horizontal, vertical }
-import ./plans { flat, front_window, inner_door, stretches, summary }
+import ./helpers/plans { flat, front_window, inner_door, stretches, summary }
 
 test "openings leave the walls and rooms as they are, and know the rooms on their sides" {
   plan = flat()

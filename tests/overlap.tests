@@ -3,8 +3,8 @@
 import random
 import ../floorplan { Coordinate, Plan, Point, Room, Segment, max_coordinate, path }
 import ../src/samples { box }
-import ./grid { Cell, edges_of, enclosed_spaces }
-import ./plans { segments_of }
+import ./models/grid { Cell, edges_of, enclosed_spaces }
+import ./helpers/plans { segments_of }
 
 test "the outlines of a wide plan cover each enclosed space once" (seed: u32) {
   var rng = random.new(seed), plan = Plan()

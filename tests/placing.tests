@@ -1,7 +1,7 @@
 // Strokes that place doors and windows, and slide them.
 import ../floorplan { Coordinate, Options, Outcome, Plan, Segment, Slide, Stroke, Tool, Width }
 import ../src/samples { horizontal, points, vertical }
-import ./plans { flat, stretches }
+import ./helpers/plans { flat, stretches }
 
 fn stroke(edit plan: Plan, tool: Tool, pairs: [(Coordinate, Coordinate)]) -> Outcome {
   plan.apply(Stroke { tool, points: points(pairs) }, Options { snap: 15, clearance: 100 })

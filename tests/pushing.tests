@@ -1,6 +1,6 @@
 import ../floorplan { NoSuchWall, Push, Resize, max_coordinate }
 import ../src/samples { box, horizontal, points, vertical }
-import ./plans { plan_of, summary, two_rooms }
+import ./helpers/plans { plan_of, summary, two_rooms }
 
 const shared_wall = vertical(40, 0, 60)
 

@@ -5,7 +5,7 @@ import ../floorplan {
   max_coordinate,
 }
 import ../src/samples { horizontal, points, vertical }
-import ./plans { flat, front_window, inner_door, plan_of, stretches, summary }
+import ./helpers/plans { flat, front_window, inner_door, plan_of, stretches, summary }
 
 const options = Options { snap: 15, clearance: 100 }
 

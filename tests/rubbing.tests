@@ -1,8 +1,8 @@
 // Rubs of the eraser along one wall, beside a short one that joins it.
 import ../floorplan { Coordinate, Options, Plan, Segment, Stroke }
 import ../src/samples { horizontal, points, sampled, vertical }
-import ./pens { room, snap, steps }
-import ./plans { plan_of, segments_of }
+import ./helpers/pens { room, snap, steps }
+import ./helpers/plans { plan_of, segments_of }
 
 const divider = vertical(400, 0, 500)
 const left = horizontal(250, 0, 400)

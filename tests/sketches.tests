@@ -4,7 +4,7 @@ import ../floorplan {
   Stroke,
 }
 import ../src/samples { box, horizontal, vertical }
-import ./plans { flat, front_window, segments_of, stretches, summary, two_rooms }
+import ./helpers/plans { flat, front_window, segments_of, stretches, summary, two_rooms }
 
 const house = box(0, 0, 100, 60) + [vertical(40, 0, 60)]
 

@@ -1,6 +1,6 @@
 import ../floorplan { Coordinate, Merge, Options, Outcome, Plan, Point, Split, Stroke, Tag, Tool }
 import ../src/samples { box, horizontal, points, vertical }
-import ./plans { plan_of, segments_of, summary, two_rooms }
+import ./helpers/plans { plan_of, segments_of, summary, two_rooms }
 
 fn stroke(edit plan: Plan, tool: Tool, pairs: [(Coordinate, Coordinate)]) -> Outcome {
   plan.apply(Stroke { tool, points: points(pairs) }, Options { snap: 3, clearance: 10 })

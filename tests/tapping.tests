@@ -1,7 +1,7 @@
 // Taps of the eraser, in and around a room of 800 by 500.
 import ../floorplan { Coordinate, Merge, Options, Outcome, Plan, Segment, Snap, Stroke, Tag }
 import ../src/samples { box, horizontal, points, vertical }
-import ./plans { plan_of, segments_of, summary }
+import ./helpers/plans { plan_of, segments_of, summary }
 
 fn room_with(walls: [Segment]) -> Plan { plan_of(box(0, 0, 800, 500) + walls) }
 

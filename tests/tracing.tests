@@ -3,8 +3,8 @@ import random
 import ../floorplan { Coordinate, Options, Plan, Point, Segment, Stroke, path }
 import ../src/samples { box, horizontal, points, sampled, vertical }
 import ../src/straighten { straighten }
-import ./pens { between, clutter, drawn, loose_ends, room, shaken, snap, steps, traced }
-import ./plans { plan_of, segments_of, summary }
+import ./helpers/pens { between, clutter, drawn, loose_ends, room, shaken, snap, steps, traced }
+import ./helpers/plans { plan_of, segments_of, summary }
 
 test "a loop that begins or ends just round a corner is the rectangle that was traced" {
   corners: List<(Coordinate, Coordinate)> = each(

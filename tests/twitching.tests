@@ -2,8 +2,8 @@
 import random
 import ../floorplan { Coordinate, Point, path }
 import ../src/samples { points, sampled, vertical }
-import ./pens { between, drawn, room, snap, steps, traced }
-import ./plans { plan_of, segments_of, summary }
+import ./helpers/pens { between, drawn, room, snap, steps, traced }
+import ./helpers/plans { plan_of, segments_of, summary }
 
 test "a twitch doesn't move the last side of a loop" {
   corners: List<(Coordinate, Coordinate)> = [

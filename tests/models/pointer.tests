@@ -1,6 +1,6 @@
 // A slow model of which walls and openings a pointer means on squared paper. It shares no logic
 // with the package.
-import ../floorplan { Axis, Opening, Point, Segment }
+import ../../floorplan { Axis, Opening, Point, Segment }
 import ./grid { Cell, Edge, Grid, edges_at, edges_of }
 
 // Returns the walls from junction to junction, in the order that a plan lists them.

@@ -1,6 +1,6 @@
 // Short ways for tests to build and read plans.
-import ../floorplan { Coordinate, OpeningId, Plan, Point, RoomId, Segment }
-import ../src/samples { box, horizontal, vertical }
+import ../../floorplan { Coordinate, OpeningId, Plan, Point, RoomId, Segment }
+import ../../src/samples { box, horizontal, vertical }
 
 pub fn plan_of(segments: [Segment]) -> Plan {
   var plan = Plan()

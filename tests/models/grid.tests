@@ -1,6 +1,6 @@
 // A slow model of a plan on squared paper, where a wall is a set of unit edges and a room is a set
 // of cells that's found by flooding. It shares no logic with the package.
-import ../floorplan { Axis, Opening, OpeningKind, RoomId, Segment }
+import ../../floorplan { Axis, Opening, OpeningKind, RoomId, Segment }
 
 // Walls stay within this distance of the origin.
 pub const extent = 9

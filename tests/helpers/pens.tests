@@ -1,7 +1,7 @@
 // Short ways for tests to make up strokes and plans, and to draw the one on the other.
 import random
-import ../floorplan { Coordinate, Options, Plan, Point, Segment, Stroke, rectangle }
-import ../src/samples { box, points, sampled }
+import ../../floorplan { Coordinate, Options, Plan, Point, Segment, Stroke, rectangle }
+import ../../src/samples { box, points, sampled }
 import ./plans { plan_of, segments_of }
 
 pub const snap = 15
