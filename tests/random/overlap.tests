@@ -1,10 +1,10 @@
 // Checks that rooms never overlap in crowded plans that reach across the whole grid. The paper here
 // is ruled only where there are walls, so its squares stand for rectangles of any size.
 import random
-import ../floorplan { Coordinate, Plan, Point, Room, Segment, max_coordinate, path }
-import ../src/samples { box }
-import ./models/grid { Cell, edges_of, enclosed_spaces }
-import ./helpers/plans { segments_of }
+import ../../floorplan { Coordinate, Plan, Point, Room, Segment, max_coordinate, path }
+import ../../src/samples { box }
+import ../models/grid { Cell, edges_of, enclosed_spaces }
+import ../helpers/plans { segments_of }
 
 test "the outlines of a wide plan cover each enclosed space once" (seed: u32) {
   var rng = random.new(seed), plan = Plan()
