@@ -1,15 +1,14 @@
 // Straight strokes from the end of one wall to the end of a parallel one.
 import random
-import ../floorplan { Coordinate, Options, Plan, Point, Segment, Stroke, path }
+import ../floorplan { Coordinate, Options, Plan, Point, Segment, path }
 import ../src/samples { box, horizontal, points, sampled, vertical }
-import ./helpers/pens { between, drawn, loose_ends, shaken, snap, steps, traced }
+import ./helpers/pens { between, drawn, loose_ends, shaken, snap, steps, stroke, traced }
 import ./helpers/plans { plan_of, segments_of, stretches, summary }
 
 test "a lid closes a room, though one arm is a little longer" {
   var plan = plan_of(path(points([(0, 500), (0, 0), (800, 0), (800, 505)])))
   lid = points(each([(800, 505), (0, 500)], [(800, 501), (0, 501)], [(0, 500), (800, 505)]))
-  stroke = Stroke { tool: :draw, points: sampled(lid, each(steps)) }
-  expect plan.apply(stroke, Options { snap }) == :drew([:enclosed(1)])
+  expect stroke(edit plan, :draw, sampled(lid, each(steps))) == :drew([:enclosed(1)])
   expect summary(plan) == "1 - 404000"
   expect plan == plan_of(box(0, 0, 800, 505))
 }
@@ -47,7 +46,7 @@ test "four straight strokes in any order and direction make one room with four w
     var plan = Plan()
     for side in sides {
       pen = sampled(if rng.below(2) == 0 { side } else { side.reversed() }, steps[rng.below(4)])
-      _ = plan.apply(Stroke { tool: :draw, points: pen }, Options { snap: reach })
+      _ = stroke(edit plan, :draw, pen, Options { snap: reach })
     }
 
     expect plan.rooms().size == 1 and plan.walls().size == 4
@@ -169,7 +168,6 @@ test "a lid with hooks stays on the line that the pen ran along" {
 test "a wall that's lengthened keeps its door" {
   var plan = plan_of(arms)
   id = plan.add_opening(:door, vertical(0, 420, 500))
-  lid = Stroke { tool: :draw, points: points([(0, 500), (800, 505)]) }
-  expect plan.apply(lid, Options { snap }) == :drew([:enclosed(1)])
+  expect stroke(edit plan, :draw, points([(0, 500), (800, 505)])) == :drew([:enclosed(1)])
   expect stretches(plan) == [(id, vertical(0, 420, 500))]
 }

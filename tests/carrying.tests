@@ -1,12 +1,13 @@
 // What a push does to doors and windows, and what they do to a push.
-import ../floorplan { NoSuchWall, Options, PartOfOpening, Stroke, Tool }
+import ../floorplan { NoSuchWall, PartOfOpening, Tool }
 import ../src/samples { horizontal, points, vertical }
+import ./helpers/pens { stroke }
 import ./helpers/plans { flat, front_window, inner_door, stretches, summary }
 
 test "a door goes with its wall, which stops at a window in the wall ahead" {
   var plan = flat()
-  drag = Stroke { tool: each(Tool.push, Tool.push_line), points: points([(300, 150), (550, 150)]) }
-  :pushed(push) = plan.apply(drag, Options { snap: 15, clearance: 100 }) else panic("it missed")
+  drag = points([(300, 150), (550, 150)])
+  :pushed(push) = stroke(edit plan, each(Tool.push, Tool.push_line), drag) else panic("it missed")
   expect push.distance == 100 and push.is_stopped
   expect stretches(plan) == [(1, vertical(400, 100, 190)), (2, front_window)]
   expect summary(plan) == "1 Kitchen 200000, 2 Lounge 200000"

@@ -1,6 +1,7 @@
 // What drawing and erasing do to doors and windows.
-import ../floorplan { Change, Merge, Opening, Options, Point, Split, Stroke, Tag }
+import ../floorplan { Change, Merge, Opening, Point, Split, Tag }
 import ../src/samples { horizontal, vertical }
+import ./helpers/pens { stroke }
 import ./helpers/plans { flat, front_window, inner_door, stretches, summary }
 
 const lounge_split = Change.split(Split { kept: 2, added: [3] })
@@ -29,8 +30,7 @@ test "drawing along an opening leaves it" {
 
 test "an opening goes with its wall, and its id isn't used again" {
   var plan = flat()
-  expect plan.apply(Stroke { tool: :erase, points: [Point(300, 400)] }, Options { snap: 15 })
-    == :erased([kitchen_merge, door_lost])
+  expect stroke(edit plan, :erase, [Point(300, 400)]) == :erased([kitchen_merge, door_lost])
 
   expect stretches(plan) == [(2, front_window)]
   expect plan.add_opening(:door, horizontal(0, 0, 90)) == 3

@@ -1,36 +1,33 @@
 // Strokes that place doors and windows, and slide them.
-import ../floorplan { Coordinate, Options, Outcome, Plan, Segment, Slide, Stroke, Tool, Width }
+import ../floorplan { Coordinate, Segment, Slide, Width }
 import ../src/samples { horizontal, points, vertical }
+import ./helpers/pens { stroke }
 import ./helpers/plans { flat, stretches }
-
-fn stroke(edit plan: Plan, tool: Tool, pairs: [(Coordinate, Coordinate)]) -> Outcome {
-  plan.apply(Stroke { tool, points: points(pairs) }, Options { snap: 15, clearance: 100 })
-}
 
 // Returns where a door goes on the flat as it starts out, or none if the stroke is missed.
 fn place_for(width: Width, pairs: [(Coordinate, Coordinate)]) -> Segment? {
   var plan = flat()
-  _ = stroke(edit plan, :place(:door, width), pairs)
+  _ = stroke(edit plan, :place(:door, width), points(pairs))
   plan.openings().get(2)?.segment
 }
 
 test "a door is centered on the point, and then shifted to fit" {
   var plan = flat()
-  expect stroke(edit plan, :place(:door, 75), [(600, 504)]) == :placed(3)
-  expect stroke(edit plan, :place(:door, 90), [(20, 497)]) == :placed(4)
-  expect stroke(edit plan, :place(:door, 90), [(530, 5)]) == :placed(5)
+  expect stroke(edit plan, :place(:door, 75), points([(600, 504)])) == :placed(3)
+  expect stroke(edit plan, :place(:door, 90), points([(20, 497)])) == :placed(4)
+  expect stroke(edit plan, :place(:door, 90), points([(530, 5)])) == :placed(5)
   expect stretches(plan)[2..]
     == [(3, horizontal(500, 563, 638)), (4, horizontal(500, 0, 90)), (5, horizontal(0, 520, 610))]
 
   before = plan
-  expect stroke(edit plan, :place(:door, 120), [(350, 0)]) == :missed
-  expect stroke(edit plan, :place(:door, 50), [(450, 0)]) == :missed
+  expect stroke(edit plan, :place(:door, 120), points([(350, 0)])) == :missed
+  expect stroke(edit plan, :place(:door, 50), points([(450, 0)])) == :missed
   expect plan == before
 }
 
 test "an opening has the kind that the tool was given" {
   var plan = flat()
-  _ = stroke(edit plan, :place(:window, 1), [(0, 70)])
+  _ = stroke(edit plan, :place(:window, 1), points([(0, 70)]))
   expect plan.openings()[2].kind == :window and plan.openings()[2].segment == vertical(0, 70, 71)
 }
 
@@ -49,15 +46,15 @@ test "placing takes the wall that a tap would, and tries no other" {
 
 test "a drag slides an opening only along its wall" {
   var plan = flat()
-  expect stroke(edit plan, :slide, [(305, 150), (340, 900)])
+  expect stroke(edit plan, :slide, points([(305, 150), (340, 900)]))
     == :slid(Slide { id: 1, segment: vertical(300, 410, 500), distance: 310, is_stopped: true })
 
-  expect stroke(edit plan, :slide, [(525, 10), (900, 0), (495, 300)])
+  expect stroke(edit plan, :slide, points([(525, 10), (900, 0), (495, 300)]))
     == :slid(Slide { id: 2, segment: horizontal(0, 370, 490), distance: -30, is_stopped: false })
 }
 
 test "a drag that begins on bare wall slides nothing" {
   var plan = flat()
-  expect stroke(edit plan, :slide, [(300, 206), (300, 150)]) == :missed
+  expect stroke(edit plan, :slide, points([(300, 206), (300, 150)])) == :missed
   expect plan == flat()
 }

@@ -1,13 +1,11 @@
 // Changing the width of a door or a window, and what other edits then make of it.
 import json
 import ../floorplan {
-  ListedOpening, NoSuchOpening, OpeningId, Options, Plan, Point, Sketch, Slide, Stroke, Width,
-  max_coordinate,
+  ListedOpening, NoSuchOpening, OpeningId, Plan, Point, Sketch, Slide, Width, max_coordinate,
 }
 import ../src/samples { horizontal, points, vertical }
+import ./helpers/pens { snap, stroke }
 import ./helpers/plans { flat, front_window, inner_door, plan_of, stretches, summary }
-
-const options = Options { snap: 15, clearance: 100 }
 
 test "a door grows about its middle, and nothing else changes" {
   var plan = flat()
@@ -50,14 +48,14 @@ test "a push stops at a window's new end" {
   (width, stretch, distance) =
     each((200, horizontal(0, 360, 560), 60), (40, horizontal(0, 440, 480), 140))
   expect plan.resize_opening(2, width) == stretch
-  push = plan.push(vertical(300, 0, 500), 250, options.clearance)
+  push = plan.push(vertical(300, 0, 500), 250, clearance: 100)
   expect push.distance == distance and push.is_stopped
 }
 
 test "finding and sliding go by the new stretch" {
   var plan = flat()
   expect plan.resize_opening(1, 50) == vertical(300, 120, 170)
-  expect plan.opening_near(Point(300, 100), options.snap) is none
+  expect plan.opening_near(Point(300, 100), snap) is none
   expect plan.slide_opening(1, -500)
     == Slide { id: 1, segment: vertical(300, 0, 50), distance: -120, is_stopped: true }
 }
@@ -65,8 +63,8 @@ test "finding and sliding go by the new stretch" {
 test "a wall can be drawn where a window used to reach" {
   var plan = flat()
   _ = plan.resize_opening(2, 40)
-  line = Stroke { tool: :draw, points: points([(420, 0), (420, 500)]) }
-  :drew([:split(split)]) = plan.apply(line, options) else panic("only a split is recorded")
+  line = points([(420, 0), (420, 500)])
+  :drew([:split(split)]) = stroke(edit plan, :draw, line) else panic("only a split is recorded")
   expect split.kept == 2 and summary(plan) == "1 Kitchen 150000, 2 Lounge 190000, 3 - 60000"
   expect plan.openings()[1]
     == ListedOpening { id: 2, kind: :window, segment: horizontal(0, 440, 480), low: none, high: 2 }

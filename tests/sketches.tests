@@ -1,9 +1,10 @@
 import json
 import ../floorplan {
-  Label, OpeningId, OutOfIds, OutOfOpeningIds, Plan, Point, Segment, Sketch, SketchedOpening,
-  Stroke,
+  Label, OpeningId, Options, OutOfIds, OutOfOpeningIds, Plan, Point, Segment, Sketch,
+  SketchedOpening,
 }
 import ../src/samples { box, horizontal, vertical }
+import ./helpers/pens { stroke }
 import ./helpers/plans { flat, front_window, segments_of, stretches, summary, two_rooms }
 
 const house = box(0, 0, 100, 60) + [vertical(40, 0, 60)]
@@ -111,10 +112,6 @@ test "an opening that there's no id for changes nothing" {
   var plan = Plan.load(Sketch { walls: house, next_opening_id: Int.max_value() })
   before = plan
   expect plan.add_opening(:door, vertical(0, 0, 9)) fails OutOfOpeningIds {}
-  expect plan.apply(Stroke {
-    tool: :place(:door, 9),
-    points: [Point(0, 9)],
-  }) fails OutOfOpeningIds {}
-
+  expect stroke(edit plan, :place(:door, 9), [Point(0, 9)], Options {}) fails OutOfOpeningIds {}
   expect plan == before
 }

@@ -3,8 +3,8 @@ import random
 import ../floorplan { Axis, Coordinate, Point, Segment, path }
 import ../src/samples { box, horizontal, points, sampled, vertical }
 import ../src/straighten { straighten }
-import ./helpers/pens { between, drawn, room, snap, steps, traced }
-import ./helpers/plans { plan_of, segments_of, summary }
+import ./helpers/pens { between, drawn, snap, steps, traced }
+import ./helpers/plans { plan_of, room, segments_of, summary }
 
 test "a divider ends on the wall that's straight ahead, though a step beside it is nearer" {
   (step, tip, rooms): (Coordinate, Coordinate, Str) =

@@ -1,10 +1,10 @@
-import ../floorplan { Coordinate, Merge, Options, Outcome, Plan, Point, Split, Stroke, Tag, Tool }
+import ../floorplan { Merge, Options, Plan, Point, Split, Stroke, Tag, Tool }
 import ../src/samples { box, horizontal, points, vertical }
+import ./helpers/pens { stroke }
 import ./helpers/plans { plan_of, segments_of, summary, two_rooms }
 
-fn stroke(edit plan: Plan, tool: Tool, pairs: [(Coordinate, Coordinate)]) -> Outcome {
-  plan.apply(Stroke { tool, points: points(pairs) }, Options { snap: 3, clearance: 10 })
-}
+// The house of 100 by 60 calls for a finer pointer than usual.
+const fine = Options { snap: 3, clearance: 10 }
 
 // The Hall is divided at y = 20, so the Kitchen's wall is in two pieces.
 fn three_rooms() -> Plan {
@@ -15,7 +15,7 @@ fn three_rooms() -> Plan {
 
 test "a rough line divides a room" {
   var plan = two_rooms()
-  expect stroke(edit plan, :draw, [(42, 20), (70, 22), (102, 19)])
+  expect stroke(edit plan, :draw, points([(42, 20), (70, 22), (102, 19)]), fine)
     == :drew([:split(Split { kept: 2, added: [3] })])
 
   expect plan == three_rooms()
@@ -23,17 +23,17 @@ test "a rough line divides a room" {
 
 test "a push moves only the wall between two junctions" {
   var plan = three_rooms()
-  _ = stroke(edit plan, :push, [(41, 10), (61, 45)])
+  _ = stroke(edit plan, :push, points([(41, 10), (61, 45)]), fine)
   expect summary(plan) == "1 Kitchen 2800, 2 Hall 2400, 3 - 800"
 
   // Dragging it roughly back closes the step.
-  _ = stroke(edit plan, :push, [(60, 10), (42, 10)])
+  _ = stroke(edit plan, :push, points([(60, 10), (42, 10)]), fine)
   expect plan == three_rooms()
 }
 
 test "a line moves as one, and keeps the clearance" {
   var plan = three_rooms()
-  expect stroke(edit plan, :push_line, [(41, 10), (500, 10)]) is :pushed(push)
+  expect stroke(edit plan, :push_line, points([(41, 10), (500, 10)]), fine) is :pushed(push)
     and push.segment == vertical(90, 0, 60)
     and push.is_stopped
 
@@ -42,13 +42,13 @@ test "a line moves as one, and keeps the clearance" {
 
 test "an inner line doesn't take along the outer wall that carries it on" {
   var plan = plan_of(box(0, 0, 40, 100) + box(40, 0, 100, 60))
-  _ = stroke(edit plan, :push_line, [(40, 10), (60, 10)])
+  _ = stroke(edit plan, :push_line, points([(40, 10), (60, 10)]), fine)
   expect summary(plan) == "1 - 5200, 2 - 2400"
 }
 
 test "rubbing along a wall from end to end leaves the walls that it joins" {
   var plan = two_rooms()
-  expect stroke(edit plan, :erase, [(41, -2), (38, 30), (43, 63)])
+  expect stroke(edit plan, :erase, points([(41, -2), (38, 30), (43, 63)]), fine)
     == :erased([:merged(Merge { kept: 2, absorbed: [Tag { id: 1, name: "Kitchen" }] })])
 
   expect segments_of(plan) == segments_of(plan_of(box(0, 0, 100, 60)))
@@ -57,8 +57,8 @@ test "rubbing along a wall from end to end leaves the walls that it joins" {
 test "a stroke that finds nothing changes nothing" {
   var plan = two_rooms()
   tool: Tool = each(:draw, :push, :push_line, :erase, :slide, :place(:door, 9))
-  expect stroke(edit plan, tool, []) == :missed
-  expect stroke(edit plan, tool, [(20, 30), (22, 31)]) == :missed
+  expect stroke(edit plan, tool, [], fine) == :missed
+  expect stroke(edit plan, tool, points([(20, 30), (22, 31)]), fine) == :missed
   expect plan == two_rooms()
 }
 
@@ -88,7 +88,7 @@ test "a drag that begins on an inner wall keeps the total area" (drags: List<(Bo
     along = wall.from + 1
     path = [wall.at, target].map(at => Point.on_line(wall.axis, at, along))
     tool: Tool = if is_line { :push_line } else { :push }
-    expect plan.apply(Stroke { tool, points: path }, Options { snap: 3 }) is :pushed(_)
+    expect stroke(edit plan, tool, path, Options { snap: 3 }) is :pushed(_)
     expect plan.area() == area
   }
 }

@@ -1,10 +1,10 @@
 // Where the draw tool puts walls, for a pen that's sampled as a real pointer is.
 import random
-import ../floorplan { Coordinate, Options, Plan, Point, Segment, Stroke, path }
+import ../floorplan { Coordinate, Options, Point, Segment, path }
 import ../src/samples { box, horizontal, points, sampled, vertical }
 import ../src/straighten { straighten }
-import ./helpers/pens { between, clutter, drawn, loose_ends, room, shaken, snap, steps, traced }
-import ./helpers/plans { plan_of, segments_of, summary }
+import ./helpers/pens { between, clutter, drawn, loose_ends, shaken, snap, steps, traced }
+import ./helpers/plans { plan_of, room, room_with, segments_of, summary }
 
 test "a loop that begins or ends just round a corner is the rectangle that was traced" {
   corners: List<(Coordinate, Coordinate)> = each(
@@ -22,27 +22,27 @@ test "a hook doesn't pull a dividing wall off its line" {
   plan = traced(room, [(325, 0), (300, 0), (300, 500)], each(steps))
   expect summary(plan) == "1 - 250000, 2 - 150000"
   expect plan.walls().size == 7
-  expect segments_of(plan) == segments_of(plan_of(room + [vertical(300, 0, 500)]))
+  expect segments_of(plan) == segments_of(room_with([vertical(300, 0, 500)]))
 }
 
 test "a traced wall snaps to the one that it carries on" {
   plan = traced(room, [(800, 0), (1100, 0), (1100, 497), (800, 497), (800, 0)], each(steps))
   expect summary(plan) == "1 - 400000, 2 - 150000"
   expect plan.walls().size == 7
-  expect segments_of(plan) == segments_of(plan_of(room + box(800, 0, 1100, 500)))
+  expect segments_of(plan) == segments_of(room_with(box(800, 0, 1100, 500)))
 }
 
 test "a traced wall that's farther off than the snap stays where it is" {
   plan = traced(room, [(800, 0), (1100, 0), (1100, 480), (800, 480), (800, 0)], each(steps))
   expect summary(plan) == "1 - 400000, 2 - 144000"
   expect plan.walls().size == 8
-  expect segments_of(plan) == segments_of(plan_of(room + box(800, 0, 1100, 480)))
+  expect segments_of(plan) == segments_of(room_with(box(800, 0, 1100, 480)))
 }
 
 test "a slanted drag divides a room in line with where it began" {
   plan = traced(room, [(300, 0), (320, 250), (340, 500)], each(steps))
   expect summary(plan) == "1 - 250000, 2 - 150000"
-  expect segments_of(plan) == segments_of(plan_of(room + [vertical(300, 0, 500)]))
+  expect segments_of(plan) == segments_of(room_with([vertical(300, 0, 500)]))
 }
 
 test "points between the corners make no difference" (seed: u32) {
@@ -74,7 +74,7 @@ test "a leg that ends within the snap of a wall snaps to it, steady or shaky" (s
   plan = drawn(room, shaken(sampled(corners, between(edit rng, 1, 20)), shake, edit rng))
   far = plan.rooms()[1].outline[1].x
   expect (far - right).abs() <= shake
-  expect segments_of(plan) == segments_of(plan_of(room + box(800, 0, far, 500)))
+  expect segments_of(plan) == segments_of(room_with(box(800, 0, far, 500)))
 }
 
 // Returns the corners of a trip round a rectangle, between two distances from its corner at (0, 0).
@@ -98,10 +98,8 @@ test "every exact trip round the smallest rectangles draws just that rectangle" 
   expected = plan_of(box(0, 0, width, height))
   for start in 0..lap {
     for overrun in 0..=lap {
-      var plan = Plan()
       pen = trip(width, height, start, start + way * (lap + overrun))
-      _ = plan.apply(Stroke { tool: :draw, points: pen }, Options { snap: small_snap })
-      expect plan == expected
+      expect drawn([], pen, Options { snap: small_snap }) == expected
     }
   }
 }
@@ -249,7 +247,7 @@ test "a room traced beside another snaps to it, wherever the pen starts and stop
   overrun = each(0, rng.below(4 * snap), rng.below(2 * lap))
   corners = trip(width, height, start, start + each(1, -1) * (lap + overrun))
   pen = sampled(corners.map(point => Point(800 + point.x, point.y)), steps[rng.below(4)])
-  expect drawn(room, pen) == plan_of(room + box(800, 0, 800 + width, 500))
+  expect drawn(room, pen) == room_with(box(800, 0, 800 + width, 500))
 }
 
 test "a loop closes, though it begins halfway between its corner and another wall" {
@@ -326,9 +324,7 @@ test "a stroke from wall to wall leaves no loose end, whatever walls are near" (
 test "a steep drag makes one wall, however often the pen is sampled" {
   (reach, end): (Int, Point) =
     each((snap, Point(237, 243)), (3, Point(375, 407)), (0, Point(78, 267)))
-  var plan = Plan()
-  pen = sampled([Point(0, 0), end], each(steps))
-  _ = plan.apply(Stroke { tool: :draw, points: pen }, Options { snap: reach })
+  plan = drawn([], sampled([Point(0, 0), end], each(steps)), Options { snap: reach })
   expect segments_of(plan) == [vertical(0, 0, end.y)]
 }
 
@@ -343,8 +339,7 @@ test "a straight drag in any direction makes one wall, in line with where it beg
     end = Point([x, -x][rng.below(2)], [y, -y][rng.below(2)])
     pen = shaken(sampled([Point(0, 0), end], between(edit rng, 1, 10)), shake, edit rng)
 
-    var plan = Plan()
-    _ = plan.apply(Stroke { tool: :draw, points: pen }, Options { snap: reach })
+    plan = drawn([], pen, Options { snap: reach })
     (press, release) = (pen[0], pen[pen.size - 1])
     level = plan_of(path([press, Point(release.x, press.y)]))
     upright = plan_of(path([press, Point(press.x, release.y)]))

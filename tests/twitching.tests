@@ -2,8 +2,8 @@
 import random
 import ../floorplan { Coordinate, Point, path }
 import ../src/samples { points, sampled, vertical }
-import ./helpers/pens { between, drawn, room, snap, steps, traced }
-import ./helpers/plans { plan_of, segments_of, summary }
+import ./helpers/pens { between, drawn, snap, steps, traced }
+import ./helpers/plans { plan_of, room, room_with, segments_of, summary }
 
 test "a twitch doesn't move the last side of a loop" {
   corners: List<(Coordinate, Coordinate)> = [
@@ -30,7 +30,7 @@ test "a twitch doesn't move a divider" {
 
   plan = traced(room, corners, each(steps))
   expect summary(plan) == "1 - 250000, 2 - 150000"
-  expect segments_of(plan) == segments_of(plan_of(room + [vertical(300, 0, 500)]))
+  expect segments_of(plan) == segments_of(room_with([vertical(300, 0, 500)]))
 }
 
 // Returns a path up x = 0 that twitches back or aside at a few places. It's exactly on that line

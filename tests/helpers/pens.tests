@@ -1,18 +1,26 @@
-// Short ways for tests to make up strokes and plans, and to draw the one on the other.
+// Short ways for tests to make up strokes, and to apply them.
 import random
-import ../../floorplan { Coordinate, Options, Plan, Point, Segment, Stroke, rectangle }
-import ../../src/samples { box, points, sampled }
+import ../../floorplan {
+  Coordinate, Options, Outcome, Plan, Point, Segment, Stroke, Tool, rectangle,
+}
+import ../../src/samples { points, sampled }
 import ./plans { plan_of, segments_of }
 
 pub const snap = 15
-pub const room = box(0, 0, 800, 500)
+
+const usual = Options { snap, clearance: 100 }
 
 // The last of these is longer than any leg, so it leaves only the corners.
 pub const steps = [1, 5, 10, 10_000]
 
-pub fn drawn(walls: [Segment], take pen: List<Point>) -> Plan {
+pub fn stroke(edit plan: Plan, tool: Tool, pen: [Point], options: Options = usual) -> Outcome {
+  plan.apply(Stroke { tool, points: copy pen }, options)
+}
+
+// Returns the plan that these walls make once the pen has drawn on them.
+pub fn drawn(walls: [Segment], pen: [Point], options: Options = usual) -> Plan {
   var plan = plan_of(walls)
-  _ = plan.apply(Stroke { tool: :draw, points: pen }, Options { snap })
+  _ = stroke(edit plan, :draw, pen, options)
   plan
 }
 

@@ -1,6 +1,6 @@
 // Runs the same random edits on a plan and on squared paper.
 import random
-import ../../floorplan { OpeningKind, Options, Plan, Segment, Stroke, Tool }
+import ../../floorplan { OpeningKind, Options, Plan, Segment, Tool }
 import ../helpers/plans { segments_of }
 import ../models/grid { Grid, extent }
 import ./comparisons { expect_openings, expect_record, expect_same }
@@ -53,7 +53,7 @@ test "pointer strokes agree with squared paper" (seed: u32) {
       8..=17 => {
         tool: Tool = if rng.below(2) == 0 { :push } else { :push_line }
         points = List.filled_by(2 + rng.below(2), _ => random_point(edit rng))
-        drag_both(edit plan, edit grid, Stroke { tool, points }, options)
+        drag_both(edit plan, edit grid, tool, points, options)
       }
       else => rename_some(edit plan, edit grid, step, edit rng)
     }
@@ -94,7 +94,7 @@ test "doors and windows agree with squared paper" (seed: u32) {
       4..=5 => {
         tool: Tool = if rng.below(2) == 0 { :push } else { :push_line }
         points = List.filled_by(2, _ => random_point(edit rng))
-        drag_both(edit plan, edit grid, Stroke { tool, points }, options)
+        drag_both(edit plan, edit grid, tool, points, options)
       }
       else => if random_stretch(plan, edit rng) is some(wall) {
         push_both(edit plan, edit grid, wall, random_place(edit rng) - wall.at, options.clearance)

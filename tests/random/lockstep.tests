@@ -1,8 +1,9 @@
 // Makes one edit on both a plan and squared paper, and compares their answers.
 import ../../floorplan {
   BadOpening, Opening, OpeningKind, Options, PartOfOpening, Plan, Point, Push, Resize, Segment,
-  Slide, Stroke, TooWide, path,
+  Slide, TooWide, Tool, path,
 }
+import ../helpers/pens { stroke }
 import ../models/grid { Grid, edges_of, enclosed_spaces, shares_edge }
 import ../models/pointer
 import ./comparisons { expect_record }
@@ -11,7 +12,7 @@ import ./comparisons { expect_record }
 pub fn draw_both(edit plan: Plan, edit grid: Grid, corners: [Point]) {
   before = grid
   grid.draw(path(corners))
-  outcome = plan.apply(Stroke { tool: :draw, points: copy corners })
+  outcome = stroke(edit plan, :draw, corners, Options {})
   expect (outcome == :missed) == path(corners).is_empty()
   if outcome != :missed {
     :drew(changes) = outcome else panic("a pen can only draw")
@@ -23,7 +24,7 @@ pub fn rub_both(edit plan: Plan, edit grid: Grid, points: [Point], options: Opti
   before = grid
   erased = pointer.erased_walls(grid, points, options.snap)
   grid.erase(erased)
-  outcome = plan.apply(Stroke { tool: :erase, points: copy points }, options)
+  outcome = stroke(edit plan, :erase, points, options)
   expect (outcome == :missed) == erased.is_empty()
   if outcome != :missed {
     :erased(changes) = outcome else panic("an eraser can only erase")
@@ -31,15 +32,15 @@ pub fn rub_both(edit plan: Plan, edit grid: Grid, points: [Point], options: Opti
   }
 }
 
-pub fn drag_both(edit plan: Plan, edit grid: Grid, stroke: Stroke, options: Options) {
-  (press, release) = (stroke.points[0], stroke.points[stroke.points.size - 1])
-  outcome = plan.apply(stroke, options)
+pub fn drag_both(edit plan: Plan, edit grid: Grid, tool: Tool, points: [Point], options: Options) {
+  (press, release) = (points[0], points[points.size - 1])
+  outcome = stroke(edit plan, tool, points, options)
   grabbed = pointer.grabbed_wall(grid, press, release, options.snap) else {
     expect outcome == :missed
     return
   }
 
-  wall = if stroke.tool == :push_line { pointer.line_through(grid, grabbed) } else { grabbed }
+  wall = if tool == :push_line { pointer.line_through(grid, grabbed) } else { grabbed }
   distance = pointer.asked_distance(grid, wall, press, release, options.snap)
   :pushed(push) = outcome else panic("the drag missed a wall")
   expect_push(push, plan, edit grid, wall, distance, options.clearance)
@@ -121,7 +122,7 @@ pub fn place_both(
   points: [Point],
   options: Options,
 ) {
-  outcome = plan.apply(Stroke { tool: :place(kind, width), points: copy points }, options)
+  outcome = stroke(edit plan, :place(kind, width), points, options)
   match pointer.placed_stretch(grid, points[0], width, options.snap) {
     some(segment) => expect outcome == :placed(grid.add_opening(kind, segment))
     none => expect outcome == :missed
@@ -132,7 +133,7 @@ pub fn slide_both(edit plan: Plan, edit grid: Grid, points: [Point], options: Op
   (press, release) = (points[0], points[points.size - 1])
   nearest = pointer.nearest_opening(grid, press, options.snap)
   expect plan.opening_near(press, options.snap) == nearest?.id
-  outcome = plan.apply(Stroke { tool: :slide, points: copy points }, options)
+  outcome = stroke(edit plan, :slide, points, options)
   opening = nearest else {
     expect outcome == :missed
     return
