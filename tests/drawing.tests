@@ -1,6 +1,7 @@
 import ../floorplan { NoSuchRoom, Plan, Point, Room, Split, Wall, path, rectangle }
 import ../src/samples { box, horizontal, points, vertical }
-import ./helpers/plans { plan_of, summary, two_rooms }
+import ./helpers/plans { summary, two_rooms }
+import ./helpers/refusals { message_of, refusal }
 
 test "closing a loop encloses a room" {
   var plan = Plan()
@@ -56,14 +57,13 @@ test "only a room that exists can be named" {
 }
 
 test "a refusal says what was wrong" {
-  var plan = Plan(), messages = List<Text>()
+  var plan = Plan()
   _ = plan.draw(rectangle(Point(0, 0), Point(4, 3)))
-  _ = path([Point(0, 0), Point(4, 3)]) catch e { messages.push("{e}") }
-  _ = plan.push(vertical(2, 0, 3), 1) catch e { messages.push("{e}") }
-  plan.rename(2, "Attic") catch e { messages.push("{e}") }
-  expect messages == [
-    "the line from (0, 0) to (4, 3) isn't horizontal or vertical",
-    "the plan has no unbroken wall from (2, 0) to (2, 3)",
-    "the plan has no room 2",
-  ]
+  expect message_of(() => path([Point(0, 0), Point(4, 3)]))
+    == "the line from (0, 0) to (4, 3) isn't horizontal or vertical"
+
+  expect refusal(plan, (edit tried) => tried.push(vertical(2, 0, 3), 1))
+    == "the plan has no unbroken wall from (2, 0) to (2, 3)"
+
+  expect refusal(plan, (edit tried) => tried.rename(2, "Attic")) == "the plan has no room 2"
 }

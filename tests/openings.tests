@@ -1,7 +1,8 @@
 // Doors and windows that are added, listed, found, slid and removed exactly.
-import ../floorplan { ListedOpening, NoSuchOpening, Point, Segment, Slide }
+import ../floorplan { ListedOpening, NoSuchOpening, Point, Slide }
 import ../src/samples { horizontal, vertical }
 import ./helpers/plans { flat, front_window, inner_door, stretches, summary }
+import ./helpers/refusals { refusal }
 
 test "openings leave the walls and rooms as they are, and know the rooms on their sides" {
   plan = flat()
@@ -12,24 +13,14 @@ test "openings leave the walls and rooms as they are, and know the rooms on thei
   ]
 }
 
-fn refusal(segment: Segment) -> Text {
-  var plan = flat()
-  _ = plan.add_opening(:door, segment) catch e {
-    expect plan == flat()
-    return "{e}"
-  }
-
-  "none"
-}
-
 test "a stretch that breaks a rule is refused, with the reason" {
-  expect refusal(horizontal(500, 250, 350))
+  expect refusal(flat(), (edit plan) => plan.add_opening(:door, horizontal(500, 250, 350)))
     == "the opening from (250, 500) to (350, 500) has a junction inside it"
 
-  expect refusal(vertical(300, 180, 260))
+  expect refusal(flat(), (edit plan) => plan.add_opening(:door, vertical(300, 180, 260)))
     == "the opening from (300, 180) to (300, 260) overlaps another"
 
-  expect refusal(horizontal(250, 0, 90))
+  expect refusal(flat(), (edit plan) => plan.add_opening(:door, horizontal(250, 0, 90)))
     == "the opening from (0, 250) to (90, 250) isn't on wall all the way along"
 }
 

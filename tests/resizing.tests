@@ -1,11 +1,10 @@
 // Changing the width of a door or a window, and what other edits then make of it.
 import json
-import ../floorplan {
-  ListedOpening, NoSuchOpening, OpeningId, Plan, Point, Sketch, Slide, Width, max_coordinate,
-}
+import ../floorplan { ListedOpening, NoSuchOpening, Plan, Point, Sketch, Slide, max_coordinate }
 import ../src/samples { horizontal, points, vertical }
 import ./helpers/pens { snap, stroke }
 import ./helpers/plans { flat, front_window, inner_door, plan_of, stretches, summary }
+import ./helpers/refusals { refusal }
 
 test "a door grows about its middle, and nothing else changes" {
   var plan = flat()
@@ -92,24 +91,14 @@ test "a new width comes back from JSON, and an unknown id is refused" {
   expect loaded == before
 }
 
-fn refusal(plan: Plan, id: OpeningId, width: Width) -> Text {
-  var edited = copy plan
-  _ = edited.resize_opening(id, width) catch e {
-    expect edited == plan
-    return "{e}"
-  }
-
-  "none"
-}
-
 test "an opening may grow to an end of its wall but not past it, even if another carries on" {
   var plan = flat()
   expect plan.resize_opening(1, 291) == vertical(300, 0, 291)
-  expect refusal(plan, 1, 292)
+  expect refusal(plan, (edit tried) => tried.resize_opening(1, 292))
     == "at that width, the opening would pass an end of its wall from (300, 0) to (300, 500)"
 
   expect plan.resize_opening(2, 321) == horizontal(0, 300, 621)
-  expect refusal(plan, 2, 322)
+  expect refusal(plan, (edit tried) => tried.resize_opening(2, 322))
     == "at that width, the opening would pass an end of its wall from (300, 0) to (800, 0)"
 }
 
@@ -117,7 +106,8 @@ test "an opening may grow to touch another but not overlap it, even with room on
   var plan = flat()
   _ = plan.add_opening(:door, horizontal(0, 530, 540))
   expect plan.resize_opening(2, 140) == horizontal(0, 390, 530)
-  expect refusal(plan, 2, 141) == "at that width, the opening would overlap opening 3"
+  expect refusal(plan, (edit tried) => tried.resize_opening(2, 141))
+    == "at that width, the opening would overlap opening 3"
 }
 
 test "a refusal names the wall first, and then the lowest id that's in the way" {

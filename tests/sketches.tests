@@ -6,6 +6,7 @@ import ../floorplan {
 import ../src/samples { box, horizontal, vertical }
 import ./helpers/pens { stroke }
 import ./helpers/plans { flat, front_window, segments_of, stretches, summary, two_rooms }
+import ./helpers/refusals { message_of }
 
 const house = box(0, 0, 100, 60) + [vertical(40, 0, 60)]
 
@@ -27,21 +28,20 @@ test "JSON with a backward wall or a coordinate off the grid is refused" {
   expect json.decode<Sketch>(`{"walls":[{"axis":"vertical",` + wall + "}]}") fails json.Error { .. }
 }
 
-fn refusal(labels: [Label]) -> Text {
-  _ = Plan.load(Sketch { walls: house, labels }) catch e { return "{e}" }
-  "none"
-}
+fn load_labels(labels: [Label]) -> Plan { Plan.load(Sketch { walls: house, labels }) }
 
 test "a label that can't be kept is refused" {
   (kitchen, hall) = (Point(5, 5), Point(50, 5))
-  expect refusal([Label { at: Point(100, 5) }]) == "the label at (100, 5) isn't in a room"
-  expect refusal([Label { at: kitchen }, Label { at: Point(6, 6) }])
+  expect message_of(() => load_labels([Label { at: Point(100, 5) }]))
+    == "the label at (100, 5) isn't in a room"
+  expect message_of(() => load_labels([Label { at: kitchen }, Label { at: Point(6, 6) }]))
     == "the label at (6, 6) is in a room that already has one"
 
-  expect refusal([Label { at: kitchen, id: 4 }, Label { at: hall, id: 4 }])
+  expect message_of(() => load_labels([Label { at: kitchen, id: 4 }, Label { at: hall, id: 4 }]))
     == "two labels have the id 4"
 
-  expect refusal([Label { at: hall, id: Int.max_value() }]) == "the plan has no room ids left"
+  expect message_of(() => load_labels([Label { at: hall, id: Int.max_value() }]))
+    == "the plan has no room ids left"
 }
 
 test "a drawing that runs out of ids changes nothing" {
@@ -84,28 +84,28 @@ test "an opening may span two of a sketch's segments that make one wall" {
   expect Plan.load(Sketch { walls, openings: [door(vertical(0, 3, 7))] }).openings().size == 1
 }
 
-fn opening_refusal(openings: [SketchedOpening]) -> Text {
-  _ = Plan.load(Sketch { walls: segments_of(flat()), openings }) catch e { return "{e}" }
-  "none"
+fn load_openings(openings: [SketchedOpening]) -> Plan {
+  Plan.load(Sketch { walls: segments_of(flat()), openings })
 }
 
 test "an opening that can't be kept is refused" {
-  expect opening_refusal([door(horizontal(0, 250, 350))])
+  expect message_of(() => load_openings([door(horizontal(0, 250, 350))]))
     == "the opening from (250, 0) to (350, 0) has a junction inside it"
 
-  expect opening_refusal([door(horizontal(1, 0, 9))])
+  expect message_of(() => load_openings([door(horizontal(1, 0, 9))]))
     == "the opening from (0, 1) to (9, 1) isn't on wall all the way along"
 
   (a, b) = (horizontal(0, 0, 90), vertical(0, 5, 50))
-  expect opening_refusal([door(horizontal(0, 10, 20)), door(b), door(a)])
+  expect message_of(() => load_openings([door(horizontal(0, 10, 20)), door(b), door(a)]))
     == "the opening from (10, 0) to (20, 0) overlaps another"
 
-  expect opening_refusal([door(a), door(a)])
+  expect message_of(() => load_openings([door(a), door(a)]))
     == "the opening from (0, 0) to (90, 0) overlaps another"
-  expect opening_refusal([door(a, 4), door(front_window), door(b, 4)])
+  expect message_of(() => load_openings([door(a, 4), door(front_window), door(b, 4)]))
     == "two openings have the id 4"
 
-  expect opening_refusal([door(a, Int.max_value())]) == "the plan has no opening ids left"
+  expect message_of(() => load_openings([door(a, Int.max_value())]))
+    == "the plan has no opening ids left"
 }
 
 test "an opening that there's no id for changes nothing" {
