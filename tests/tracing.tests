@@ -3,6 +3,7 @@ import random
 import ../floorplan { Coordinate, Options, Point, Segment, path }
 import ../src/samples { box, horizontal, points, sampled, vertical }
 import ../src/straighten { straighten }
+import ./helpers/laps { Lap, random_lap }
 import ./helpers/pens { between, clutter, drawn, loose_ends, shaken, snap, steps, traced }
 import ./helpers/plans { plan_of, room, room_with, segments_of, summary }
 
@@ -77,42 +78,24 @@ test "a leg that ends within the snap of a wall snaps to it, steady or shaky" (s
   expect segments_of(plan) == segments_of(room_with(box(800, 0, far, 500)))
 }
 
-// Returns the corners of a trip round a rectangle, between two distances from its corner at (0, 0).
-fn trip(width: Int, height: Int, from: Int, to: Int) -> List<Point> {
-  var corners = List<Point>()
-  for distance in min(from, to)..=max(from, to) {
-    gone = distance.floor_mod(2 * (width + height))
-    x = gone.clamp(0, width) - (gone - width - height).clamp(0, width)
-    y = (gone - width).clamp(0, height) - (gone - 2 * width - height).clamp(0, height)
-    is_corner = (x == 0 or x == width) and (y == 0 or y == height)
-    if is_corner or distance == from or distance == to { corners.push(Point(x, y)) }
-  }
-
-  if from <= to { corners } else { corners.reversed() }
-}
-
 test "every exact trip round the smallest rectangles draws just that rectangle" {
   (small_snap, width, height) = each((0, 1, 1), (1, 6, 6), (2, 12, 13))
   way = each(1, -1)
-  lap = 2 * (width + height)
+  lap = Lap { width, height }
   expected = plan_of(box(0, 0, width, height))
-  for start in 0..lap {
-    for overrun in 0..=lap {
-      pen = trip(width, height, start, start + way * (lap + overrun))
-      expect drawn([], pen, Options { snap: small_snap }) == expected
+  for start in 0..lap.length() {
+    for overrun in 0..=lap.length() {
+      expect drawn([], lap.trip(start, overrun, way), Options { snap: small_snap }) == expected
     }
   }
 }
 
 test "an exact trip round any rectangle draws just that rectangle" (seed: u32) {
   var rng = random.new(seed)
-  (width, height) = (between(edit rng, 6 * snap, 600), between(edit rng, 6 * snap, 600))
-  lap = 2 * (width + height)
-  corner = [0, width, width + height, 2 * width + height][rng.below(4)]
-  start = each(corner + between(edit rng, -3 * snap, 3 * snap), rng.below(lap))
-  overrun = each(rng.below(4 * snap), rng.below(3 * lap))
-  corners = trip(width, height, start, start + each(1, -1) * (lap + overrun))
-  expect drawn([], sampled(corners, steps[rng.below(4)])) == plan_of(box(0, 0, width, height))
+  lap = random_lap(6 * snap, 600, edit rng)
+  corners = lap.trip(each(lap.starts(edit rng)), each(lap.overruns(edit rng)), each(1, -1))
+  pen = sampled(corners, steps[rng.below(4)])
+  expect drawn([], pen) == plan_of(box(0, 0, lap.width, lap.height))
 }
 
 // Returns a place up to twice the snap to either side of `end`, for a leg that goes on to `next`.
@@ -204,18 +187,17 @@ test "a small hook that leans ahead doesn't move a wall that wavers less" {
 
 test "a shaky trip round a rectangle draws four walls near its sides" (seed: u32) {
   var rng = random.new(seed)
-  (width, height) = (between(edit rng, 10 * snap, 600), between(edit rng, 10 * snap, 600))
-  start = between(edit rng, -3 * snap, 3 * snap)
-  end = start + each(1, -1) * (2 * (width + height) + rng.below(5 * snap))
+  lap = random_lap(10 * snap, 600, edit rng)
+  corners = lap.trip(between(edit rng, -3 * snap, 3 * snap), rng.below(5 * snap), each(1, -1))
   shake = each(1, 2)
-  pen = shaken(sampled(trip(width, height, start, end), between(edit rng, 1, 10)), shake, edit rng)
+  pen = shaken(sampled(corners, between(edit rng, 1, 10)), shake, edit rng)
 
   plan = drawn([], pen)
   [low, _, high, _] = plan.rooms()[0].outline else panic("the room isn't a rectangle")
   expect plan == plan_of(box(low.x, low.y, high.x, high.y))
 
   // A hook that's only a few shakes long can't be told from a shake.
-  expect [low.x, low.y, high.x - width, high.y - height].all(miss => miss.abs() <= 5 * shake + 1)
+  expect lap.miss(low, high) <= 5 * shake + 1
 }
 
 test "a shaky slanted drag stays in line with where it began" (seed: u32) {
@@ -241,11 +223,8 @@ test "a loop's last leg snaps to a wall, though the loop began on that leg's lin
 test "a room traced beside another snaps to it, wherever the pen starts and stops" (seed: u32) {
   var rng = random.new(seed)
   (width, height) = (between(edit rng, 6 * snap, 400), 500 + between(edit rng, -snap, snap))
-  lap = 2 * (width + height)
-  corner = [0, width, width + height, 2 * width + height][rng.below(4)]
-  start = each(corner + between(edit rng, -3 * snap, 3 * snap), rng.below(lap))
-  overrun = each(0, rng.below(4 * snap), rng.below(2 * lap))
-  corners = trip(width, height, start, start + each(1, -1) * (lap + overrun))
+  lap = Lap { width, height }
+  corners = lap.trip(each(lap.starts(edit rng)), each(lap.overruns(edit rng)), each(1, -1))
   pen = sampled(corners.map(point => Point(800 + point.x, point.y)), steps[rng.below(4)])
   expect drawn(room, pen) == room_with(box(800, 0, 800 + width, 500))
 }
@@ -269,11 +248,9 @@ test "a loop that the pen closed is closed with no stub, whatever walls are near
   var rng = random.new(seed)
   (shake, shortest) = each((0, 6 * snap), (2, 10 * snap))
   for _ in 0..10 {
-    (width, height) = (between(edit rng, shortest, 400), between(edit rng, shortest, 400))
-    lap = 2 * (width + height)
-    start = [0, between(edit rng, -3 * snap, 3 * snap), rng.below(lap)][rng.below(3)]
-    overrun = [0, rng.below(4 * snap), rng.below(2 * lap)][rng.below(3)]
-    corners = trip(width, height, start, start + [1, -1][rng.below(2)] * (lap + overrun))
+    lap = random_lap(shortest, 400, edit rng)
+    (starts, overruns) = (lap.starts(edit rng), lap.overruns(edit rng))
+    corners = lap.trip(starts[rng.below(3)], overruns[rng.below(3)], [1, -1][rng.below(2)])
     pen = shaken(sampled(corners, between(edit rng, 1, 10)), shake, edit rng)
     walls = plan_of(clutter(corners, edit rng))
     expect loose_ends(walls).has_all(loose_ends(drawn(segments_of(walls), pen)))
@@ -281,9 +258,8 @@ test "a loop that the pen closed is closed with no stub, whatever walls are near
     // The stroke's own walls make one room, with no help from the others.
     rooms = plan_of(straighten(pen, segments_of(walls), snap)).rooms()
     expect rooms.size == 1 and rooms[0].outline.size == 4
-    (low, high) = (rooms[0].outline[0], rooms[0].outline[2])
     most = if shake == 0 { snap } else { snap + 5 * shake + 1 }
-    expect [low.x, low.y, high.x - width, high.y - height].all(miss => miss.abs() <= most)
+    expect lap.miss(rooms[0].outline[0], rooms[0].outline[2]) <= most
   }
 }
 
