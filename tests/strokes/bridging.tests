@@ -1,9 +1,9 @@
 // Straight strokes from the end of one wall to the end of a parallel one.
 import random
-import ../floorplan { Coordinate, Options, Plan, Point, Segment, path }
-import ../src/samples { box, horizontal, points, sampled, vertical }
-import ./helpers/pens { between, drawn, loose_ends, shaken, snap, steps, stroke, traced }
-import ./helpers/plans { plan_of, segments_of, stretches, summary }
+import ../../floorplan { Coordinate, Options, Plan, Point, Segment, path }
+import ../../src/samples { box, horizontal, points, sampled, vertical }
+import ../helpers/pens { between, drawn, loose_ends, shaken, snap, steps, stroke, traced }
+import ../helpers/plans { plan_of, segments_of, stretches, summary }
 
 test "a lid closes a room, though one arm is a little longer" {
   var plan = plan_of(path(points([(0, 500), (0, 0), (800, 0), (800, 505)])))

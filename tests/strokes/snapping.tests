@@ -1,10 +1,37 @@
-// Which of several walls near a stroke it snaps to.
+// Which of the walls near a drawn stroke it snaps to.
 import random
-import ../floorplan { Axis, Coordinate, Point, Segment, path }
-import ../src/samples { box, horizontal, points, sampled, vertical }
-import ../src/straighten { straighten }
-import ./helpers/pens { between, drawn, snap, steps, traced }
-import ./helpers/plans { plan_of, room, segments_of, summary }
+import ../../floorplan { Axis, Coordinate, Point, Segment, path }
+import ../../src/samples { box, horizontal, points, sampled, vertical }
+import ../../src/straighten { straighten }
+import ../helpers/pens { between, clutter, drawn, loose_ends, shaken, snap, steps, traced }
+import ../helpers/plans { plan_of, room, room_with, segments_of, summary }
+
+test "a traced wall snaps to the one that it carries on" {
+  plan = traced(room, [(800, 0), (1100, 0), (1100, 497), (800, 497), (800, 0)], each(steps))
+  expect summary(plan) == "1 - 400000, 2 - 150000"
+  expect plan.walls().size == 7
+  expect segments_of(plan) == segments_of(room_with(box(800, 0, 1100, 500)))
+}
+
+test "a traced wall that's farther off than the snap stays where it is" {
+  plan = traced(room, [(800, 0), (1100, 0), (1100, 480), (800, 480), (800, 0)], each(steps))
+  expect summary(plan) == "1 - 400000, 2 - 144000"
+  expect plan.walls().size == 8
+  expect segments_of(plan) == segments_of(room_with(box(800, 0, 1100, 480)))
+}
+
+test "a leg that ends within the snap of a wall snaps to it, steady or shaky" (seed: u32) {
+  var rng = random.new(seed)
+  shake = each(0, 2)
+  (right, top) = (between(edit rng, 900, 1200), 500 + between(edit rng, shake - snap, snap - shake))
+  var corners = points([(800, 0), (right, 0), (right, top), (800, top), (800, 0)])
+  if rng.below(2) == 0 { corners.reverse() }
+
+  plan = drawn(room, shaken(sampled(corners, between(edit rng, 1, 20)), shake, edit rng))
+  far = plan.rooms()[1].outline[1].x
+  expect (far - right).abs() <= shake
+  expect segments_of(plan) == segments_of(room_with(box(800, 0, far, 500)))
+}
 
 test "a divider ends on the wall that's straight ahead, though a step beside it is nearer" {
   (step, tip, rooms): (Coordinate, Coordinate, Str) =
@@ -88,4 +115,38 @@ test "a wall is only beside a leg if it's unbroken, and within the snap of both 
   y = each(250, 251)
   pen = sampled(points([(400, y), (800, y)]), each(steps))
   expect straighten(pen, [horizontal(250, 0, 400)] + beside, snap).map(wall => wall.at) == [line]
+}
+
+test "a stroke from one room to another reaches both, though their corners aren't in line" {
+  // The first room's corner is near the press, but a wall in line with it would miss the second.
+  walls = box(0, 0, 100, 200) + box(200, 50, 300, 195) + [horizontal(100, 100, 200)]
+  plan = traced(walls, [(100, 190), (200, 190)], each(steps))
+  expect plan.room_at(Point(150, 150)) is not none
+  expect segments_of(plan) == segments_of(plan_of(walls + [horizontal(195, 100, 200)]))
+}
+
+// Returns a short wall that's square to the leg from `end` to `next`, and passes through `end`.
+fn wall_across(end: Point, next: Point, edit rng: random.Rng) -> Segment {
+  (back, on) = (between(edit rng, 0, 2 * snap), between(edit rng, 1, 2 * snap))
+  if end.y == next.y {
+    vertical(end.x, end.y - back, end.y + on)
+  } else {
+    horizontal(end.y, end.x - back, end.x + on)
+  }
+}
+
+test "a stroke from wall to wall leaves no loose end, whatever walls are near" (seed: u32) {
+  var rng = random.new(seed)
+  for _ in 0..10 {
+    (width, height) = (between(edit rng, 6 * snap, 300), between(edit rng, 6 * snap, 300))
+    var corners = points([(0, 0), (width, 0), (width, height), (0, height)])
+    corners.truncate(between(edit rng, 2, 4))
+    if rng.below(2) == 0 { corners = corners.map(corner => Point(corner.y, corner.x)) }
+
+    var walls = clutter(corners, edit rng)
+    for way in [corners, corners.reversed()] { walls.push(wall_across(way[0], way[1], edit rng)) }
+
+    plan = drawn(walls, sampled(corners, steps[rng.below(4)]))
+    expect loose_ends(plan_of(walls)).has_all(loose_ends(plan))
+  }
 }
