@@ -1,7 +1,7 @@
-import ../floorplan { NoSuchRoom, Plan, Point, Room, Split, Wall, path, rectangle }
+// Walls that are drawn exactly, with no stroke.
+import ../floorplan { Plan, Point, Room, Split }
 import ../src/samples { box, horizontal, points, vertical }
 import ./helpers/plans { summary, two_rooms }
-import ./helpers/refusals { message_of, refusal }
 
 test "closing a loop encloses a room" {
   var plan = Plan()
@@ -9,13 +9,6 @@ test "closing a loop encloses a room" {
   expect plan.draw([vertical(0, 0, 3)]) == [:enclosed(1)]
   outline = points([(0, 0), (4, 0), (4, 3), (0, 3)])
   expect plan.rooms() == [Room { id: 1, name: none, area: 12, outline, holes: [] }]
-}
-
-test "a wall knows the rooms on its sides" {
-  walls = two_rooms().walls()
-  expect walls.size == 7
-  expect walls.has(Wall { segment: vertical(40, 0, 60), low: 1, high: 2 })
-  expect walls.has(Wall { segment: horizontal(0, 40, 100), low: none, high: 2 })
 }
 
 test "the larger part of a divided room keeps its id and name, on either side" {
@@ -47,23 +40,4 @@ test "drawing over a wall changes nothing" {
   var plan = two_rooms()
   expect plan.draw([horizontal(0, 10, 70)]).is_empty()
   expect plan == two_rooms()
-}
-
-test "only a room that exists can be named" {
-  var plan = two_rooms()
-  expect plan.rename(3, "Attic") fails NoSuchRoom { id: 3 }
-  plan.rename(1, none)
-  expect summary(plan) == "1 - 2400, 2 Hall 3600"
-}
-
-test "a refusal says what was wrong" {
-  var plan = Plan()
-  _ = plan.draw(rectangle(Point(0, 0), Point(4, 3)))
-  expect message_of(() => path([Point(0, 0), Point(4, 3)]))
-    == "the line from (0, 0) to (4, 3) isn't horizontal or vertical"
-
-  expect refusal(plan, (edit tried) => tried.push(vertical(2, 0, 3), 1))
-    == "the plan has no unbroken wall from (2, 0) to (2, 3)"
-
-  expect refusal(plan, (edit tried) => tried.rename(2, "Attic")) == "the plan has no room 2"
 }

@@ -1,3 +1,4 @@
+// Walls that are erased exactly, with no stroke.
 import ../floorplan { Merge, Split, Tag }
 import ../src/samples { box, horizontal, vertical }
 import ./helpers/plans { plan_of, segments_of, summary, two_rooms }

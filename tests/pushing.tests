@@ -1,3 +1,4 @@
+// Walls that are pushed exactly, with no stroke.
 import ../floorplan { NoSuchWall, Push, Resize, max_coordinate }
 import ../src/samples { box, horizontal, points, vertical }
 import ./helpers/plans { plan_of, summary, two_rooms }

@@ -10,6 +10,9 @@ pub const snap = 15
 
 const usual = Options { snap, clearance: 100 }
 
+// These suit the house of 100 by 60 that `two_rooms` makes.
+pub const fine = Options { snap: 3, clearance: 10 }
+
 // The last of these is longer than any leg, so it leaves only the corners.
 pub const steps = [1, 5, 10, 10_000]
 

@@ -20,6 +20,13 @@ pub fn two_rooms() -> Plan {
   plan
 }
 
+// The Hall is divided at y = 20, so the Kitchen's wall is in two pieces.
+pub fn three_rooms() -> Plan {
+  var plan = two_rooms()
+  _ = plan.draw([horizontal(20, 40, 100)])
+  plan
+}
+
 pub const inner_door = vertical(300, 100, 190)
 pub const front_window = horizontal(0, 400, 520)
 

@@ -1,9 +1,17 @@
 // Which walls the pen draws, where it slants, shakes, twitches or hooks.
 import random
-import ../../floorplan { Coordinate, Options, Point, Segment, path }
+import ../../floorplan { Coordinate, Options, Point, Segment, Split, path }
 import ../../src/samples { box, horizontal, points, sampled, vertical }
-import ../helpers/pens { between, drawn, shaken, snap, steps, traced }
-import ../helpers/plans { plan_of, room, room_with, segments_of, summary }
+import ../helpers/pens { between, drawn, fine, shaken, snap, steps, stroke, traced }
+import ../helpers/plans { plan_of, room, room_with, segments_of, summary, three_rooms, two_rooms }
+
+test "a rough line divides a room" {
+  var plan = two_rooms()
+  expect stroke(edit plan, :draw, points([(42, 20), (70, 22), (102, 19)]), fine)
+    == :drew([:split(Split { kept: 2, added: [3] })])
+
+  expect plan == three_rooms()
+}
 
 test "points between the corners make no difference" (seed: u32) {
   var rng = random.new(seed)

@@ -1,8 +1,8 @@
-// Taps of the eraser, in and around a room of 800 by 500.
-import ../floorplan { Merge, Options, Plan, Tag }
-import ../src/samples { box, horizontal, points, vertical }
-import ./helpers/pens { stroke }
-import ./helpers/plans { plan_of, room_with, segments_of, summary }
+// Which walls the eraser takes, when it taps and when it rubs.
+import ../../floorplan { Merge, Options, Plan, Tag }
+import ../../src/samples { box, horizontal, points, sampled, vertical }
+import ../helpers/pens { fine, steps, stroke }
+import ../helpers/plans { plan_of, room_with, segments_of, summary, two_rooms }
 
 fn room_with_sliver() -> Plan { room_with([vertical(300, 0, 500), vertical(310, 0, 500)]) }
 
@@ -79,4 +79,38 @@ test "a rub from one junction to the next still spares the walls at its ends" {
   var plan = room_with([vertical(300, 0, 500)])
   _ = stroke(edit plan, :erase, points([(300, 0), (300, 500)]))
   expect segments_of(plan) == segments_of(room_with([]))
+}
+
+test "rubbing along a wall from end to end leaves the walls that it joins" {
+  var plan = two_rooms()
+  expect stroke(edit plan, :erase, points([(41, -2), (38, 30), (43, 63)]), fine)
+    == :erased([:merged(Merge { kept: 2, absorbed: [Tag { id: 1, name: "Kitchen" }] })])
+
+  expect segments_of(plan) == segments_of(plan_of(box(0, 0, 100, 60)))
+}
+
+const divider = vertical(400, 0, 500)
+const left = horizontal(250, 0, 400)
+const right = horizontal(270, 400, 800)
+
+test "a rub along a wall leaves a short one that joins it" {
+  var plan = room_with([divider, left, right])
+  _ = stroke(edit plan, :erase, sampled(points([(20, 258), (each(390, 404), 258)]), each(steps)))
+  expect plan.rooms().map(each => each.area).sorted() == [92_000, 108_000, 200_000]
+  expect segments_of(plan) == segments_of(room_with([divider, right]))
+}
+
+test "a rub along the short wall takes just that" {
+  var plan = room_with([divider, left, right])
+  _ = stroke(edit plan, :erase, sampled(points([(400, 252), (400, 268)]), each(steps)))
+  expect segments_of(plan)
+    == segments_of(room_with([vertical(400, 0, 250), vertical(400, 270, 500), left, right]))
+}
+
+test "a rub that's too short or strays too far to be along a wall takes all that it touches" {
+  var plan = room_with([divider, left, right])
+  rub = points(each([(360, 258), (390, 258)], [(20, 258), (408, 258)]))
+  _ = stroke(edit plan, :erase, sampled(rub, each(steps)))
+  expect segments_of(plan)
+    == segments_of(room_with([vertical(400, 0, 250), vertical(400, 270, 500), right]))
 }

@@ -1,8 +1,8 @@
 // Strokes that place doors and windows, and slide them.
-import ../floorplan { Coordinate, Segment, Slide, Width }
-import ../src/samples { horizontal, points, vertical }
-import ./helpers/pens { stroke }
-import ./helpers/plans { flat, stretches }
+import ../../floorplan { Coordinate, Segment, Slide, Width }
+import ../../src/samples { horizontal, points, vertical }
+import ../helpers/pens { stroke }
+import ../helpers/plans { flat, stretches }
 
 // Returns where a door goes on the flat as it starts out, or none if the stroke is missed.
 fn place_for(width: Width, pairs: [(Coordinate, Coordinate)]) -> Segment? {
