@@ -1,8 +1,10 @@
 // What drawing and erasing do to doors and windows.
 import ../floorplan { Change, Merge, Opening, Point, Split, Tag }
-import ../src/samples { horizontal, vertical }
-import ./helpers/pens { stroke }
-import ./helpers/plans { flat, front_window, inner_door, stretches, summary }
+import ../src/samples { horizontal, points, sampled, vertical }
+import ./helpers/pens { steps, stroke }
+import ./helpers/plans {
+  flat, front_window, inner_door, room_with, segments_of, stretches, summary,
+}
 
 const lounge_split = Change.split(Split { kept: 2, added: [3] })
 const kitchen_merge = Change.merged(Merge { kept: 2, absorbed: [Tag { id: 1, name: "Kitchen" }] })
@@ -48,4 +50,15 @@ test "lost openings are recorded in order of id, even if no room changes" {
   var plan = flat()
   expect plan.draw([vertical(401, -9, 0), horizontal(189, 295, 305)]) == [door_lost, window_lost]
   expect plan.openings().is_empty()
+}
+
+test "a stroke that ends in a window records its split, and then the lost window" {
+  var plan = room_with([])
+  _ = plan.add_opening(:window, front_window)
+  window = Opening { id: 1, kind: :window, segment: front_window }
+  expect stroke(edit plan, :draw, sampled(points([(452, 6), (449, 495)]), each(steps)))
+    == :drew([:split(Split { kept: 1, added: [2] }), :lost(window)])
+
+  expect summary(plan) == "1 - 226000, 2 - 174000"
+  expect segments_of(plan) == segments_of(room_with([vertical(452, 0, 500)]))
 }

@@ -171,3 +171,20 @@ test "a wall that's lengthened keeps its door" {
   expect stroke(edit plan, :draw, points([(0, 500), (800, 505)])) == :drew([:enclosed(1)])
   expect stretches(plan) == [(id, vertical(0, 420, 500))]
 }
+
+test "a stroke between walls that lead apart goes through the end at the press" {
+  walls = [vertical(0, 0, 500), vertical(800, 505, 1000)]
+  step = each(steps)
+  expect traced(walls, [(0, 500), (800, 505)], step)
+    == plan_of([vertical(0, 0, 500), horizontal(500, 0, 800), vertical(800, 500, 1000)])
+
+  expect traced(walls, [(800, 505), (0, 500)], step)
+    == plan_of([vertical(0, 0, 505), horizontal(505, 0, 800), vertical(800, 505, 1000)])
+}
+
+test "a stroke between walls that pass each other lengthens nothing, and leaves a stub" {
+  walls = [vertical(0, 0, 505), vertical(800, 500, 1000)]
+  step = each(steps)
+  expect traced(walls, [(0, 505), (800, 500)], step) == plan_of(walls + [horizontal(505, 0, 800)])
+  expect traced(walls, [(800, 500), (0, 505)], step) == plan_of(walls + [horizontal(500, 0, 800)])
+}

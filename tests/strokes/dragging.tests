@@ -1,8 +1,8 @@
 // Strokes that push a wall, or a line of walls.
-import ../../floorplan { Options, Point, Tool, path }
-import ../../src/samples { box, points, vertical }
-import ../helpers/pens { fine, stroke }
-import ../helpers/plans { plan_of, summary, three_rooms }
+import ../../floorplan { Options, Point, Push, Tool }
+import ../../src/samples { box, horizontal, points, sampled, vertical }
+import ../helpers/pens { fine, steps, stroke }
+import ../helpers/plans { plan_of, room_with, summary, three_rooms }
 
 test "a push moves only the wall between two junctions" {
   var plan = three_rooms()
@@ -45,4 +45,13 @@ test "a drag that begins on an inner wall keeps the total area" (drags: List<(Bo
     expect stroke(edit plan, tool, path, Options { snap: 3 }) is :pushed(_)
     expect plan.area() == area
   }
+}
+
+test "a loose wall that leads ahead from the end of a pushed one can shrink to nothing" {
+  var plan = room_with([horizontal(250, 300, 400), vertical(300, 250, 350)])
+  moved = horizontal(400, 300, 400)
+  expect stroke(edit plan, :push, sampled(points([(350, 250), (350, 400)]), each(steps)))
+    == :pushed(Push { segment: moved, distance: 150, is_stopped: false, resized: [] })
+
+  expect plan == room_with([moved])
 }

@@ -1,8 +1,8 @@
 // Which walls the eraser takes, when it taps and when it rubs.
-import ../../floorplan { Merge, Options, Plan, Tag }
+import ../../floorplan { Coordinate, Merge, Opening, Options, Plan, Segment, Tag }
 import ../../src/samples { box, horizontal, points, sampled, vertical }
 import ../helpers/pens { fine, steps, stroke }
-import ../helpers/plans { plan_of, room_with, segments_of, summary, two_rooms }
+import ../helpers/plans { plan_of, room_with, segments_of, stretches, summary, two_rooms }
 
 fn room_with_sliver() -> Plan { room_with([vertical(300, 0, 500), vertical(310, 0, 500)]) }
 
@@ -113,4 +113,26 @@ test "a rub that's too short or strays too far to be along a wall takes all that
   _ = stroke(edit plan, :erase, sampled(rub, each(steps)))
   expect segments_of(plan)
     == segments_of(room_with([vertical(400, 0, 250), vertical(400, 270, 500), right]))
+}
+
+test "the part of a rub that's past a wall's end counts as going along it" {
+  (from, standing, areas): (Coordinate, List<Segment>, List<Int>) = each(
+    (374, [divider, right], [92_000, 108_000, 200_000]),
+    (375, [vertical(400, 0, 250), vertical(400, 270, 500), right], [92_000, 308_000]),
+  )
+
+  var plan = room_with([divider, left, right])
+  _ = stroke(edit plan, :erase, sampled(points([(from, 258), (405, 258)]), each(steps)))
+  expect segments_of(plan) == segments_of(room_with(standing))
+  expect plan.rooms().map(each => each.area).sorted() == areas
+}
+
+test "a rub loses the door in its wall, but not the window in a short one that joins it" {
+  door = Opening { id: 1, kind: :door, segment: horizontal(250, 100, 190) }
+  var plan = room_with([divider, left, right])
+  _ = plan.add_opening(:door, door.segment)
+  _ = plan.add_opening(:window, vertical(400, 252, 268))
+  rub = sampled(points([(20, 258), (390, 258)]), each(steps))
+  expect stroke(edit plan, :erase, rub) is :erased([:merged(_), :lost(lost)]) and lost == door
+  expect stretches(plan) == [(2, vertical(400, 252, 268))]
 }

@@ -150,3 +150,13 @@ test "a stroke from wall to wall leaves no loose end, whatever walls are near" (
     expect loose_ends(plan_of(walls)).has_all(loose_ends(plan))
   }
 }
+
+test "a stroke ends on or carries on the nearer of two walls, or the lower if they're as near" {
+  walls = [horizontal(490, 0, 800), horizontal(500, 0, 800)]
+  (y, line): (Coordinate, Coordinate) = each((495, 490), (496, 500))
+  step = each(steps)
+  expect segments_of(traced(walls, [(300, 100), (300, y)], step))
+    == segments_of(plan_of(walls + [vertical(300, 100, line)]))
+
+  expect traced(walls, [(700, y), (900, y)], step) == plan_of(walls + [horizontal(line, 800, 900)])
+}

@@ -239,3 +239,11 @@ test "a small hook that leans ahead doesn't move a wall that wavers less" {
   plan = traced([], [(-1, 6), (1, 1), (7, -1), (14, 0), (200, 1), (400, -1), (600, 0)], 10_000)
   expect segments_of(plan) == [horizontal(0, -1, 600)]
 }
+
+test "a divider still reaches its wall if the pen goes back by the snap, but no farther" {
+  (y, end, rooms): (Coordinate, Coordinate, Str) =
+    each((485, 500, "1 - 250000, 2 - 150000"), (484, 484, "1 - 400000"))
+  plan = traced(room, [(300, 0), (300, 500), (300, y)], each(steps))
+  expect summary(plan) == rooms
+  expect segments_of(plan) == segments_of(room_with([vertical(300, 0, end)]))
+}
