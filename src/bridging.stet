@@ -1,7 +1,7 @@
 // Joins the ends of two parallel walls, where a straight stroke goes across from one to the other.
 //
 // The ends may be out of level by `snap`, so this may lengthen a wall that the pen didn't draw.
-import ./geometry { Axis, Coordinate, Point, Segment, Snap, steps_between }
+import ./geometry { Axis, Coordinate, Point, Segment, Snap, least_move, steps_between }
 import ./legs { Leg }
 import ./nearby { line_across, lines_beside }
 import ./network
@@ -16,7 +16,7 @@ pub fn bridge(
   snap: Snap,
 ) -> List<Segment>? {
   [leg] = legs.filter(each => not each.is_slip(snap)) else return none
-  if leg.high() - leg.low() <= 2 * snap { return none }
+  if leg.high() - leg.low() < least_move(snap) { return none }
 
   axis = leg.axis
   first = Tip { point: press, axis, inward: leg.heading(), walls, snap }

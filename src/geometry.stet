@@ -8,6 +8,10 @@ pub type Coordinate = Int where -max_coordinate <= it <= max_coordinate
 // How far a pointer may be from what it's meant to touch.
 pub type Snap = Int where 0 <= it <= 2 * max_coordinate
 
+// Returns the shortest move that has a direction. A hand may stray by `snap` to either side, so a
+// move has to be longer than twice that.
+pub fn least_move(snap: Snap) -> Int { 2 * snap + 1 }
+
 pub data Point { x: Coordinate, y: Coordinate }
 
 pub fn Point.new(x: Coordinate, y: Coordinate) -> Point { Point { x, y } }

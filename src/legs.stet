@@ -1,7 +1,5 @@
 // Reads the path of a pen as horizontal and vertical legs, without regard to any walls.
-//
-// A hand may stray by `snap` to either side, so only a longer move than twice that has a direction.
-import ./geometry { Axis, Coordinate, Point, Segment, Snap, spread }
+import ./geometry { Axis, Coordinate, Point, Segment, Snap, least_move, spread }
 import ./network
 
 // The pen went along the line `at`, from `from` to `to`. The next leg takes the other axis.
@@ -74,7 +72,7 @@ pub fn find_legs(points: [Point], snap: Snap) -> List<Leg> {
       steady_line(path, axis)
     } else {
       corner = last + last_near_start(turns[last..], axis.other(), snap)
-      steady_line(turns[first..corner + 1], axis) else steady_line(path, axis, least: 2 * snap)
+      steady_line(turns[first..corner + 1], axis) else steady_line(path, axis, least_move(snap))
     }
 
     opening: Coordinate? = if is_first { steady else end_line(path, axis, snap) } else { none }
@@ -139,7 +137,7 @@ fn find_spans(points: [Point], snap: Snap) -> List<Span> {
   var spans = List<Span>(), anchor = 0
   for index, point in points {
     axis = main_axis(points[anchor], point)
-    if distance(points[anchor], point, axis) <= 2 * snap { continue }
+    if distance(points[anchor], point, axis) < least_move(snap) { continue }
 
     if spans.last()?.axis == axis {
       spans[spans.size - 1].last = index
@@ -191,8 +189,8 @@ fn steady_line(path: [Point], axis: Axis, least: Int = 0) -> Coordinate? {
   var covered = Map<Coordinate, Int>()
   for run in network.join(runs) { covered.get_or_insert(run.at, 0) += run.length() }
 
-  needed = max(least, 2 * spread(path, axis) / 3)
-  runs.first_where(run => covered[run.at] > needed)?.at
+  needed = max(least, 2 * spread(path, axis) / 3 + 1)
+  runs.first_where(run => covered[run.at] >= needed)?.at
 }
 
 // Returns the line for an unsteady path that begins at an end of the stroke. People aim where they
@@ -210,7 +208,7 @@ fn line_past_hook(path: [Point], axis: Axis, snap: Snap) -> Coordinate? {
   rest = path[first..max(first, last) + 1]
 
   // A rest that's short or wide may be a slant, and a shaky one can stray aside as a hook does.
-  is_level = spread(rest, axis) > 2 * snap and spread(rest, side) < snap
+  is_level = spread(rest, axis) >= least_move(snap) and spread(rest, side) < snap
   (shake, margin) = if is_level { (spread(rest, side) + 1, 0) } else { (snap, snap) }
   is_sharp = path[..first + 1].any(point => {
     distance(tip, point, side) > max(shake, distance(tip, point, axis) + margin)
@@ -221,7 +219,7 @@ fn line_past_hook(path: [Point], axis: Axis, snap: Snap) -> Coordinate? {
 
 // Returns the index of the last point before the pen has set off along the axis.
 fn last_near_start(path: [Point], axis: Axis, snap: Snap) -> Size {
-  (path.find_where(point => distance(path[0], point, axis) > 2 * snap) else path.size) - 1
+  (path.find_where(point => distance(path[0], point, axis) >= least_move(snap)) else path.size) - 1
 }
 
 fn median(samples: [Point], axis: Axis) -> Coordinate {

@@ -1,6 +1,6 @@
 // Finds the walls and openings that a pointer means.
 import ./fitting { Opening }
-import ./geometry { Point, Segment, Snap, spread, steps_between }
+import ./geometry { Point, Segment, Snap, least_move, spread, steps_between }
 import ./nearby { nearest }
 
 // Returns the index of the wall that's closest to where a drag began, if one is near enough. At a
@@ -66,7 +66,7 @@ pub fn tapped(walls: [Segment], press: Point, snap: Snap) -> Segment? {
 fn rubbed(walls: [Segment], points: [Point], snap: Snap) -> List<Segment> {
   (width, height) = (spread(points, :horizontal), spread(points, :vertical))
   followed = walls.filter(wall => {
-    (if wall.axis == :horizontal { width } else { height }) > 2 * snap
+    (if wall.axis == :horizontal { width } else { height }) >= least_move(snap)
       and points.all(point => gap(wall, point) <= snap)
   })
 
