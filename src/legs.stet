@@ -1,6 +1,7 @@
 // Reads the path of a pen as horizontal and vertical legs, without regard to any walls.
 import ./geometry { Axis, Coordinate, Point, Segment, Snap, least_move, spread }
 import ./network
+import ./tips { Tip }
 
 // The pen went along the line `at`, from `from` to `to`. The next leg takes the other axis.
 pub data Leg {
@@ -8,7 +9,7 @@ pub data Leg {
   at: Coordinate,
   from: Coordinate,
   to: Coordinate,
-  aims: List<Coordinate> = [],  // How far along it the pen was pressed and let go, if it was.
+  tips: List<Tip> = [],   // The ends of the stroke that it leads to. A hook has none of its own.
   is_hook: Bool = false,  // Whether it only links an end of the stroke to the next leg's line.
 }
 
@@ -41,7 +42,7 @@ pub fn Leg.joined_by(self, others: [Leg]) -> Leg {
   for other in others {
     joined.from = min(joined.from, other.low())
     joined.to = max(joined.to, other.high())
-    joined.aims.extend(other.aims)
+    joined.tips.extend(other.tips)
   }
 
   joined
@@ -56,43 +57,14 @@ fn Leg.reach(edit self, line: Coordinate) {
 
 // Returns the legs in the order that they were drawn, with a hook at either end if there is one.
 pub fn find_legs(points: [Point], snap: Snap) -> List<Leg> {
-  kept = find_turns(points)
-  turns = kept.map(index => points[index])
-  spans = find_spans(turns, snap)
-
-  var legs = List<Leg>()
-  for index, Span { axis, first, last } in spans {
-    (is_first, is_last) = (index == 0, index == spans.size - 1)
-    path = if is_last { turns[first..] } else { turns[first..last + 1] }
-    (start, end) = (path[0], path[path.size - 1])
-
-    // A twitch can end a span before its corner, so the whole leg is tried first. If the corner is
-    // rounded, the span alone may still be steady, but a short run there is only part of a slant.
-    steady = if is_last {
-      steady_line(path, axis)
-    } else {
-      corner = last + last_near_start(turns[last..], axis.other(), snap)
-      steady_line(turns[first..corner + 1], axis) else steady_line(path, axis, least_move(snap))
-    }
-
-    opening: Coordinate? = if is_first { steady else end_line(path, axis, snap) } else { none }
-    closing: Coordinate? = if is_last {
-      back = path.reversed()
-      steady_line(back, axis) else end_line(back, axis, snap)
-    } else {
-      none
-    }
-
-    at = opening else closing else steady else median(points[kept[first]..kept[last] + 1], axis)
-
-    (from, to) = (start.along(axis), end.along(axis))
-    var aims = List<Coordinate>()
-    if is_first { aims.push(from) }
-    if is_last { aims.push(to) }
-
-    if is_first and opening != start.across(axis) { legs.push(hook(axis, at, start).reversed()) }
-    legs.push(Leg { axis, at, from, to, aims })
-    if is_last and closing != end.across(axis) { legs.push(hook(axis, at, end)) }
+  pen = Pen(points, snap)
+  spans = find_spans(pen.turns, snap)
+  var legs: List<Leg> = match spans {
+    [] => return []
+    [only] => [pen.only_leg(only.axis)]
+    [first, .., last] => [pen.first_leg(first)]
+      + spans[1..spans.size - 1].map(span => pen.middle_leg(span))
+      + [pen.last_leg(last)]
   }
 
   // A shaky span can stop short of its corner, and so miss a wall that's there.
@@ -101,12 +73,77 @@ pub fn find_legs(points: [Point], snap: Snap) -> List<Leg> {
     legs[index].reach(legs[index - 1].at)
   }
 
+  (press, release) = tips_of(legs)
+  if press.is_hooked { legs.insert(0, hook(press).reversed()) }
+  if release.is_hooked { legs.push(hook(release)) }
   legs
 }
 
-// Returns the leg that leads square off a line to an end of the stroke.
-fn hook(axis: Axis, line: Coordinate, tip: Point) -> Leg {
-  Leg { axis: axis.other(), at: tip.along(axis), from: line, to: tip.across(axis), is_hook: true }
+// Returns where the pen was pressed and where it was let go.
+pub fn tips_of(legs: [Leg]) -> (Tip, Tip) {
+  [press, release] = legs.flat_map(leg => leg.tips) else panic("a stroke has two ends")
+  (press, release)
+}
+
+// Returns the leg that leads square off a tip's line to its point.
+fn hook(tip: Tip) -> Leg {
+  Leg { axis: tip.axis.other(), at: tip.along(), from: tip.at, to: tip.across(), is_hook: true }
+}
+
+// A stroke's points, and the turns among them. `kept` has each turn's index among the points.
+type Pen { points: [Point], kept: List<Size>, turns: List<Point>, snap: Snap }
+
+fn Pen.new(points: [Point], snap: Snap) -> Pen {
+  kept = find_turns(points)
+  turns = kept.map(index => points[index])
+  Pen { points, kept, turns, snap }
+}
+
+fn Pen.first_leg(self, span: Span) -> Leg {
+  (axis, path) = (span.axis, @turns[..span.last + 1])
+  at = @steady_to_corner(span) else end_line(path, axis, @snap)
+  leg_along(path, axis, at, [tip_on(path[0], axis, at)])
+}
+
+fn Pen.middle_leg(self, span: Span) -> Leg {
+  Span { axis, first, last } = span
+  at = @steady_to_corner(span) else median(@points[@kept[first]..@kept[last] + 1], axis)
+  leg_along(@turns[first..last + 1], axis, at, [])
+}
+
+fn Pen.last_leg(self, span: Span) -> Leg {
+  path = @turns[span.first..]
+  release = @tip_of(path.reversed(), span.axis)
+  leg_along(path, span.axis, release.at, [release])
+}
+
+// A leg that's both first and last takes its line from the press.
+fn Pen.only_leg(self, axis: Axis) -> Leg {
+  (press, release) = (@tip_of(@turns, axis), @tip_of(@turns.reversed(), axis))
+  leg_along(@turns, axis, press.at, [press, Tip { ..release, at: press.at }])
+}
+
+// Returns the tip that a path begins at, where that path is the whole of a leg.
+fn Pen.tip_of(self, path: [Point], axis: Axis) -> Tip {
+  tip_on(path[0], axis, steady_line(path, axis) else end_line(path, axis, @snap))
+}
+
+// Returns the steady line of a span that another follows. A twitch can end a span before its
+// corner, so the whole leg is tried first. If the corner is rounded, the span alone may still be
+// steady, but a short run there is only part of a slant.
+fn Pen.steady_to_corner(self, span: Span) -> Coordinate? {
+  Span { axis, first, last } = span
+  corner = last + last_near_start(@turns[last..], axis.other(), @snap)
+  steady_line(@turns[first..corner + 1], axis)
+    else steady_line(@turns[first..last + 1], axis, least_move(@snap))
+}
+
+fn leg_along(path: [Point], axis: Axis, at: Coordinate, take tips: List<Tip>) -> Leg {
+  Leg { axis, at, from: path[0].along(axis), to: path[path.size - 1].along(axis), tips }
+}
+
+fn tip_on(point: Point, axis: Axis, at: Coordinate) -> Tip {
+  Tip { point, axis, at, is_hooked: point.across(axis) != at }
 }
 
 // Returns the index of each point but those that a horizontal or vertical move only passes through,

@@ -3,6 +3,7 @@ import ./bridging { bridge }
 import ./geometry { Axis, Coordinate, Point, Segment, Snap }
 import ./legs { Leg, find_legs }
 import ./nearby { line_across, lines_beside, nearest }
+import ./tips { Tip }
 
 // Returns a segment for each leg of the path, with each starting where the one before it ends. A
 // stroke that joins the ends of two walls may have more, which lengthen those walls.
@@ -103,7 +104,8 @@ fn Magnets.line_for_end(edit self, end: Leg, later: [Leg], path: Coordinate) -> 
 fn Magnets.line_for_side(self, leg: Leg, later: [Leg]) -> Coordinate {
   closers = later.filter(other => other.carries_on(leg, @snap))
   side = leg.joined_by(closers)
-  Leg { axis, at, from, to, aims, .. } = side
+  Leg { axis, at, from, to, .. } = side
+  aims = side.tips.map(tip => tip.along())
   var lines = @lines_near(axis, at, from, to)
   if closers.is_empty() and aims.first() is some(aim) {
     lines = @lines_near(axis, at, aim, aim) + lines
@@ -123,7 +125,7 @@ fn Magnets.line_beside(self, side: Leg) -> Coordinate? {
   stretch = try side.segment()
   if stretch.length() <= @snap { return none }  // Any wall that's near a slip would count.
 
-  attached = side.aims.filter(aim => @has_wall_across(side, side.at, aim))
+  attached = side.tips.map(tip => tip.along()).filter(aim => @has_wall_across(side, side.at, aim))
   lines_beside(@walls, stretch, @snap)
     .first_where(line => attached.all(aim => @ends_on_wall(side, line, aim)))
 }
@@ -168,7 +170,9 @@ fn Magnets.end_for(edit self, last: Leg, at: Coordinate, release: Point) -> Coor
 
 // An end of the stroke snaps as a leg of no length would, across the leg that it ends.
 fn across_tip(leg: Leg, tip: Point, line: Coordinate) -> Leg {
-  Leg { axis: leg.axis.other(), at: tip.along(leg.axis), from: leg.at, to: leg.at, aims: [line] }
+  (axis, at) = (leg.axis.other(), tip.along(leg.axis))
+  turned = Tip { point: Point.on_line(axis, at, line), axis, at, is_hooked: false }
+  Leg { axis, at, from: leg.at, to: leg.at, tips: [turned] }
 }
 
 // Looks beside a stretch of a line for a parallel wall to draw over, which avoids a sliver of a
