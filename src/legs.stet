@@ -102,7 +102,7 @@ fn Pen.new(points: [Point], snap: Snap) -> Pen {
 fn Pen.first_leg(self, span: Span) -> Leg {
   (axis, path) = (span.axis, @turns[..span.last + 1])
   at = @steady_to_corner(span) else end_line(path, axis, @snap)
-  leg_along(path, axis, at, [tip_on(path[0], axis, at)])
+  leg_along(path, axis, at, [tip_on(path, axis, at)])
 }
 
 fn Pen.middle_leg(self, span: Span) -> Leg {
@@ -125,7 +125,7 @@ fn Pen.only_leg(self, axis: Axis) -> Leg {
 
 // Returns the tip that a path begins at, where that path is the whole of a leg.
 fn Pen.tip_of(self, path: [Point], axis: Axis) -> Tip {
-  tip_on(path[0], axis, steady_line(path, axis) else end_line(path, axis, @snap))
+  tip_on(path, axis, steady_line(path, axis) else end_line(path, axis, @snap))
 }
 
 // Returns the steady line of a span that another follows. A twitch can end a span before its
@@ -142,8 +142,11 @@ fn leg_along(path: [Point], axis: Axis, at: Coordinate, take tips: List<Tip>) ->
   Leg { axis, at, from: path[0].along(axis), to: path[path.size - 1].along(axis), tips }
 }
 
-fn tip_on(point: Point, axis: Axis, at: Coordinate) -> Tip {
-  Tip { point, axis, at, is_hooked: point.across(axis) != at }
+// Returns the tip that a path begins at, given its leg's line.
+fn tip_on(path: [Point], axis: Axis, at: Coordinate) -> Tip {
+  point = path[0]
+  inward = (path[path.size - 1].along(axis) - point.along(axis)).sign()
+  Tip { point, axis, at, inward, is_hooked: point.across(axis) != at }
 }
 
 // Returns the index of each point but those that a horizontal or vertical move only passes through,

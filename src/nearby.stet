@@ -15,12 +15,21 @@ pub fn line_across(walls: [Segment], axis: Axis, tip: Point, snap: Snap) -> Coor
   nearest(across.map(wall => wall.at), tip.along(axis), snap)
 }
 
+// The walls that a drawn stroke may snap to, and how far it may be from them.
+pub data Nearby { walls: [Segment], snap: Snap }
+
 // Returns the lines within `snap` of a stretch that have unbroken wall beside it all the way, give
 // or take `snap` at each end. The nearest comes first.
-pub fn lines_beside(walls: [Segment], stretch: Segment, snap: Snap) -> List<Coordinate> {
-  near = walls.filter(wall => wall.axis == stretch.axis and (wall.at - stretch.at).abs() <= snap)
+pub fn Nearby.walls_beside(self, stretch: Segment) -> List<Coordinate> {
+  near = @walls.filter(wall => wall.axis == stretch.axis and (wall.at - stretch.at).abs() <= @snap)
   network.join(near)
-    .filter(run => run.from <= stretch.from + snap and run.to >= stretch.to - snap)
+    .filter(run => run.from <= stretch.from + @snap and run.to >= stretch.to - @snap)
     .map(run => run.at)
     .sorted_by(line => (line - stretch.at).abs())
+}
+
+// Whether there's wall all the way along a stretch. One of no length counts as wall.
+pub fn Nearby.is_wall(self, stretch: Segment?) -> Bool {
+  segment = stretch else return true
+  network.is_unbroken(@walls.filter(wall => wall.overlaps(segment)), segment)
 }

@@ -2,7 +2,7 @@
 import ./bridging { bridge }
 import ./geometry { Axis, Coordinate, Point, Segment, Snap }
 import ./legs { Leg, find_legs }
-import ./nearby { line_across, lines_beside, nearest }
+import ./nearby { Nearby, line_across, nearest }
 import ./tips { Tip }
 
 // Returns a segment for each leg of the path, with each starting where the one before it ends. A
@@ -10,9 +10,7 @@ import ./tips { Tip }
 pub fn straighten(points: [Point], walls: [Segment], snap: Snap) -> List<Segment> {
   var legs = find_legs(points, snap)
   if legs.is_empty() { return [] }
-  if bridge(legs, points[0], points[points.size - 1], walls, snap) is some(segments) {
-    return segments
-  }
+  if bridge(legs, Nearby { walls, snap }) is some(segments) { return segments }
 
   // The stroke snaps to its own earlier legs too.
   var magnets = Magnets { walls: copy walls, snap }
@@ -126,7 +124,7 @@ fn Magnets.line_beside(self, side: Leg) -> Coordinate? {
   if stretch.length() <= @snap { return none }  // Any wall that's near a slip would count.
 
   attached = side.tips.map(tip => tip.along()).filter(aim => @has_wall_across(side, side.at, aim))
-  lines_beside(@walls, stretch, @snap)
+  Nearby { walls: @walls, snap: @snap }.walls_beside(stretch)
     .first_where(line => attached.all(aim => @ends_on_wall(side, line, aim)))
 }
 
@@ -171,7 +169,7 @@ fn Magnets.end_for(edit self, last: Leg, at: Coordinate, release: Point) -> Coor
 // An end of the stroke snaps as a leg of no length would, across the leg that it ends.
 fn across_tip(leg: Leg, tip: Point, line: Coordinate) -> Leg {
   (axis, at) = (leg.axis.other(), tip.along(leg.axis))
-  turned = Tip { point: Point.on_line(axis, at, line), axis, at, is_hooked: false }
+  turned = Tip { point: Point.on_line(axis, at, line), axis, at, inward: 0, is_hooked: false }
   Leg { axis, at, from: leg.at, to: leg.at, tips: [turned] }
 }
 
