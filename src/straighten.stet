@@ -1,16 +1,28 @@
 // Turns the path of a pen into horizontal and vertical segments that meet the walls near them.
 import ./bridging { bridge }
 import ./geometry { Axis, Coordinate, Point, Segment, Snap }
-import ./legs { Leg, find_legs }
+import ./legs { Leg, find_legs, tips_of }
 import ./nearby { Nearby, line_across, nearest }
-import ./tips { Tip }
+import ./tips { Tip, hook_stop }
 
 // Returns a segment for each leg of the path, with each starting where the one before it ends. A
 // stroke that joins the ends of two walls may have more, which lengthen those walls.
 pub fn straighten(points: [Point], walls: [Segment], snap: Snap) -> List<Segment> {
-  var legs = find_legs(points, snap)
+  legs = find_legs(points, snap)
   if legs.is_empty() { return [] }
-  if bridge(legs, Nearby { walls, snap }) is some(segments) { return segments }
+
+  nearby = Nearby { walls, snap }
+  bridge(legs, nearby) else trim_hooks(place_legs(legs, nearby), nearby)
+}
+
+// A leg as it's drawn, once its line and its two ends have been snapped.
+data Piece { axis: Axis, at: Coordinate, from: Coordinate, to: Coordinate, is_hook: Bool }
+
+fn Piece.segment(self) -> Segment? { Segment.on_line(@axis, @at, @from, @to) }
+
+fn place_legs(legs: [Leg], nearby: Nearby) -> List<Piece> {
+  Nearby { walls, snap } = nearby
+  (press, release) = tips_of(legs)
 
   // The stroke snaps to its own earlier legs too.
   var magnets = Magnets { walls: copy walls, snap }
@@ -20,50 +32,46 @@ pub fn straighten(points: [Point], walls: [Segment], snap: Snap) -> List<Segment
     magnets.line_for(legs[0], legs[1..])
   }
 
-  var from = magnets.start_for(legs, at, points[0])
-  last = legs.size - 1
-  for index in 0..=last {
-    to = if index == last {
-      magnets.end_for(legs[last], at, points[points.size - 1])
+  var from = magnets.start_for(legs, at, press.point), pieces = List<Piece>()
+  for index, leg in legs {
+    to = if index == legs.size - 1 {
+      magnets.end_for(leg, at, release.point)
     } else if legs[index + 1].is_slip(snap) {
       magnets.line_for_end(legs[index + 1], [], at)
     } else {
       magnets.line_for(legs[index + 1], legs[index + 2..])
     }
 
-    edit leg = legs[index]
-    leg.at = at
-    leg.from = from
-    leg.to = to
-    if leg.segment() is some(segment) { magnets.walls.push(segment) }
+    piece = Piece { axis: leg.axis, at, from, to, is_hook: leg.is_hook }
+    if piece.segment() is some(segment) { magnets.walls.push(segment) }
+    pieces.push(piece)
     from = at
     at = to
   }
 
-  if legs[last].is_hook { legs[last].to = hook_end(legs[last], legs, walls, snap) }
-  if legs[0].is_hook {
-    legs[0].from = hook_end(legs[0].reversed(), legs, walls, snap)
-  }
-
-  legs.filter_map(leg => leg.segment())
+  pieces
 }
 
-// A hook may be what closes a loop, but must never be left as a stub. So it ends on the wall that's
-// nearest to its tip, and if it gets to none, it ends where it begins.
-fn hook_end(hook: Leg, legs: [Leg], walls: [Segment], snap: Snap) -> Coordinate {
-  Leg { axis, at, from, to: tip, .. } = hook
-
-  // Two hooks that lay along each other would still be a stub.
-  drawn = legs.filter(leg => not leg.is_hook or leg.axis != axis).filter_map(leg => leg.segment())
-  var end = from
-  for wall in walls + drawn {
-    if not (wall.start().across(axis) <= at <= wall.end().across(axis)) { continue }
-    stop = tip.clamp(wall.start().along(axis), wall.end().along(axis))
-    is_reached = min(from, tip - snap) <= stop <= max(from, tip + snap)
-    if is_reached and (stop - tip).abs() < (end - tip).abs() { end = stop }
+// Returns the pieces' segments, with a hook at either end cut back to a wall or to nothing.
+fn trim_hooks(take pieces: List<Piece>, nearby: Nearby) -> List<Segment> {
+  (first, last) = (pieces[0], pieces[pieces.size - 1])
+  if last.is_hook {
+    pieces[pieces.size - 1].to = trimmed_end(last, pieces, nearby)
   }
 
-  end
+  if first.is_hook {
+    pieces[0].from = trimmed_end(Piece { ..first, from: first.to, to: first.from }, pieces, nearby)
+  }
+
+  pieces.filter_map(piece => piece.segment())
+}
+
+// A hook may stop on the stroke's own walls, but two that lay along each other would be a stub.
+fn trimmed_end(hook: Piece, pieces: [Piece], nearby: Nearby) -> Coordinate {
+  others = pieces.filter(piece => not piece.is_hook or piece.axis != hook.axis)
+  walls = nearby.walls + others.filter_map(piece => piece.segment())
+  corner = Point.on_line(hook.axis, hook.at, hook.from)
+  hook_stop(hook.axis, corner, hook.to, Nearby { walls, snap: nearby.snap })
 }
 
 // A leg that has been given its line. If it carried on an earlier leg, it has that one's `at`, so

@@ -29,3 +29,19 @@ pub fn Tip.bridge_stop(self, line: Coordinate, end: Coordinate, nearby: Nearby) 
   across = @wall_across(line, nearby) else return end
   if (across - end) * @inward < 0 and @miss(across) < @miss(end) { across } else { end }
 }
+
+// Returns the stop of a hook that leads along the axis from a corner to an end. It may be what
+// closes a loop, but must never be left as a stub. So it stops on the wall that's nearest to that
+// end, and if it gets to none, at the corner.
+pub fn hook_stop(axis: Axis, corner: Point, end: Coordinate, nearby: Nearby) -> Coordinate {
+  (line, from) = (corner.across(axis), corner.along(axis))
+  var best = from
+  for wall in nearby.walls {
+    if not (wall.start().across(axis) <= line <= wall.end().across(axis)) { continue }
+    stop = end.clamp(wall.start().along(axis), wall.end().along(axis))
+    is_reached = min(from, end - nearby.snap) <= stop <= max(from, end + nearby.snap)
+    if is_reached and (stop - end).abs() < (best - end).abs() { best = stop }
+  }
+
+  best
+}
