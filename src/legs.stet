@@ -13,40 +13,16 @@ pub data Leg {
   is_hook: Bool = false,  // Whether it only links an end of the stroke to the next leg's line.
 }
 
-pub fn Leg.segment(self) -> Segment? { Segment.on_line(@axis, @at, @from, @to) }
-
 pub fn Leg.low(self) -> Coordinate { min(@from, @to) }
 
 pub fn Leg.high(self) -> Coordinate { max(@from, @to) }
 
 pub fn Leg.heading(self) -> Int { (@to - @from).sign() }
 
-pub fn Leg.reversed(self) -> Leg { Leg { ..self, from: @to, to: @from } }
+fn Leg.reversed(self) -> Leg { Leg { ..self, from: @to, to: @from } }
 
 // Whether it's a hook so short that the pointer only missed the line, and never turned off it.
 pub fn Leg.is_slip(self, snap: Snap) -> Bool { @is_hook and @high() - @low() <= snap }
-
-// Whether the two are in line and touch, give or take `snap`.
-pub fn Leg.carries_on(self, other: Leg, snap: Snap) -> Bool {
-  @axis == other.axis
-    and (@at - other.at).abs() <= snap
-    and @low() <= other.high() + snap
-    and other.low() <= @high() + snap
-}
-
-// Returns one leg, from low to high, for this one and others that carry it on. It's on this one's
-// line, unless that's a hook, which is too short to say where the line is.
-pub fn Leg.joined_by(self, others: [Leg]) -> Leg {
-  var joined = Leg { ..self, from: @low(), to: @high() }
-  if @is_hook and others.first() is some(other) { joined.at = other.at }
-  for other in others {
-    joined.from = min(joined.from, other.low())
-    joined.to = max(joined.to, other.high())
-    joined.tips.extend(other.tips)
-  }
-
-  joined
-}
 
 // Lengthens the leg, if it has to, so that it reaches a line that crosses its own.
 fn Leg.reach(edit self, line: Coordinate) {

@@ -8,13 +8,6 @@ pub fn nearest(choices: [Coordinate], target: Int, snap: Snap) -> Coordinate? {
   if (best - target).abs() <= snap { best } else { none }
 }
 
-// Returns the line of the nearest wall that lies across the path of a leg, which follows the axis
-// and ends at the tip. The wall may be up to `snap` short of the tip or past it.
-pub fn line_across(walls: [Segment], axis: Axis, tip: Point, snap: Snap) -> Coordinate? {
-  across = walls.filter(wall => wall.axis != axis and wall.from <= tip.across(axis) <= wall.to)
-  nearest(across.map(wall => wall.at), tip.along(axis), snap)
-}
-
 // The walls that a drawn stroke may snap to, and how far it may be from them.
 pub data Nearby { walls: [Segment], snap: Snap }
 
@@ -26,6 +19,27 @@ pub fn Nearby.walls_beside(self, stretch: Segment) -> List<Coordinate> {
     .filter(run => run.from <= stretch.from + @snap and run.to >= stretch.to - @snap)
     .map(run => run.at)
     .sorted_by(line => (line - stretch.at).abs())
+}
+
+// Returns the lines that a stretch of the line `at` could line up with. The nearest parallel wall's
+// comes first, which avoids a sliver of a room, and then the one through the nearest wall's end.
+pub fn Nearby.guides(self, axis: Axis, at: Coordinate, low: Int, high: Int) -> List<Coordinate> {
+  var parallel = List<Coordinate>(), ends = List<Coordinate>()
+  for wall in @walls {
+    if wall.axis == axis {
+      if wall.to >= low - @snap and wall.from <= high + @snap { parallel.push(wall.at) }
+    } else if low - @snap <= wall.at <= high + @snap {
+      ends.extend([wall.from, wall.to])
+    }
+  }
+
+  [nearest(parallel, at, @snap), nearest(ends, at, @snap)].filter_map(line => line)
+}
+
+pub fn Nearby.has_wall_at(self, point: Point) -> Bool {
+  @walls.any(wall => {
+    point.across(wall.axis) == wall.at and wall.from <= point.along(wall.axis) <= wall.to
+  })
 }
 
 // Whether there's wall all the way along a stretch. One of no length counts as wall.

@@ -1,13 +1,16 @@
-// The two ends of a drawn stroke.
+// Works out where a drawn stroke stops at each of its two ends.
+//
+// A stop is a distance along the leg that a tip ends. It depends on the line that the leg is drawn
+// on, which may not be the pen's, so that's passed in as `line`.
 import ./geometry { Axis, Coordinate, Point }
-import ./nearby { Nearby, line_across }
+import ./nearby { Nearby, nearest }
 
 // Where the pen was pressed or let go.
 pub data Tip {
   point: Point,
   axis: Axis,       // The axis of the leg that it ends, not counting a hook.
   at: Coordinate,   // The line that the pen took that leg along.
-  inward: Int,      // The sign of the way from here along that leg.
+  inward: Int,      // The sign of the way from here along that leg, or 0 if there is none.
   is_hooked: Bool,  // Whether a hook leads from that line to the point.
 }
 
@@ -15,12 +18,54 @@ pub fn Tip.along(self) -> Coordinate { @point.along(@axis) }
 
 pub fn Tip.across(self) -> Coordinate { @point.across(@axis) }
 
+// Returns the lowest and highest places that the tip and its hook reach, across its leg.
+pub fn Tip.extent(self) -> (Coordinate, Coordinate) {
+  if @is_hooked { (min(@at, @across()), max(@at, @across())) } else { (@at, @at) }
+}
+
+// Returns the same end of the stroke, as one of the line that crosses its leg there.
+pub fn Tip.turned(self, line: Coordinate) -> Tip {
+  point = Point.on_line(@axis, line, @along())
+  Tip { point, axis: @axis.other(), at: @along(), inward: 0, is_hooked: false }
+}
+
 // Returns how far the tip is from a line that crosses its leg.
 pub fn Tip.miss(self, line: Coordinate) -> Int { (line - @along()).abs() }
 
 // Returns the stop on the nearest wall across the leg's path, up to `snap` short of it or past it.
 pub fn Tip.wall_across(self, line: Coordinate, nearby: Nearby) -> Coordinate? {
-  line_across(nearby.walls, @axis, Point.on_line(@axis, line, @along()), nearby.snap)
+  across = nearby.walls.filter(wall => wall.axis != @axis and wall.from <= line <= wall.to)
+  nearest(across.map(wall => wall.at), @along(), nearby.snap)
+}
+
+// Returns the stop that lines up with a wall nearby, which it needn't touch. But a tip that's on a
+// wall isn't taken off it.
+pub fn Tip.lined_up_stop(self, line: Coordinate, nearby: Nearby) -> Coordinate? {
+  (low, high) = @extent()
+  near_pen = @guides(low, high, nearby)
+  if @is_hooked { return near_pen.first() }
+
+  stops = @guides(line, line, nearby) + near_pen
+  first = try stops.first()
+  turned = @turned(line)
+  if not turned.lines_up_on_wall(@along(), nearby) { return first }
+  stops.first_where(stop => turned.lines_up_on_wall(stop, nearby))
+}
+
+// Whether the leg would touch a wall here, by either of those two stops.
+pub fn Tip.ends_on_wall(self, line: Coordinate, nearby: Nearby) -> Bool {
+  @wall_across(line, nearby) is not none or @lines_up_on_wall(line, nearby)
+}
+
+// Whether the leg would touch a wall here, if it stopped at its first guide.
+pub fn Tip.lines_up_on_wall(self, line: Coordinate, nearby: Nearby) -> Bool {
+  stop = @guides(line, line, nearby).first() else @along()
+  nearby.has_wall_at(Point.on_line(@axis, line, stop))
+}
+
+// Returns the stops that would line up with walls, looking across the leg from `low` to `high`.
+fn Tip.guides(self, low: Coordinate, high: Coordinate, nearby: Nearby) -> List<Coordinate> {
+  nearby.guides(@axis.other(), @along(), low, high)
 }
 
 // Returns the stop of a leg that joins the end of a wall, which is so far along it. Like any other,

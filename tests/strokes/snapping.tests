@@ -160,3 +160,10 @@ test "a stroke ends on or carries on the nearer of two walls, or the lower if th
 
   expect traced(walls, [(700, y), (900, y)], step) == plan_of(walls + [horizontal(line, 800, 900)])
 }
+
+test "a leg that the pen goes all the way back along isn't held by a wall across its path" {
+  // With no length, the first leg lines up with y = 10, though that's past the end of x = 8.
+  walls = [horizontal(10, -50, -12), vertical(8, -5, 5), vertical(-3, 12, 60)]
+  pen = points([(0, 0), (-100, 0), (0, 0), (0, -200)])
+  expect straighten(pen, walls, snap).last() == vertical(-3, -200, 10)
+}
