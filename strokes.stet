@@ -6,8 +6,10 @@ pub type Tool =
   | draw       // Draws walls along the stroke, straightened.
   | push       // Drags the wall where the stroke begins, as far as the junctions on either side.
   | push_line  // Drags that wall together with those that carry on its line.
-  | erase      // Erases the wall nearest to a tap, or each that a longer stroke touches.
-  | slide      // Drags the opening where the stroke begins along its wall.
+  // Erases the wall nearest to a tap. A rub erases each wall that it touches away from that wall's
+  // ends, but one that goes along a wall spares those that join it.
+  | erase
+  | slide  // Drags the opening where the stroke begins along its wall.
   // Puts a door or a window on the wall where the stroke begins.
   | place(kind: OpeningKind, width: Width)
 
@@ -90,7 +92,8 @@ fn Plan.drag_opening(edit self, stroke: Stroke, options: Options) -> Outcome {
 fn Plan.place(edit self, kind: OpeningKind, width: Width, points: [Point], snap: Snap) -> Outcome
     fails OutOfOpeningIds {
   press = points.first() else return :missed
-  wall = picking.tapped(@survey.walls, press, snap) else return :missed
+  index = picking.tapped(@survey.walls, press, snap) else return :missed
+  wall = @survey.walls[index]
   spot = press.along(wall.axis).clamp(wall.from, wall.to)
   segment = @fitted.place_at(wall, spot, width) else return :missed
   :placed(@fitted.insert(kind, segment))

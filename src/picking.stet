@@ -3,22 +3,41 @@ import ./fitting { Opening }
 import ./geometry { Point, Segment, Snap, least_move, spread, steps_between }
 import ./nearby { nearest }
 
-// Returns the index of the wall that's closest to where a drag began, if one is near enough. At a
-// junction, it's the one that the drag would move farthest.
+// Returns the index of the wall that a drag grabs. At a junction, it's the one that the drag would
+// move farthest.
 pub fn grabbed(walls: [Segment], press: Point, release: Point, snap: Snap) -> Size? {
-  index = try walls.find_min_by(wall => (gap(wall, press), -drag(wall, press, release).abs()))
-  if gap(walls[index], press) <= snap { index } else { none }
+  closest(walls, press, snap, wall => wall, wall => -drag(wall, press, release).abs())
 }
 
-// Returns the index of the first opening that's closest to a point, if one is near enough.
+// Returns the index of the wall that a tap is aimed at. Where walls meet, the shortest wins, since
+// a longer one is easy to tap somewhere else.
+pub fn tapped(walls: [Segment], press: Point, snap: Snap) -> Size? {
+  closest(walls, press, snap, wall => wall, wall => wall.length())
+}
+
+// Returns the index of the opening that a point is aimed at.
 pub fn opening_near(openings: [Opening], point: Point, snap: Snap) -> Size? {
-  index = try openings.find_min_by(opening => gap(opening.segment, point))
-  if gap(openings[index].segment, point) <= snap { index } else { none }
+  closest(openings, point, snap, opening => opening.segment, _ => 0)
 }
 
-fn gap(wall: Segment, point: Point) -> Int {
-  along = point.along(wall.axis)
-  (point.across(wall.axis) - wall.at).abs() + (along - along.clamp(wall.from, wall.to)).abs()
+// Returns the index of the item that's closest to a point, if it's within `snap`. Of those that are
+// as close, it's the one with the lowest rank, and then the first.
+fn closest<T>(
+  items: [T],
+  point: Point,
+  snap: Snap,
+  segment_of: pure fn(T) -> Segment,
+  rank: pure fn(T) -> Int,
+) -> Size? {
+  index = try items.find_min_by(item => (steps_from(segment_of(item), point), rank(item)))
+  if steps_from(segment_of(items[index]), point) <= snap { index } else { none }
+}
+
+// Returns how many steps along the grid a point is from the nearest spot of a segment.
+fn steps_from(segment: Segment, point: Point) -> Int {
+  Segment { axis, at, from, to } = segment
+  along = point.along(axis)
+  (point.across(axis) - at).abs() + (along - along.clamp(from, to)).abs()
 }
 
 fn drag(wall: Segment, press: Point, release: Point) -> Int {
@@ -51,14 +70,7 @@ pub fn erased(walls: [Segment], points: [Point], snap: Snap) -> List<Segment> {
   is_tap = points.all(point => steps_between(press, point) <= snap)
   if not is_tap { return rubbed(walls, points, snap) }
 
-  if tapped(walls, press, snap) is some(wall) { [wall] } else { [] }
-}
-
-// Returns the wall that a tap is aimed at, if one is near enough.
-pub fn tapped(walls: [Segment], press: Point, snap: Snap) -> Segment? {
-  // Where walls meet, the shortest wins, since a longer one is easy to tap somewhere else.
-  closest = try walls.min_by(wall => (gap(wall, press), wall.length()))
-  if gap(closest, press) <= snap { closest } else { none }
+  if tapped(walls, press, snap) is some(index) { [walls[index]] } else { [] }
 }
 
 // Returns the walls that a rub touches, but for those that join one that it goes along. Sparing
@@ -67,7 +79,7 @@ fn rubbed(walls: [Segment], points: [Point], snap: Snap) -> List<Segment> {
   (width, height) = (spread(points, :horizontal), spread(points, :vertical))
   followed = walls.filter(wall => {
     (if wall.axis == :horizontal { width } else { height }) >= least_move(snap)
-      and points.all(point => gap(wall, point) <= snap)
+      and points.all(point => steps_from(wall, point) <= snap)
   })
 
   walls.filter(wall => is_rubbed(wall, points, snap) and not followed.any(one => joins(wall, one)))
