@@ -15,7 +15,7 @@ import ./src/identity { IdSource, Part }
 import ./src/junctions { high_side, low_side }
 import ./src/network { Unit, covers, has_junction_in, has_unit, is_on_one_wall, share_wall }
 import ./src/outlines { trace_shapes }
-import ./src/picking
+import ./src/picking { Drag }
 import ./src/pushing { Sweep }
 import ./src/regions { Survey, too_many_walls }
 import ./src/straighten { straighten }

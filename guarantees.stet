@@ -174,9 +174,13 @@ spec fn Plan.has_outcome(self, before: Plan, outcome: Outcome, clearance: Int) -
       and @is_joined_from(before)
       and @is_recorded(before, changes)
       and @records_openings(before, changes)
-    :slid(slide) => @has_rooms_of(before) and @fitted.are_slid(before.fitted, @survey.walls, slide)
+    :slid(slide) => @is_after_slide(before, slide)
     :placed(id) => @has_rooms_of(before) and @fitted.gain(before.fitted, id)
   }
+}
+
+spec fn Plan.is_after_slide(self, before: Plan, slide: Slide) -> Bool {
+  @has_rooms_of(before) and @fitted.are_slid(before.fitted, @survey.walls, slide)
 }
 
 // Whether nothing but the openings has changed.

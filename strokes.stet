@@ -63,53 +63,53 @@ pub fn Plan.apply(edit self, stroke: Stroke, options: Options = Options {}) -> O
     }
   }
 
+  drag = Drag.of(stroke.points) else return :missed
   match stroke.tool {
     :draw => {
       segments = straighten(stroke.points, @survey.walls, options.snap)
       if segments.is_empty() { :missed } else { :drew(@draw(segments)) }
     }
-    :push | :push_line => @drag(stroke, options)
+    :push | :push_line => @drag_wall(drag, stroke.tool == :push_line, options)
     :erase => {
       walls = picking.erased(@survey.walls, stroke.points, options.snap)
       if walls.is_empty() { :missed } else { :erased(@erase(walls)) }
     }
-    :slide => @drag_opening(stroke, options)
-    :place(kind, width) => @place(kind, width, stroke.points, options.snap)
+    :slide => @drag_opening(drag, options.snap)
+    :place(kind, width) => @place(kind, width, drag.press, options.snap)
   }
 }
 
-fn Plan.drag_opening(edit self, stroke: Stroke, options: Options) -> Outcome {
-  claim never panics
-  claim result.suits(:slide) and @has_outcome(old self, result, options.clearance)
+fn Plan.drag_wall(edit self, drag: Drag, is_whole_line: Bool, options: Options) -> Outcome {
+  claim never panics except [too_many_walls]
+  claim terminates
+  claim result.suits(:push) and @has_outcome(old self, result, options.clearance)
 
-  press = stroke.points.first() else return :missed
-  release = stroke.points[stroke.points.size - 1]
-  index = picking.opening_near(@fitted.list, press, options.snap) else return :missed
-  axis = @fitted.list[index].segment.axis
-  :slid(@fitted.slide(@survey.walls, index, release.along(axis) - press.along(axis)))
+  index = picking.grabbed(@survey.walls, drag, options.snap) else return :missed
+  segment = if is_whole_line { @line_through(index) } else { @survey.walls[index] }
+  distance = picking.push_distance(segment, @survey.walls, drag, options.snap)
+  :pushed(@push_wall(segment, distance, options.clearance))
 }
 
-fn Plan.place(edit self, kind: OpeningKind, width: Width, points: [Point], snap: Snap) -> Outcome
+fn Plan.drag_opening(edit self, drag: Drag, snap: Snap) -> Outcome {
+  claim never panics
+  claim if result is :slid(slide) {
+    @is_after_slide(old self, slide)
+  } else {
+    result == :missed and identical(self, old self)
+  }
+
+  index = picking.opening_near(@fitted.list, drag.press, snap) else return :missed
+  axis = @fitted.list[index].segment.axis
+  :slid(@fitted.slide(@survey.walls, index, drag.along(axis)))
+}
+
+fn Plan.place(edit self, kind: OpeningKind, width: Width, press: Point, snap: Snap) -> Outcome
     fails OutOfOpeningIds {
-  press = points.first() else return :missed
   index = picking.tapped(@survey.walls, press, snap) else return :missed
   wall = @survey.walls[index]
   spot = press.along(wall.axis).clamp(wall.from, wall.to)
   segment = @fitted.place_at(wall, spot, width) else return :missed
   :placed(@fitted.insert(kind, segment))
-}
-
-fn Plan.drag(edit self, stroke: Stroke, options: Options) -> Outcome {
-  claim never panics except [too_many_walls]
-  claim terminates
-  claim result.suits(:push) and @has_outcome(old self, result, options.clearance)
-
-  press = stroke.points.first() else return :missed
-  release = stroke.points[stroke.points.size - 1]
-  index = picking.grabbed(@survey.walls, press, release, options.snap) else return :missed
-  segment = if stroke.tool == :push_line { @line_through(index) } else { @survey.walls[index] }
-  distance = picking.push_distance(segment, @survey.walls, press, release, options.snap)
-  :pushed(@push_wall(segment, distance, options.clearance))
 }
 
 // Returns the unbroken line that a wall is part of. It ends where the outside begins or ends on

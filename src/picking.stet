@@ -1,12 +1,25 @@
 // Finds the walls and openings that a pointer means.
 import ./fitting { Opening }
-import ./geometry { Point, Segment, Snap, least_move, spread, steps_between }
+import ./geometry { Axis, Point, Segment, Snap, least_move, spread, steps_between }
 import ./nearby { nearest }
+
+// A stroke's first and last points, which are all that count for a push, a slide or a placing.
+pub data Drag { press: Point, release: Point }
+
+pub fn Drag.of(points: [Point]) -> Drag? {
+  Drag { press: try points.first(), release: try points.last() }
+}
+
+// Returns how far the pointer went along a line on this axis.
+pub fn Drag.along(self, axis: Axis) -> Int { @release.along(axis) - @press.along(axis) }
+
+// Returns how far the pointer went across a line on this axis.
+pub fn Drag.across(self, axis: Axis) -> Int { @along(axis.other()) }
 
 // Returns the index of the wall that a drag grabs. At a junction, it's the one that the drag would
 // move farthest.
-pub fn grabbed(walls: [Segment], press: Point, release: Point, snap: Snap) -> Size? {
-  closest(walls, press, snap, wall => wall, wall => -drag(wall, press, release).abs())
+pub fn grabbed(walls: [Segment], drag: Drag, snap: Snap) -> Size? {
+  closest(walls, drag.press, snap, wall => wall, wall => -drag.across(wall.axis).abs())
 }
 
 // Returns the index of the wall that a tap is aimed at. Where walls meet, the shortest wins, since
@@ -40,20 +53,10 @@ fn steps_from(segment: Segment, point: Point) -> Int {
   (point.across(axis) - at).abs() + (along - along.clamp(from, to)).abs()
 }
 
-fn drag(wall: Segment, press: Point, release: Point) -> Int {
-  release.across(wall.axis) - press.across(wall.axis)
-}
-
 // Returns how far a drag asks a wall to go. It lines up with a nearby wall at either of its ends,
 // since a hand could hardly close a step exactly.
-pub fn push_distance(
-  wall: Segment,
-  walls: [Segment],
-  press: Point,
-  release: Point,
-  snap: Snap,
-) -> Int {
-  distance = drag(wall, press, release)
+pub fn push_distance(wall: Segment, walls: [Segment], drag: Drag, snap: Snap) -> Int {
+  distance = drag.across(wall.axis)
   if distance == 0 { return 0 }
 
   neighbors = walls.filter(other => {

@@ -1,23 +1,27 @@
-import ./geometry { max_coordinate }
+import ./geometry { Coordinate, max_coordinate }
 import ./samples { horizontal, points, vertical }
 
 const corner = [horizontal(0, 0, 60), vertical(0, 0, 60)]
 
+fn drag(x0: Coordinate, y0: Coordinate, x1: Coordinate, y1: Coordinate) -> Drag {
+  Drag { press: Point(x0, y0), release: Point(x1, y1) }
+}
+
 test "a drag grabs the closest wall, if it's near enough" {
-  expect grabbed(corner, Point(4, 3), Point(50, 3), 4) == 0
-  expect grabbed(corner, Point(-4, 30), Point(50, 30), 4) == 1
-  expect grabbed(corner, Point(-5, 30), Point(50, 30), 4) is none
-  expect grabbed([], Point(0, 0), Point(9, 0), 4) is none
+  expect grabbed(corner, drag(4, 3, 50, 3), 4) == 0
+  expect grabbed(corner, drag(-4, 30, 50, 30), 4) == 1
+  expect grabbed(corner, drag(-5, 30, 50, 30), 4) is none
+  expect grabbed([], drag(0, 0, 9, 0), 4) is none
 }
 
 test "at a junction, the direction of the drag decides" {
-  expect grabbed(corner, Point(0, 0), Point(2, 9), 4) == 0
-  expect grabbed(corner, Point(0, 0), Point(9, 2), 4) == 1
+  expect grabbed(corner, drag(0, 0, 2, 9), 4) == 0
+  expect grabbed(corner, drag(0, 0, 9, 2), 4) == 1
 }
 
 test "a dragged wall lines up with its neighbor, but a click doesn't move it" {
   walls = [vertical(0, 0, 30), vertical(3, 30, 60), vertical(20, 40, 60)]
-  distances = [0, 1, 7, 8, 19].map(x => push_distance(walls[0], walls, Point(0, 9), Point(x, 9), 4))
+  distances = [0, 1, 7, 8, 19].map(x => push_distance(walls[0], walls, drag(0, 9, x, 9), 4))
   expect distances == [0, 3, 3, 8, 19]
 }
 
