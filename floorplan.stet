@@ -11,7 +11,8 @@ import ./src/cells { Cell, are_connected, cell_at, high_cell, low_cell, off_the_
 import ./src/counting { count_cells }
 import ./src/fitting { Openings }
 import ./src/geometry
-import ./src/identity { IdSource, Part }
+import ./src/identity { Part }
+import ./src/ids { IdSource }
 import ./src/junctions { high_side, low_side }
 import ./src/network { Unit, covers, has_junction_in, has_unit, is_on_one_wall, share_wall }
 import ./src/outlines { trace_shapes }

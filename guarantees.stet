@@ -92,7 +92,7 @@ spec fn Plan.records_gone(self, before: Plan, changes: [Change], cell: Cell) -> 
 spec fn Plan.records_openings(self, before: Plan, changes: [Change]) -> Bool {
   opaque
   lost = before.fitted.list.filter(opening => not is_on_one_wall(@survey.walls, opening.segment))
-  @fitted.next_id == before.fitted.next_id
+  @fitted.ids.next == before.fitted.ids.next
     and @fitted.list
       == before.fitted.list.filter(opening => is_on_one_wall(@survey.walls, opening.segment))
     and lost.size <= changes.size

@@ -67,7 +67,7 @@ pub fn Plan.add_opening(edit self, kind: OpeningKind, segment: Segment) -> Openi
     == (network.is_all_wall(@survey.walls, segment)
       and not has_junction_in(@survey.walls, segment)
       and (old @fitted).leave_free(segment)
-      and old @fitted.next_id < Int.max_value())
+      and old @fitted.ids.next < Int.max_value())
   claim if fails { identical(self, old self) }
   claim if succeeds {
     @has_rooms_of(old self)
@@ -119,7 +119,7 @@ pub fn Plan.resize_opening(edit self, id: OpeningId, width: Width) -> Segment
 pub fn Plan.remove_opening(edit self, id: OpeningId) fails NoSuchOpening {
   claim succeeds == (old @fitted).has_id(id)
   claim if fails { identical(self, old self) }
-  claim @has_rooms_of(old self) and @fitted.next_id == old @fitted.next_id
+  claim @has_rooms_of(old self) and @fitted.ids.next == old @fitted.ids.next
   claim every opening: Opening {
     @fitted.list.has(opening) == (opening.id != id and (old @fitted.list).has(opening))
   }

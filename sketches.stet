@@ -46,7 +46,7 @@ pub fn Plan.load(sketch: Sketch) -> Plan fails BadLabel | BadOpening | OutOfIds 
   }
 
   claim if succeeds {
-    result.fitted.next_id >= sketch.next_opening_id
+    result.fitted.ids.next >= sketch.next_opening_id
       and result.fitted.list.size == sketch.openings.size
       and every given in sketch.openings {
         any opening in result.fitted.list { given.fits(opening) }
@@ -75,7 +75,7 @@ pub fn Plan.load(sketch: Sketch) -> Plan fails BadLabel | BadOpening | OutOfIds 
     id = label.id else continue
     if used.has(id) { fail BadLabel.repeated_id(id) }
     used.add(id)
-    ids.skip_past(id)
+    ids = ids.past(id) else fail OutOfIds {}
   }
 
   tags = tags_for(labels, edit ids)
@@ -103,7 +103,8 @@ fn tags_for(labels: [Label?], edit ids: IdSource) -> List<Tag> fails OutOfIds {
       and identity.are_distinct(tags, ids.next)
     invariant every at, tag in tags { labels[at]?.id == tag.id or tag.id >= (old ids).next }
 
-    tags.push(Tag { id: label?.id else ids.fresh(), name: label?.name })
+    id = label?.id else ids.fresh() else fail OutOfIds {}
+    tags.push(Tag { id, name: label?.name })
   }
 
   tags
@@ -136,6 +137,6 @@ pub fn Plan.sketch(self) -> Sketch {
     labels,
     next_id: @ids.next,
     openings,
-    next_opening_id: @fitted.next_id,
+    next_opening_id: @fitted.ids.next,
   }
 }

@@ -31,7 +31,7 @@ pub fn Plan.apply(edit self, stroke: Stroke, options: Options = Options {}) -> O
     fails OutOfIds | OutOfOpeningIds {
   claim succeeds
     or (stroke.tool == :draw and old @ids.next > 1 << 62)
-    or (stroke.tool is :place(_, _) and old @fitted.next_id == Int.max_value())
+    or (stroke.tool is :place(_, _) and old @fitted.ids.next == Int.max_value())
   claim if fails { identical(self, old self) }
   claim if succeeds {
     result.suits(stroke.tool) and @has_outcome(old self, result, options.clearance)

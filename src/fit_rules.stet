@@ -37,8 +37,8 @@ pub spec fn Openings.straddle(self, stretch: Segment) -> Bool {
 // Whether each opening has the id, kind and width of one that there was, or an id that's never been
 // used.
 pub spec fn Openings.carry_on(self, before: Openings) -> Bool {
-  @next_id >= before.next_id and every opening in @list {
-    opening.id >= before.next_id or any was in before.list {
+  @ids.next >= before.ids.next and every opening in @list {
+    opening.id >= before.ids.next or any was in before.list {
       was.id == opening.id
         and was.kind == opening.kind
         and was.segment.to - was.segment.from == opening.segment.to - opening.segment.from
@@ -48,8 +48,8 @@ pub spec fn Openings.carry_on(self, before: Openings) -> Bool {
 
 // Whether there's one more opening, which has the next id, and the others are as they were.
 pub spec fn Openings.gain(self, before: Openings, id: Int) -> Bool {
-  id == before.next_id
-    and @next_id == id + 1
+  id == before.ids.next
+    and @ids.next == id + 1
     and @list.size == before.list.size + 1
     and @list[..before.list.size] == before.list
     and @list[before.list.size].id == id
@@ -58,7 +58,7 @@ pub spec fn Openings.gain(self, before: Openings, id: Int) -> Bool {
 // Whether only the slide's opening has moved, by that distance, and it has stayed on its wall and
 // passed no other.
 pub spec fn Openings.are_slid(self, before: Openings, walls: [Segment], slide: Slide) -> Bool {
-  @next_id == before.next_id
+  @ids == before.ids
     and before.has_id(slide.id)
     and @list.size == before.list.size
     and every index, was in before.list {
@@ -124,26 +124,22 @@ pub spec fn Openings.allow_width(self, walls: [Segment], id: Int, width: Int) ->
 
 // Whether only one opening has changed, to a stretch that has the same line and the same middle.
 pub spec fn Openings.are_resized(self, before: Openings, id: Int, stretch: Segment) -> Bool {
-  @next_id == before.next_id
-    and @list.size == before.list.size
-    and every index, was in before.list {
-      if was.id != id {
-        @list[index] == was
-      } else {
-        @list[index] == Opening { ..was, segment: stretch }
-          and is_in_line(was, stretch)
-          and middle_of(stretch) == middle_of(was.segment)
-      }
+  @ids == before.ids and @list.size == before.list.size and every index, was in before.list {
+    if was.id != id {
+      @list[index] == was
+    } else {
+      @list[index] == Opening { ..was, segment: stretch }
+        and is_in_line(was, stretch)
+        and middle_of(stretch) == middle_of(was.segment)
     }
+  }
 }
 
 // Whether the openings on a stretch have gone to another line, and all others have stayed.
 pub spec fn Openings.are_carried(self, before: Openings, stretch: Segment, at: Coordinate) -> Bool {
-  @next_id == before.next_id
-    and @list.size == before.list.size
-    and every index, was in before.list {
-      @list[index] == Opening { ..was, segment: after_push(was.segment, stretch, at) }
-    }
+  @ids == before.ids and @list.size == before.list.size and every index, was in before.list {
+    @list[index] == Opening { ..was, segment: after_push(was.segment, stretch, at) }
+  }
 }
 
 pub spec fn after_push(opening: Segment, stretch: Segment, at: Coordinate) -> Segment {

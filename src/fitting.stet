@@ -5,9 +5,10 @@
 part fit_rules
 
 import ./geometry { Coordinate, Segment, holds, span }
+import ./ids { Id, IdSource }
 import ./network { are_whole, is_on_one_wall, is_within, share_wall }
 
-pub type OpeningId = Int where it >= 1
+pub type OpeningId = Id
 
 pub type OpeningKind = door | window
 
@@ -69,25 +70,21 @@ OutOfOpeningIds is Shown {
   fn text(self) -> Text { "the plan has no opening ids left" }
 }
 
-fn id_after(id: OpeningId) -> OpeningId fails OutOfOpeningIds {
-  id.checked_add(1) else fail OutOfOpeningIds {}
-}
-
 // A plan's openings, in order of their ids.
-pub type Openings { pub readonly list: List<Opening>, pub readonly next_id: OpeningId }
-  claim have_rising_ids(@list, @next_id)
+pub type Openings { pub readonly list: List<Opening>, pub readonly ids: IdSource }
+  claim have_rising_ids(@list, @ids.next)
   claim are_apart(@list)
 
 pub Openings is Equal
 
-pub fn Openings.new() -> Openings { Openings { list: [], next_id: 1 } }
+pub fn Openings.new() -> Openings { Openings { list: [], ids: IdSource {} } }
 
 // New ids are from `first_id` on, or from past the highest that's given if that's higher.
 pub fn Openings.load(walls: [Segment], sketched: [SketchedOpening], first_id: OpeningId) -> Openings
     fails BadOpening | OutOfOpeningIds {
   proved require are_whole(walls)
   claim if succeeds {
-    result.are_on(walls) and result.next_id >= first_id and result.list.size == sketched.size
+    result.are_on(walls) and result.ids.next >= first_id and result.list.size == sketched.size
   }
 
   claim if succeeds {
@@ -96,35 +93,35 @@ pub fn Openings.load(walls: [Segment], sketched: [SketchedOpening], first_id: Op
     }
   }
 
-  var next_id = first_id
+  var ids = IdSource { next: first_id }
   for index, opening in sketched {
     invariant every done in sketched[..index] {
-      is_on_one_wall(walls, done.segment) and if done.id is some(id) { id < next_id }
+      is_on_one_wall(walls, done.segment) and if done.id is some(id) { id < ids.next }
     }
 
     check_wall(walls, opening.segment)
-    if opening.id is some(id) { next_id = max(next_id, id_after(id)) }
+    if opening.id is some(id) { ids = ids.past(id) else fail OutOfOpeningIds {} }
   }
 
   var list = List<Opening>()
-  spec first_new = next_id
+  spec first_new = ids.next
   for index, opening in sketched {
-    invariant list.size == index and next_id >= first_new
-    invariant every at, done in list { sketched[at].fits(done) and done.id < next_id }
+    invariant list.size == index and ids.next >= first_new
+    invariant every at, done in list { sketched[at].fits(done) and done.id < ids.next }
 
-    list.push(Opening { id: opening.id else next_id, kind: opening.kind, segment: opening.segment })
-    if opening.id is none { next_id = id_after(next_id) }
+    id = opening.id else ids.fresh() else fail OutOfOpeningIds {}
+    list.push(Opening { id, kind: opening.kind, segment: opening.segment })
   }
 
   list.sort_by(opening => opening.id)
   for index in 1..list.size {
-    invariant have_rising_ids(list[..min(index, list.size)], next_id)
+    invariant have_rising_ids(list[..min(index, list.size)], ids.next)
 
     if list[index - 1].id == list[index].id { fail BadOpening.repeated_id(list[index].id) }
   }
 
   check_apart(list)
-  Openings { list, next_id }
+  Openings { list, ids }
 }
 
 // Fails if two openings overlap. Once they're in order of position, two neighbors would.
@@ -147,7 +144,7 @@ pub fn Openings.add(edit self, walls: [Segment], kind: OpeningKind, segment: Seg
   claim succeeds
     == (is_on_one_wall(walls, segment)
       and (old self).leave_free(segment)
-      and old @next_id < Int.max_value())
+      and old @ids.next < Int.max_value())
   claim if fails { identical(self, old self) }
   claim if succeeds {
     @gain(old self, result) and @list.last() == Opening { id: result, kind, segment }
@@ -162,14 +159,13 @@ pub fn Openings.add(edit self, walls: [Segment], kind: OpeningKind, segment: Seg
 pub fn Openings.insert(edit self, kind: OpeningKind, segment: Segment) -> OpeningId
     fails OutOfOpeningIds {
   proved require @leave_free(segment)
-  claim succeeds == (old @next_id < Int.max_value())
+  claim succeeds == (old @ids.next < Int.max_value())
   claim if fails { identical(self, old self) }
   claim if succeeds {
     @gain(old self, result) and @list.last() == Opening { id: result, kind, segment }
   }
 
-  id = @next_id
-  @next_id = id_after(id)
+  id = @ids.fresh() else fail OutOfOpeningIds {}
   @list.push(Opening { id, kind, segment })
   id
 }
@@ -273,7 +269,7 @@ fn Openings.bounds(self, wall: Segment, from: Int, to: Int) -> (Coordinate, Coor
 pub fn Openings.sift(self, walls: [Segment]) -> (Openings, List<Opening>) {
   proved require are_whole(walls)
   claim never panics
-  claim result.0.next_id == @next_id
+  claim result.0.ids == @ids
   claim result.0.list == @list.filter(opening => is_on_one_wall(walls, opening.segment))
   claim result.1 == @list.filter(opening => not is_on_one_wall(walls, opening.segment))
 
@@ -286,7 +282,7 @@ pub fn Openings.sift(self, walls: [Segment]) -> (Openings, List<Opening>) {
     }
   }
 
-  (Openings { list: kept, next_id: @next_id }, lost)
+  (Openings { list: kept, ids: @ids }, lost)
 }
 
 // Returns the first opening that's partly on a stretch, and partly off it.
@@ -307,7 +303,7 @@ pub fn Openings.carried(self, stretch: Segment, at: Coordinate) -> Openings {
   claim never panics
   claim result.are_carried(self, stretch, at)
 
-  Openings { list: @list.map(opening => opening.carried(stretch, at)), next_id: @next_id }
+  Openings { list: @list.map(opening => opening.carried(stretch, at)), ids: @ids }
 }
 
 fn Opening.carried(self, stretch: Segment, at: Coordinate) -> Opening {

@@ -1,7 +1,8 @@
 // Decides which room keeps an id and a name when rooms are divided or joined, and records it.
 import ./fitting { Opening }
+import ./ids { Id, IdSource }
 
-pub type RoomId = Int where it >= 1
+pub type RoomId = Id
 
 // What stays attached to a room while its shape changes.
 pub data Tag { id: RoomId, name: Text? = none }
@@ -103,19 +104,6 @@ OutOfIds is Shown {
   fn text(self) -> Text { "the plan has no room ids left" }
 }
 
-// Hands out each id once.
-pub data IdSource { next: RoomId = 1 }
-
-pub fn IdSource.fresh(edit self) -> RoomId fails OutOfIds {
-  id = @next
-  @skip_past(id)
-  id
-}
-
-pub fn IdSource.skip_past(edit self, id: RoomId) fails OutOfIds {
-  @next = max(@next, id.checked_add(1) else fail OutOfIds {})
-}
-
 // Whether no two tags have the same id, and none has an id that's still to be handed out.
 pub spec fn are_distinct(tags: [Tag], next_id: Int) -> Bool {
   every a, tag in tags {
@@ -169,7 +157,7 @@ pub fn divide(rooms: [Tag], parts: [Part], edit ids: IdSource) -> List<Tag> fail
     if part.whole is some(room) and largest[room] == index {
       tags.push(rooms[room])
     } else {
-      tags.push(Tag { id: ids.fresh() })
+      tags.push(Tag { id: ids.fresh() else fail OutOfIds {} })
     }
   }
 
