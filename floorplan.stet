@@ -211,8 +211,7 @@ pub fn Plan.draw(edit self, segments: [Segment]) -> List<Change> fails OutOfIds 
   var ids = @ids
   tags = identity.divide(@tags, parts, edit ids)
   changes = identity.division_record(@tags, parts, tags)
-  (fitted, lost) = @fitted.sift(survey.walls)
-  after = Plan { survey, tags, ids, fitted }
+  (after, record) = @refitted(survey, tags, ids, changes)
   proof after.follows_division(self, parts)
   prove every opening in @fitted.list {
     is_on_one_wall(after.survey.walls, opening.segment)
@@ -222,7 +221,7 @@ pub fn Plan.draw(edit self, segments: [Segment]) -> List<Change> fails OutOfIds 
   }
 
   self = after
-  changes + lost.map(opening => Change.lost(opening))
+  record
 }
 
 // Takes away whatever wall lies along the segments, whether that's part of one or several.
@@ -244,8 +243,7 @@ pub fn Plan.erase(edit self, segments: [Segment]) -> List<Change> {
   proof no_region_is_new(parts, @survey, survey)
   tags = identity.unite(@tags, parts, survey.regions.size)
   changes = identity.union_record(@tags, parts, tags)
-  (fitted, lost) = @fitted.sift(survey.walls)
-  after = Plan { survey, tags, ids: @ids, fitted }
+  (after, record) = @refitted(survey, tags, @ids, changes)
   proof after.follows_union(self, parts)
   prove every opening in @fitted.list {
     is_on_one_wall(after.survey.walls, opening.segment)
@@ -255,7 +253,24 @@ pub fn Plan.erase(edit self, segments: [Segment]) -> List<Change> {
   }
 
   self = after
-  changes + lost.map(opening => Change.lost(opening))
+  record
+}
+
+// Returns the plan that has these walls and rooms, and those of this one's openings that still lie
+// within one wall. The record that comes with it has the rooms' changes, and then the lost
+// openings.
+fn Plan.refitted(
+  self,
+  take survey: Survey,
+  take tags: List<Tag>,
+  take ids: IdSource,
+  take changes: List<Change>,
+) -> (Plan, List<Change>) {
+  proved require tags.size == survey.regions.size, identity.are_distinct(tags, ids.next)
+  proved require network.meet_only_at_junctions(survey.walls), network.are_whole(survey.walls)
+
+  (fitted, lost) = @fitted.sift(survey.walls)
+  (Plan { survey, tags, ids, fitted }, changes + lost.map(opening => Change.lost(opening)))
 }
 
 // Says where each region of `fine` lies in `coarse`, whose walls have to be among those of `fine`.

@@ -264,22 +264,21 @@ pub fn union_record(rooms: [Tag], parts: [Part], tags: [Tag]) -> List<Change> {
       or records_loss(result, rooms[index], part.whole_id(tags))
   }
 
-  var merges = tags.map(tag => Merge { kept: tag.id, absorbed: [] }), openings = List<Change>()
+  var merges = tags.map(tag => Merge { kept: tag.id, absorbed: [] }), opened = List<Change>()
   for index, room in rooms {
     invariant every done in 0..index {
       match parts[done].whole {
         some(region) => region < tags.size
           and (rooms[done].id == tags[region].id or merges[region].absorbed.has(rooms[done]))
-        none => openings.has(:opened(rooms[done]))
+        none => opened.has(:opened(rooms[done]))
       }
     }
 
     match parts[index].whole {
       some(region) => if room.id != tags[region].id { merges[region].absorbed.push(room) }
-      none => openings.push(:opened(room))
+      none => opened.push(:opened(room))
     }
   }
 
-  merges.filter(merge => not merge.absorbed.is_empty()).map(merge => Change.merged(merge))
-    + openings
+  merges.filter(merge => not merge.absorbed.is_empty()).map(merge => Change.merged(merge)) + opened
 }
