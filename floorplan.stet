@@ -300,6 +300,7 @@ pub fn Plan.push(edit self, segment: Segment, distance: Int, clearance: Clearanc
       and @is_after_push(old self, result, clearance)
   }
 
+  // This follows from `is_after_push`, but is one of SPEC.md's own rules, so it's stated outright.
   claim if (old self).is_inner(segment) { @enclosed_area() == (old self).enclosed_area() }
 
   if not network.is_unbroken(@survey.walls, segment) { fail NoSuchWall { segment } }
@@ -312,14 +313,6 @@ fn Plan.push_wall(edit self, segment: Segment, distance: Int, clearance: Clearan
   claim never panics except [too_many_walls]
   claim result.answers(old self, segment, distance, clearance)
   claim @is_after_push(old self, result, clearance)
-
-  // The wall never reaches or passes one that it faces.
-  claim every other in old @survey.walls {
-    if other.axis == segment.axis and other.from < segment.to and segment.from < other.to {
-      (other.at - result.segment.at).sign() == (other.at - segment.at).sign()
-        or other.at == segment.at
-    }
-  }
 
   sweep = Sweep { wall: segment, is_rising: distance > 0 }
   free = sweep.limit(@survey.walls, clearance)

@@ -123,8 +123,9 @@ spec fn Push.sweep(self) -> Sweep {
   Sweep { wall: Segment { ..@segment, at: @segment.at - @distance }, is_rising: @distance > 0 }
 }
 
-// Whether this is what a push makes of a plan. It keeps the clearance, and if its wall was an inner
-// one, the total area. Its openings go with it, and every opening keeps its rooms.
+// Whether this is what a push makes of a plan. It keeps the clearance, so it never reaches or
+// passes a wall that it faces, and if its wall was an inner one, it keeps the total area. Its
+// openings go with it, and every opening keeps its rooms.
 spec fn Plan.is_after_push(self, before: Plan, push: Push, clearance: Int) -> Bool {
   if (push.segment.at - push.distance).abs() > max_coordinate { return false }
 

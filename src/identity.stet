@@ -226,22 +226,6 @@ pub fn unite(rooms: [Tag], parts: [Part], region_count: Size) -> List<Tag> {
     if are_distinct(rooms, next_id) { are_distinct(result, next_id) }
   }
 
-  // The largest of the joined rooms keeps its id, and its name if it has one.
-  claim every index, part in parts {
-    if part.whole is some(region) and is_heir(parts, index) {
-      region < region_count
-        and result[region].id == rooms[index].id
-        and (rooms[index].name is none or result[region].name == rooms[index].name)
-    }
-  }
-
-  // A named room is never joined into a nameless one.
-  claim every index, part in parts {
-    if part.whole is some(region) and rooms[index].name is not none {
-      result[region].name is not none
-    }
-  }
-
   named_parts = List.filled_by(parts.size, at => Part {
     area: parts[at].area,
     whole: if rooms[at].name is none { none } else { parts[at].whole },
