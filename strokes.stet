@@ -72,6 +72,14 @@ pub fn Plan.apply(edit self, stroke: Stroke, options: Options = Options {}) -> O
     :push | :push_line => @drag_wall(drag, stroke.tool == :push_line, options)
     :erase => {
       walls = picking.erased(@survey.walls, stroke.points, options.snap)
+      prove every wall in @survey.walls {
+        every other in @survey.walls {
+          if stroke.rubs_along(wall, options.snap) and other != wall and touch(wall, other) {
+            every taken in walls { not share_wall(taken, other) }
+          }
+        }
+      }
+
       if walls.is_empty() { :missed } else { :erased(@erase(walls)) }
     }
     :slide => @drag_opening(drag, options.snap)
@@ -83,6 +91,7 @@ fn Plan.drag_wall(edit self, drag: Drag, is_whole_line: Bool, options: Options) 
   claim never panics except [too_many_walls]
   claim terminates
   claim result.suits(:push) and @has_outcome(old self, result, options.clearance)
+  claim @ids == old @ids and @fitted.carry_on(old @fitted)
 
   index = picking.grabbed(@survey.walls, drag, options.snap) else return :missed
   segment = if is_whole_line { @line_through(index) } else { @survey.walls[index] }

@@ -19,30 +19,37 @@ pub fn Drag.across(self, axis: Axis) -> Int { @along(axis.other()) }
 // Returns the index of the wall that a drag grabs. At a junction, it's the one that the drag would
 // move farthest.
 pub fn grabbed(walls: [Segment], drag: Drag, snap: Snap) -> Size? {
-  closest(walls, drag.press, snap, wall => wall, wall => -drag.across(wall.axis).abs())
+  closest(
+    walls,
+    drag.press,
+    snap,
+    wall => wall,
+    (steps, wall) => { (steps, -drag.across(wall.axis).abs()) },
+  )
 }
 
 // Returns the index of the wall that a tap is aimed at. Where walls meet, the shortest wins, since
 // a longer one is easy to tap somewhere else.
 pub fn tapped(walls: [Segment], press: Point, snap: Snap) -> Size? {
-  closest(walls, press, snap, wall => wall, wall => wall.length())
+  closest(walls, press, snap, wall => wall, (steps, wall) => (steps, wall.length()))
 }
 
 // Returns the index of the opening that a point is aimed at.
 pub fn opening_near(openings: [Opening], point: Point, snap: Snap) -> Size? {
-  closest(openings, point, snap, opening => opening.segment, _ => 0)
+  closest(openings, point, snap, opening => opening.segment, (steps, _) => steps)
 }
 
-// Returns the index of the item that's closest to a point, if it's within `snap`. Of those that are
-// as close, it's the one with the lowest rank, and then the first.
-fn closest<T>(
+// Returns the index of the item that's closest to a point, if it's within `snap`. The key is an
+// item's steps from the point, followed by anything that settles a tie. If that doesn't, the first
+// wins.
+fn closest<T, Key: Ordered + Plain>(
   items: [T],
   point: Point,
   snap: Snap,
   segment_of: pure fn(T) -> Segment,
-  rank: pure fn(T) -> Int,
+  key: pure fn(Int, T) -> Key,
 ) -> Size? {
-  index = try items.find_min_by(item => (steps_from(segment_of(item), point), rank(item)))
+  index = try items.find_min_by(item => key(steps_from(segment_of(item), point), item))
   if steps_from(segment_of(items[index]), point) <= snap { index } else { none }
 }
 
