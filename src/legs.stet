@@ -93,7 +93,8 @@ fn Pen.last_leg(self, span: Span) -> Leg {
   leg_along(path, span.axis, release.at, [release])
 }
 
-// A leg that's both first and last takes its line from the press.
+// A leg that's both first and last takes its line from the press. Whether its other end has a hook
+// is judged from that end, so that a slant isn't taken for one.
 fn Pen.only_leg(self, axis: Axis) -> Leg {
   (press, release) = (@tip_of(@turns, axis), @tip_of(@turns.reversed(), axis))
   leg_along(@turns, axis, press.at, [press, Tip { ..release, at: press.at }])

@@ -19,13 +19,8 @@ pub fn Drag.across(self, axis: Axis) -> Int { @along(axis.other()) }
 // Returns the index of the wall that a drag grabs. At a junction, it's the one that the drag would
 // move farthest.
 pub fn grabbed(walls: [Segment], drag: Drag, snap: Snap) -> Size? {
-  closest(
-    walls,
-    drag.press,
-    snap,
-    wall => wall,
-    (steps, wall) => { (steps, -drag.across(wall.axis).abs()) },
-  )
+  press = drag.press
+  closest(walls, press, snap, wall => wall, (steps, wall) => (steps, -drag.across(wall.axis).abs()))
 }
 
 // Returns the index of the wall that a tap is aimed at. Where walls meet, the shortest wins, since

@@ -12,7 +12,8 @@ import ./tips { Tip, hook_stop }
 // The rules for snapping come in this order, and each function that's named lists its own.
 // 1. A straight stroke between two walls' ends joins them (`bridge`), and nothing below applies.
 // 2. In the order that they were drawn, each leg gets a line (`Layout.line_of_leg`), and each tip
-//    gets a stop (`Layout.stop_at_tip`). They snap to the stroke's earlier legs as to any wall.
+//    gets a stop (`Layout.stop_at_tip`), unless the pen comes back round a corner behind the press
+//    (`Layout.first_start`). They snap to the stroke's earlier legs as to any wall.
 // 3. A hook at either end is cut back (`trim_hooks`).
 pub fn straighten(points: [Point], walls: [Segment], snap: Snap) -> List<Segment> {
   legs = find_legs(points, snap)

@@ -1,5 +1,5 @@
 // Short ways for tests to build and read plans.
-import ../../floorplan { Coordinate, OpeningId, Plan, Point, RoomId, Segment }
+import ../../floorplan { OpeningId, Plan, Segment }
 import ../../src/samples { box, horizontal, vertical }
 
 pub fn plan_of(segments: [Segment]) -> Plan {
