@@ -23,7 +23,13 @@ pub fn Nearby.walls_beside(self, stretch: Segment) -> List<Coordinate> {
 
 // Returns the lines that a stretch of the line `at` could line up with. The nearest parallel wall's
 // comes first, which avoids a sliver of a room, and then the one through the nearest wall's end.
-pub fn Nearby.guides(self, axis: Axis, at: Coordinate, low: Int, high: Int) -> List<Coordinate> {
+pub fn Nearby.guides(
+  self,
+  axis: Axis,
+  at: Coordinate,
+  low: Coordinate,
+  high: Coordinate,
+) -> List<Coordinate> {
   var parallel = List<Coordinate>(), ends = List<Coordinate>()
   for wall in @walls {
     if wall.axis == axis {

@@ -23,7 +23,7 @@ pub fn Pass.across(tip: Tip) -> Pass {
 // Whether the two are in line and touch, give or take `snap`.
 pub fn Pass.carries_on(self, other: Pass, snap: Snap) -> Bool {
   @axis == other.axis
-    and (@at - other.at).abs() <= snap
+    and other.at - snap <= @at <= other.at + snap
     and @low <= other.high + snap
     and other.low <= @high + snap
 }
